@@ -1,0 +1,151 @@
+// What a team wants to run: its services, and where it will run them.
+import json { Json }
+
+pub const max_services = 20
+pub const max_copies = 60
+
+pub table Resource | label: Str  | unit: Str {
+  cpu              | "Processor" | "vCPU"
+  memory           | "Memory"    | "GiB"
+}
+
+// A number of vCPUs or of GiB. The packing rules count these in whole hundredths.
+pub type Amount = Decimal(2)
+pub type Need = Amount where 0.01 <= it <= 1024, "Enter a number from 0.01 to 1024."
+pub type Reserve = Amount where 0 <= it <= 16, "Enter a number from 0 to 16."
+
+// An id is also the service's color, so a new service takes the lowest one that's free.
+pub type ServiceId = Int where 0 <= it < max_services
+pub type Name = Text where 1 <= it.size <= 120
+pub type Copies = Int where 1 <= it <= max_copies, "Enter a whole number from 1 to 60."
+pub type Minimum = Int where 0 <= it <= max_copies, "Enter a whole number from 0 to 60."
+pub type ZoneCount = Int where 1 <= it <= 4
+
+pub data Service {
+  key id: ServiceId,
+  name: Name,
+  cpu: Need,
+  memory: Need,
+  copies: Copies,
+  // This many copies have to be left after a zone is lost.
+  minimum: Minimum,
+  // If this is set, no two of its own copies may share a machine.
+  is_spread: Bool = false,
+  // It may not share a machine with these. Only one service of a pair has to name the other.
+  avoids: List<ServiceId> = [],
+} where minimum <= copies
+
+pub Service is Json
+
+// What one copy needs, in hundredths.
+pub fn Service.need(self, resource: Resource) -> Int {
+  match resource {
+    :cpu => @cpu.units
+    :memory => @memory.units
+  }
+}
+
+// Whether a copy of one service is barred from sharing a machine with a copy of the other.
+pub fn must_stay_apart(a: Service, b: Service) -> Bool {
+  claim if a.id == b.id { result == (a.is_spread or b.is_spread) }
+  claim if a.id != b.id { result == (a.avoids.has(b.id) or b.avoids.has(a.id)) }
+
+  if a.id == b.id { return a.is_spread or b.is_spread }
+  a.avoids.has(b.id) or b.avoids.has(a.id)
+}
+
+pub type Workload {
+  pub readonly services: List<Service> = [],
+  pub zones: ZoneCount = 3,
+  // Every machine keeps this much for its own system.
+  pub reserved_cpu: Reserve = 0.25,
+  pub reserved_memory: Reserve = 1,
+}
+  // allow(slow-guard): There are only 20 ids, so a longer list fails by its 21st service.
+  claim every later in 0..@services.size {
+    every earlier in 0..later { @services[earlier].id != @services[later].id }
+  }
+
+pub Workload is Json
+
+pub fn Workload.new(services: [Service] = []) -> Workload {
+  var workload = Workload {}
+  for service in services { workload.put(service) }
+  workload
+}
+
+// What each machine keeps for its own system, in hundredths.
+pub fn Workload.reserve(self, resource: Resource) -> Int {
+  match resource {
+    :cpu => @reserved_cpu.units
+    :memory => @reserved_memory.units
+  }
+}
+
+// What all the copies need together, in hundredths.
+pub fn Workload.need(self, resource: Resource) -> Int {
+  @services.sum(service => service.copies * service.need(resource))
+}
+
+pub fn Workload.copy_count(self) -> Int { @services.sum(service => service.copies) }
+
+pub fn Workload.find(self, id: Int) -> Service? { @services.first_where(it => it.id == id) }
+
+// The id for a new service, or none if the list is full.
+pub fn Workload.free_id(self) -> ServiceId? {
+  claim if result is some(id) {
+    every service in @services { service.id != id }
+  }
+
+  for id in 0..max_services {
+    if not @services.any(service => service.id == id) { return id }
+  }
+
+  none
+}
+
+// The other services that this one has to stay apart from, whichever of the two names the other.
+pub fn Workload.rivals(self, service: Service) -> List<Service> {
+  @services.filter(other => other.id != service.id and must_stay_apart(service, other))
+}
+
+// Adds a service, or replaces the one that has its id. It keeps the rules that name it.
+fn Workload.put(edit self, service: Service) {
+  if @services.find_where(other => other.id == service.id) is some(at) {
+    @services[at] = service
+  } else {
+    @services.push(service)
+  }
+}
+
+fn Workload.forget_rules_naming(edit self, id: Int) {
+  @services = @services.map(service => Service {
+    ..service,
+    avoids: service.avoids.filter(avoided => avoided != id),
+  })
+}
+
+// Adds or replaces a service. Afterward, it stays apart from just the services that it names.
+pub fn Workload.save(edit self, service: Service) {
+  claim @services.has(service)
+  claim every other in @services {
+    other.id == service.id or must_stay_apart(service, other) == service.avoids.has(other.id)
+  }
+
+  @forget_rules_naming(service.id)
+  @put(service)
+}
+
+pub fn Workload.remove(edit self, id: ServiceId) {
+  claim every service in @services { service.id != id and not service.avoids.has(id) }
+
+  @forget_rules_naming(id)
+  if @services.find_where(service => service.id == id) is some(at) { _ = @services.remove(at) }
+}
+
+// Does nothing if that would be too many copies, or fewer than the service's minimum.
+pub fn Workload.set_copies(edit self, id: Int, count: Int) {
+  service = @find(id) else return
+  copies = Copies.of(count) else return
+  if copies >= service.minimum { @put(Service { ..service, copies }) }
+}
