@@ -1,0 +1,90 @@
+// A fleet is a workload packed onto machines of one type. The claims on `Fleet` are the rules of
+// the page: no code can make one that breaks them.
+import ./catalog { MachineType, Usd }
+import ./workload { Resource, Service, Workload, ZoneCount, must_stay_apart }
+
+// A workload, and the type of machine that it's to be packed onto.
+pub data Job { workload: Workload, machine_type: MachineType }
+
+// The fleet can use the team's zones, as far as the type is sold in them.
+pub fn Job.zones(self) -> ZoneCount { min(@workload.zones, @machine_type.zones) }
+
+// What one machine has left for copies once its system has its share, in hundredths.
+pub fn Job.room(self, resource: Resource) -> Int {
+  @machine_type.capacity(resource) - @workload.reserve(resource)
+}
+
+// Whether one copy of the service fits on an empty machine.
+pub fn Job.can_hold(self, service: Service) -> Bool {
+  service.need(:cpu) <= @room(:cpu) and service.need(:memory) <= @room(:memory)
+}
+
+// The most copies that one zone may hold. That's as many as the service can afford to lose, unless
+// there are too few zones for that, and then it's an even share.
+pub fn zone_limit(service: Service, zones: ZoneCount) -> Int {
+  max(service.copies - service.minimum, (service.copies + zones - 1) / zones)
+}
+
+// `residents` has an entry for each copy on the machine: its service's position in the workload.
+pub data Machine { zone: Size, residents: List<Size> }
+
+pub fn Machine.copies_of(self, service: Int) -> Int {
+  @residents.count(resident => resident == service)
+}
+
+// What the machine's copies need together, in hundredths.
+pub fn Machine.load(self, services: [Service], resource: Resource) -> Int {
+  @residents.sum(resident => services[resident].need(resource))
+}
+
+pub fn copies_placed(machines: [Machine], service: Int) -> Int {
+  machines.sum(machine => machine.copies_of(service))
+}
+
+pub fn copies_in_zone(machines: [Machine], service: Int, zone: Int) -> Int {
+  machines.sum(machine => if machine.zone == zone { machine.copies_of(service) } else { 0 })
+}
+
+// The rules for one machine. It's in a zone that can be used, it isn't overfilled, and no two of
+// its copies have to stay apart.
+pub spec fn is_sound(machine: Machine, job: Job) -> Bool {
+  services = job.workload.services
+  residents = machine.residents
+  machine.zone < job.zones()
+    and (every resident in residents { resident < services.size })
+    and machine.load(services, :cpu) + job.workload.reserved_cpu.units
+      <= job.machine_type.vcpus * 100
+    and machine.load(services, :memory) + job.workload.reserved_memory.units
+      <= job.machine_type.gib * 100
+    and every later in 0..residents.size {
+      every earlier in 0..later {
+        not must_stay_apart(services[residents[earlier]], services[residents[later]])
+      }
+    }
+}
+
+pub spec fn places_each_copy_once(machines: [Machine], job: Job) -> Bool {
+  every at, service in job.workload.services { copies_placed(machines, at) == service.copies }
+}
+
+pub spec fn keeps_zone_limits(machines: [Machine], job: Job) -> Bool {
+  every at, service in job.workload.services {
+    every zone in 0..job.zones() {
+      copies_in_zone(machines, at, zone) <= zone_limit(service, job.zones())
+    }
+  }
+}
+
+pub type Fleet { pub readonly job: Job, pub readonly machines: List<Machine> }
+  claim every machine in @machines { is_sound(machine, @job) }
+  claim places_each_copy_once(@machines, @job)
+  claim keeps_zone_limits(@machines, @job)
+
+pub fn Fleet.new(take job: Job, take machines: List<Machine>) -> Fleet {
+  proved require every machine in machines { is_sound(machine, job) }
+  proved require places_each_copy_once(machines, job) and keeps_zone_limits(machines, job)
+
+  Fleet { job, machines }
+}
+
+pub fn Fleet.monthly_cost(self) -> Usd { @job.machine_type.monthly_price * @machines.size }
