@@ -19,6 +19,8 @@ pub fn Job.can_hold(self, service: Service) -> Bool {
   service.need(:cpu) <= @room(:cpu) and service.need(:memory) <= @room(:memory)
 }
 
+pub fn Job.is_possible(self) -> Bool { @workload.services.all(service => @can_hold(service)) }
+
 // The most copies that one zone may hold. That's as many as the service can afford to lose, unless
 // there are too few zones for that, and then it's an even share.
 pub fn zone_limit(service: Service, zones: ZoneCount) -> Int {
