@@ -1,6 +1,6 @@
 import ./catalog { Gib, MachineType, Vcpus }
 import ./fleet { Job }
-import ./workload { Copies, Minimum, Need, Service, ServiceId, Workload, ZoneCount }
+import ./workload { Amount, Copies, Minimum, Need, Service, ServiceId, Workload, ZoneCount }
 
 pub fn service(
   id: ServiceId,
@@ -29,4 +29,36 @@ pub fn job_for(services: [Service], vcpus: Vcpus, gib: Gib, zones: ZoneCount = 3
   }
 
   Job { workload, machine_type }
+}
+
+type Small = Int where 0 <= it <= 5
+
+// What a test generates, in ranges that are small enough for services to compete for room.
+pub data Sketch {
+  cpu: Small,
+  memory: Small,
+  copies: Small,
+  spare: Small,
+  avoids: Small,
+  is_spread: Bool,
+}
+
+pub fn services_from(sketches: [Sketch], most_services: Int) -> List<Service> {
+  var services = List<Service>()
+  for id, sketch in sketches[..min(most_services, sketches.size)] {
+    copies = 1 + sketch.copies
+    services.push(
+      service(
+        id,
+        Amount.units(50 + 50 * sketch.cpu),
+        Amount.units(100 + 125 * sketch.memory),
+        copies,
+        minimum: max(0, copies - sketch.spare),
+        is_spread: sketch.is_spread,
+        avoids: [3 * sketch.avoids],
+      )
+    )
+  }
+
+  services
 }
