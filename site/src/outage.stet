@@ -1,0 +1,59 @@
+// What's left of a fleet when a zone is lost.
+import ./fleet { Fleet }
+import ./workload { Service, ZoneCount }
+
+pub fn copies_left(fleet: Fleet, service: Int, lost: Int) -> Int {
+  claim result == fleet.machines.filter(it => it.zone != lost).sum(it => it.copies_of(service))
+
+  fleet.machines.sum(machine => if machine.zone == lost { 0 } else { machine.copies_of(service) })
+}
+
+// The services that would be below their minimum without this zone.
+pub fn casualties(fleet: Fleet, lost: Int) -> List<Service> {
+  claim result.is_empty() == every at, service in fleet.job.workload.services {
+    copies_left(fleet, at, lost) >= service.minimum
+  }
+
+  var short = List<Service>()
+  for at, service in fleet.job.workload.services {
+    if copies_left(fleet, at, lost) < service.minimum { short.push(service) }
+  }
+
+  short
+}
+
+// This counts the copies on the fleet's machines, and doesn't take the packer's word for it.
+pub fn survives(fleet: Fleet) -> Bool {
+  claim result == every lost in 0..fleet.job.zones() {
+    every at, service in fleet.job.workload.services {
+      copies_left(fleet, at, lost) >= service.minimum
+    }
+  }
+
+  for lost in 0..fleet.job.zones() {
+    if not casualties(fleet, lost).is_empty() { return false }
+  }
+
+  true
+}
+
+// Whether the service keeps its minimum when its copies are spread evenly, and a fullest zone goes.
+pub fn can_survive(service: Service, zones: ZoneCount) -> Bool {
+  service.copies - (service.copies + zones - 1) / zones >= service.minimum
+}
+
+// The fewest copies that would let the service survive, or none if no number would.
+pub fn copies_to_survive(service: Service, zones: ZoneCount) -> Int? {
+  claim if result is some(copies) { can_survive(service, zones) == (service.copies >= copies) }
+  claim if result is none { not can_survive(service, zones) }
+
+  if service.minimum == 0 { return 1 }
+  if zones == 1 { return none }
+  service.minimum + (service.minimum + zones - 2) / (zones - 1)
+}
+
+// No type fails the zone filter because of how it was packed.
+pub proof fn survives_if_it_can(fleet: Fleet) {
+  require every service in fleet.job.workload.services { can_survive(service, fleet.job.zones()) }
+  claim survives(fleet)
+}
