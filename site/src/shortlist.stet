@@ -1,0 +1,99 @@
+// Prices every machine type for a workload, and narrows and ranks the results.
+import ./catalog { Chip, Family, MachineType, Usd }
+import ./fleet { Fleet, Job }
+import ./floor { Floor, floor_of }
+import ./outage { survives }
+import ./packer { pack }
+import ./workload { Resource, Service, Workload }
+
+// A quote has no price of its own to get out of step: that's always counted from its fleet.
+pub type Quote { pub readonly fleet: Fleet, pub readonly floor: Floor, pub readonly survives: Bool }
+  claim @survives == survives(@fleet)
+  claim @floor == floor_of(@fleet.job)
+
+pub fn Quote.machine_type(self) -> read MachineType { @fleet.job.machine_type }
+pub fn Quote.name(self) -> Str { @fleet.job.machine_type.name }
+pub fn Quote.size(self) -> Size { @fleet.machines.size }
+
+pub fn Quote.cost(self) -> Usd {
+  claim result.units == @fleet.machines.size * @fleet.job.machine_type.monthly_price.units
+
+  @fleet.monthly_cost()
+}
+
+// Where the capacity that's paid for goes, in hundredths.
+pub data Usage { used: Int, reserved: Int, stranded: Int }
+
+pub fn Usage.total(self) -> Int { @used + @reserved + @stranded }
+
+pub fn Quote.usage(self, resource: Resource) -> Usage {
+  spec services = @fleet.job.workload.services
+  claim result.used == @fleet.machines.sum(machine => machine.load(services, resource))
+  claim result.total() == @size() * @machine_type().capacity(resource)
+  claim result.stranded >= 0
+
+  used = @fleet.job.workload.need(resource)
+  reserved = @size() * @fleet.job.workload.reserve(resource)
+  Usage { used, reserved, stranded: @size() * @fleet.job.room(resource) - used }
+}
+
+// Returns none if one of the services is too big for this type.
+pub fn quote_for(workload: Workload, machine_type: MachineType) -> Quote? {
+  claim (result is none) == not Job { workload, machine_type }.is_possible()
+  claim if result is some(quote) { quote.fleet.job == Job { workload, machine_type } }
+
+  job = Job { workload, machine_type }
+  if not job.is_possible() { return none }
+  fleet = pack(job)
+  Quote { floor: floor_of(job), survives: survives(fleet), fleet }
+}
+
+pub fn quotes_for(workload: Workload, machine_types: [MachineType]) -> List<Quote> {
+  claim every quote in result { quote.fleet.job.workload == workload }
+
+  machine_types.filter_map(machine_type => quote_for(workload, machine_type))
+}
+
+// The services that have a copy too big for one machine of this type.
+pub fn oversized(workload: Workload, machine_type: MachineType) -> List<Service> {
+  job = Job { workload, machine_type }
+  workload.services.filter(service => not job.can_hold(service))
+}
+
+pub type Budget = Usd where 0 <= it <= 100_000_000, "Enter an amount in dollars."
+pub type FleetSize = Int where 1 <= it <= 9999, "Enter a whole number from 1 to 9999."
+
+// A filter that's none lets every type through.
+pub data Filters {
+  must_survive: Bool = true,
+  family: Family? = none,
+  chip: Chip? = none,
+  most_machines: FleetSize? = none,
+  budget: Budget? = none,
+}
+
+pub fn Filters.admits(self, quote: Quote) -> Bool {
+  (quote.survives or not @must_survive)
+    and (@family is none or @family == quote.machine_type().family)
+    and (@chip is none or @chip == quote.machine_type().chip)
+    and (@most_machines is not some(most) or quote.size() <= most)
+    and (@budget is not some(budget) or quote.cost() <= budget)
+}
+
+// The quotes that pass the filters, cheapest first. Fewer machines win a tie.
+pub fn rank(quotes: [Quote], filters: Filters) -> List<Quote> {
+  claim is_permutation(result, quotes.filter(quote => filters.admits(quote)))
+  claim every at in 1..result.size { result[at - 1].cost() <= result[at].cost() }
+  claim if filters.must_survive {
+    every quote in result { survives(quote.fleet) }
+  }
+
+  var ranked = quotes.filter(quote => filters.admits(quote))
+  ranked.sort_by(quote => (quote.cost().units, quote.size()))
+  ranked
+}
+
+// The type that a price list would suggest. Of several at one price, it's the best ranked.
+pub fn cheapest_per_vcpu(ranked: [Quote]) -> Quote? {
+  ranked.min_by(quote => quote.machine_type().price_per_vcpu().units)
+}

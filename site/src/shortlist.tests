@@ -1,0 +1,46 @@
+import ./catalog { machine_types }
+import ./helpers { service }
+
+// Six copies of 1 vCPU and 7 GiB, of which a zone may hold two. Each machine keeps 0.25 and 1.
+fn quotes() -> List<Quote> {
+  quotes_for(Workload([service(0, 1, 7, 6, minimum: 4)]), machine_types)
+}
+
+fn top(filters: Filters, count: Int) -> List<Text> {
+  ranked = rank(quotes(), filters)
+  ranked[..min(count, ranked.size)].map(quote => "{quote.size()} {quote.name()} {quote.cost()}")
+}
+
+test "the cheapest fleet comes first" {
+  expect top(Filters {}, 4)
+    == ["3 Tern 4 354.00", "6 Tern 2 366.00", "3 Heron 4 396.00", "6 Heron 2 408.00"]
+}
+
+test "types in too few zones show only without the zone filter" {
+  expect top(Filters { must_survive: false }, 3)
+    == ["2 Puffin 4 262.00", "3 Dodo 4 279.00", "6 Dodo 2 291.00"]
+}
+
+test "each filter narrows the list, and a limit that's met exactly passes" {
+  expect top(Filters { family: :memory }, 1) == ["3 Pelican 4 504.00"]
+  expect top(Filters { chip: :x86 }, 1) == ["3 Heron 4 396.00"]
+  expect top(Filters { most_machines: 3 }, 2) == ["3 Tern 4 354.00", "3 Heron 4 396.00"]
+  expect top(Filters { budget: 366 }, 9) == ["3 Tern 4 354.00", "6 Tern 2 366.00"]
+  expect top(Filters { most_machines: 2 }, 9) == []
+}
+
+test "the cheapest type per vCPU needn't make a cheap fleet" {
+  lure = cheapest_per_vcpu(rank(quotes(), Filters {})) else panic("some types pass")
+  expect lure.name() == "Wren 64" and lure.cost() == 2988
+}
+
+test "capacity is used, reserved or stranded" {
+  best = rank(quotes(), Filters {})[0]
+  expect best.usage(:cpu) == Usage { used: 600, reserved: 75, stranded: 525 }
+  expect best.usage(:memory) == Usage { used: 4200, reserved: 300, stranded: 300 }
+}
+
+test "a type that can't hold one copy gets no quote" {
+  missing = machine_types.filter(it => not quotes().any(quote => quote.name() == it.name))
+  expect missing.map(it => it.name) == ["Wren 2", "Wren 4", "Swift 2"]
+}
