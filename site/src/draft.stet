@@ -1,5 +1,6 @@
 // A packing that's under way. It refuses any move that would break a rule, so the search that
 // drives it can be as clever as it likes, and needs no proof of its own.
+import ./counting { counts_after_adding, counts_after_dropping, counts_after_replacing, has_gained }
 import ./fleet { Fleet, Job, Machine, copies_in_zone, copies_placed, is_sound, zone_limit }
 import ./workload { Resource, must_stay_apart }
 
@@ -13,19 +14,18 @@ pub type Draft {
   pub readonly tallies: List<Tally>,
 }
   claim every machine in @machines { is_sound(machine, @job) }
-  claim are_right(@tallies, @machines, @job)
+  claim @tallies.size == @job.workload.services.size
+  claim every service, tally in @tallies { is_right(tally, service, @machines, @job) }
 
-spec fn are_right(tallies: [Tally], machines: [Machine], job: Job) -> Bool {
-  services = job.workload.services
-  tallies.size == services.size and every at, tally in tallies {
-    tally.waiting >= 0
-      and tally.waiting + copies_placed(machines, at) == services[at].copies
-      and tally.zone_room.size == job.zones()
-      and every zone, room in tally.zone_room {
-        room >= 0
-          and room + copies_in_zone(machines, at, zone) == zone_limit(services[at], job.zones())
-      }
-  }
+spec fn is_right(tally: Tally, service: Int, machines: [Machine], job: Job) -> Bool {
+  wanted = job.workload.services[service]
+  tally.waiting >= 0
+    and tally.waiting + copies_placed(machines, service) == wanted.copies
+    and tally.zone_room.size == job.zones()
+    and every zone, room in tally.zone_room {
+      room >= 0
+        and room + copies_in_zone(machines, service, zone) == zone_limit(wanted, job.zones())
+    }
 }
 
 pub fn Draft.new(job: Job) -> Draft {
@@ -58,7 +58,14 @@ pub fn Draft.start_machine(edit self, service: Size, zone: Size) -> Bool {
 
   if not @is_wanted(service, zone) { return false }
   if not @job.can_hold(@job.workload.services[service]) { return false }
-  @machines.push(Machine { zone, residents: [service] })
+  started = Machine { zone, residents: [service] }
+  prove every other in 0..@tallies.size {
+    has_gained(@machines, @machines + [started], other, zone, Int(other == service))
+  } by {
+    counts_after_adding(@machines, started, other)
+  }
+
+  @machines.push(started)
   @tallies[service].waiting -= 1
   @tallies[service].zone_room[zone] -= 1
   true
@@ -72,7 +79,14 @@ pub fn Draft.add_copy(edit self, service: Size) -> Bool {
   newest = @machines.size - 1
   zone = @machines[newest].zone
   if not @is_wanted(service, zone) or not fits(@job, @machines[newest], service) { return false }
+  spec before = @machines
   @machines[newest].residents.push(service)
+  prove every other in 0..@tallies.size {
+    has_gained(before, @machines, other, zone, Int(other == service))
+  } by {
+    counts_after_replacing(before, newest, @machines[newest], other)
+  }
+
   @tallies[service].waiting -= 1
   @tallies[service].zone_room[zone] -= 1
   true
@@ -82,8 +96,14 @@ pub fn Draft.add_copy(edit self, service: Size) -> Bool {
 pub fn Draft.drop_machine(edit self, at: Size) {
   claim @job == old @job
 
+  spec before = @machines
   dropped = @machines.swap_remove(at)
   for service in 0..@tallies.size {
+    invariant @tallies.size == @job.workload.services.size
+    invariant every done in 0..service { is_right(@tallies[done], done, @machines, @job) }
+    invariant every rest in service..@tallies.size { is_right(@tallies[rest], rest, before, @job) }
+
+    proof counts_after_dropping(before, at, service)
     freed = dropped.copies_of(service)
     @tallies[service].waiting += freed
     @tallies[service].zone_room[dropped.zone] += freed

@@ -36,15 +36,30 @@ pub fn Machine.copies_of(self, service: Int) -> Int {
 
 // What the machine's copies need together, in hundredths.
 pub fn Machine.load(self, services: [Service], resource: Resource) -> Int {
+  claim result == load_of(self, services, resource)
+
   @residents.sum(resident => services[resident].need(resource))
 }
 
-pub fn copies_placed(machines: [Machine], service: Int) -> Int {
+// The rules below are stated with these, which are never built, and can't overflow or panic.
+pub spec fn need_at(services: [Service], at: Int, resource: Resource) -> Int {
+  if 0 <= at < services.size { services[at].need(resource) } else { 0 }
+}
+
+pub spec fn load_of(machine: Machine, services: [Service], resource: Resource) -> Int {
+  machine.residents.sum(resident => need_at(services, resident, resource))
+}
+
+pub spec fn copies_placed(machines: [Machine], service: Int) -> Int {
   machines.sum(machine => machine.copies_of(service))
 }
 
-pub fn copies_in_zone(machines: [Machine], service: Int, zone: Int) -> Int {
+pub spec fn copies_in_zone(machines: [Machine], service: Int, zone: Int) -> Int {
   machines.sum(machine => if machine.zone == zone { machine.copies_of(service) } else { 0 })
+}
+
+pub spec fn copies_outside_zone(machines: [Machine], service: Int, zone: Int) -> Int {
+  machines.sum(machine => if machine.zone == zone { 0 } else { machine.copies_of(service) })
 }
 
 // The rules for one machine. It's in a zone that can be used, it isn't overfilled, and no two of
@@ -54,9 +69,9 @@ pub spec fn is_sound(machine: Machine, job: Job) -> Bool {
   residents = machine.residents
   machine.zone < job.zones()
     and (every resident in residents { resident < services.size })
-    and machine.load(services, :cpu) + job.workload.reserved_cpu.units
+    and load_of(machine, services, :cpu) + job.workload.reserved_cpu.units
       <= job.machine_type.vcpus * 100
-    and machine.load(services, :memory) + job.workload.reserved_memory.units
+    and load_of(machine, services, :memory) + job.workload.reserved_memory.units
       <= job.machine_type.gib * 100
     and every later in 0..residents.size {
       every earlier in 0..later {

@@ -1,9 +1,10 @@
 // What's left of a fleet when a zone is lost.
-import ./fleet { Fleet }
+import ./counting { zones_add_up }
+import ./fleet { Fleet, copies_outside_zone }
 import ./workload { Service, ZoneCount }
 
 pub fn copies_left(fleet: Fleet, service: Int, lost: Int) -> Int {
-  claim result == fleet.machines.filter(it => it.zone != lost).sum(it => it.copies_of(service))
+  claim result == copies_outside_zone(fleet.machines, service, lost)
 
   fleet.machines.sum(machine => if machine.zone == lost { 0 } else { machine.copies_of(service) })
 }
@@ -11,7 +12,7 @@ pub fn copies_left(fleet: Fleet, service: Int, lost: Int) -> Int {
 // The services that would be below their minimum without this zone.
 pub fn casualties(fleet: Fleet, lost: Int) -> List<Service> {
   claim result.is_empty() == every at, service in fleet.job.workload.services {
-    copies_left(fleet, at, lost) >= service.minimum
+    copies_outside_zone(fleet.machines, at, lost) >= service.minimum
   }
 
   var short = List<Service>()
@@ -22,13 +23,18 @@ pub fn casualties(fleet: Fleet, lost: Int) -> List<Service> {
   short
 }
 
-// This counts the copies on the fleet's machines, and doesn't take the packer's word for it.
-pub fn survives(fleet: Fleet) -> Bool {
-  claim result == every lost in 0..fleet.job.zones() {
+// Losing any one zone leaves every service its minimum.
+pub spec fn keeps_every_minimum(fleet: Fleet) -> Bool {
+  every lost in 0..fleet.job.zones() {
     every at, service in fleet.job.workload.services {
-      copies_left(fleet, at, lost) >= service.minimum
+      copies_outside_zone(fleet.machines, at, lost) >= service.minimum
     }
   }
+}
+
+// This counts the copies on the fleet's machines, and doesn't take the packer's word for it.
+pub fn survives(fleet: Fleet) -> Bool {
+  claim result == keeps_every_minimum(fleet)
 
   for lost in 0..fleet.job.zones() {
     if not casualties(fleet, lost).is_empty() { return false }
@@ -55,5 +61,13 @@ pub fn copies_to_survive(service: Service, zones: ZoneCount) -> Int? {
 // No type fails the zone filter because of how it was packed.
 pub proof fn survives_if_it_can(fleet: Fleet) {
   require every service in fleet.job.workload.services { can_survive(service, fleet.job.zones()) }
-  claim survives(fleet)
+  claim keeps_every_minimum(fleet)
+
+  prove every lost in 0..fleet.job.zones() {
+    every at, service in fleet.job.workload.services {
+      copies_outside_zone(fleet.machines, at, lost) >= service.minimum
+    }
+  } by {
+    zones_add_up(fleet.machines, at, lost)
+  }
 }

@@ -1,14 +1,15 @@
 // Prices every machine type for a workload, and narrows and ranks the results.
 import ./catalog { Chip, Family, MachineType, Usd }
-import ./fleet { Fleet, Job }
+import ./counting { loads_add_up }
+import ./fleet { Fleet, Job, load_of }
 import ./floor { Floor, floor_of }
-import ./outage { survives }
+import ./outage { keeps_every_minimum, survives }
 import ./packer { pack }
 import ./workload { Resource, Service, Workload }
 
 // A quote has no price of its own to get out of step: that's always counted from its fleet.
 pub type Quote { pub readonly fleet: Fleet, pub readonly floor: Floor, pub readonly survives: Bool }
-  claim @survives == survives(@fleet)
+  claim @survives == keeps_every_minimum(@fleet)
   claim @floor == floor_of(@fleet.job)
 
 pub fn Quote.machine_type(self) -> read MachineType { @fleet.job.machine_type }
@@ -28,10 +29,11 @@ pub fn Usage.total(self) -> Int { @used + @reserved + @stranded }
 
 pub fn Quote.usage(self, resource: Resource) -> Usage {
   spec services = @fleet.job.workload.services
-  claim result.used == @fleet.machines.sum(machine => machine.load(services, resource))
+  claim result.used == @fleet.machines.sum(machine => load_of(machine, services, resource))
   claim result.total() == @size() * @machine_type().capacity(resource)
   claim result.stranded >= 0
 
+  proof loads_add_up(@fleet, resource)
   used = @fleet.job.workload.need(resource)
   reserved = @size() * @fleet.job.workload.reserve(resource)
   Usage { used, reserved, stranded: @size() * @fleet.job.room(resource) - used }
@@ -85,7 +87,7 @@ pub fn rank(quotes: [Quote], filters: Filters) -> List<Quote> {
   claim is_permutation(result, quotes.filter(quote => filters.admits(quote)))
   claim every at in 1..result.size { result[at - 1].cost() <= result[at].cost() }
   claim if filters.must_survive {
-    every quote in result { survives(quote.fleet) }
+    every quote in result { keeps_every_minimum(quote.fleet) }
   }
 
   var ranked = quotes.filter(quote => filters.admits(quote))

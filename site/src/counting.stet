@@ -1,0 +1,111 @@
+// Lemmas about counting the copies on a list of machines. None of this is built into the page.
+import ./fleet {
+  Fleet, Machine, copies_in_zone, copies_outside_zone, copies_placed, load_of, need_at,
+}
+import ./workload { Resource, Service }
+
+// Says that the machines now hold `change` more copies of the service, all of them in `zone`.
+pub spec fn has_gained(
+  before: [Machine],
+  after: [Machine],
+  service: Int,
+  zone: Int,
+  change: Int,
+) -> Bool {
+  copies_placed(after, service) == copies_placed(before, service) + change and every other: Int {
+    copies_in_zone(after, service, other)
+      == copies_in_zone(before, service, other) + if other == zone { change } else { 0 }
+  }
+}
+
+pub proof fn counts_after_adding(machines: [Machine], added: Machine, service: Int) {
+  claim has_gained(machines, machines + [added], service, added.zone, added.copies_of(service))
+}
+
+pub proof fn counts_after_replacing(machines: [Machine], at: Int, new: Machine, service: Int) {
+  require 0 <= at < machines.size and new.zone == machines[at].zone
+
+  spec change = new.copies_of(service) - machines[at].copies_of(service)
+  claim has_gained(machines, machines.with_item_at(at, new), service, new.zone, change)
+}
+
+pub proof fn counts_after_dropping(machines: [Machine], at: Int, service: Int) {
+  require 0 <= at < machines.size
+
+  spec change = -machines[at].copies_of(service)
+  claim has_gained(machines, machines.swap_removed(at), service, machines[at].zone, change)
+}
+
+// A copy that's outside a zone is one that's placed, and isn't inside it.
+pub proof fn zones_add_up(machines: [Machine], service: Int, zone: Int) {
+  claim copies_outside_zone(machines, service, zone)
+    == copies_placed(machines, service) - copies_in_zone(machines, service, zone)
+}
+
+// What the first `count` services need, if each has the copies that are in `residents`.
+spec fn need_of_first(
+  count: Int,
+  residents: [Size],
+  services: [Service],
+  resource: Resource,
+) -> Int {
+  residents.sum(resident => if resident < count {
+    need_at(services, resident, resource)
+  } else {
+    0
+  })
+}
+
+proof fn need_of_one_more(count: Int, residents: [Size], services: [Service], resource: Resource) {
+  require 0 <= count < services.size
+  claim need_of_first(count + 1, residents, services, resource)
+    == need_of_first(count, residents, services, resource)
+      + residents.count(resident => resident == count) * need_at(services, count, resource)
+}
+
+proof fn loads_of_one_more(
+  count: Int,
+  machines: [Machine],
+  services: [Service],
+  resource: Resource,
+) {
+  require 0 <= count < services.size
+  claim machines.sum(it => need_of_first(count + 1, it.residents, services, resource))
+    == machines.sum(it => need_of_first(count, it.residents, services, resource))
+      + copies_placed(machines, count) * need_at(services, count, resource)
+
+  if machines.size > 0 {
+    loads_of_one_more(count, machines[..machines.size - 1], services, resource)
+    need_of_one_more(count, machines[machines.size - 1].residents, services, resource)
+  }
+}
+
+proof fn loads_of_first(count: Int, fleet: Fleet, resource: Resource) {
+  spec services = fleet.job.workload.services
+
+  require 0 <= count <= services.size
+
+  claim fleet.machines.sum(it => need_of_first(count, it.residents, services, resource))
+    == services[..count].sum(service => Int(service.copies) * service.need(resource))
+
+  if count > 0 {
+    loads_of_first(count - 1, fleet, resource)
+    loads_of_one_more(count - 1, fleet.machines, services, resource)
+  }
+}
+
+// Adding up machine by machine gives what adding up service by service does, and that fits.
+pub proof fn loads_add_up(fleet: Fleet, resource: Resource) {
+  spec services = fleet.job.workload.services
+  claim fleet.machines.sum(it => load_of(it, services, resource))
+    == fleet.job.workload.need(resource)
+  claim fleet.job.workload.need(resource) <= fleet.machines.size * fleet.job.room(resource)
+
+  loads_of_first(services.size, fleet, resource)
+  prove every machine in fleet.machines {
+    load_of(machine, services, resource)
+      == need_of_first(services.size, machine.residents, services, resource)
+  }
+
+  sum_bounds(fleet.machines, it => load_of(it, services, resource), 0, fleet.job.room(resource))
+}
