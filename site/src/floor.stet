@@ -1,6 +1,10 @@
 // Arithmetic that says how few machines a fleet could possibly have, and why.
-import ./fleet { Job, zone_limit }
-import ./workload { Resource, Service, must_stay_apart }
+import ./counting { loads_add_up }
+import ./fleet { Fleet, Job, zone_limit }
+import ./holding {
+  holders, rivals_need_their_own, size_needs_holders, spread_needs_holders, zones_need_holders,
+}
+import ./workload { Resource, must_stay_apart }
 
 // When two limits ask for as many machines, the earlier one gets the blame.
 pub table Limit | label: Str {
@@ -13,59 +17,141 @@ pub table Limit | label: Str {
 
 pub data Floor { machines: Int, limit: Limit }
 
+// No fleet for this job has fewer than `count` machines.
+pub spec fn takes_at_least(job: Job, count: Int) -> Bool {
+  every fleet: Fleet {
+    if identical(fleet.job, job) { count <= fleet.machines.size }
+  }
+}
+
+// No fleet for this job has fewer than `count` machines with a copy of the service.
+spec fn is_held_by_at_least(job: Job, at: Int, count: Int) -> Bool {
+  every fleet: Fleet {
+    if identical(fleet.job, job) { count <= holders(fleet.machines, at) }
+  }
+}
+
 // The machines that it takes to hold `total`, if each holds `share`.
-fn machines_for(total: Int, share: Int) -> Int { (total + share - 1) / share }
+fn machines_for(total: Int, share: Int) -> Int {
+  require share > 0 and total >= 0
+  claim every count: Int {
+    if total <= share * count { result <= count }
+  }
+
+  (total + share - 1) / share
+}
 
 fn floor_by_total(job: Job, resource: Resource) -> Int {
-  machines_for(job.workload.need(resource), job.room(resource))
+  claim takes_at_least(job, result)
+
+  count = machines_for(job.workload.need(resource), job.room(resource))
+  prove every fleet: Fleet {
+    if identical(fleet.job, job) { count <= fleet.machines.size }
+  } by {
+    loads_add_up(fleet, resource)
+  }
+
+  count
 }
 
-fn floor_by_size(job: Job, service: Service) -> Int {
-  fitting = min(job.room(:cpu) / service.need(:cpu), job.room(:memory) / service.need(:memory))
-  machines_for(service.copies, fitting)
+fn floor_by_size(job: Job, at: Size, resource: Resource) -> Int {
+  claim is_held_by_at_least(job, at, result)
+
+  service = job.workload.services[at]
+  count = machines_for(service.copies, job.room(resource) / service.need(resource))
+  prove every fleet: Fleet {
+    if identical(fleet.job, job) { count <= holders(fleet.machines, at) }
+  } by {
+    size_needs_holders(fleet, at, resource)
+  }
+
+  count
 }
 
-fn floor_by_zones(job: Job, service: Service) -> Int {
-  machines_for(service.copies, zone_limit(service, job.zones()))
+fn floor_by_zones(job: Job, at: Size) -> Int {
+  claim is_held_by_at_least(job, at, result)
+
+  service = job.workload.services[at]
+  count = machines_for(service.copies, zone_limit(service, job.zones()))
+  prove every fleet: Fleet {
+    if identical(fleet.job, job) { count <= holders(fleet.machines, at) }
+  } by {
+    zones_need_holders(fleet, at)
+  }
+
+  count
 }
 
-// The machines that have to hold a copy of this one service.
-fn floor_alone(job: Job, service: Service) -> Int {
-  if service.is_spread { return service.copies }
-  max(floor_by_size(job, service), floor_by_zones(job, service))
+fn floor_by_spread(job: Job, at: Size) -> Int {
+  claim is_held_by_at_least(job, at, result)
+
+  service = job.workload.services[at]
+  if not service.is_spread { return 0 }
+  prove every fleet: Fleet {
+    if identical(fleet.job, job) { service.copies <= holders(fleet.machines, at) }
+  } by {
+    spread_needs_holders(fleet, at)
+  }
+
+  service.copies
+}
+
+fn floor_alone(job: Job, at: Size) -> Int {
+  claim is_held_by_at_least(job, at, result)
+
+  by_size = max(floor_by_size(job, at, :cpu), floor_by_size(job, at, :memory))
+  max(by_size, max(floor_by_zones(job, at), floor_by_spread(job, at)))
 }
 
 // A service and one that it has to avoid each need machines of their own.
-fn floor_by_pair(job: Job, a: Service, b: Service) -> Int {
-  if not must_stay_apart(a, b) { return 0 }
-  if a.id == b.id { a.copies } else { floor_alone(job, a) + floor_alone(job, b) }
-}
+fn floor_by_rivals(job: Job, at: Size) -> Int {
+  claim takes_at_least(job, result)
 
-fn highest(services: [Service], floor: fn(Service) -> Int) -> Int {
-  var most = 0
-  for service in services { most = max(most, floor(service)) }
+  services = job.workload.services
+  var most = floor_by_spread(job, at)
+  for other in 0..services.size {
+    invariant takes_at_least(job, most)
+
+    if other == at or not must_stay_apart(services[at], services[other]) { continue }
+    count = floor_alone(job, at) + floor_alone(job, other)
+    prove every fleet: Fleet {
+      if identical(fleet.job, job) { count <= fleet.machines.size }
+    } by {
+      rivals_need_their_own(fleet, at, other)
+    }
+
+    most = max(most, count)
+  }
+
   most
 }
 
-fn floor_by(job: Job, limit: Limit) -> Int {
-  services = job.workload.services
+fn floor_by(job: Job, at: Size, limit: Limit) -> Int {
+  claim takes_at_least(job, result)
+
   match limit {
     :memory => floor_by_total(job, :memory)
     :cpu => floor_by_total(job, :cpu)
-    :size => highest(services, service => floor_by_size(job, service))
-    :zones => highest(services, service => floor_by_zones(job, service))
-    :apart => highest(services, a => highest(services, b => floor_by_pair(job, a, b)))
+    :size => max(floor_by_size(job, at, :cpu), floor_by_size(job, at, :memory))
+    :zones => floor_by_zones(job, at)
+    :apart => floor_by_rivals(job, at)
   }
 }
 
 pub fn floor_of(job: Job) -> Floor {
   require job.is_possible()
+  claim takes_at_least(job, result.machines)
 
   var tightest = Floor { machines: 0, limit: :memory }
-  if job.workload.services.is_empty() { return tightest }
   for limit in Limit.all {
-    machines = floor_by(job, limit)
-    if machines > tightest.machines { tightest = Floor { machines, limit } }
+    invariant takes_at_least(job, tightest.machines)
+
+    for at in 0..job.workload.services.size {
+      invariant takes_at_least(job, tightest.machines)
+
+      machines = floor_by(job, at, limit)
+      if machines > tightest.machines { tightest = Floor { machines, limit } }
+    }
   }
 
   tightest

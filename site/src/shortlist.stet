@@ -2,7 +2,7 @@
 import ./catalog { Chip, Family, MachineType, Usd }
 import ./counting { loads_add_up }
 import ./fleet { Fleet, Job, load_of }
-import ./floor { Floor, floor_of }
+import ./floor { Floor, floor_of, takes_at_least }
 import ./outage { keeps_every_minimum, survives }
 import ./packer { pack }
 import ./workload { Resource, Service, Workload }
@@ -10,7 +10,7 @@ import ./workload { Resource, Service, Workload }
 // A quote has no price of its own to get out of step: that's always counted from its fleet.
 pub type Quote { pub readonly fleet: Fleet, pub readonly floor: Floor, pub readonly survives: Bool }
   claim @survives == keeps_every_minimum(@fleet)
-  claim @floor == floor_of(@fleet.job)
+  claim takes_at_least(@fleet.job, @floor.machines)
 
 pub fn Quote.machine_type(self) -> read MachineType { @fleet.job.machine_type }
 pub fn Quote.name(self) -> Str { @fleet.job.machine_type.name }

@@ -1,0 +1,106 @@
+// Lemmas about how many machines have to hold a copy of a service, for the proof of the floor.
+import ./fleet {
+  Fleet, Job, Machine, copies_in_zone, copies_placed, is_sound, load_of, need_at, zone_limit,
+}
+import ./workload { Resource, Service, must_stay_apart }
+
+pub spec fn holders(machines: [Machine], service: Int) -> Int {
+  machines.count(machine => machine.copies_of(service) > 0)
+}
+
+proof fn holders_hold_all(machines: [Machine], service: Int, most: Int) {
+  require every machine in machines { machine.copies_of(service) <= most }
+  claim copies_placed(machines, service) <= most * holders(machines, service)
+}
+
+proof fn copies_are_part_of_load(
+  residents: [Size],
+  services: [Service],
+  at: Int,
+  resource: Resource,
+) {
+  claim residents.count(resident => resident == at) * need_at(services, at, resource)
+    <= residents.sum(resident => need_at(services, resident, resource))
+}
+
+pub proof fn size_needs_holders(fleet: Fleet, at: Int, resource: Resource) {
+  spec services = fleet.job.workload.services
+
+  require 0 <= at < services.size
+
+  spec fitting = fleet.job.room(resource) / services[at].need(resource)
+  claim services[at].copies <= fitting * holders(fleet.machines, at)
+
+  prove every machine in fleet.machines { machine.copies_of(at) <= fitting } by {
+    copies_are_part_of_load(machine.residents, services, at, resource)
+    prove load_of(machine, services, resource) <= fleet.job.room(resource)
+  }
+
+  holders_hold_all(fleet.machines, at, fitting)
+}
+
+proof fn copies_are_part_of_zone(machines: [Machine], service: Int) {
+  claim every machine in machines {
+    machine.copies_of(service) <= copies_in_zone(machines, service, machine.zone)
+  }
+}
+
+pub proof fn zones_need_holders(fleet: Fleet, at: Int) {
+  spec services = fleet.job.workload.services
+
+  require 0 <= at < services.size
+
+  spec limit = zone_limit(services[at], fleet.job.zones())
+  claim services[at].copies <= limit * holders(fleet.machines, at)
+
+  copies_are_part_of_zone(fleet.machines, at)
+  holders_hold_all(fleet.machines, at, limit)
+}
+
+proof fn appears_once(residents: [Size], at: Int) {
+  require every later in 0..residents.size {
+    every earlier in 0..later { residents[earlier] != at or residents[later] != at }
+  }
+
+  claim residents.count(resident => resident == at) <= 1
+}
+
+pub proof fn spread_needs_holders(fleet: Fleet, at: Int) {
+  spec services = fleet.job.workload.services
+
+  require 0 <= at < services.size and services[at].is_spread
+
+  claim services[at].copies <= holders(fleet.machines, at)
+
+  prove every machine in fleet.machines { machine.copies_of(at) <= 1 } by {
+    appears_once(machine.residents, at)
+  }
+
+  holders_hold_all(fleet.machines, at, 1)
+}
+
+proof fn rivals_never_meet(machine: Machine, job: Job, a: Int, b: Int) {
+  spec services = job.workload.services
+
+  require is_sound(machine, job) and 0 <= a < services.size and 0 <= b < services.size
+  require a != b and must_stay_apart(services[a], services[b])
+
+  claim machine.copies_of(a) == 0 or machine.copies_of(b) == 0
+}
+
+pub proof fn rivals_need_their_own(fleet: Fleet, a: Int, b: Int) {
+  spec services = fleet.job.workload.services
+
+  require 0 <= a < services.size and 0 <= b < services.size
+  require a != b and must_stay_apart(services[a], services[b])
+
+  claim holders(fleet.machines, a) + holders(fleet.machines, b) <= fleet.machines.size
+
+  prove every machine in fleet.machines {
+    machine.copies_of(a) == 0 or machine.copies_of(b) == 0
+  } by {
+    rivals_never_meet(machine, fleet.job, a, b)
+  }
+
+  counts_overlap(fleet.machines, it => it.copies_of(a) > 0, it => it.copies_of(b) > 0)
+}
