@@ -18,28 +18,11 @@ pub spec fn has_gained(
   }
 }
 
-pub proof fn counts_after_adding(machines: [Machine], added: Machine, service: Int) {
-  claim has_gained(machines, machines + [added], service, added.zone, added.copies_of(service))
-}
-
-pub proof fn counts_after_replacing(machines: [Machine], at: Int, new: Machine, service: Int) {
-  require 0 <= at < machines.size and new.zone == machines[at].zone
-
-  spec change = new.copies_of(service) - machines[at].copies_of(service)
-  claim has_gained(machines, machines.with_item_at(at, new), service, new.zone, change)
-}
-
 pub proof fn counts_after_dropping(machines: [Machine], at: Int, service: Int) {
   require 0 <= at < machines.size
 
   spec change = -machines[at].copies_of(service)
   claim has_gained(machines, machines.swap_removed(at), service, machines[at].zone, change)
-}
-
-// A copy that's outside a zone is one that's placed, and isn't inside it.
-pub proof fn zones_add_up(machines: [Machine], service: Int, zone: Int) {
-  claim copies_outside_zone(machines, service, zone)
-    == copies_placed(machines, service) - copies_in_zone(machines, service, zone)
 }
 
 // What the first `count` services need, if each has the copies that are in `residents`.
@@ -106,6 +89,4 @@ pub proof fn loads_add_up(fleet: Fleet, resource: Resource) {
     load_of(machine, services, resource)
       == need_of_first(services.size, machine.residents, services, resource)
   }
-
-  sum_bounds(fleet.machines, it => load_of(it, services, resource), 0, fleet.job.room(resource))
 }

@@ -1,6 +1,6 @@
 // A packing that's under way. It refuses any move that would break a rule, so the search that
 // drives it can be as clever as it likes, and needs no proof of its own.
-import ./counting { counts_after_adding, counts_after_dropping, counts_after_replacing, has_gained }
+import ./counting { counts_after_dropping, has_gained }
 import ./fleet { Fleet, Job, Machine, copies_in_zone, copies_placed, is_sound, zone_limit }
 import ./workload { Resource, must_stay_apart }
 
@@ -58,14 +58,7 @@ pub fn Draft.start_machine(edit self, service: Size, zone: Size) -> Bool {
 
   if not @is_wanted(service, zone) { return false }
   if not @job.can_hold(@job.workload.services[service]) { return false }
-  started = Machine { zone, residents: [service] }
-  prove every other in 0..@tallies.size {
-    has_gained(@machines, @machines + [started], other, zone, Int(other == service))
-  } by {
-    counts_after_adding(@machines, started, other)
-  }
-
-  @machines.push(started)
+  @machines.push(Machine { zone, residents: [service] })
   @tallies[service].waiting -= 1
   @tallies[service].zone_room[zone] -= 1
   true
@@ -83,8 +76,6 @@ pub fn Draft.add_copy(edit self, service: Size) -> Bool {
   @machines[newest].residents.push(service)
   prove every other in 0..@tallies.size {
     has_gained(before, @machines, other, zone, Int(other == service))
-  } by {
-    counts_after_replacing(before, newest, @machines[newest], other)
   }
 
   @tallies[service].waiting -= 1

@@ -110,8 +110,6 @@ fn floor_by_rivals(job: Job, at: Size) -> Int {
   services = job.workload.services
   var most = floor_by_spread(job, at)
   for other in 0..services.size {
-    invariant takes_at_least(job, most)
-
     if other == at or not must_stay_apart(services[at], services[other]) { continue }
     count = floor_alone(job, at) + floor_alone(job, other)
     prove every fleet: Fleet {
@@ -144,11 +142,7 @@ pub fn floor_of(job: Job) -> Floor {
 
   var tightest = Floor { machines: 0, limit: :memory }
   for limit in Limit.all {
-    invariant takes_at_least(job, tightest.machines)
-
     for at in 0..job.workload.services.size {
-      invariant takes_at_least(job, tightest.machines)
-
       machines = floor_by(job, at, limit)
       if machines > tightest.machines { tightest = Floor { machines, limit } }
     }

@@ -75,17 +75,6 @@ pub proof fn spread_needs_holders(fleet: Fleet, at: Int) {
   prove every machine in fleet.machines { machine.copies_of(at) <= 1 } by {
     appears_once(machine.residents, at)
   }
-
-  holders_hold_all(fleet.machines, at, 1)
-}
-
-proof fn rivals_never_meet(machine: Machine, job: Job, a: Int, b: Int) {
-  spec services = job.workload.services
-
-  require is_sound(machine, job) and 0 <= a < services.size and 0 <= b < services.size
-  require a != b and must_stay_apart(services[a], services[b])
-
-  claim machine.copies_of(a) == 0 or machine.copies_of(b) == 0
 }
 
 pub proof fn rivals_need_their_own(fleet: Fleet, a: Int, b: Int) {
@@ -96,11 +85,5 @@ pub proof fn rivals_need_their_own(fleet: Fleet, a: Int, b: Int) {
 
   claim holders(fleet.machines, a) + holders(fleet.machines, b) <= fleet.machines.size
 
-  prove every machine in fleet.machines {
-    machine.copies_of(a) == 0 or machine.copies_of(b) == 0
-  } by {
-    rivals_never_meet(machine, fleet.job, a, b)
-  }
-
-  counts_overlap(fleet.machines, it => it.copies_of(a) > 0, it => it.copies_of(b) > 0)
+  prove every machine in fleet.machines { machine.copies_of(a) == 0 or machine.copies_of(b) == 0 }
 }

@@ -1,5 +1,4 @@
 // What's left of a fleet when a zone is lost.
-import ./counting { zones_add_up }
 import ./fleet { Fleet, copies_outside_zone }
 import ./workload { Service, ZoneCount }
 
@@ -62,12 +61,4 @@ pub fn copies_to_survive(service: Service, zones: ZoneCount) -> Int? {
 pub proof fn survives_if_it_can(fleet: Fleet) {
   require every service in fleet.job.workload.services { can_survive(service, fleet.job.zones()) }
   claim keeps_every_minimum(fleet)
-
-  prove every lost in 0..fleet.job.zones() {
-    every at, service in fleet.job.workload.services {
-      copies_outside_zone(fleet.machines, at, lost) >= service.minimum
-    }
-  } by {
-    zones_add_up(fleet.machines, at, lost)
-  }
 }
