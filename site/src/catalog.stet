@@ -42,10 +42,10 @@ table Series | title: Str | family: Family | chip: Chip | gib_per_vcpu: Int | zo
     | vcpu_price: Usd {
   wren      | "Wren"      | :compute | :arm | 1  | 3 | 15.50
   swift     | "Swift"     | :compute | :x86 | 2  | 4 | 23.00
-  dodo      | "Dodo"      | :general | :x86 | 4  | 1 | 22.25
+  dodo      | "Dodo"      | :general | :x86 | 4  | 1 | 22.50
   tern      | "Tern"      | :general | :arm | 4  | 3 | 28.50
   heron     | "Heron"     | :general | :x86 | 4  | 4 | 32.00
-  puffin    | "Puffin"    | :memory  | :arm | 6  | 2 | 31.75
+  puffin    | "Puffin"    | :memory  | :arm | 6  | 2 | 31.50
   pelican   | "Pelican"   | :memory  | :x86 | 8  | 4 | 41.00
   albatross | "Albatross" | :memory  | :x86 | 16 | 3 | 63.50
 }

@@ -16,9 +16,9 @@ pub fn Example.workload(self) -> Workload {
 }
 
 const messaging_services: List<Service> = [
-  Service { id: 0, name: "Gateway", cpu: 1, memory: 5, copies: 9, minimum: 6 },
+  Service { id: 0, name: "Gateway", cpu: 1, memory: 6, copies: 12, minimum: 8 },
   Service { id: 1, name: "Chat API", cpu: 1.5, memory: 3, copies: 6, minimum: 4 },
-  Service { id: 2, name: "Presence", cpu: 0.5, memory: 12, copies: 6, minimum: 3 },
+  Service { id: 2, name: "Presence", cpu: 0.5, memory: 12, copies: 9, minimum: 6 },
   Service { id: 3, name: "History", cpu: 2, memory: 14, copies: 3, minimum: 2, is_spread: true },
   Service {
     id: 4,

@@ -18,7 +18,7 @@ test "the cheapest fleet comes first" {
 
 test "types in too few zones show only without the zone filter" {
   expect top(Filters { must_survive: false }, 3)
-    == ["2 Puffin 4 262.00", "3 Dodo 4 279.00", "6 Dodo 2 291.00"]
+    == ["2 Puffin 4 260.00", "3 Dodo 4 282.00", "6 Dodo 2 294.00"]
 }
 
 test "each filter narrows the list, and a limit that's met exactly passes" {

@@ -1,0 +1,21 @@
+small { display: block; color: var(--muted-foreground); font-size: 0.75rem; font-weight: 400 }
+
+.type { display: flex; align-items: center; gap: 0.7rem }
+
+.rank {
+  flex: none;
+  width: 1.6rem;
+  border-radius: 50%;
+  color: var(--muted-foreground);
+  font-size: 0.75rem;
+  line-height: 1.6rem;
+  text-align: center;
+}
+
+.rank.first { background: var(--primary); color: var(--primary-foreground); font-weight: 700 }
+
+.stranded { display: inline-grid; grid-template-columns: 3rem 2.2rem; align-items: center; gap: 0.3rem }
+.gauge { display: flex; justify-content: end; height: 0.6rem; border-radius: 2px; background: var(--track); overflow: hidden }
+.gauge span { background: var(--hatch) }
+
+.survival { display: inline-flex; align-items: center; gap: 0.3rem; white-space: nowrap }

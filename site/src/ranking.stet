@@ -1,0 +1,107 @@
+// The catalog as a table, in order of what each type's fleet costs.
+import fields
+import icons { Icon }
+import extra/data_table { column }
+import ./catalog { Usd }
+import ./figures { dollars, dollars_and_cents, percent, shape }
+import ./plan
+import ./shortlist { Quote }
+
+data Row {
+  rank: Int,
+  name: Text,
+  shape: Text,
+  cost: Usd,
+  extra_percent: Int,
+  machines: Int,
+  limit: Text,
+  stranded_cpu: Int,
+  stranded_memory: Int,
+  vcpu_price: Usd,
+  survives: Bool,
+}
+
+Row is fields.Fields
+
+fn rows_for(ranked: [Quote]) -> List<Row> {
+  List.filled_by(ranked.size, at => {
+    (quote, least) = (ranked[at], ranked[0].cost().units)
+    (cpu, memory) = (quote.usage(:cpu), quote.usage(:memory))
+    Row {
+      rank: at + 1,
+      name: quote.name(),
+      shape: shape(quote.machine_type()),
+      cost: quote.cost(),
+      extra_percent: percent(quote.cost().units - least, least),
+      machines: quote.size(),
+      limit: quote.floor.limit.label,
+      stranded_cpu: percent(cpu.stranded, cpu.total()),
+      stranded_memory: percent(memory.stranded, memory.total()),
+      vcpu_price: quote.machine_type().price_per_vcpu(),
+      survives: quote.survives,
+    }
+  })
+}
+
+pub view Ranking() {
+  live columns = [
+    column("name", "Machine type"),
+    column("cost", "Fleet per month"),
+    column("machines", "Machines"),
+    column("vcpu_price", "Per vCPU"),
+    column("limit", "Tightest limit"),
+    column("stranded_cpu", "Stranded vCPU"),
+    column("stranded_memory", "Stranded GiB"),
+    column("survives", "Zone loss"),
+  ]
+  live table = data_table.table(
+    rows_for(plan.ranked),
+    row => row.name,
+    @columns,
+    default_sort: "cost",
+    is_paged: false,
+  )
+
+  <data_table.Table table={@table} label="Machine types" class="ranking in-pane">
+    view cell(row, field) { <Cell row={row} field={field}/> }
+  </data_table.Table>
+}
+
+view Cell(row: Row, field: Str) {
+  match field {
+    "name" => <span class="type">
+      <span class="rank" class.first={row.rank == 1}>"{row.rank}"</span>
+      <span>
+        <strong class="name">{row.name}</strong>
+        <small>{row.shape}</small>
+      </span>
+    </span>
+    "cost" => <span>
+      <strong class="cost">{dollars(row.cost)}</strong>
+      <small class="extra">
+        if row.rank == 1 { "cheapest" } else { "+{row.extra_percent.with_commas()}%" }
+      </small>
+    </span>
+    "machines" => <span class="machines">"{row.machines.with_commas()}"</span>
+    "vcpu_price" => <span class="vcpu-price">{dollars_and_cents(row.vcpu_price)}</span>
+    "limit" => <span class="limit">{row.limit}</span>
+    "stranded_cpu" => <Stranded percent={row.stranded_cpu}/>
+    "stranded_memory" => <Stranded percent={row.stranded_memory}/>
+    else => <Survival survives={row.survives}/>
+  }
+}
+
+view Stranded(percent: Int) {
+  <span class="stranded">
+    <span class="gauge"><span style.width="{percent}%"></span></span>
+    "{percent}%"
+  </span>
+}
+
+pub view Survival(survives: Bool) {
+  if survives {
+    <span class="survival success"><Icon name={icons.shield_check}/>"Survives"</span>
+  } else {
+    <span class="survival danger"><Icon name={icons.shield_x}/>"Fails"</span>
+  }
+}
