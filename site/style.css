@@ -8,6 +8,10 @@
   --canvas: light-dark(#f3f5f4, #0d1213);
   --panel: light-dark(#fff, #161d1e);
   --track: light-dark(#e6eae9, #2a3435);
+  --edge: light-dark(#c3cccb, #465455);
+  --system: light-dark(#9aa5a5, #687677);
+  --alarm: light-dark(#b3261e, #ff9d94);
+  --alarm-ground: light-dark(#fdecea, #3a1d1b);
   /* Stranded capacity is hatched in this one color wherever it shows, and nothing else is. */
   --hatch-line: light-dark(#e0891d, #c9852c);
   --hatch-ground: light-dark(#fdf0da, #33281a);
@@ -16,3 +20,48 @@
 
 body { background: var(--canvas); font-variant-numeric: tabular-nums }
 h2 { font-size: 1.05rem }
+
+/* A service's id picks its color. */
+.swatch { flex: none; width: 0.75rem; height: 0.75rem; border-radius: 3px; background: var(--service) }
+.service-0 { --service: #2f7de1 }
+.service-1 { --service: #17a589 }
+.service-2 { --service: #8e5bd9 }
+.service-3 { --service: #e0527c }
+.service-4 { --service: light-dark(#1f4e9c, #5566c9) }
+.service-5 { --service: #7cb518 }
+.service-6 { --service: #38bdea }
+.service-7 { --service: #b3541e }
+.service-8 { --service: #0b6b4f }
+.service-9 { --service: #e58fd6 }
+.service-10 { --service: #c9b400 }
+.service-11 { --service: light-dark(#6b2d8f, #8a4bb0) }
+.service-12 { --service: #f07857 }
+.service-13 { --service: #8fa8f5 }
+.service-14 { --service: #9c1f45 }
+.service-15 { --service: #6fd3b0 }
+.service-16 { --service: #5f7318 }
+.service-17 { --service: #c13bc9 }
+.service-18 { --service: #3d7f94 }
+.service-19 { --service: #bd9270 }
+
+/* Pointing at a service grays out the copies of all the others. */
+body:has(.traces.service-0:hover) .copy:not(.service-0),
+body:has(.traces.service-1:hover) .copy:not(.service-1),
+body:has(.traces.service-2:hover) .copy:not(.service-2),
+body:has(.traces.service-3:hover) .copy:not(.service-3),
+body:has(.traces.service-4:hover) .copy:not(.service-4),
+body:has(.traces.service-5:hover) .copy:not(.service-5),
+body:has(.traces.service-6:hover) .copy:not(.service-6),
+body:has(.traces.service-7:hover) .copy:not(.service-7),
+body:has(.traces.service-8:hover) .copy:not(.service-8),
+body:has(.traces.service-9:hover) .copy:not(.service-9),
+body:has(.traces.service-10:hover) .copy:not(.service-10),
+body:has(.traces.service-11:hover) .copy:not(.service-11),
+body:has(.traces.service-12:hover) .copy:not(.service-12),
+body:has(.traces.service-13:hover) .copy:not(.service-13),
+body:has(.traces.service-14:hover) .copy:not(.service-14),
+body:has(.traces.service-15:hover) .copy:not(.service-15),
+body:has(.traces.service-16:hover) .copy:not(.service-16),
+body:has(.traces.service-17:hover) .copy:not(.service-17),
+body:has(.traces.service-18:hover) .copy:not(.service-18),
+body:has(.traces.service-19:hover) .copy:not(.service-19) { --service: var(--track) }

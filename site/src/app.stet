@@ -1,4 +1,6 @@
 import icons { Icon }
+import widgets/tooltips
+import ./inspector { Inspector }
 import ./ranking { Ranking }
 
 view Page() {
@@ -16,5 +18,7 @@ view Page() {
         <Ranking/>
       </section>
     </main>
+    <Inspector/>
+    <tooltips.Tooltips/>
   </div>
 }

@@ -31,6 +31,11 @@ pub fn shape(machine_type: MachineType) -> Text {
   "{machine_type.vcpus} vCPU · {machine_type.gib.with_commas()} GiB · {machine_type.chip.label}"
 }
 
+const zone_letters: List<Text> = ["A", "B", "C", "D"]
+
+pub fn zone_letter(zone: Int) -> Text { zone_letters[zone] }
+pub fn zone_name(zone: Int) -> Text { "Zone {zone_letter(zone)}" }
+
 pub fn in_words(names: [Text]) -> Text {
   last = names.last() else return ""
   if names.size == 1 { last } else { "{names[..names.size - 1].join(", ")} and {last}" }

@@ -2,7 +2,7 @@
 import storage
 import ./catalog { machine_types }
 import ./examples { Example }
-import ./shortlist { Filters, quotes_for, rank }
+import ./shortlist { Filters, Quote, quotes_for, rank }
 
 live saved = storage.slot("workload", Example.messaging.workload())
 
@@ -17,3 +17,5 @@ pub live quotes = if @workload.services.is_empty() {
 }
 
 pub live ranked = rank(@quotes, @filters)
+
+pub fn quote_named(name: Str) -> Quote? { @quotes.first_where(quote => quote.name() == name) }

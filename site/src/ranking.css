@@ -18,4 +18,4 @@ small { display: block; color: var(--muted-foreground); font-size: 0.75rem; font
 .gauge { display: flex; justify-content: end; height: 0.6rem; border-radius: 2px; background: var(--track); overflow: hidden }
 .gauge span { background: var(--hatch) }
 
-.survival { display: inline-flex; align-items: center; gap: 0.3rem; white-space: nowrap }
+.name { color: inherit; font-weight: 600; text-decoration: none }

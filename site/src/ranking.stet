@@ -1,10 +1,11 @@
 // The catalog as a table, in order of what each type's fleet costs.
 import fields
-import icons { Icon }
 import extra/data_table { column }
 import ./catalog { Usd }
 import ./figures { dollars, dollars_and_cents, percent, shape }
+import ./inspector { inspect }
 import ./plan
+import ./report { Survival }
 import ./shortlist { Quote }
 
 data Row {
@@ -72,7 +73,7 @@ view Cell(row: Row, field: Str) {
     "name" => <span class="type">
       <span class="rank" class.first={row.rank == 1}>"{row.rank}"</span>
       <span>
-        <strong class="name">{row.name}</strong>
+        <button class="link row-link name" on.click={inspect(row.name)}>{row.name}</button>
         <small>{row.shape}</small>
       </span>
     </span>
@@ -96,12 +97,4 @@ view Stranded(percent: Int) {
     <span class="gauge"><span style.width="{percent}%"></span></span>
     "{percent}%"
   </span>
-}
-
-pub view Survival(survives: Bool) {
-  if survives {
-    <span class="survival success"><Icon name={icons.shield_check}/>"Survives"</span>
-  } else {
-    <span class="survival danger"><Icon name={icons.shield_x}/>"Fails"</span>
-  }
 }

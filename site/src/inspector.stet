@@ -1,0 +1,61 @@
+// A sheet that shows the whole packing behind one price.
+import icons { Icon }
+import widgets/dialog
+import ./figures { shape }
+import ./packing { Packing, PackingKey }
+import ./plan
+import ./report { Bill, OutagePicker, Reason, Survival, Survivors, Waste }
+import ./shortlist { Quote }
+
+var inspected: Text? = none
+
+pub fn inspect(name: Str) { @inspected = name }
+
+pub view Inspector() {
+  live quote = if @inspected is some(name) { plan.quote_named(name) } else { none }
+
+  // Another tab can take the packing away, and the sheet shouldn't spring open if it comes back.
+  task forget {
+    run while @inspected is not none and @quote is none
+
+    @inspected = none
+  }
+
+  if @quote is some(quote) { <Sheet quote={quote}/> }
+}
+
+view Sheet(quote: Quote) {
+  var lost: Int? = none
+
+  <dialog.Sheet
+    side={:right}
+    class="inspector"
+    aria-label="{quote.name()} packing"
+    on.close={@inspected = none}
+  >
+    <div class="inside">
+      <header>
+        <hgroup>
+          <h2>{quote.name()}</h2>
+          <p>
+            "{shape(quote.machine_type())} · sold in {quote.machine_type().zones.with_noun("zone", "zones")}"
+          </p>
+        </hgroup>
+        <button class="ghost icon" aria-label="Close" on.click={@inspected = none}>
+          <Icon name={icons.x}/>
+        </button>
+      </header>
+      <div class="figures">
+        <div><Bill quote={quote}/><Reason quote={quote}/></div>
+        <Waste quote={quote}/>
+      </div>
+      <div class="drill">
+        <OutagePicker zones={quote.fleet.job.workload.zones} lost={@lost} on.pick={@lost = value}/>
+        <span>"Losing a zone: "<Survival survives={quote.survives}/></span>
+      </div>
+      <Survivors fleet={quote.fleet} lost={@lost}/>
+      <Packing fleet={quote.fleet} lost={@lost} is_labeled={true}/>
+      <PackingKey/>
+    </div>
+  </dialog.Sheet>
+}

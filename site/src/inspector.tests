@@ -1,0 +1,58 @@
+import test_tabs { css, open_tab, role }
+import ./pages { open_with, small_workload }
+
+with test_tabs
+
+test "a row opens the packing that its price comes from" {
+  tab = open_with(small_workload())
+  tab.click(css(".ranking .name", text: "Tern 4"))
+  expect tab.texts(css(".inspector .total")) == ["$354"]
+  expect tab.texts(css(".inspector .sum")) == ["a month for 3 machines at $118"]
+  expect tab.texts(css(".inspector .reason"))
+    == ["Memory runs out first, and takes at least 3 machines. No smaller fleet survives."]
+  expect tab.texts(css(".inspector .waste dd")) == ["31% · 3.75 of 12 vCPU", "6% · 3 of 48 GiB"]
+  expect tab.texts(css(".inspector .zone .holds")) == List.filled(3, "Web × 2, Cache")
+  expect tab.texts(css(".inspector .strands")) == List.filled(3, "Strands 1.25 vCPU and 1 GiB")
+  tab.press("escape")
+  expect tab.count(css(".inspector")) == 0
+}
+
+test "the bars are drawn to scale" {
+  tab = open_with(small_workload())
+  tab.click(css(".ranking .name", text: "Tern 4"))
+  (resource, part, percent) = each(
+    ("cpu", ".system", "6.25%"),
+    ("cpu", ".service-0:nth-child(2)", "25%"),
+    ("cpu", ".service-1", "12.5%"),
+    ("memory", ".system", "6.25%"),
+    ("memory", ".service-1", "37.5%"),
+  )
+  style = tab.attribute(css(".inspector [aria-label='Zone B'] .bar.{resource} {part}"), "style")
+  expect style == "width: {percent};"
+}
+
+test "losing a zone shows what's left of each service" {
+  tab = open_with(small_workload())
+  tab.click(css(".ranking .name", text: "Tern 4"))
+  expect tab.texts(css(".inspector .left")) == ["6 up, needs 4", "3 up, needs 2"]
+  tab.click("Lose Zone B")
+  expect tab.texts(css(".inspector .left")) == ["4 up, needs 4", "2 up, needs 2"]
+  expect tab.texts(css(".inspector .lost .zone-name")) == ["Zone B is lost"]
+  expect tab.count(css(".short")) == 0
+}
+
+test "the sample's drawings have every copy once in each bar, and as many machines as are billed" {
+  tab = open_tab("/")
+  (name, price) = each(("Pelican 8", 332), ("Tern 8", 232))
+  tab.click(css(".ranking .name", text: name))
+  machines = tab.count(css(".inspector .server"))
+  expect tab.texts(css(".inspector .total")) == ["${(machines * price).with_commas()}"]
+  for id, copies in [12, 6, 9, 3, 3, 4, 6, 3] {
+    expect tab.count(css(".inspector .cpu .service-{id}")) == copies
+    expect tab.count(css(".inspector .memory .service-{id}")) == copies
+  }
+
+  // History keeps apart from itself, from Queue and from Thumbnails.
+  expect tab.count(css(".inspector .cpu:has(.service-3)")) == 3
+  expect tab.count(css(".inspector .cpu:has(.service-3):has(.service-4, .service-7)")) == 0
+}

@@ -1,0 +1,54 @@
+.packing { display: grid; grid-auto-flow: column; grid-auto-columns: minmax(0, 1fr); gap: 0.4rem }
+
+.zone {
+  display: flex;
+  flex-direction: column;
+  gap: 0.3rem;
+  padding: 0.35rem;
+  border-radius: 8px;
+  background: var(--canvas);
+}
+
+.zone-name { color: var(--muted-foreground); font-size: 0.75rem; font-weight: 600 }
+.zone.lost { background: var(--alarm-ground) }
+.lost .zone-name { color: var(--alarm) }
+.lost .server { opacity: 0.4; filter: grayscale(1) }
+.vacant { margin: auto; padding: 0.4rem 0; color: var(--muted-foreground); font-size: 0.75rem }
+
+.server {
+  position: relative;
+  display: grid;
+  gap: 2px;
+  padding: 3px;
+  border: 1px solid var(--edge);
+  border-radius: 5px;
+  background: var(--panel);
+  transition: opacity 0.2s;
+}
+
+.server.stacked { margin-bottom: 3px; box-shadow: 0 2px 0 var(--panel), 0 3px 0 var(--edge) }
+.count { grid-column: 1 / -1; font-size: 0.75rem; font-weight: 600; line-height: 1.2 }
+
+/* Whatever the system and the copies leave uncovered shows as stranded. */
+.bar { display: flex; height: 0.7rem; border-radius: 2px; background: var(--hatch); overflow: hidden }
+.bar span { flex: none; box-shadow: inset -0.75px 0 var(--panel) }
+.system { background: var(--system) }
+.copy { background: var(--service); transition: background 0.15s }
+
+.labeled { gap: 0.6rem }
+.labeled .zone { gap: 0.5rem; padding: 0.5rem }
+.labeled .server { grid-template-columns: auto minmax(0, 1fr); align-items: center; gap: 3px 0.4rem; padding: 0.5rem }
+.labeled .bar { height: 1rem }
+.unit { color: var(--muted-foreground); font-size: 0.7rem; line-height: 1 }
+.holds, .strands { grid-column: 1 / -1; font-size: 0.8rem; line-height: 1.35; overflow-wrap: anywhere }
+.labeled .holds { margin-top: 0.2rem }
+.strands { color: var(--muted-foreground) }
+
+.key { display: flex; flex-wrap: wrap; gap: 0.2rem 1rem; margin: 0; color: var(--muted-foreground); font-size: 0.8rem }
+.key i { display: inline-block; width: 1.1rem; height: 0.7rem; margin-right: 0.35rem; border-radius: 2px }
+.any-copy { background: linear-gradient(90deg, #2f7de1 50%, #17a589 50%) }
+.unused { background: var(--hatch) }
+
+@media (max-width: 640px) {
+  .packing.labeled { grid-auto-flow: row }
+}

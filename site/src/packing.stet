@@ -1,0 +1,77 @@
+// Draws a fleet: a column for each zone, and in it a pair of bars for each machine.
+import ./figures { amount, quantity, zone_name }
+import ./fleet { Fleet, Job, Machine }
+import ./racks { Rack, contents, racks_in }
+import ./workload { Resource }
+
+// With `is_labeled`, each machine also says in words what it holds and strands.
+pub view Packing(fleet: Fleet, lost: Int? = none, is_labeled: Bool = false) {
+  <div class="packing" class.labeled={is_labeled}>
+    for zone in 0..fleet.job.workload.zones {
+      <div class="zone" class.lost={lost == zone} role="group" aria-label={zone_name(zone)}>
+        <div class="zone-name">
+          {zone_name(zone)} if lost == zone { " is lost" }
+        </div>
+        racks = racks_in(fleet, zone)
+        for at, rack in racks key at {
+          <Server job={fleet.job} rack={rack} is_labeled={is_labeled}/>
+        }
+        if racks.is_empty() {
+          <div class="vacant">
+            if zone < fleet.job.zones() { "Not needed" } else { "Not sold here" }
+          </div>
+        }
+      </div>
+    }
+  </div>
+}
+
+fn stranded_on(job: Job, machine: Machine, resource: Resource) -> Int {
+  job.room(resource) - machine.load(job.workload.services, resource)
+}
+
+view Server(job: Job, rack: Rack, is_labeled: Bool) {
+  live holds = contents(rack.machine, job.workload.services)
+  live strands = Resource.all.map(it => quantity(stranded_on(job, rack.machine, it), it))
+
+  <div
+    class="server"
+    class.stacked={rack.count > 1}
+    data-tip={if is_labeled { none } else { @holds }}
+  >
+    if rack.count > 1 { <div class="count">"{rack.count} machines"</div> }
+    for resource in Resource.all {
+      if is_labeled {
+        <span class="unit" aria-hidden="true">{resource.unit}</span>
+      }
+      <Bar job={job} machine={rack.machine} resource={resource}/>
+    }
+    <div class="holds" class.sr-only={not is_labeled}>{@holds}</div>
+    if is_labeled {
+      <div class="strands">"Strands {@strands.join(" and ")}"</div>
+    }
+  </div>
+}
+
+view Bar(job: Job, machine: Machine, resource: Resource) {
+  fn width(hundredths: Int) -> F64 {
+    F64(hundredths) * 100.0 / F64(job.machine_type.capacity(resource))
+  }
+
+  <div class="bar {resource.name}">
+    <span class="system" style.width="{width(job.workload.reserve(resource))}%"></span>
+    for at, resident in machine.residents key at {
+      service = job.workload.services[resident]
+      <span class="copy service-{service.id}" style.width="{width(service.need(resource))}%"></span>
+    }
+  </div>
+}
+
+pub view PackingKey() {
+  <p class="key">
+    <span>"Each box is a machine, with its vCPUs above and its memory below."</span>
+    <span><i class="any-copy"></i>"A copy"</span>
+    <span><i class="system"></i>"System"</span>
+    <span><i class="unused"></i>"Stranded: paid for, but unused"</span>
+  </p>
+}

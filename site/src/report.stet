@@ -1,0 +1,95 @@
+// The figures that go with a packing: its price, its waste, and what an outage would leave.
+import icons { Icon }
+import ./figures { amount, dollars, percent, quantity, zone_letter, zone_name }
+import ./fleet { Fleet }
+import ./outage { copies_left }
+import ./shortlist { Quote }
+import ./workload { Resource }
+
+pub view Bill(quote: Quote) {
+  <p class="bill">
+    <strong class="total">{dollars(quote.cost())}</strong>
+    <span class="sum">
+      "a month for {quote.size().with_noun("machine", "machines")} at {dollars(quote.machine_type().monthly_price)}"
+    </span>
+  </p>
+}
+
+pub view Waste(quote: Quote) {
+  <dl class="waste">
+    for resource in Resource.all {
+      usage = quote.usage(resource)
+      <div>
+        <dt>"{resource.label} stranded"</dt>
+        <dd>
+          <strong>"{percent(usage.stranded, usage.total())}%"</strong>
+          " · {amount(usage.stranded)} of {quantity(usage.total(), resource)}"
+        </dd>
+      </div>
+    }
+  </dl>
+}
+
+// Says why the fleet is as large as it is, and whether a smaller one is ruled out.
+pub view Reason(quote: Quote) {
+  live fewest = quote.floor.machines.with_noun("machine", "machines")
+
+  <p class="reason">
+    match quote.floor.limit {
+      :memory => "Memory runs out first, and takes at least {@fewest}."
+      :cpu => "Processors run out first, and take at least {@fewest}."
+      :size => "So few of the largest copies fit together that they take at least {@fewest}."
+      :zones => "Spreading copies across zones takes at least {@fewest}."
+      :apart => "Keeping copies apart takes at least {@fewest}."
+    }
+    if quote.size() == quote.floor.machines {
+      if quote.survives {
+        " No smaller fleet survives."
+      } else {
+        " No smaller fleet is spread as well."
+      }
+    } else {
+      " The smallest packing found has {quote.size().with_commas()}."
+    }
+  </p>
+}
+
+pub view OutagePicker(zones: Int, lost: Int?, on.pick: Int?) {
+  <div class="segmented" role="group" aria-label="Try losing a zone">
+    <button aria-pressed={lost is none} on.click={on.pick(none)}>"All zones up"</button>
+    for zone in 0..zones {
+      <button
+        aria-pressed={lost == zone}
+        aria-label="Lose {zone_name(zone)}"
+        on.click={on.pick(zone)}
+      >
+        "Lose {zone_letter(zone)}"
+      </button>
+    }
+  </div>
+}
+
+// Each service's running copies, against its minimum. It's also the legend for the colors.
+pub view Survivors(fleet: Fleet, lost: Int?) {
+  <ul class="survivors" aria-label="Copies running">
+    for at, service in fleet.job.workload.services {
+      left = if lost is some(zone) { copies_left(fleet, at, zone) } else { Int(service.copies) }
+      <li class="traces service-{service.id}" class.short={left < service.minimum}>
+        <span class="swatch"></span>
+        <span class="who">{service.name}</span>
+        <span class="left">"{left} up, needs {service.minimum}"</span>
+        if left < service.minimum {
+          <Icon name={icons.triangle_alert}/><span class="sr-only">"Below its minimum"</span>
+        }
+      </li>
+    }
+  </ul>
+}
+
+pub view Survival(survives: Bool) {
+  if survives {
+    <span class="survival success"><Icon name={icons.shield_check}/>"Survives"</span>
+  } else {
+    <span class="survival danger"><Icon name={icons.shield_x}/>"Fails"</span>
+  }
+}
