@@ -1,5 +1,9 @@
+.app { display: grid; grid-template: auto 1fr / 23rem minmax(0, 1fr); min-height: 100dvh }
+
 .masthead {
+  grid-column: 1 / -1;
   display: flex;
+  flex-wrap: wrap;
   align-items: center;
   gap: 0.8rem;
   padding: 0.7rem 1.25rem;
@@ -11,6 +15,7 @@
 h1 { font-size: 1.15rem; line-height: 1.3 }
 hgroup { flex: 1; gap: 0 }
 hgroup p { margin: 0; font-size: 0.85rem }
+.tools { display: flex; gap: 0.3rem }
 
 main { display: flex; flex-direction: column; gap: 1.25rem; min-width: 0; padding: 1.25rem }
 
@@ -22,4 +27,9 @@ main { display: flex; flex-direction: column; gap: 1.25rem; min-width: 0; paddin
   border: 1px solid var(--border);
   border-radius: 12px;
   background: var(--panel);
+}
+
+@media (max-width: 900px) {
+  .app { grid-template: auto auto 1fr / minmax(0, 1fr) }
+  hgroup { flex-basis: 15rem }
 }

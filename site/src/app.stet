@@ -1,7 +1,9 @@
 import icons { Icon }
 import widgets/tooltips
 import ./inspector { Inspector }
+import ./plan
 import ./ranking { Ranking }
+import ./services { ServicesPanel }
 
 view Page() {
   <div class="app">
@@ -11,7 +13,9 @@ view Page() {
         <h1>"Server Size Shortlist"</h1>
         <p>"Machine types, ranked by the cost of the whole fleet that your services need."</p>
       </hgroup>
+      <Toolbar/>
     </header>
+    <ServicesPanel/>
     <main>
       <section class="catalog" aria-labelledby="catalog-title">
         <h2 id="catalog-title">"Catalog"</h2>
@@ -20,5 +24,28 @@ view Page() {
     </main>
     <Inspector/>
     <tooltips.Tooltips/>
+  </div>
+}
+
+view Toolbar() {
+  <div class="tools">
+    <button
+      class="ghost icon"
+      aria-label="Undo"
+      data-tip="Undo"
+      disabled={not plan.can_undo}
+      on.click={plan.undo_change()}
+    >
+      <Icon name={icons.undo_2}/>
+    </button>
+    <button
+      class="ghost icon"
+      aria-label="Redo"
+      data-tip="Redo"
+      disabled={not plan.can_redo}
+      on.click={plan.redo_change()}
+    >
+      <Icon name={icons.redo_2}/>
+    </button>
   </div>
 }

@@ -1,10 +1,16 @@
 // The page's state: the team's workload, and all that follows from it.
 import storage
+import extra/undo
 import ./catalog { machine_types }
 import ./examples { Example }
 import ./shortlist { Filters, Quote, quotes_for, rank }
+import ./workload { ServiceId, Workload }
 
-live saved = storage.slot("workload", Example.messaging.workload())
+var history = undo.History<Workload>.new()
+
+// After another tab's change, Undo would erase that tab's work, so the history is dropped.
+live saved =
+  storage.slot("workload", Example.messaging.workload(), on.outside_change: @history.clear())
 
 pub live workload = @saved.value
 pub var filters = Filters {}
@@ -19,3 +25,28 @@ pub live quotes = if @workload.services.is_empty() {
 pub live ranked = rank(@quotes, @filters)
 
 pub fn quote_named(name: Str) -> Quote? { @quotes.first_where(quote => quote.name() == name) }
+
+pub fn change(make_change: fn(edit Workload)) {
+  var next = copy @workload
+  @history.change(edit next, make_change)
+  @saved.set(next)
+}
+
+pub fn add_copies(id: ServiceId, count: Int) {
+  service = @workload.find(id) else return
+  copies = service.copies + count
+  change(it => it.set_copies(id, copies))
+}
+
+pub live can_undo = @history.can_undo()
+pub live can_redo = @history.can_redo()
+
+pub fn undo_change() {
+  var next = copy @workload
+  if @history.undo(edit next) { @saved.set(next) }
+}
+
+pub fn redo_change() {
+  var next = copy @workload
+  if @history.redo(edit next) { @saved.set(next) }
+}

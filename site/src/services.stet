@@ -1,0 +1,127 @@
+// The panel that lists the team's services, and its zones.
+import icons { Icon }
+import ./figures { amount, in_words, quantity }
+import ./outage { can_survive, copies_to_survive }
+import ./plan
+import ./workload { Reserve, Service, ZoneCount, max_copies }
+
+pub view ServicesPanel() {
+  live workload = plan.workload
+
+  <aside class="team" aria-label="Your workload">
+    <header>
+      <hgroup>
+        <h2>"Your services"</h2>
+        <p class="totals">
+          "{@workload.copy_count().with_noun("copy", "copies")} · {quantity(@workload.need(:cpu), :cpu)}"
+          " · {quantity(@workload.need(:memory), :memory)}"
+        </p>
+      </hgroup>
+    </header>
+    <ul class="services" tabindex="-1">
+      for service in @workload.services { <ServiceRow service={service}/> }
+    </ul>
+    <Settings/>
+  </aside>
+}
+
+fn apart_from(service: Service) -> List<Text> {
+  rivals = plan.workload.rivals(service).map(rival => rival.name)
+  if service.is_spread { ["itself"] + rivals } else { rivals }
+}
+
+view ServiceRow(service: Service) {
+  live apart = apart_from(service)
+
+  <li class="traces service-{service.id}">
+    <span class="swatch"></span>
+    <strong class="title">{service.name}</strong>
+    <Stepper service={service}/>
+    <small class="needs">
+      "{quantity(service.need(:cpu), :cpu)} · {quantity(service.need(:memory), :memory)}"
+      " · needs {service.minimum} up"
+    </small>
+    if not @apart.is_empty() { <small class="apart">"Apart from {in_words(@apart)}"</small> }
+    if not can_survive(service, plan.workload.zones) { <Shortfall service={service}/> }
+  </li>
+}
+
+view Stepper(service: Service) {
+  <div class="stepper">
+    <button
+      class="ghost icon small"
+      aria-label="Fewer copies of {service.name}"
+      disabled={service.copies <= max(1, service.minimum)}
+      on.click={plan.add_copies(service.id, -1)}
+    >
+      <Icon name={icons.minus}/>
+    </button>
+    <span class="copies">"{service.copies}"</span>
+    <button
+      class="ghost icon small"
+      aria-label="More copies of {service.name}"
+      disabled={service.copies == max_copies}
+      on.click={plan.add_copies(service.id, 1)}
+    >
+      <Icon name={icons.plus}/>
+    </button>
+  </div>
+}
+
+// Says that no machine type can save this service, and offers the count of copies that would.
+view Shortfall(service: Service) {
+  <small class="shortfall">
+    "Can't survive losing a zone. "
+    match copies_to_survive(service, plan.workload.zones) {
+      some(copies) if copies <= max_copies => <button
+        class="link"
+        on.click={plan.change(it => it.set_copies(service.id, copies))}
+      >
+        "Run {copies} copies"
+      </button>
+      else => "Lower its minimum, or add a zone."
+    }
+  </small>
+}
+
+const zone_counts: List<ZoneCount> = [2, 3, 4]
+
+view Settings() {
+  <div class="settings">
+    <div class="setting">
+      <span id="zones-label">"Zones to use"</span>
+      <div class="segmented" role="group" aria-labelledby="zones-label">
+        for zones in zone_counts {
+          <button
+            aria-label="{zones} zones"
+            aria-pressed={plan.workload.zones == zones}
+            on.click={plan.change(it => it.zones = zones)}
+          >
+            "{zones}"
+          </button>
+        }
+      </div>
+    </div>
+    <div class="setting">
+      <span>"System's share of each machine"</span>
+      <div class="input">
+        <input
+          inputmode="decimal"
+          aria-label="vCPUs kept for the system"
+          value={plan.workload.reserved_cpu}
+          on.change={plan.change(it => it.reserved_cpu = value)}
+        />
+        "vCPU"
+      </div>
+      <div class="input">
+        <input
+          inputmode="decimal"
+          aria-label="GiB kept for the system"
+          value={plan.workload.reserved_memory}
+          on.change={plan.change(it => it.reserved_memory = value)}
+        />
+        "GiB"
+      </div>
+    </div>
+  </div>
+}

@@ -1,0 +1,78 @@
+import test_tabs { BrowserTab, css, open_tab }
+import ./pages { open_with, small_workload }
+
+with test_tabs
+
+fn best(tab: BrowserTab) -> Text {
+  "{tab.texts(css(".ranking .name"))[0]} {tab.texts(css(".ranking .cost"))[0]}"
+}
+
+test "the panel lists each service's needs and rules, and adds them up" {
+  tab = open_tab("/")
+  expect tab.texts(css(".totals")) == ["46 copies · 48 vCPU · 331 GiB"]
+  expect tab.texts(css(".service-1 .needs")) == ["1.5 vCPU · 3 GiB · needs 4 up"]
+  expect tab.texts(css(".apart")) == [
+    "Apart from itself, Queue and Thumbnails",
+    "Apart from itself and History",
+    "Apart from History",
+  ]
+}
+
+test "one more copy changes the prices, and can be undone and redone" {
+  tab = open_with(small_workload())
+  expect tab.is_disabled("Undo")
+  tab.click("More copies of Web")
+  expect tab.texts(css(".copies")) == ["7", "3"]
+  expect best(tab) == "Tern 4 $472"
+  tab.click("Undo")
+  expect best(tab) == "Tern 4 $354" and tab.is_disabled("Undo")
+  tab.click("Redo")
+  tab.reload()
+  expect best(tab) == "Tern 4 $472"
+}
+
+test "a service with too few copies empties the ranking, until the offered fix is taken" {
+  tab = open_with(small_workload())
+  tab.click("Fewer copies of Web")
+  tab.click("Fewer copies of Web")
+  expect tab.is_disabled("Fewer copies of Web")
+  expect tab.count(css(".ranking .name")) == 0
+  tab.click("Run 6 copies")
+  expect best(tab) == "Tern 4 $354" and tab.count(css(".shortfall")) == 0
+}
+
+test "two zones need more copies than three" {
+  tab = open_with(small_workload())
+  tab.click("2 zones")
+  expect tab.texts(css(".shortfall button")) == ["Run 8 copies", "Run 4 copies"]
+}
+
+test "the system's share counts against each machine, and nonsense isn't taken" {
+  tab = open_with(small_workload())
+  tab.type("GiB kept for the system", "2")
+  tab.press("enter")
+  expect best(tab) == "Tern 4 $354"
+  tab.type("GiB kept for the system", "2.01")
+  tab.press("enter")
+  expect best(tab) == "Pelican 4 $504"
+  tab.type("GiB kept for the system", each("lots", "-1", "17", ""))
+  tab.press("tab")
+  expect best(tab) == "Pelican 4 $504"
+  expect tab.value("GiB kept for the system") == "2.01"
+}
+
+test "two tabs take turns, and Undo can't erase the other's change" {
+  first = open_with(small_workload())
+  second = open_tab("/")
+  first.click("More copies of Web")
+  second.click("More copies of Cache")
+  expect first.texts(css(".copies")) == ["7", "4"] and second.texts(css(".copies")) == ["7", "4"]
+  expect first.is_disabled("Undo")
+}
+
+test "saved text that's damaged gives the sample" {
+  tab = open_tab("/")
+  tab.store(:local, "workload", `{"services":[{"id":99}]}`)
+  tab.reload()
+  expect tab.count(css(".services li")) == 8
+}
