@@ -1,5 +1,7 @@
 import icons { Icon }
+import widgets/toasts
 import widgets/tooltips
+import ./editor { ServiceEditor }
 import ./inspector { Inspector }
 import ./plan
 import ./ranking { Ranking }
@@ -23,6 +25,8 @@ view Page() {
       </section>
     </main>
     <Inspector/>
+    <ServiceEditor/>
+    <toasts.ToastList/>
     <tooltips.Tooltips/>
   </div>
 }

@@ -1,6 +1,6 @@
 // What's left of a fleet when a zone is lost.
 import ./fleet { Fleet, copies_outside_zone }
-import ./workload { Service, ZoneCount }
+import ./workload { Minimum, Service, ZoneCount }
 
 pub fn copies_left(fleet: Fleet, service: Int, lost: Int) -> Int {
   claim result == copies_outside_zone(fleet.machines, service, lost)
@@ -47,14 +47,17 @@ pub fn can_survive(service: Service, zones: ZoneCount) -> Bool {
   service.copies - (service.copies + zones - 1) / zones >= service.minimum
 }
 
-// The fewest copies that would let the service survive, or none if no number would.
-pub fn copies_to_survive(service: Service, zones: ZoneCount) -> Int? {
-  claim if result is some(copies) { can_survive(service, zones) == (service.copies >= copies) }
-  claim if result is none { not can_survive(service, zones) }
+// The fewest copies that would keep this minimum, or none if no number would.
+pub fn copies_to_survive(minimum: Minimum, zones: ZoneCount) -> Int? {
+  claim every service: Service {
+    if service.minimum == minimum {
+      can_survive(service, zones) == (result is some(enough) and service.copies >= enough)
+    }
+  }
 
-  if service.minimum == 0 { return 1 }
+  if minimum == 0 { return 1 }
   if zones == 1 { return none }
-  service.minimum + (service.minimum + zones - 2) / (zones - 1)
+  minimum + (minimum + zones - 2) / (zones - 1)
 }
 
 // No type fails the zone filter because of how it was packed.

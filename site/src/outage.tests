@@ -23,6 +23,5 @@ test "a fleet survives just when every service can" (sketches: List<Sketch>, zon
 }
 
 test "the advice on copies is the least that works" {
-  wanted = service(0, 1, 1, 5, minimum: 5)
-  expect [1, 2, 3, 4].map(zones => copies_to_survive(wanted, zones)) == [none, 10, 8, 7]
+  expect [1, 2, 3, 4].map(zones => copies_to_survive(5, zones)) == [none, 10, 8, 7]
 }

@@ -1,6 +1,6 @@
 // The catalog as a table, in order of what each type's fleet costs.
 import fields
-import extra/data_table { column }
+import extra/data_table { Query, column }
 import ./catalog { Usd }
 import ./figures { dollars, dollars_and_cents, percent, shape }
 import ./inspector { inspect }
@@ -45,6 +45,9 @@ fn rows_for(ranked: [Quote]) -> List<Row> {
 }
 
 pub view Ranking() {
+  // The whole catalog fits on one page.
+  var query = Query { page_size: 50 }
+
   live columns = [
     column("name", "Machine type"),
     column("cost", "Fleet per month"),
@@ -59,8 +62,9 @@ pub view Ranking() {
     rows_for(plan.ranked),
     row => row.name,
     @columns,
+    @query,
     default_sort: "cost",
-    is_paged: false,
+    on.query: @query = value,
   )
 
   <data_table.Table table={@table} label="Machine types" class="ranking in-pane">

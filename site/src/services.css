@@ -18,7 +18,10 @@ li {
 li:hover { background: var(--canvas) }
 li small { grid-column: 2 / -1; color: var(--muted-foreground); font-size: 0.8rem; overflow-wrap: anywhere }
 li .shortfall { color: var(--alarm) }
-.title { font-weight: 600; overflow-wrap: anywhere }
+.title { display: flex; justify-content: start; align-items: center; gap: 0.4rem; font-weight: 600; text-align: start; overflow-wrap: anywhere }
+.title :global(svg) { flex: none; width: 0.75rem; height: 0.75rem; color: var(--muted-foreground) }
+.title:hover span { text-decoration: underline }
+.full { margin: 0; padding: 0.5rem 1.25rem; color: var(--muted-foreground); font-size: 0.8rem }
 
 .stepper { display: flex; align-items: center }
 .copies { min-width: 1.5rem; font-weight: 600; text-align: center }
@@ -26,8 +29,8 @@ li .shortfall { color: var(--alarm) }
 .settings { display: grid; gap: 0.8rem; padding: 0.9rem 1.25rem 1.25rem; border-top: 1px solid var(--border) }
 .setting { display: flex; align-items: center; gap: 0.4rem; font-size: 0.85rem }
 .setting > span { flex: 1; line-height: 1.25 }
-.setting .input { flex: none; width: 6.2rem }
-.setting input { min-width: 0 }
+.setting .input { flex: none; width: 6.4rem }
+.setting input { min-width: 0; padding-right: 0 }
 
 @media (min-width: 901px) {
   .team { position: sticky; top: 0; height: 100dvh; overflow-y: auto }

@@ -1,5 +1,6 @@
 // The panel that lists the team's services, and its zones.
 import icons { Icon }
+import ./editor { add_service, edit_service }
 import ./figures { amount, in_words, quantity }
 import ./outage { can_survive, copies_to_survive }
 import ./plan
@@ -7,6 +8,7 @@ import ./workload { Reserve, Service, ZoneCount, max_copies }
 
 pub view ServicesPanel() {
   live workload = plan.workload
+  live is_full = @workload.free_id() is none
 
   <aside class="team" aria-label="Your workload">
     <header>
@@ -17,10 +19,16 @@ pub view ServicesPanel() {
           " · {quantity(@workload.need(:memory), :memory)}"
         </p>
       </hgroup>
+      <button class="small" aria-label="Add a service" disabled={@is_full} on.click={add_service()}>
+        <Icon name={icons.plus}/>"Add"
+      </button>
     </header>
     <ul class="services" tabindex="-1">
       for service in @workload.services { <ServiceRow service={service}/> }
     </ul>
+    if @is_full {
+      <p class="full">"That's as many services as the page can take."</p>
+    }
     <Settings/>
   </aside>
 }
@@ -35,7 +43,9 @@ view ServiceRow(service: Service) {
 
   <li class="traces service-{service.id}">
     <span class="swatch"></span>
-    <strong class="title">{service.name}</strong>
+    <button class="plain title" aria-label="Edit {service.name}" on.click={edit_service(service)}>
+      <span>{service.name}</span><Icon name={icons.pencil}/>
+    </button>
     <Stepper service={service}/>
     <small class="needs">
       "{quantity(service.need(:cpu), :cpu)} · {quantity(service.need(:memory), :memory)}"
@@ -72,7 +82,7 @@ view Stepper(service: Service) {
 view Shortfall(service: Service) {
   <small class="shortfall">
     "Can't survive losing a zone. "
-    match copies_to_survive(service, plan.workload.zones) {
+    match copies_to_survive(service.minimum, plan.workload.zones) {
       some(copies) if copies <= max_copies => <button
         class="link"
         on.click={plan.change(it => it.set_copies(service.id, copies))}
@@ -111,7 +121,7 @@ view Settings() {
           value={plan.workload.reserved_cpu}
           on.change={plan.change(it => it.reserved_cpu = value)}
         />
-        "vCPU"
+        <span>"vCPU"</span>
       </div>
       <div class="input">
         <input
@@ -120,7 +130,7 @@ view Settings() {
           value={plan.workload.reserved_memory}
           on.change={plan.change(it => it.reserved_memory = value)}
         />
-        "GiB"
+        <span>"GiB"</span>
       </div>
     </div>
   </div>

@@ -1,0 +1,108 @@
+import test_tabs { css, open_tab, role }
+import ./pages { open_with, small_workload }
+import ./workload { Service, Workload }
+
+with test_tabs
+
+test "a new service is listed and packed" {
+  tab = open_with(small_workload())
+  tab.click("Add a service")
+  tab.type("Name", "  Index ")
+  tab.type("vCPUs for each copy", "0.25")
+  tab.type("GiB for each copy", "1")
+  tab.click("Its own copies never share a machine")
+  tab.click("Save")
+  expect tab.texts(css(".title")) == ["Web", "Cache", "Index"]
+  expect tab.texts(css(".service-2 .needs")) == ["0.25 vCPU · 1 GiB · needs 2 up"]
+  expect tab.texts(css(".apart")) == ["Apart from itself"]
+  tab.click(css(".ranking .name", text: "Tern 4"))
+  expect tab.texts(css(".inspector .holds")) == List.filled(3, "Web × 2, Cache, Index")
+}
+
+test "a rule to stay apart separates the copies, and can be lifted from the other side" {
+  tab = open_with(small_workload())
+  tab.click("Edit Web")
+  tab.type("Never shares a machine with", "ca")
+  tab.click(role(:option, "Cache"))
+  tab.click("Save")
+  tab.click(css(".ranking .name", text: "Tern 4"))
+  expect tab.texts(css(".inspector .holds"))
+    == ["Web × 2", "Cache", "Web × 2", "Cache", "Web × 2", "Cache"]
+  tab.click("Close")
+  tab.click("Edit Cache")
+  tab.click(css(".chip-remove"))
+  tab.click("Save")
+  expect tab.count(css(".apart")) == 0
+}
+
+test "a mistake is explained, and nothing is saved" {
+  tab = open_with(small_workload())
+  (field, typed, problem) = each(
+    ("Name", " ", "Give the service a name."),
+    ("Name", " cache", "Another service has that name."),
+    ("Minimum after losing a zone", "7", "The minimum can't be more than the copies."),
+  )
+  tab.click("Edit Web")
+  tab.type(field, typed)
+  tab.click("Save")
+  expect tab.texts(css(".editor [role=alert]")) == [problem]
+  tab.click("Cancel")
+  expect tab.is_disabled("Undo")
+}
+
+test "a number that's blank or out of range keeps the form open" {
+  tab = open_with(small_workload())
+  tab.click("Edit Web")
+  tab.type(each("Copies", "GiB for each copy"), each("", "0", "2000", "many"))
+  tab.click("Save")
+  expect tab.count(css(".editor")) == 1
+  tab.press("escape")
+  expect tab.count(css(".editor")) == 0 and tab.is_disabled("Undo")
+  tab.click("Edit Web")
+  expect tab.value("Copies") == "6"
+}
+
+test "the form says how many copies a minimum takes" {
+  tab = open_with(small_workload())
+  tab.click("Edit Web")
+  expect tab.count(css(".advice")) == 0
+  tab.type("Minimum after losing a zone", "5")
+  expect tab.texts(css(".advice")) == ["To keep 5 after losing one of 3 zones, it takes 8 copies."]
+}
+
+test "Undo brings back a removed service with its rules" {
+  tab = open_tab("/")
+  tab.click("Edit History")
+  tab.click("Remove")
+  expect tab.texts(css(".apart")) == ["Apart from itself"]
+  tab.click("Undo")
+  expect tab.count(css(".apart")) == 3
+}
+
+test "forms that are open in two tabs don't overwrite each other's services" {
+  first = open_with(small_workload())
+  second = open_tab("/")
+  first.click("Edit Web")
+  second.click("Edit Web")
+  second.click("Remove")
+  second.click("Add a service")
+  second.type("Name", "Mail")
+  second.click("Save")
+  first.click("Save")
+  expect first.is_visible("Another tab has renamed or removed this service.")
+  first.click("Remove")
+  expect second.texts(css(".title")) == ["Cache", "Mail"]
+}
+
+test "a full list takes no more" {
+  services = List.filled_by(20, id => Service {
+    id,
+    name: "s{id}",
+    cpu: 1,
+    memory: 1,
+    copies: 1,
+    minimum: 0,
+  })
+
+  expect open_with(Workload(services)).is_disabled("Add a service")
+}
