@@ -1,4 +1,4 @@
-.app { display: grid; grid-template: auto 1fr / 23rem minmax(0, 1fr); min-height: 100dvh }
+.app { display: grid; grid-template: auto 1fr / 22rem minmax(0, 1fr); min-height: 100dvh }
 
 .masthead {
   grid-column: 1 / -1;
@@ -28,6 +28,8 @@ main { display: flex; flex-direction: column; gap: 1.25rem; min-width: 0; paddin
   border-radius: 12px;
   background: var(--panel);
 }
+
+.catalog header { display: flex; flex-wrap: wrap; align-items: baseline; gap: 0 0.8rem }
 
 @media (max-width: 900px) {
   .app { grid-template: auto auto 1fr / minmax(0, 1fr) }

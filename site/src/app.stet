@@ -2,6 +2,7 @@ import icons { Icon }
 import widgets/toasts
 import widgets/tooltips
 import ./editor { ServiceEditor }
+import ./filters { Census, FilterBar, NothingRanked }
 import ./inspector { Inspector }
 import ./plan
 import ./ranking { Ranking }
@@ -20,8 +21,12 @@ view Page() {
     <ServicesPanel/>
     <main>
       <section class="catalog" aria-labelledby="catalog-title">
-        <h2 id="catalog-title">"Catalog"</h2>
-        <Ranking/>
+        <header>
+          <h2 id="catalog-title">"Catalog"</h2>
+          if not plan.workload.services.is_empty() { <Census/> }
+        </header>
+        <FilterBar/>
+        if plan.ranked.is_empty() { <NothingRanked/> } else { <Ranking/> }
       </section>
     </main>
     <Inspector/>

@@ -8,11 +8,11 @@ import ./workload { Resource, must_stay_apart }
 
 // When two limits ask for as many machines, the earlier one gets the blame.
 pub table Limit | label: Str {
-  memory        | "Memory"
-  cpu           | "Processor"
-  size          | "Large copies"
-  zones         | "Zones"
-  apart         | "Keeping apart"
+  memory        | "memory"
+  cpu           | "processors"
+  size          | "large copies"
+  zones         | "zones"
+  apart         | "keeping apart"
 }
 
 pub data Floor { machines: Int, limit: Limit }

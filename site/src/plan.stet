@@ -3,7 +3,8 @@ import storage
 import extra/undo
 import ./catalog { machine_types }
 import ./examples { Example }
-import ./shortlist { Filters, Quote, quotes_for, rank }
+import ./filters
+import ./shortlist { Quote, quotes_for, rank }
 import ./workload { ServiceId, Workload }
 
 var history = undo.History<Workload>.new()
@@ -13,7 +14,6 @@ live saved =
   storage.slot("workload", Example.messaging.workload(), on.outside_change: @history.clear())
 
 pub live workload = @saved.value
-pub var filters = Filters {}
 
 // With no services every fleet is empty, and there's nothing to rank.
 pub live quotes = if @workload.services.is_empty() {
@@ -22,7 +22,7 @@ pub live quotes = if @workload.services.is_empty() {
   quotes_for(@workload, machine_types)
 }
 
-pub live ranked = rank(@quotes, @filters)
+pub live ranked = rank(@quotes, filters.chosen)
 
 pub fn quote_named(name: Str) -> Quote? { @quotes.first_where(quote => quote.name() == name) }
 

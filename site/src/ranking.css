@@ -19,3 +19,5 @@ small { display: block; color: var(--muted-foreground); font-size: 0.75rem; font
 .gauge span { background: var(--hatch) }
 
 .name { color: inherit; font-weight: 600; text-decoration: none }
+small.fragile { color: var(--alarm) }
+.ranking :global(th), .ranking :global(td) { padding-inline: 0.5rem }

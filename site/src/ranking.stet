@@ -5,7 +5,6 @@ import ./catalog { Usd }
 import ./figures { dollars, dollars_and_cents, percent, shape }
 import ./inspector { inspect }
 import ./plan
-import ./report { Survival }
 import ./shortlist { Quote }
 
 data Row {
@@ -53,10 +52,8 @@ pub view Ranking() {
     column("cost", "Fleet per month"),
     column("machines", "Machines"),
     column("vcpu_price", "Per vCPU"),
-    column("limit", "Tightest limit"),
     column("stranded_cpu", "Stranded vCPU"),
     column("stranded_memory", "Stranded GiB"),
-    column("survives", "Zone loss"),
   ]
   live table = data_table.table(
     rows_for(plan.ranked),
@@ -79,6 +76,7 @@ view Cell(row: Row, field: Str) {
       <span>
         <button class="link row-link name" on.click={inspect(row.name)}>{row.name}</button>
         <small>{row.shape}</small>
+        if not row.survives { <small class="fragile">"Can't survive losing a zone"</small> }
       </span>
     </span>
     "cost" => <span>
@@ -87,12 +85,13 @@ view Cell(row: Row, field: Str) {
         if row.rank == 1 { "cheapest" } else { "+{row.extra_percent.with_commas()}%" }
       </small>
     </span>
-    "machines" => <span class="machines">"{row.machines.with_commas()}"</span>
+    "machines" => <span>
+      <span class="machines">{row.machines.with_commas()}</span>
+      <small class="limit">"set by {row.limit}"</small>
+    </span>
     "vcpu_price" => <span class="vcpu-price">{dollars_and_cents(row.vcpu_price)}</span>
-    "limit" => <span class="limit">{row.limit}</span>
     "stranded_cpu" => <Stranded percent={row.stranded_cpu}/>
-    "stranded_memory" => <Stranded percent={row.stranded_memory}/>
-    else => <Survival survives={row.survives}/>
+    else => <Stranded percent={row.stranded_memory}/>
   }
 }
 

@@ -1,0 +1,89 @@
+// The controls that narrow the catalog, and the account of what they leave out.
+import ./catalog { Chip, Family, machine_types }
+import ./editor { add_service }
+import ./figures { in_words }
+import ./outage { can_survive }
+import ./plan
+import ./shortlist { Filters, oversized }
+
+pub var chosen = Filters {}
+
+pub view FilterBar() {
+  <div class="filters" role="group" aria-label="Filters">
+    <label class="zone-filter">
+      <input type="checkbox" role="switch" checked={edit @chosen.must_survive}/>
+      "Survives losing a zone"
+    </label>
+    <select aria-label="Family" value={edit @chosen.family}>
+      <option value="">"Any family"</option>
+      for family in Family.all { <option value={family.name}>{family.label}</option> }
+    </select>
+    <select aria-label="Chip" value={edit @chosen.chip}>
+      <option value="">"Any chip"</option>
+      for chip in Chip.all { <option value={chip.name}>{chip.label}</option> }
+    </select>
+    <input
+      inputmode="numeric"
+      aria-label="Most machines"
+      placeholder="Most machines"
+      value={edit @chosen.most_machines}
+    />
+    <input
+      inputmode="decimal"
+      aria-label="Monthly budget"
+      placeholder="Budget in $"
+      value={edit @chosen.budget}
+    />
+    if @chosen != Filters {} {
+      <button class="ghost" on.click={@chosen = Filters {}}>"Reset"</button>
+    }
+  </div>
+}
+
+// Every type in the catalog is in exactly one of these counts.
+pub view Census() {
+  live too_small = machine_types.size - plan.quotes.size
+  live fragile = if @chosen.must_survive {
+    plan.quotes.count(quote => not quote.survives)
+  } else {
+    0
+  }
+
+  live filtered = plan.quotes.size - @fragile - plan.ranked.size
+
+  <p class="census" role="status">
+    "{plan.ranked.size} of {machine_types.size} types"
+    if @fragile > 0 { " · {@fragile} can't survive losing a zone" }
+    if @too_small > 0 { " · {@too_small} too small for a copy" }
+    if @filtered > 0 { " · {@filtered} filtered out" }
+  </p>
+}
+
+// Takes the table's place when there's nothing to rank, and says what to do about that.
+pub view NothingRanked() {
+  live services = plan.workload.services
+  live doomed = @services.filter(service => not can_survive(service, plan.workload.zones))
+
+  <div class="empty">
+    if @services.is_empty() {
+      <p>"Add a service, and each machine type will be priced for it."</p>
+      <button class="primary" on.click={add_service()}>"Add your first service"</button>
+    } else if plan.quotes.is_empty() {
+      <p>"No machine type is big enough for {in_words(too_big())}."</p>
+    } else if @chosen.must_survive and not @doomed.is_empty() {
+      <p>
+        "No fleet can survive losing a zone until there are more copies of {in_words(@doomed.map(it => it.name))}."
+      </p>
+      <button on.click={@chosen.must_survive = false}>"Show the fleets anyway"</button>
+    } else {
+      <p>"No type passes these filters."</p>
+      <button on.click={@chosen = Filters { must_survive: false }}>"Turn off every filter"</button>
+    }
+  </div>
+}
+
+// The services that even the largest type can't hold.
+fn too_big() -> List<Text> {
+  largest = machine_types.max_by(it => (it.vcpus, it.gib)) else return []
+  oversized(plan.workload, largest).map(service => service.name)
+}

@@ -1,0 +1,62 @@
+import test_tabs { BrowserTab, css }
+import ./pages { open_with, small_workload }
+import ./workload { Service, Workload }
+
+with test_tabs
+
+fn names(tab: BrowserTab) -> List<Text> { tab.texts(css(".ranking .name")) }
+
+test "the zone filter hides the types that are sold in too few zones" {
+  tab = open_with(small_workload())
+  expect tab.texts(css(".census"))
+    == ["33 of 48 types · 12 can't survive losing a zone · 3 too small for a copy"]
+  expect not names(tab).any(name => name.starts_with("Dodo") or name.starts_with("Puffin"))
+  expect tab.count(css(".ranking .fragile")) == 0
+  tab.click("Survives losing a zone")
+  expect names(tab)[..2] == ["Dodo 4", "Tern 4"]
+  expect tab.count(css(".ranking .fragile")) == 12
+  expect tab.texts(css(".census")) == ["45 of 48 types · 3 too small for a copy"]
+}
+
+test "a type that fails shows which services fall short" {
+  tab = open_with(small_workload())
+  tab.click("Survives losing a zone")
+  tab.click(css(".ranking .name", text: "Dodo 4"))
+  expect tab.texts(css(".inspector .survival")) == ["Fails"]
+  expect tab.texts(css(".inspector .vacant")) == ["Not sold here", "Not sold here"]
+  tab.click("Lose Zone A")
+  expect tab.texts(css(".inspector .short .left")) == ["0 up, needs 4", "0 up, needs 2"]
+}
+
+test "filters work together, and Reset clears them" {
+  tab = open_with(small_workload())
+  tab.type("Family", "General")
+  tab.type("Chip", "x86")
+  tab.type("Most machines", "3")
+  tab.type("Monthly budget", "780")
+  expect names(tab) == ["Heron 4", "Heron 8"]
+  expect tab.has_text(css(".census"), "· 31 filtered out")
+  tab.click("Reset")
+  expect names(tab).size == 33 and tab.value("Monthly budget") == ""
+}
+
+test "filters that nothing passes can be turned off" {
+  tab = open_with(small_workload())
+  tab.type("Monthly budget", "5")
+  expect tab.is_visible("No type passes these filters.")
+  tab.click("Turn off every filter")
+  expect names(tab).size == 45
+}
+
+test "an empty ranking says what's in the way" {
+  one = Service { id: 0, name: "Solo", cpu: 1, memory: 1, copies: 1, minimum: 1 }
+  (services, advice) = each(
+    (List<Service>(), "Add a service, and each machine type will be priced for it."),
+    (
+      List.filled(1, one),
+      "No fleet can survive losing a zone until there are more copies of Solo.",
+    ),
+    (List.filled(1, Service { ..one, cpu: 64 }), "No machine type is big enough for Solo."),
+  )
+  expect open_with(Workload(services)).texts(css(".catalog .empty p")) == [advice]
+}
