@@ -5,6 +5,7 @@
 :root {
   --font-size: 14px;
   --radius: 8px;
+  --gutter: 1rem;
   --canvas: light-dark(#f3f5f4, #0d1213);
   --panel: light-dark(#fff, #161d1e);
   --track: light-dark(#e6eae9, #2a3435);
@@ -19,7 +20,12 @@
 }
 
 body { background: var(--canvas); font-variant-numeric: tabular-nums }
-h2 { font-size: 1.05rem }
+
+/* These keep the focused control, and notices, clear of the tray. */
+.catalog :is(button, input, select) { scroll-margin-bottom: 6rem }
+.toasts { --toasts-inset: auto 1rem 4.5rem auto }
+
+h2 { margin: 0; font-size: 1.05rem }
 
 /* A service's id picks its color. */
 .swatch { flex: none; width: 0.75rem; height: 0.75rem; border-radius: 3px; background: var(--service) }

@@ -17,7 +17,7 @@ hgroup { flex: 1; gap: 0 }
 hgroup p { margin: 0; font-size: 0.85rem }
 .tools { display: flex; gap: 0.3rem }
 
-main { display: flex; flex-direction: column; gap: 1.25rem; min-width: 0; padding: 1.25rem }
+main { display: flex; flex-direction: column; gap: var(--gutter); min-width: 0; padding: var(--gutter) }
 
 .catalog {
   display: grid;

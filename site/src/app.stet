@@ -7,6 +7,7 @@ import ./inspector { Inspector }
 import ./plan
 import ./ranking { Ranking }
 import ./services { ServicesPanel }
+import ./tray { Tray }
 
 view Page() {
   <div class="app">
@@ -28,6 +29,7 @@ view Page() {
         <FilterBar/>
         if plan.ranked.is_empty() { <NothingRanked/> } else { <Ranking/> }
       </section>
+      <Tray/>
     </main>
     <Inspector/>
     <ServiceEditor/>

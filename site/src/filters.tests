@@ -22,7 +22,7 @@ test "a type that fails shows which services fall short" {
   tab = open_with(small_workload())
   tab.click("Survives losing a zone")
   tab.click(css(".ranking .name", text: "Dodo 4"))
-  expect tab.texts(css(".inspector .survival")) == ["Fails"]
+  expect tab.texts(css(".inspector .outcome")) == ["Can't survive losing a zone"]
   expect tab.texts(css(".inspector .vacant")) == ["Not sold here", "Not sold here"]
   tab.click("Lose Zone A")
   expect tab.texts(css(".inspector .short .left")) == ["0 up, needs 4", "0 up, needs 2"]

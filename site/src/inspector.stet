@@ -2,9 +2,10 @@
 import icons { Icon }
 import widgets/dialog
 import ./figures { shape }
+import ./finalists { Star }
 import ./packing { Packing, PackingKey }
 import ./plan
-import ./report { Bill, OutagePicker, Reason, Survival, Survivors, Waste }
+import ./report { Bill, OutagePicker, Outcome, Reason, Survivors, Waste }
 import ./shortlist { Quote }
 
 var inspected: Text? = none
@@ -41,6 +42,7 @@ view Sheet(quote: Quote) {
             "{shape(quote.machine_type())} · sold in {quote.machine_type().zones.with_noun("zone", "zones")}"
           </p>
         </hgroup>
+        <Star name={quote.name()}/>
         <button class="ghost icon" aria-label="Close" on.click={@inspected = none}>
           <Icon name={icons.x}/>
         </button>
@@ -51,7 +53,7 @@ view Sheet(quote: Quote) {
       </div>
       <div class="drill">
         <OutagePicker zones={quote.fleet.job.workload.zones} lost={@lost} on.pick={@lost = value}/>
-        <span>"Losing a zone: "<Survival survives={quote.survives}/></span>
+        <Outcome quote={quote} lost={@lost}/>
       </div>
       <Survivors fleet={quote.fleet} lost={@lost}/>
       <Packing fleet={quote.fleet} lost={@lost} is_labeled={true}/>

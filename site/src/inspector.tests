@@ -10,7 +10,8 @@ test "a row opens the packing that its price comes from" {
   expect tab.texts(css(".inspector .sum")) == ["a month for 3 machines at $118"]
   expect tab.texts(css(".inspector .reason"))
     == ["Memory runs out first, and takes at least 3 machines. No smaller fleet survives."]
-  expect tab.texts(css(".inspector .waste dd")) == ["31% · 3.75 of 12 vCPU", "6% · 3 of 48 GiB"]
+  expect tab.texts(css(".inspector .waste > div"))
+    == ["31% stranded 3.75 of 12 vCPU", "6% stranded 3 of 48 GiB"]
   expect tab.texts(css(".inspector .zone .holds")) == List.filled(3, "Web × 2, Cache")
   expect tab.texts(css(".inspector .strands")) == List.filled(3, "Strands 1.25 vCPU and 1 GiB")
   tab.press("escape")

@@ -3,6 +3,7 @@ import fields
 import extra/data_table { Query, column }
 import ./catalog { Usd }
 import ./figures { dollars, dollars_and_cents, percent, shape }
+import ./finalists { Star }
 import ./inspector { inspect }
 import ./plan
 import ./shortlist { Quote }
@@ -54,6 +55,7 @@ pub view Ranking() {
     column("vcpu_price", "Per vCPU"),
     column("stranded_cpu", "Stranded vCPU"),
     column("stranded_memory", "Stranded GiB"),
+    data_table.actions_column("Finalist", width: 48),
   ]
   live table = data_table.table(
     rows_for(plan.ranked),
@@ -91,7 +93,8 @@ view Cell(row: Row, field: Str) {
     </span>
     "vcpu_price" => <span class="vcpu-price">{dollars_and_cents(row.vcpu_price)}</span>
     "stranded_cpu" => <Stranded percent={row.stranded_cpu}/>
-    else => <Stranded percent={row.stranded_memory}/>
+    "stranded_memory" => <Stranded percent={row.stranded_memory}/>
+    else => <Star name={row.name}/>
   }
 }
 

@@ -6,8 +6,8 @@ p, dl, dd, ul { margin: 0 }
 
 .waste { display: grid; grid-template-columns: 1fr 1fr; gap: 0.5rem }
 .waste div { padding-left: 0.9rem; background: var(--hatch) left / 0.45rem 100% no-repeat }
-dt, dd { color: var(--muted-foreground); font-size: 0.8rem; font-weight: 400 }
-dd strong { color: var(--foreground); font-size: 1rem }
+dt, dd { color: var(--muted-foreground); font-size: 0.8rem; font-weight: 400; line-height: 1.3 }
+dt strong { color: var(--foreground); font-size: 1rem }
 
 .survivors {
   display: grid;
@@ -24,4 +24,5 @@ dd strong { color: var(--foreground); font-size: 1rem }
 .survivors .short { background: var(--alarm-ground) }
 .short, .short .left { color: var(--alarm); font-weight: 600 }
 
-.survival { display: inline-flex; align-items: center; gap: 0.3rem; white-space: nowrap; vertical-align: middle }
+.outcome { display: flex; align-items: center; gap: 0.35rem; font-size: 0.85rem; font-weight: 600 }
+.outcome :global(svg) { flex: none }

@@ -1,8 +1,8 @@
 // The figures that go with a packing: its price, its waste, and what an outage would leave.
 import icons { Icon }
-import ./figures { amount, dollars, percent, quantity, zone_letter, zone_name }
+import ./figures { amount, dollars, in_words, percent, quantity, zone_letter, zone_name }
 import ./fleet { Fleet }
-import ./outage { copies_left }
+import ./outage { casualties, copies_left }
 import ./shortlist { Quote }
 import ./workload { Resource }
 
@@ -20,11 +20,8 @@ pub view Waste(quote: Quote) {
     for resource in Resource.all {
       usage = quote.usage(resource)
       <div>
-        <dt>"{resource.label} stranded"</dt>
-        <dd>
-          <strong>"{percent(usage.stranded, usage.total())}%"</strong>
-          " · {amount(usage.stranded)} of {quantity(usage.total(), resource)}"
-        </dd>
+        <dt><strong>"{percent(usage.stranded, usage.total())}%"</strong>" stranded"</dt>
+        <dd>"{amount(usage.stranded)} of {quantity(usage.total(), resource)}"</dd>
       </div>
     }
   </dl>
@@ -86,10 +83,23 @@ pub view Survivors(fleet: Fleet, lost: Int?) {
   </ul>
 }
 
-pub view Survival(survives: Bool) {
-  if survives {
-    <span class="survival success"><Icon name={icons.shield_check}/>"Survives"</span>
+// Whether the fleet survives losing one zone, or any zone if `lost` is none.
+pub view Outcome(quote: Quote, lost: Int?) {
+  live short = if lost is some(zone) {
+    casualties(quote.fleet, zone).map(it => it.name)
   } else {
-    <span class="survival danger"><Icon name={icons.shield_x}/>"Fails"</span>
+    []
   }
+
+  live is_safe = if lost is none { quote.survives } else { @short.is_empty() }
+
+  <p class="outcome" class.success={@is_safe} class.danger={not @is_safe}>
+    <Icon name={if @is_safe { icons.shield_check } else { icons.shield_x }}/>
+    match (lost, @is_safe) {
+      (none, true) => "Survives losing any one zone"
+      (none, false) => "Can't survive losing a zone"
+      (some(zone), true) => "Keeps every minimum without {zone_name(zone)}"
+      (some(_), false) => "Too few left of {in_words(@short)}"
+    }
+  </p>
 }

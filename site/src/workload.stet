@@ -4,9 +4,9 @@ import json { Json }
 pub const max_services = 20
 pub const max_copies = 60
 
-pub table Resource | label: Str  | unit: Str {
-  cpu              | "Processor" | "vCPU"
-  memory           | "Memory"    | "GiB"
+pub table Resource | unit: Str {
+  cpu              | "vCPU"
+  memory           | "GiB"
 }
 
 // A number of vCPUs or of GiB. The packing rules count these in whole hundredths.

@@ -1,0 +1,68 @@
+import test_tabs { BrowserTab, css }
+import ./pages { open_with, small_workload }
+
+with test_tabs
+
+fn tokens(tab: BrowserTab) -> List<Text> { tab.texts(css(".token strong")) }
+
+test "finalists line up by cost, each with its own packing and waste" {
+  tab = open_with(small_workload())
+  tab.click("Tern 8 is a finalist")
+  tab.click("Heron 4 is a finalist")
+  expect tokens(tab) == ["Heron 4", "Pelican 8"]
+  expect tab.texts(css(".token > span")) == ["$396", "$996"]
+  tab.click("Compare packings")
+  expect tab.texts(css(".finalist .total")) == ["$396", "$996"]
+  expect tab.texts(css(".finalist .waste > div")) == [
+    "31% stranded 3.75 of 12 vCPU",
+    "6% stranded 3 of 48 GiB",
+    "66% stranded 15.75 of 24 vCPU",
+    "77% stranded 147 of 192 GiB",
+  ]
+  expect tab.texts(css(".finalist .holds")) == List.filled(6, "Web × 2, Cache")
+}
+
+test "the tray holds four, and keeps them after a reload" {
+  tab = open_with(small_workload())
+  for name in ["Tern 4", "Heron 4", "Pelican 4"] { tab.click("{name} is a finalist") }
+  expect tab.is_visible("The tray holds 4 finalists. Take one out first.")
+  tab.click("Take out Tern 8")
+  tab.reload()
+  expect tokens(tab) == ["Tern 4", "Heron 4", "Pelican 8"]
+}
+
+test "a finalist stays when it's filtered out, and loses its price when it's too small" {
+  tab = open_with(small_workload())
+  tab.type("Chip", "x86")
+  expect tokens(tab) == ["Tern 8", "Pelican 8"]
+  tab.click("Compare packings")
+  tab.click("Edit Cache")
+  tab.type("GiB for each copy", "40")
+  tab.click("Save")
+  expect tab.texts(css(".token > span")) == ["$996", "no price"]
+  expect tab.texts(css(".unpriced")) == ["It's too small for a copy of Cache."]
+}
+
+test "losing a zone is tried on every finalist at once" {
+  tab = open_with(small_workload())
+  tab.store(:local, "finalists", `["Tern 4", "Nonsense", "Dodo 4", "Tern 4"]`)
+  tab.click("Compare packings")
+  expect tab.texts(css(".finalist .outcome"))
+    == ["Can't survive losing a zone", "Survives losing any one zone"]
+  tab.click("Lose Zone A")
+  expect tab.texts(css(".finalist .outcome"))
+    == ["Too few left of Web and Cache", "Keeps every minimum without Zone A"]
+  tab.click("Lose Zone C")
+  expect tab.count(css(".finalist .lost")) == 2
+  tab.click("2 zones")
+  expect tab.attribute("All zones up", "aria-pressed") == "true"
+}
+
+test "an empty tray says how to fill it" {
+  tab = open_with(small_workload())
+  tab.click("Compare packings")
+  tab.click("Take out Tern 8")
+  tab.click("Take out Pelican 8")
+  expect tab.is_visible("Star a few types in the catalog to compare them here.")
+  expect tab.is_disabled("Compare packings")
+}
