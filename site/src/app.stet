@@ -8,6 +8,7 @@ import ./plan
 import ./ranking { Ranking }
 import ./services { ServicesPanel }
 import ./tray { Tray }
+import ./verdict { Verdict }
 
 view Page() {
   <div class="app">
@@ -21,6 +22,7 @@ view Page() {
     </header>
     <ServicesPanel/>
     <main>
+      <Verdict ranked={plan.ranked}/>
       <section class="catalog" aria-labelledby="catalog-title">
         <header>
           <h2 id="catalog-title">"Catalog"</h2>

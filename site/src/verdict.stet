@@ -1,0 +1,59 @@
+// The answer at the top of the page: the cheapest fleet, beside the one that a price list suggests.
+import ./figures { dollars, dollars_and_cents }
+import ./inspector { inspect }
+import ./packing { Packing, PackingKey }
+import ./report { Bill, Outcome, Reason }
+import ./shortlist { Quote, cheapest_per_vcpu }
+
+pub view Verdict(ranked: List<Quote>) {
+  best = ranked.first() else return
+  lure = cheapest_per_vcpu(ranked) else return
+  extra = lure.cost() - best.cost()
+
+  <section class="verdict" aria-labelledby="verdict-title">
+    <h2 id="verdict-title">
+      "{best.name()} makes the cheapest fleet. "
+      <span>
+        if lure.name() == best.name() {
+          "It's the cheapest per vCPU too."
+        } else if extra == 0 {
+          "{lure.name()} is the cheapest per vCPU, and its fleet costs the same."
+        } else {
+          "{lure.name()} is the cheapest per vCPU, but costs {dollars(extra)} more a month."
+        }
+      </span>
+    </h2>
+    <div class="cards">
+      <Pick title="Cheapest fleet" quote={best} is_best={true}/>
+      if lure.name() != best.name() {
+        <Pick title="Cheapest per vCPU" quote={lure}/>
+      } else if ranked.get(1) is some(second) {
+        <Pick title="Runner-up" quote={second}/>
+      }
+    </div>
+    <PackingKey/>
+  </section>
+}
+
+view Pick(title: Str, quote: Quote, is_best: Bool = false) {
+  <article class="pick" class.best={is_best} aria-label={title}>
+    <hgroup>
+      <p class="eyebrow">{title}</p>
+      <h3>
+        <button
+          class="link"
+          data-tip="See every machine"
+          aria-label="See the {quote.name()} packing"
+          on.click={inspect(quote.name())}
+        >
+          {quote.name()}
+        </button>
+        <small>"{dollars_and_cents(quote.machine_type().price_per_vcpu())} per vCPU"</small>
+      </h3>
+    </hgroup>
+    <Bill quote={quote}/>
+    if not quote.survives { <Outcome quote={quote} lost={none}/> }
+    <div class="drawing"><Packing fleet={quote.fleet}/></div>
+    <Reason quote={quote}/>
+  </article>
+}

@@ -1,0 +1,39 @@
+import test_tabs { css, open_tab }
+import ./pages { open_with, small_workload }
+import ./workload { Service, Workload }
+
+with test_tabs
+
+test "the sample shows that the cheapest vCPUs make a dear fleet, as memory runs out" {
+  tab = open_tab("/")
+  expect tab.texts(css(".verdict h2")) == [
+    "Pelican 8 makes the cheapest fleet. Wren 64 is the cheapest per vCPU, but costs $3,652 more a month.",
+  ]
+
+  // 48 vCPU at 7.75 a machine is 7 machines, and 331 GiB at 63 a machine is 6.
+  expect tab.texts(css(".pick .sum"))
+    == ["a month for 7 machines at $332", "a month for 6 machines at $996"]
+  expect tab.texts(css(".pick .total")) == ["$2,324", "$5,976"]
+  expect tab.texts(css(".pick h3 small")) == ["$41.50 per vCPU", "$15.56 per vCPU"]
+  expect tab.texts(css(".pick .reason"))[1].starts_with("Memory runs out first")
+  expect (tab.count(css(".best .server")), tab.count(css(".pick .server"))) == (7, 13)
+}
+
+test "the verdict follows the filters, and warns of a fleet that can't survive" {
+  tab = open_with(small_workload())
+  expect tab.count(css(".pick .outcome")) == 0
+  tab.click("Survives losing a zone")
+  expect tab.texts(css(".best h3 button")) == ["Dodo 4"]
+  expect tab.texts(css(".best .outcome")) == ["Can't survive losing a zone"]
+  tab.click("See the Dodo 4 packing")
+  expect tab.texts(css(".inspector .total")) == ["$282"]
+}
+
+test "when one type wins both ways, the runner-up stands beside it" {
+  tab = open_with(Workload([
+    Service { id: 0, name: "Math", cpu: 63, memory: 1, copies: 1, minimum: 0 },
+  ]))
+  expect tab.texts(css(".verdict h2"))
+    == ["Wren 64 makes the cheapest fleet. It's the cheapest per vCPU too."]
+  expect tab.texts(css(".pick h3 button")) == ["Wren 64", "Dodo 64"]
+}
