@@ -14,12 +14,12 @@ h2 span { color: var(--muted-foreground); font-weight: 400 }
 }
 
 .pick.best { border-color: var(--primary-text); box-shadow: 0 0 0 1px var(--primary-text) }
+.plot { margin: 0 }
 hgroup { gap: 0 }
-.eyebrow { margin: 0; font-size: 0.72rem; font-weight: 700; letter-spacing: 0.05em; text-transform: uppercase }
+.eyebrow { margin: 0; color: var(--muted-foreground); font-size: 0.8rem; font-weight: 600 }
 .best .eyebrow { color: var(--primary-text) }
 h3 { display: flex; align-items: baseline; gap: 0.6rem; margin: 0 }
 h3 button { font-size: 1.05rem; font-weight: 700 }
 h3 small { color: var(--muted-foreground); font-size: 0.85rem; font-weight: 400 }
 
-/* The height is fixed, so that the filters below don't move while they change what's drawn here. */
-.drawing { display: grid; height: 8.6rem; overflow-y: auto }
+.drawing { flex: 1; display: grid; max-height: 22rem; overflow-y: auto }

@@ -1,4 +1,5 @@
 // The answer at the top of the page: the cheapest fleet, beside the one that a price list suggests.
+import ./chart { Chart }
 import ./figures { dollars, dollars_and_cents }
 import ./inspector { inspect }
 import ./packing { Packing, PackingKey }
@@ -30,6 +31,10 @@ pub view Verdict(ranked: List<Quote>) {
       } else if ranked.get(1) is some(second) {
         <Pick title="Runner-up" quote={second}/>
       }
+      <figure class="pick plot">
+        <figcaption class="eyebrow">"Fleet cost for each type"</figcaption>
+        <Chart ranked={ranked} named={[best.name(), lure.name()]}/>
+      </figure>
     </div>
     <PackingKey/>
   </section>
