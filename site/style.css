@@ -21,8 +21,8 @@
 
 body { background: var(--canvas); font-variant-numeric: tabular-nums }
 
-/* These keep the focused control, and notices, clear of the tray. */
-.catalog :is(button, input, select) { scroll-margin-bottom: 6rem }
+/* These keep the focused control, and notices, clear of the filters and the tray. */
+:is(.verdict, .catalog) button { scroll-margin-block: 6rem }
 .toasts { --toasts-inset: auto 1rem 4.5rem auto }
 
 h2 { margin: 0; font-size: 1.05rem }

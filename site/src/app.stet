@@ -22,13 +22,13 @@ view Page() {
     </header>
     <ServicesPanel/>
     <main>
+      <FilterBar/>
       <Verdict ranked={plan.ranked}/>
       <section class="catalog" aria-labelledby="catalog-title">
         <header>
           <h2 id="catalog-title">"Catalog"</h2>
           if not plan.workload.services.is_empty() { <Census/> }
         </header>
-        <FilterBar/>
         if plan.ranked.is_empty() { <NothingRanked/> } else { <Ranking/> }
       </section>
       <Tray/>
