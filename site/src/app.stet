@@ -1,14 +1,21 @@
 import icons { Icon }
+import site
+import widgets/dialog
+import widgets/menus { Menu, MenuItem }
 import widgets/toasts
 import widgets/tooltips
 import ./editor { ServiceEditor }
+import ./examples { Example }
 import ./filters { Census, FilterBar, NothingRanked }
 import ./inspector { Inspector }
 import ./plan
 import ./ranking { Ranking }
 import ./services { ServicesPanel }
+import ./sharing { ShareButton }
 import ./tray { Tray }
 import ./verdict { Verdict }
+
+const config = site.Config { base: "./" }
 
 view Page() {
   <div class="app">
@@ -35,13 +42,29 @@ view Page() {
     </main>
     <Inspector/>
     <ServiceEditor/>
+    <dialog.ConfirmDialog/>
     <toasts.ToastList/>
     <tooltips.Tooltips/>
   </div>
 }
 
+fn load(example: Example) {
+  if plan.is_own_work {
+    toasts.show("Your services were replaced. Undo brings them back.")
+  }
+
+  plan.replace_workload(example.workload())
+}
+
 view Toolbar() {
   <div class="tools">
+    <Menu class="ghost">
+      view label() { <Icon name={icons.folder_open}/>"Examples" }
+      for example in Example.all {
+        <MenuItem on.click={load(example)}>{example.title}</MenuItem>
+      }
+    </Menu>
+    <ShareButton/>
     <button
       class="ghost icon"
       aria-label="Undo"

@@ -25,7 +25,8 @@ fn short_dollars(sum: Int) -> Text {
 
 // `named` has the types whose dots are labeled.
 pub view Chart(ranked: List<Quote>, named: List<Text>) {
-  (some(cheapest), some(dearest)) = (ranked.first(), ranked.last()) else return
+  cheapest = ranked.first() else return
+  dearest = ranked.last() else return
   scale = Scale(cheapest.cost().units / 100, dearest.cost().units.ceil_div(100))
 
   <svg
@@ -57,7 +58,9 @@ view Dot(quote: Quote, scale: Scale, is_named: Bool) {
   (x, y) = (x_of(as_float(vcpu_price)), y_of(as_float(quote.cost()), scale))
   is_far_right = x > 220.0
 
+  // A dot is only a shortcut for the pointer. The catalog has a button for each type.
   <circle
+    role="presentation"
     cx={x.round()}
     cy={y.round()}
     r={if is_named { 5.5 } else { 4.0 }}

@@ -32,6 +32,11 @@ pub fn change(make_change: fn(edit Workload)) {
   @saved.set(next)
 }
 
+pub fn replace_workload(next: Workload) { change(it => it = copy next) }
+
+// Whether replacing the workload would lose anything that someone typed.
+pub live is_own_work = not Example.all.any(example => example.workload() == @workload)
+
 pub fn add_copies(id: ServiceId, count: Int) {
   service = @workload.find(id) else return
   copies = service.copies + count

@@ -1,0 +1,33 @@
+import test_tabs { css, open_tab }
+import ./pages { open_with, small_workload }
+
+with test_tabs
+
+test "an example replaces the services, and Undo brings them back" {
+  tab = open_with(small_workload())
+  tab.click("Examples")
+  tab.click("Video pipeline")
+  expect tab.texts(css(".totals")) == ["42 copies · 90.75 vCPU · 114 GiB"]
+  expect tab.is_visible("Your services were replaced. Undo brings them back.")
+  tab.click("Undo")
+  expect tab.texts(css(".title")) == ["Web", "Cache"]
+}
+
+test "someone can start from nothing" {
+  tab = open_tab("/")
+  tab.click("Examples")
+  tab.click("Start from nothing")
+  expect tab.texts(css(".token > span")) == ["no price", "no price"]
+  tab.click("Add your first service")
+  tab.type("Name", "Web")
+  tab.press("enter")
+
+  // Three copies of 1 vCPU and 2 GiB need a machine in each zone, and Wren 2 has only 1 GiB free.
+  expect tab.texts(css(".ranking .name"))[0] == "Swift 2"
+  expect tab.texts(css(".best .total")) == ["$150"]
+}
+
+test "random use never breaks the page" {
+  set_time_limit(3m)
+  open_tab("/").run_random_steps(80)
+}

@@ -1,0 +1,62 @@
+// A link that holds a whole workload. That goes after the "#", so no server is sent it.
+import browser
+import codec
+import icons { Icon }
+import json
+import router
+import widgets/dialog
+import widgets/toasts
+import ./plan
+import ./workload { Workload }
+
+const prefix = "services="
+
+fn fragment_for(workload: Workload) -> Text { prefix + codec.base64_url(json.encode(workload)) }
+
+fn workload_in(code: Str) -> Workload? {
+  bytes = try codec.from_base64_exact(code, codec.base64_url_safe)
+  json.try_decode<Workload>(try bytes.utf8())
+}
+
+fn page_path() -> Text { router.url.cut('#').0 }
+
+action copy_link() {
+  skip if running
+
+  if await Clipboard.write("{window.origin}{page_path()}#{fragment_for(plan.workload)}") {
+    toasts.show("Copied a link to these services.", kind: :success)
+  } else {
+    toasts.show("This browser wouldn't copy the link.", kind: :error)
+  }
+}
+
+fn offer(shared: Workload) {
+  if shared == plan.workload { return }
+  is_wanted = not plan.is_own_work
+    or await dialog.confirm(
+      "Open the services in this link?",
+      detail: "They'll replace yours. Undo brings yours back, until you leave the page.",
+      accept: "Open them",
+      decline: "Keep mine",
+    )
+  if is_wanted { plan.replace_workload(shared) }
+}
+
+pub view ShareButton() {
+  task open_link {
+    restart on router.fragment()
+
+    fragment = router.fragment()
+    code = fragment.strip_prefix(prefix) else return
+    if workload_in(code) is some(shared) {
+      await offer(shared)
+    } else {
+      toasts.show("That link is damaged, so your services are as they were.", kind: :error)
+    }
+
+    // Otherwise a reload would open the link again, over any later edits.
+    router.replace("#")
+  }
+
+  <button class="ghost" on.click={copy_link()}><Icon name={icons.link}/>"Copy link"</button>
+}

@@ -1,0 +1,34 @@
+import test_tabs { browser_only, css, open_tab }
+import ./pages { open_with, small_workload }
+
+with test_tabs
+
+test "a copied link opens the same services in another browser, once" {
+  sender = open_with(small_workload())
+  sender.click("Copy link")
+  link = sender.copied() else panic("the link was copied")
+  friend = open_tab("/#{link.cut('#').1 else ""}", browser: "friend")
+  expect friend.texts(css(".title")) == ["Web", "Cache"]
+  expect friend.texts(css(".best .total")) == ["$354"]
+  friend.click("More copies of Web")
+  friend.reload()
+  expect friend.texts(css(".copies")) == ["7", "3"] and friend.count(css("dialog")) == 0
+}
+
+test "a link asks before it replaces someone's own services" {
+  // The simulated browser ignores a visit that changes only the fragment.
+  browser_only()
+  tab = open_with(small_workload())
+  tab.visit("/#{fragment_for(Workload())}")
+  (answer, rows) = each(("Keep mine", 2), ("Open them", 0))
+  tab.click(answer)
+  expect tab.count(css(".title")) == rows
+  if rows == 0 { tab.click("Undo") }
+  expect tab.texts(css(".title")) == ["Web", "Cache"]
+}
+
+test "a link that was cut short changes nothing" {
+  tab = open_tab("/#{fragment_for(small_workload())[..60]}")
+  expect tab.is_visible("That link is damaged, so your services are as they were.")
+  expect tab.count(css(".title")) == 8
+}
