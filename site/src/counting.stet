@@ -90,3 +90,25 @@ pub proof fn loads_add_up(fleet: Fleet, resource: Resource) {
       == need_of_first(services.size, machine.residents, services, resource)
   }
 }
+
+proof fn load_in_grains(residents: [Size], services: [Service], resource: Resource, grain: Int) {
+  require grain > 0 and every service in services { service.need(resource) % grain == 0 }
+  claim residents.sum(resident => need_at(services, resident, resource))
+    == grain * residents.sum(resident => need_at(services, resident, resource) / grain)
+}
+
+// If every need is a multiple of `grain`, no machine can use the last part of a grain.
+pub proof fn loads_come_in_grains(fleet: Fleet, resource: Resource, grain: Int) {
+  spec services = fleet.job.workload.services
+  spec usable = fleet.job.room(resource) / grain * grain
+
+  require grain > 0 and every service in services { service.need(resource) % grain == 0 }
+
+  claim fleet.job.workload.need(resource) <= fleet.machines.size * usable
+
+  loads_add_up(fleet, resource)
+  prove every machine in fleet.machines { load_of(machine, services, resource) <= usable } by {
+    load_in_grains(machine.residents, services, resource, grain)
+    prove load_of(machine, services, resource) <= fleet.job.room(resource)
+  }
+}

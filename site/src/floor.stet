@@ -1,5 +1,5 @@
 // Arithmetic that says how few machines a fleet could possibly have, and why.
-import ./counting { loads_add_up }
+import ./counting { loads_come_in_grains }
 import ./fleet { Fleet, Job, zone_limit }
 import ./holding {
   holders, rivals_need_their_own, size_needs_holders, spread_needs_holders, zones_need_holders,
@@ -41,14 +41,31 @@ fn machines_for(total: Int, share: Int) -> Int {
   (total + share - 1) / share
 }
 
+// Needs tend to be round numbers. These are the usual ones, in hundredths and largest first.
+const grains: List<Int> = [800, 400, 200, 100, 50, 25, 10]
+
+// An amount that every copy's need is a multiple of.
+fn grain_of(job: Job, resource: Resource) -> Int {
+  claim result > 0
+  claim every service in job.workload.services { service.need(resource) % result == 0 }
+
+  for grain in grains {
+    if job.workload.services.all(service => service.need(resource) % grain == 0) { return grain }
+  }
+
+  1
+}
+
+// Copies that come in halves of a vCPU can use only 3.5 of a machine's 3.75.
 fn floor_by_total(job: Job, resource: Resource) -> Int {
   claim takes_at_least(job, result)
 
-  count = machines_for(job.workload.need(resource), job.room(resource))
+  grain = grain_of(job, resource)
+  count = machines_for(job.workload.need(resource), job.room(resource) / grain * grain)
   prove every fleet: Fleet {
     if identical(fleet.job, job) { count <= fleet.machines.size }
   } by {
-    loads_add_up(fleet, resource)
+    loads_come_in_grains(fleet, resource, grain)
   }
 
   count

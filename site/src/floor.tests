@@ -20,3 +20,8 @@ test "services that stay apart add up" {
   rival = service(1, 1, 1, 2, minimum: 1, avoids: [0])
   expect floor_of(job_for([spread, rival], 64, 64)) == Floor { machines: 6, limit: :apart }
 }
+
+test "room that no copy is small enough to use doesn't count" {
+  expect floor_of(job_for([service(0, 2, 1, 4), service(1, 4, 1, 3)], 5, 64))
+    == Floor { machines: 5, limit: :cpu }
+}

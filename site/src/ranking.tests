@@ -11,7 +11,8 @@ test "each row shows its fleet's cost, size, limit and waste" {
   expect tab.texts(css(".ranking .machines"))[..3] == ["3", "3", "3"]
   expect tab.texts(css(".ranking .vcpu-price"))[..3] == ["$29.50", "$33.00", "$42.00"]
   expect tab.texts(css(".ranking .limit"))[..3]
-    == ["set by memory", "set by memory", "set by zones"]
+    == ["set by memory", "set by memory", "set by processors"]
+  expect tab.texts(css(".ranking .limit")).last() == "set by zones"
   expect tab.texts(css(".ranking .stranded"))[..6] == ["31%", "6%", "31%", "6%", "31%", "53%"]
 }
 
