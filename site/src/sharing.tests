@@ -16,10 +16,8 @@ test "a copied link opens the same services in another browser, once" {
 }
 
 test "a link asks before it replaces someone's own services" {
-  // The simulated browser ignores a visit that changes only the fragment.
-  browser_only()
-  tab = open_with(small_workload())
-  tab.visit("/#{fragment_for(Workload())}")
+  open_with(small_workload()).close()
+  tab = open_tab("/#{fragment_for(Workload())}")
   (answer, rows) = each(("Keep mine", 2), ("Open them", 0))
   tab.click(answer)
   expect tab.count(css(".title")) == rows
@@ -31,4 +29,12 @@ test "a link that was cut short changes nothing" {
   tab = open_tab("/#{fragment_for(small_workload())[..60]}")
   expect tab.is_visible("That link is damaged, so your services are as they were.")
   expect tab.count(css(".title")) == 8
+}
+
+test "a link can be pasted into a tab that has the page open" {
+  // The simulated browser ignores a visit that changes only the fragment.
+  browser_only()
+  tab = open_tab("/")
+  tab.visit("/#{fragment_for(small_workload())}")
+  expect tab.texts(css(".title")) == ["Web", "Cache"]
 }
