@@ -1,32 +1,33 @@
 // Which types are in the tray, and the button that puts one there.
 import icons { Icon }
+import json { Json }
 import storage
 import widgets/toasts
-import ./catalog { MachineType, machine_types }
+import ./catalog { machine_types }
 
 const max_finalists = 4
-const first_finalists: List<Text> = ["Pelican 8", "Tern 8"]
 
-live saved = storage.slot("finalists", first_finalists)
+data Picks { names: List<Text> }
+Picks is Json
+
+live saved = storage.slot("finalists", Picks { names: ["Pelican 8", "Tern 8"] })
 
 // Saved names may have been edited by hand, so repeats and strangers are left out.
-pub live types = machine_types.filter(it => @saved.value.has(it.name))
+pub live types = machine_types.filter(it => @saved.value.names.has(it.name))
+live names = @types.map(it => it.name)
 
-pub fn has(name: Str) -> Bool { @types.any(it => it.name == name) }
+fn has(name: Str) -> Bool { @names.has(name) }
 
 pub fn remove(name: Str) {
-  @saved.set(@types.map(it => it.name).filter(other => other != name))
+  @saved.set(Picks { names: @names.filter(other => other != name) })
 }
 
-fn add(name: Str) {
-  if @types.size >= max_finalists {
+fn add(name: Text) {
+  if @names.size < max_finalists {
+    @saved.set(Picks { names: @names + [name] })
+  } else {
     toasts.show("The tray holds {max_finalists} finalists. Take one out first.", kind: :warning)
-    return
   }
-
-  var names = @types.map(it => it.name)
-  names.push(name)
-  @saved.set(names)
 }
 
 pub view Star(name: Str) {

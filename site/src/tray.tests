@@ -45,7 +45,7 @@ test "a finalist stays when it's filtered out, and loses its price when it's too
 
 test "losing a zone is tried on every finalist at once" {
   tab = open_with(small_workload())
-  tab.store(:local, "finalists", `["Tern 4", "Nonsense", "Dodo 4", "Tern 4"]`)
+  tab.store(:local, "finalists", `{"names":["Tern 4", "Nonsense", "Dodo 4", "Tern 4"]}`)
   tab.click("Compare packings")
   expect tab.texts(css(".finalist .outcome"))
     == ["Can't survive losing a zone", "Survives losing any one zone"]
