@@ -20,6 +20,7 @@ hgroup p { margin: 0; font-size: 0.85rem }
 main { display: flex; flex-direction: column; gap: var(--gutter); min-width: 0; padding: var(--gutter) }
 
 .catalog {
+  --background: var(--panel);
   display: grid;
   grid-template-columns: minmax(0, 1fr);
   gap: 0.8rem;
@@ -34,4 +35,5 @@ main { display: flex; flex-direction: column; gap: var(--gutter); min-width: 0; 
 @media (max-width: 900px) {
   .app { grid-template: auto auto 1fr / minmax(0, 1fr) }
   hgroup { flex-basis: 15rem }
+  main { padding-bottom: 7rem }
 }

@@ -31,3 +31,20 @@ test "random use never breaks the page" {
   set_time_limit(3m)
   open_tab("/").run_random_steps(80)
 }
+
+test "nothing sticks out sideways, on a phone or a small laptop" {
+  tab = open_tab("/")
+  tab.resize(each(360, 700, 920, 1024, 1210, 1280), 800)
+  expect not tab.overflows_horizontally(css("html"))
+  expect not tab.overflows_horizontally(css(".ranking"))
+}
+
+test "on a phone, the services unfold and the tray opens on the screen" {
+  tab = open_with(small_workload())
+  tab.resize(390, 800)
+  expect not tab.is_visible("More copies of Web")
+  tab.click("Show")
+  expect tab.is_visible("More copies of Web")
+  tab.click("Compare packings")
+  expect 0.0 < tab.bounding_box(css(".tray")).y < 400.0
+}

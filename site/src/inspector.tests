@@ -38,7 +38,7 @@ test "losing a zone shows what's left of each service" {
   expect tab.texts(css(".inspector .left")) == ["6 up, needs 4", "3 up, needs 2"]
   tab.click("Lose Zone B")
   expect tab.texts(css(".inspector .left")) == ["4 up, needs 4", "2 up, needs 2"]
-  expect tab.texts(css(".inspector .lost .zone-name")) == ["Zone B is lost"]
+  expect tab.texts(css(".inspector .lost .zone-name")) == ["B is lost"]
   expect tab.count(css(".short")) == 0
 }
 

@@ -13,7 +13,7 @@
 .zone.lost { background: var(--alarm-ground) }
 .lost .zone-name { color: var(--alarm) }
 .lost .server { opacity: 0.4; filter: grayscale(1) }
-.vacant { margin: auto; padding: 0.4rem 0; color: var(--muted-foreground); font-size: 0.75rem }
+.vacant { margin: auto; padding: 0.4rem 0; color: var(--muted-foreground); font-size: 0.75rem; text-align: center }
 
 .server {
   position: relative;

@@ -1,5 +1,5 @@
 // Draws a fleet: a column for each zone, and in it a pair of bars for each machine.
-import ./figures { amount, quantity, zone_name }
+import ./figures { quantity, zone_letter, zone_name }
 import ./fleet { Fleet, Job, Machine }
 import ./racks { Rack, contents, racks_in }
 import ./workload { Resource }
@@ -10,7 +10,7 @@ pub view Packing(fleet: Fleet, lost: Int? = none, is_labeled: Bool = false) {
     for zone in 0..fleet.job.workload.zones {
       <div class="zone" class.lost={lost == zone} role="group" aria-label={zone_name(zone)}>
         <div class="zone-name">
-          {zone_name(zone)} if lost == zone { " is lost" }
+          if lost == zone { "{zone_letter(zone)} is lost" } else { {zone_name(zone)} }
         </div>
         racks = racks_in(fleet, zone)
         for at, rack in racks key at {

@@ -14,10 +14,26 @@ small { display: block; color: var(--muted-foreground); font-size: 0.75rem; font
 
 .rank.first { background: var(--primary); color: var(--primary-foreground); font-weight: 700 }
 
-.stranded { display: inline-grid; grid-template-columns: 3rem 2.2rem; align-items: center; gap: 0.3rem }
+.stranded { display: inline-grid; grid-template-columns: 2.6rem 2.2rem; align-items: center; gap: 0.3rem }
 .gauge { display: flex; justify-content: end; height: 0.6rem; border-radius: 2px; background: var(--track); overflow: hidden }
 .gauge span { background: var(--hatch) }
 
 .name { color: inherit; font-weight: 600; text-decoration: none }
 small.fragile { color: var(--alarm) }
 .ranking :global(th), .ranking :global(td) { padding-inline: 0.5rem }
+
+/* Where the table is narrow it leaves out columns. A row's packing still has those figures. */
+@media (max-width: 1259px) {
+  .ranking :global(tr > :is(:nth-child(5), :nth-child(6))) { display: none }
+}
+
+@media (max-width: 620px), (min-width: 901px) and (max-width: 990px) {
+  .ranking :global(tr > :nth-child(4)), .limit { display: none }
+}
+
+@media (max-width: 480px) {
+  .ranking :global(tr > :nth-child(3)) { display: none }
+  .ranking :global(th), .ranking :global(td) { padding-inline: 0.2rem }
+  .type { gap: 0.3rem }
+  small { white-space: normal }
+}

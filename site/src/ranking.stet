@@ -66,7 +66,7 @@ pub view Ranking() {
     on.query: @query = value,
   )
 
-  <data_table.Table table={@table} label="Machine types" class="ranking in-pane">
+  <data_table.Table table={@table} label="Machine types" class="ranking" cards={false}>
     view cell(row, field) { <Cell row={row} field={field}/> }
   </data_table.Table>
 }

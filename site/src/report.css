@@ -4,8 +4,8 @@ p, dl, dd, ul { margin: 0 }
 .total { font-size: 1.7rem; letter-spacing: -0.02em; line-height: 1.2 }
 .sum, .reason { color: var(--muted-foreground); font-size: 0.85rem }
 
-.waste { display: grid; grid-template-columns: 1fr 1fr; gap: 0.5rem }
-.waste div { padding-left: 0.9rem; background: var(--hatch) left / 0.45rem 100% no-repeat }
+.waste { display: flex; flex-wrap: wrap; gap: 0.4rem }
+.waste div { flex: auto; padding-left: 0.7rem; background: var(--hatch) left / 0.4rem 100% no-repeat }
 dt, dd { color: var(--muted-foreground); font-size: 0.8rem; font-weight: 400; line-height: 1.3 }
 dt strong { color: var(--foreground); font-size: 1rem }
 

@@ -98,7 +98,7 @@ pub view Outcome(quote: Quote, lost: Int?) {
     match (lost, @is_safe) {
       (none, true) => "Survives losing any one zone"
       (none, false) => "Can't survive losing a zone"
-      (some(zone), true) => "Keeps every minimum without {zone_name(zone)}"
+      (some(zone), true) => "Survives without {zone_name(zone)}"
       (some(_), false) => "Too few left of {in_words(@short)}"
     }
   </p>

@@ -34,4 +34,10 @@ li .shortfall { color: var(--alarm) }
 
 @media (min-width: 901px) {
   .team { position: sticky; top: 0; height: 100dvh; overflow-y: auto }
+  .fold { display: none }
+}
+
+@media (max-width: 900px) {
+  .team { border-right: 0; border-bottom: 1px solid var(--border) }
+  .folded > :not(header) { display: none }
 }

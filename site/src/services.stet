@@ -7,10 +7,13 @@ import ./plan
 import ./workload { Reserve, Service, ZoneCount, max_copies }
 
 pub view ServicesPanel() {
+  // On a narrow screen the list starts out folded, so that the answer is in view.
+  var is_unfolded = false
+
   live workload = plan.workload
   live is_full = @workload.free_id() is none
 
-  <aside class="team" aria-label="Your workload">
+  <aside class="team" class.folded={not @is_unfolded} aria-label="Your workload">
     <header>
       <hgroup>
         <h2>"Your services"</h2>
@@ -21,6 +24,13 @@ pub view ServicesPanel() {
       </hgroup>
       <button class="small" aria-label="Add a service" disabled={@is_full} on.click={add_service()}>
         <Icon name={icons.plus}/>"Add"
+      </button>
+      <button
+        class="small fold"
+        aria-expanded={@is_unfolded}
+        on.click={@is_unfolded = not @is_unfolded}
+      >
+        if @is_unfolded { "Hide" } else { "Show" }
       </button>
     </header>
     <ul class="services" tabindex="-1">

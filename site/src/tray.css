@@ -41,6 +41,10 @@ hgroup { display: flex; flex-flow: row wrap; align-items: baseline; gap: 0 0.6re
 h3, h3 button { font-size: 1.05rem; font-weight: 700 }
 p { margin: 0; font-size: 0.85rem }
 
+@media (max-width: 900px) {
+  .tray { position: fixed; inset-inline: 0; margin: 0 }
+}
+
 @media (max-width: 640px) {
   header { flex-wrap: wrap; justify-content: space-between; gap: 0.4rem }
   .tokens { order: 1; flex-basis: 100% }

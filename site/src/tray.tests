@@ -51,7 +51,7 @@ test "losing a zone is tried on every finalist at once" {
     == ["Can't survive losing a zone", "Survives losing any one zone"]
   tab.click("Lose Zone A")
   expect tab.texts(css(".finalist .outcome"))
-    == ["Too few left of Web and Cache", "Keeps every minimum without Zone A"]
+    == ["Too few left of Web and Cache", "Survives without Zone A"]
   tab.click("Lose Zone C")
   expect tab.count(css(".finalist .lost")) == 2
   tab.click("2 zones")

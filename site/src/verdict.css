@@ -1,9 +1,11 @@
 .verdict { display: grid; grid-template-columns: minmax(0, 1fr); gap: 0.7rem }
 h2 { font-size: 1.15rem; line-height: 1.35 }
 h2 span { color: var(--muted-foreground); font-weight: 400 }
-.cards { display: grid; grid-template-columns: repeat(auto-fit, minmax(16rem, 1fr)); gap: 0.8rem }
+.cards { display: flex; flex-wrap: wrap; gap: 0.8rem }
 
 .pick {
+  flex: 1 1 16rem;
+  min-width: 0;
   display: flex;
   flex-direction: column;
   gap: 0.45rem;
