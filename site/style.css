@@ -49,25 +49,3 @@ h2 { margin: 0; font-size: 1.05rem }
 .service-17 { --service: #c13bc9 }
 .service-18 { --service: #3d7f94 }
 .service-19 { --service: #bd9270 }
-
-/* Pointing at a service grays out the copies of all the others. */
-body:has(.traces.service-0:hover) .copy:not(.service-0),
-body:has(.traces.service-1:hover) .copy:not(.service-1),
-body:has(.traces.service-2:hover) .copy:not(.service-2),
-body:has(.traces.service-3:hover) .copy:not(.service-3),
-body:has(.traces.service-4:hover) .copy:not(.service-4),
-body:has(.traces.service-5:hover) .copy:not(.service-5),
-body:has(.traces.service-6:hover) .copy:not(.service-6),
-body:has(.traces.service-7:hover) .copy:not(.service-7),
-body:has(.traces.service-8:hover) .copy:not(.service-8),
-body:has(.traces.service-9:hover) .copy:not(.service-9),
-body:has(.traces.service-10:hover) .copy:not(.service-10),
-body:has(.traces.service-11:hover) .copy:not(.service-11),
-body:has(.traces.service-12:hover) .copy:not(.service-12),
-body:has(.traces.service-13:hover) .copy:not(.service-13),
-body:has(.traces.service-14:hover) .copy:not(.service-14),
-body:has(.traces.service-15:hover) .copy:not(.service-15),
-body:has(.traces.service-16:hover) .copy:not(.service-16),
-body:has(.traces.service-17:hover) .copy:not(.service-17),
-body:has(.traces.service-18:hover) .copy:not(.service-18),
-body:has(.traces.service-19:hover) .copy:not(.service-19) { --service: var(--track) }

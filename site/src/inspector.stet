@@ -7,10 +7,16 @@ import ./packing { Packing, PackingKey }
 import ./plan
 import ./report { Bill, OutagePicker, Outcome, Reason, Survivors, Waste }
 import ./shortlist { Quote }
+import ./tracing
 
 var inspected: Text? = none
 
 pub fn inspect(name: Str) { @inspected = name }
+
+fn close() {
+  @inspected = none
+  tracing.stop()
+}
 
 pub view Inspector() {
   live quote = if @inspected is some(name) { plan.quote_named(name) } else { none }
@@ -19,7 +25,7 @@ pub view Inspector() {
   task forget {
     run while @inspected is not none and @quote is none
 
-    @inspected = none
+    close()
   }
 
   if @quote is some(quote) { <Sheet quote={quote}/> }
@@ -32,7 +38,7 @@ view Sheet(quote: Quote) {
     side={:right}
     class="inspector"
     aria-label="{quote.name()} packing"
-    on.close={@inspected = none}
+    on.close={close()}
   >
     <div class="inside">
       <header>
@@ -43,7 +49,7 @@ view Sheet(quote: Quote) {
           </p>
         </hgroup>
         <Star name={quote.name()}/>
-        <button class="ghost icon" aria-label="Close" on.click={@inspected = none}>
+        <button class="ghost icon" aria-label="Close" on.click={close()}>
           <Icon name={icons.x}/>
         </button>
       </header>

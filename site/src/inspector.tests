@@ -1,5 +1,6 @@
 import test_tabs { css, open_tab, role }
 import ./pages { open_with, small_workload }
+import ./workload { Service, Workload }
 
 with test_tabs
 
@@ -56,4 +57,23 @@ test "the sample's drawings have every copy once in each bar, and as many machin
   // History keeps apart from itself, from Queue and from Thumbnails.
   expect tab.count(css(".inspector .cpu:has(.service-3)")) == 3
   expect tab.count(css(".inspector .cpu:has(.service-3):has(.service-4, .service-7)")) == 0
+}
+
+test "pointing at a service dims the copies of the others, until the sheet closes" {
+  tab = open_with(small_workload())
+  tab.click(css(".ranking .name", text: "Tern 4"))
+  tab.hover(css(".survivors .service-1"))
+  expect tab.count(css(".inspector .dimmed.service-0")) == 12
+  expect tab.count(css(".inspector .dimmed.service-1")) == 0
+  tab.press("escape")
+  expect tab.count(css(".dimmed")) == 0
+}
+
+test "a large fleet's identical machines are drawn once, with their count" {
+  tab = open_with(Workload([
+    Service { id: 0, name: "Big", cpu: 3, memory: 9, copies: 60, minimum: 40 },
+  ]))
+  tab.click(css(".ranking .name", text: "Tern 4"))
+  expect tab.texts(css(".inspector .count")) == ["× 20", "× 20", "× 20"]
+  expect tab.texts(css(".inspector .total")) == ["$7,080"]
 }

@@ -13,11 +13,12 @@
 .zone.lost { background: var(--alarm-ground) }
 .lost .zone-name { color: var(--alarm) }
 .lost .server { opacity: 0.4; filter: grayscale(1) }
-.vacant { margin: auto; padding: 0.4rem 0; color: var(--muted-foreground); font-size: 0.75rem; text-align: center }
+.vacant { padding: 0.4rem 0; color: var(--muted-foreground); font-size: 0.75rem; text-align: center }
 
 .server {
   position: relative;
   display: grid;
+  grid-template-columns: minmax(0, 1fr);
   gap: 2px;
   padding: 3px;
   border: 1px solid var(--edge);
@@ -34,6 +35,7 @@
 .bar span { flex: none; box-shadow: inset -0.75px 0 var(--panel) }
 .system { background: var(--system) }
 .copy { background: var(--service); transition: background 0.15s }
+.copy.dimmed { background: var(--track) }
 
 .labeled { gap: 0.6rem }
 .labeled .zone { gap: 0.5rem; padding: 0.5rem }

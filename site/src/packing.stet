@@ -2,6 +2,7 @@
 import ./figures { quantity, zone_letter, zone_name }
 import ./fleet { Fleet, Job, Machine }
 import ./racks { Rack, contents, racks_in }
+import ./tracing
 import ./workload { Resource }
 
 // With `is_labeled`, each machine also says in words what it holds and strands.
@@ -39,7 +40,7 @@ view Server(job: Job, rack: Rack, is_labeled: Bool) {
     class.stacked={rack.count > 1}
     data-tip={if is_labeled { none } else { @holds }}
   >
-    if rack.count > 1 { <div class="count">"{rack.count} machines"</div> }
+    if rack.count > 1 { <div class="count">"× {rack.count}"</div> }
     for resource in Resource.all {
       if is_labeled {
         <span class="unit" aria-hidden="true">{resource.unit}</span>
@@ -62,7 +63,11 @@ view Bar(job: Job, machine: Machine, resource: Resource) {
     <span class="system" style.width="{width(job.workload.reserve(resource))}%"></span>
     for at, resident in machine.residents key at {
       service = job.workload.services[resident]
-      <span class="copy service-{service.id}" style.width="{width(service.need(resource))}%"></span>
+      <span
+        class="copy service-{service.id}"
+        class.dimmed={tracing.is_dimmed(service.id)}
+        style.width="{width(service.need(resource))}%"
+      ></span>
     }
   </div>
 }

@@ -4,6 +4,7 @@ import ./figures { amount, dollars, in_words, percent, quantity, zone_letter, zo
 import ./fleet { Fleet }
 import ./outage { casualties, copies_left }
 import ./shortlist { Quote }
+import ./tracing
 import ./workload { Resource }
 
 pub view Bill(quote: Quote) {
@@ -71,7 +72,12 @@ pub view Survivors(fleet: Fleet, lost: Int?) {
   <ul class="survivors" aria-label="Copies running">
     for at, service in fleet.job.workload.services {
       left = if lost is some(zone) { copies_left(fleet, at, zone) } else { Int(service.copies) }
-      <li class="traces service-{service.id}" class.short={left < service.minimum}>
+      <li
+        class="service-{service.id}"
+        on.pointerenter={tracing.start(service.id)}
+        on.pointerleave={tracing.stop()}
+        class.short={left < service.minimum}
+      >
         <span class="swatch"></span>
         <span class="who">{service.name}</span>
         <span class="left">"{left} up, needs {service.minimum}"</span>

@@ -4,6 +4,7 @@ import ./editor { add_service, edit_service }
 import ./figures { amount, in_words, quantity }
 import ./outage { can_survive, copies_to_survive }
 import ./plan
+import ./tracing
 import ./workload { Reserve, Service, ZoneCount, max_copies }
 
 pub view ServicesPanel() {
@@ -51,7 +52,11 @@ fn apart_from(service: Service) -> List<Text> {
 view ServiceRow(service: Service) {
   live apart = apart_from(service)
 
-  <li class="traces service-{service.id}">
+  <li
+    class="service-{service.id}"
+    on.pointerenter={tracing.start(service.id)}
+    on.pointerleave={tracing.stop()}
+  >
     <span class="swatch"></span>
     <button class="plain title" aria-label="Edit {service.name}" on.click={edit_service(service)}>
       <span>{service.name}</span><Icon name={icons.pencil}/>

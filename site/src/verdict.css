@@ -24,4 +24,4 @@ h3 { display: flex; align-items: baseline; gap: 0.6rem; margin: 0 }
 h3 button { font-size: 1.05rem; font-weight: 700 }
 h3 small { color: var(--muted-foreground); font-size: 0.85rem; font-weight: 400 }
 
-.drawing { flex: 1; display: grid; max-height: 22rem; overflow-y: auto }
+.drawing { flex: 1; display: grid; max-height: 15rem; overflow-y: auto }
