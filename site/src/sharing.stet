@@ -18,12 +18,11 @@ fn workload_in(code: Str) -> Workload? {
   json.try_decode<Workload>(try bytes.utf8())
 }
 
-fn page_path() -> Text { router.url.cut('#').0 }
-
 action copy_link() {
   skip if running
 
-  if await Clipboard.write("{window.origin}{page_path()}#{fragment_for(plan.workload)}") {
+  address = window.location.href
+  if await Clipboard.write("{address.cut('#').0}#{fragment_for(plan.workload)}") {
     toasts.show("Copied a link to these services.", kind: :success)
   } else {
     toasts.show("This browser wouldn't copy the link.", kind: :error)
