@@ -65,3 +65,13 @@ pub proof fn survives_if_it_can(fleet: Fleet) {
   require every service in fleet.job.workload.services { can_survive(service, fleet.job.zones()) }
   claim keeps_every_minimum(fleet)
 }
+
+// The harm that the zone filter is there to prevent: a service that's needed, all in one zone.
+pub proof fn is_never_in_one_zone(fleet: Fleet, at: Int, zone: Int) {
+  spec services = fleet.job.workload.services
+
+  require keeps_every_minimum(fleet) and 0 <= zone < fleet.job.zones()
+  require 0 <= at < services.size and services[at].minimum > 0
+
+  claim any machine in fleet.machines { machine.zone != zone and machine.copies_of(at) > 0 }
+}

@@ -52,6 +52,11 @@ pub fn quote_for(workload: Workload, machine_type: MachineType) -> Quote? {
 
 pub fn quotes_for(workload: Workload, machine_types: [MachineType]) -> List<Quote> {
   claim every quote in result { quote.fleet.job.workload == workload }
+  claim every machine_type in machine_types {
+    if Job { workload, machine_type }.is_possible() {
+      any quote in result { quote.fleet.job.machine_type == machine_type }
+    }
+  }
 
   machine_types.filter_map(machine_type => quote_for(workload, machine_type))
 }
