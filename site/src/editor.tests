@@ -106,3 +106,11 @@ test "a full list takes no more" {
 
   expect open_with(Workload(services)).is_disabled("Add a service")
 }
+
+test "saving a form that wasn't touched changes nothing that's shown" {
+  tab = open_tab("/")
+  before = tab.texts(css(".services li"))
+  tab.click("Edit History")
+  tab.click("Save")
+  expect tab.count(css(".editor")) == 0 and tab.texts(css(".services li")) == before
+}

@@ -77,3 +77,17 @@ test "a large fleet's identical machines are drawn once, with their count" {
   expect tab.texts(css(".inspector .count")) == ["× 20", "× 20", "× 20"]
   expect tab.texts(css(".inspector .total")) == ["$7,080"]
 }
+
+test "a fleet that's above its floor doesn't claim to be the smallest" {
+  // 35 GiB would fit in three lots of 15, but no two of these copies fit together.
+  tab = open_with(Workload([
+    Service { id: 5, name: "Odd", cpu: 1, memory: 8, copies: 2, minimum: 0 },
+    Service { id: 2, name: "Even", cpu: 1, memory: 9.5, copies: 2, minimum: 0 },
+  ]))
+  tab.click(css(".ranking .name", text: "Tern 4"))
+  expect tab.texts(css(".inspector .reason"))
+    == ["Memory runs out first, and takes at least 3 machines. The smallest packing found has 4."]
+
+  // A copy's color goes by its service's id, and not by its place in the list.
+  expect tab.count(css(".inspector .cpu .service-5")) == 2
+}

@@ -14,6 +14,8 @@ test "each row shows its fleet's cost, size, limit and waste" {
     == ["set by memory", "set by memory", "set by processors"]
   expect tab.texts(css(".ranking .limit")).last() == "set by zones"
   expect tab.texts(css(".ranking .stranded"))[..6] == ["31%", "6%", "31%", "6%", "31%", "53%"]
+  expect tab.attribute(css("tbody tr:first-child td:nth-child(5) .gauge span"), "style")
+    == "width: 31%;"
 }
 
 test "sorting by the price per vCPU keeps each type's rank" {

@@ -76,3 +76,10 @@ test "saved text that's damaged gives the sample" {
   tab.reload()
   expect tab.count(css(".services li")) == 8
 }
+
+test "the system's share of the vCPUs counts too" {
+  tab = open_with(small_workload())
+  tab.type("vCPUs kept for the system", "1.51")
+  tab.press("enter")
+  expect best(tab) == "Swift 8 $564"
+}

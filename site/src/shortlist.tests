@@ -1,5 +1,5 @@
 import ./catalog { machine_types }
-import ./helpers { service }
+import ./helpers { job_for, service }
 
 // Six copies of 1 vCPU and 7 GiB, of which a zone may hold two. Each machine keeps 0.25 and 1.
 fn quotes() -> List<Quote> {
@@ -43,4 +43,11 @@ test "capacity is used, reserved or stranded" {
 test "a type that can't hold one copy gets no quote" {
   missing = machine_types.filter(it => not quotes().any(quote => quote.name() == it.name))
   expect missing.map(it => it.name) == ["Wren 2", "Wren 4", "Swift 2"]
+}
+
+test "of two fleets that cost the same, the one with fewer machines comes first" {
+  job = job_for([service(0, 1, 1, 2)], 1, 4)
+  double = MachineType { ..job.machine_type, name: "Double", vcpus: 2, monthly_price: 20 }
+  ranked = rank(quotes_for(job.workload, [job.machine_type, double]), Filters {})
+  expect ranked.map(quote => quote.size()) == [1, 2]
 }
