@@ -109,6 +109,5 @@ pub proof fn loads_come_in_grains(fleet: Fleet, resource: Resource, grain: Int) 
   loads_add_up(fleet, resource)
   prove every machine in fleet.machines { load_of(machine, services, resource) <= usable } by {
     load_in_grains(machine.residents, services, resource, grain)
-    prove load_of(machine, services, resource) <= fleet.job.room(resource)
   }
 }
