@@ -35,7 +35,7 @@ Where the brief is silent, the page decides as follows.
 - *Stranded* capacity is all that's paid for, but isn't used by a copy or the system.
 - The minimum counts copies that are already running. Nothing is restarted in another zone.
 - A fleet uses the team's zones, as far as its type is sold in them. Filters never change a price:
-  a service that can't survive on a type is still spread as evenly as it can be.
+  if a service can't survive on a type, no zone gets more than an even share of it, rounded up.
 - Of two fleets that cost the same, the one with fewer machines ranks first.
 - There can be 20 services, of up to 60 copies each. At that size a change takes about half a
   second to reprice, where the sample takes a tenth.
