@@ -28,7 +28,8 @@ fn Search.new(job: Job) -> Search {
   Search { shares, weights: List.filled(shares.size, 1.0), rng: random.new(1) }
 }
 
-// The zone that has the most room for the copies that are waiting.
+// The zone that can take the most of what's waiting. Room beyond that only settles ties, which
+// keeps the zones level.
 fn Search.pick_zone(self, draft: Draft) -> Size {
   var best: Size = 0, most = 0.0
   for zone in 0..draft.job.zones() {
@@ -36,7 +37,8 @@ fn Search.pick_zone(self, draft: Draft) -> Size {
     for service, tally in draft.tallies {
       if tally.waiting == 0 { continue }
       share = @shares[service]
-      room += F64(tally.zone_room[zone]) * (share.cpu + share.memory) * @weights[service]
+      copies = F64(min(tally.zone_room[zone], tally.waiting)) + 0.01 * F64(tally.zone_room[zone])
+      room += copies * (share.cpu + share.memory) * @weights[service]
     }
 
     if room > most { (best, most) = (zone, room) }

@@ -83,6 +83,11 @@ test "a hungry copy is paired with a frugal one" {
   expect fleet.machines.all(machine => machine.residents.sorted() == [0, 1])
 }
 
+test "a machine is started in the zone that can take all that's left" {
+  services = [service(0, 2, 3.5, 4, minimum: 2), service(1, 0.5, 2.25, 2, is_spread: true)]
+  expect pack(job_for(services, 4, 10, zones: 2)).machines.size == 3
+}
+
 test "no services need no machines" { expect pack(job_for([], 4, 8)).machines.is_empty() }
 
 test "the examples are packed by the rules on every type that can hold them" {
