@@ -14,6 +14,13 @@ pub fn service(
   Service { id, name: "service {id}", cpu, memory, copies, minimum, is_spread, avoids }
 }
 
+// Each machine keeps 0.25 vCPU and 1 GiB, as it does when the page starts.
+pub fn workload_in(zones: ZoneCount, services: [Service]) -> Workload {
+  var workload = Workload(services)
+  workload.zones = zones
+  workload
+}
+
 // A job on machines that cost $10 each, and keep nothing for their own system.
 pub fn job_for(services: [Service], vcpus: Vcpus, gib: Gib, zones: ZoneCount = 3) -> Job {
   var workload = Workload(services)

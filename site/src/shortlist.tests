@@ -1,5 +1,5 @@
 import ./catalog { machine_types }
-import ./helpers { job_for, service }
+import ./helpers { job_for, service, workload_in }
 
 // Six copies of 1 vCPU and 7 GiB, of which a zone may hold two. Each machine keeps 0.25 and 1.
 fn quotes() -> List<Quote> {
@@ -9,6 +9,10 @@ fn quotes() -> List<Quote> {
 fn top(filters: Filters, count: Int) -> List<Text> {
   ranked = rank(quotes(), filters)
   ranked[..min(count, ranked.size)].map(quote => "{quote.size()} {quote.name()} {quote.cost()}")
+}
+
+fn quote_named(quotes: [Quote], name: Str) -> Quote {
+  quotes.first_where(quote => quote.name() == name) else panic("the type has a price")
 }
 
 test "the cheapest fleet comes first" {
@@ -50,4 +54,17 @@ test "of two fleets that cost the same, the one with fewer machines comes first"
   double = MachineType { ..job.machine_type, name: "Double", vcpus: 2, monthly_price: 20 }
   ranked = rank(quotes_for(job.workload, [job.machine_type, double]), Filters {})
   expect ranked.map(quote => quote.size()) == [1, 2]
+}
+
+test "a type with more vCPUs and the same memory takes no more machines" {
+  workload = workload_in(3, [
+    service(0, 0.5, 12, 5, minimum: 3),
+    service(1, 2, 3, 18, minimum: 11),
+    service(2, 0.1, 4, 6, minimum: 4, is_spread: true),
+    service(3, 0.1, 6, 8, minimum: 3),
+  ])
+  priced = quotes_for(workload, machine_types)
+  (heron, swift) = (quote_named(priced, "Heron 8"), quote_named(priced, "Swift 16"))
+  expect (heron.size(), swift.size()) == (6, 6)
+  expect swift.cost() == 2232
 }
