@@ -58,6 +58,17 @@ pub fn quotes_for(workload: Workload, machine_types: [MachineType]) -> List<Quot
     }
   }
 
+  // In the same zones, a type that has at least as much of everything never takes more machines.
+  claim every larger in result {
+    every smaller in result {
+      if larger.fleet.job.zones() == smaller.fleet.job.zones()
+          and larger.machine_type().vcpus >= smaller.machine_type().vcpus
+          and larger.machine_type().gib >= smaller.machine_type().gib {
+        larger.size() <= smaller.size()
+      }
+    }
+  }
+
   machine_types.filter_map(machine_type => quote_for(workload, machine_type))
 }
 
