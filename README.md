@@ -28,6 +28,8 @@ has been tried only in Chromium.
    and overfills no machine.
 2. Copies that must stay apart never share a machine.
 3. A type passes the zone filter only if losing any one zone leaves every service its minimum.
+4. Of two types that use the same zones, one that has at least the other's vCPUs and at least its
+   memory never takes more machines.
 
 Where the brief is silent, the page decides as follows.
 
@@ -50,6 +52,8 @@ These hold for every workload and every machine type.
   system's share, and never has two copies together that must stay apart. No code can make a
   fleet that breaks these.
 - A price is the number of machines in its fleet, times the price of one.
+- A type never takes more machines than one that uses the same zones, and has no more vCPUs and no
+  more memory. That goes for types that can't survive losing a zone too.
 - With the zone filter on, losing any one zone leaves each ranked fleet with every service's
   minimum. A fleet is never failed because of how it was packed: it survives whenever an even
   spread of the copies would.

@@ -40,14 +40,35 @@ pub fn Quote.usage(self, resource: Resource) -> Usage {
 }
 
 // Returns none if one of the services is too big for this type.
-pub fn quote_for(workload: Workload, machine_type: MachineType) -> Quote? {
+fn fleet_for(workload: Workload, machine_type: MachineType) -> Fleet? {
   claim (result is none) == not Job { workload, machine_type }.is_possible()
-  claim if result is some(quote) { quote.fleet.job == Job { workload, machine_type } }
+  claim if result is some(fleet) { identical(fleet.job, Job { workload, machine_type }) }
 
   job = Job { workload, machine_type }
   if not job.is_possible() { return none }
-  fleet = pack(job)
-  Quote { floor: floor_of(job), survives: survives(fleet), fleet }
+  pack(job)
+}
+
+// A packing fits any roomier type as it is, so a type gets the smallest of those that it can use.
+fn quote_for(own: Fleet, found: [Fleet]) -> Quote {
+  proved require every other in found { identical(other.job.workload, own.job.workload) }
+  claim identical(result.fleet.job, own.job)
+  claim every other in found {
+    if own.job.is_as_roomy_as(other.job) { result.size() <= other.machines.size }
+  }
+
+  claim result.size() == own.machines.size or any other in found {
+    own.job.is_as_roomy_as(other.job) and result.size() == other.machines.size
+  }
+
+  var fleet = copy own
+  for other in found {
+    if own.job.is_as_roomy_as(other.job) and other.machines.size < fleet.machines.size {
+      fleet = Fleet(copy own.job, other.machines)
+    }
+  }
+
+  Quote { floor: floor_of(own.job), survives: survives(fleet), fleet }
 }
 
 pub fn quotes_for(workload: Workload, machine_types: [MachineType]) -> List<Quote> {
@@ -69,7 +90,8 @@ pub fn quotes_for(workload: Workload, machine_types: [MachineType]) -> List<Quot
     }
   }
 
-  machine_types.filter_map(machine_type => quote_for(workload, machine_type))
+  found = machine_types.filter_map(machine_type => fleet_for(workload, machine_type))
+  found.map(own => quote_for(own, found))
 }
 
 // The services that have a copy too big for one machine of this type.
