@@ -1,6 +1,6 @@
 import ./catalog { Gib, MachineType, Vcpus }
 import ./fleet { Job }
-import ./workload { Amount, Copies, Minimum, Need, Service, ServiceId, Workload, ZoneCount }
+import ./workload { Amount, Copies, Minimum, Need, Service, ServiceId, Workload, ZoneCount, must_stay_apart }
 
 pub fn service(
   id: ServiceId,
@@ -19,6 +19,20 @@ pub fn workload_in(zones: ZoneCount, services: [Service]) -> Workload {
   var workload = Workload(services)
   workload.zones = zones
   workload
+}
+
+// The same services, as someone would have them who added them in this order. Each takes the next
+// id, and names the earlier ones that it stays apart from.
+pub fn retyped(services: [Service], order: [Int]) -> List<Service> {
+  List.filled_by(order.size, id => {
+    typed = services[order[id]]
+    var avoids = List<ServiceId>()
+    for earlier in 0..id {
+      if must_stay_apart(typed, services[order[earlier]]) { avoids.push(earlier) }
+    }
+
+    Service { ..typed, id, avoids }
+  })
 }
 
 // A job on machines that cost $10 each, and keep nothing for their own system.

@@ -1,5 +1,5 @@
 import ./catalog { machine_types }
-import ./helpers { job_for, service, workload_in }
+import ./helpers { job_for, retyped, service, workload_in }
 
 // Six copies of 1 vCPU and 7 GiB, of which a zone may hold two. Each machine keeps 0.25 and 1.
 fn quotes() -> List<Quote> {
@@ -13,6 +13,10 @@ fn top(filters: Filters, count: Int) -> List<Text> {
 
 fn quote_named(quotes: [Quote], name: Str) -> Quote {
   quotes.first_where(quote => quote.name() == name) else panic("the type has a price")
+}
+
+fn prices(workload: Workload) -> List<Text> {
+  quotes_for(workload, machine_types).map(quote => "{quote.size()} {quote.name()} {quote.cost()}")
 }
 
 test "the cheapest fleet comes first" {
@@ -67,4 +71,25 @@ test "a type with more vCPUs and the same memory takes no more machines" {
   (heron, swift) = (quote_named(priced, "Heron 8"), quote_named(priced, "Swift 16"))
   expect (heron.size(), swift.size()) == (6, 6)
   expect swift.cost() == 2232
+}
+
+test "five services get the same prices in every order" {
+  set_time_limit(2m)
+  services = [
+    service(0, 0.25, 3, 4, minimum: 2),
+    service(1, 0.5, 0.25, 18, minimum: 9),
+    service(2, 2, 6, 24, minimum: 12),
+    service(3, 0.5, 1, 8, minimum: 3),
+    service(4, 1, 0.25, 18, minimum: 9, avoids: [0]),
+  ]
+  expected = prices(workload_in(2, services))
+  for number in 0..120 {
+    var order = List<Int>(), rest = number
+    for next in 0..5 {
+      order.insert(rest % (next + 1), next)
+      rest /= next + 1
+    }
+
+    expect prices(workload_in(2, retyped(services, order))) == expected
+  }
 }
