@@ -1,5 +1,7 @@
+import random
 import ./catalog { machine_types }
 import ./helpers { job_for, retyped, service, workload_in }
+import ./workload { Amount, ServiceId, ZoneCount }
 
 // Six copies of 1 vCPU and 7 GiB, of which a zone may hold two. Each machine keeps 0.25 and 1.
 fn quotes() -> List<Quote> {
@@ -92,4 +94,35 @@ test "five services get the same prices in every order" {
 
     expect prices(workload_in(2, retyped(services, order))) == expected
   }
+}
+
+// There are few sizes to draw from, so that services often differ only in what they avoid.
+test "any services get the same prices in any order" (seed: u32, zones: ZoneCount) {
+  set_time_limit(2m)
+  var rng = random.new(seed), services = List<Service>()
+  for id in 0..4 + rng.below(9) {
+    (cpu, memory) = (Amount.units(50 + 150 * rng.below(2)), Amount.units(100 + 500 * rng.below(2)))
+    copies = 6 + 12 * rng.below(2)
+    var avoids = List<ServiceId>()
+    for earlier in 0..id {
+      if rng.chance(0.1) { avoids.push(earlier) }
+    }
+
+    services.push(
+      service(
+        id,
+        cpu,
+        memory,
+        copies,
+        minimum: copies / 2,
+        is_spread: rng.chance(0.1),
+        avoids: avoids,
+      )
+    )
+  }
+
+  var order = List.filled_by(services.size, at => at)
+  rng.shuffle(edit order)
+  expect prices(workload_in(zones, retyped(services, order)))
+    == prices(workload_in(zones, services))
 }
