@@ -30,6 +30,7 @@ has been tried only in Chromium.
 3. A type passes the zone filter only if losing any one zone leaves every service its minimum.
 4. Of two types that use the same zones, one that has at least the other's vCPUs and at least its
    memory never takes more machines.
+5. The same services get the same machine counts and prices, in whatever order they're listed.
 
 Where the brief is silent, the page decides as follows.
 
@@ -68,6 +69,7 @@ These hold for every workload and every machine type.
 
 - That the search ends without a panic, and finds a small fleet. On generated workloads of up to
   seven copies, it's compared with trying every packing.
+- That the order of the list changes no price. Generated lists are shuffled and priced again.
 - What the family, chip, size and budget filters admit, and which limit is blamed for a size.
 - Everything on the screen: that the drawings, the table, the chart and the tray show the fleet
   that was priced. Page tests read them back, and compare them with answers worked out by hand.
@@ -82,7 +84,7 @@ It's all in site/src.
 |-|-|
 | workload, catalog, examples, entry | Services, machine types, and a form's entry |
 | fleet, outage, floor, shortlist | The rules, with their claims |
-| draft, packer | A packing that refuses bad moves, and the search that drives it |
+| draft, packer, order | A packing that refuses bad moves, the search that drives it, and its order of services |
 | counting, holding | Lemmas for the proofs |
 | figures, racks, scale | Wording, order and axes for the drawings |
 | plan, tracing | State that the views share |

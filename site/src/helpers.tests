@@ -1,6 +1,8 @@
 import ./catalog { Gib, MachineType, Vcpus }
 import ./fleet { Job }
-import ./workload { Amount, Copies, Minimum, Need, Service, ServiceId, Workload, ZoneCount, must_stay_apart }
+import ./workload {
+  Amount, Copies, Minimum, Need, Service, ServiceId, Workload, ZoneCount, must_stay_apart,
+}
 
 pub fn service(
   id: ServiceId,

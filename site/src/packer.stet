@@ -4,6 +4,7 @@ import random { Rng }
 import ./draft { Draft }
 import ./fleet { Fleet, Job, Machine }
 import ./floor { floor_of }
+import ./order { packing_order }
 
 // A round takes longer when there are more copies, so a large workload gets fewer of them.
 const most_rounds = 1000
@@ -16,7 +17,7 @@ const slack = 0.02
 data Share { cpu: F64, memory: F64 }
 
 // Each service has the share that one copy takes, and a weight that says how eagerly it's placed.
-type Search { shares: List<Share>, weights: List<F64>, rng: Rng }
+type Search { order: List<Size>, shares: List<Share>, weights: List<F64>, rng: Rng }
 
 fn Search.new(job: Job) -> Search {
   shares = job.workload.services.map(service => Share {
@@ -24,8 +25,10 @@ fn Search.new(job: Job) -> Search {
     memory: F64(service.need(:memory)) / F64(job.room(:memory)),
   })
 
+  order = packing_order(job.workload.services)
+
   // The seed is fixed, so that the same services always get the same price.
-  Search { shares, weights: List.filled(shares.size, 1.0), rng: random.new(1) }
+  Search { order, shares, weights: List.filled(shares.size, 1.0), rng: random.new(1) }
 }
 
 // The zone that can take the most of what's waiting. Room beyond that only settles ties, which
@@ -34,7 +37,8 @@ fn Search.pick_zone(self, draft: Draft) -> Size {
   var best: Size = 0, most = 0.0
   for zone in 0..draft.job.zones() {
     var room = 0.0
-    for service, tally in draft.tallies {
+    for service in @order {
+      tally = draft.tallies[service]
       if tally.waiting == 0 { continue }
       share = @shares[service]
       copies = F64(min(tally.zone_room[zone], tally.waiting)) + 0.01 * F64(tally.zone_room[zone])
@@ -65,7 +69,7 @@ fn Search.fill_machine(self, edit draft: Draft) {
 
   zone = @pick_zone(draft)
   var candidates = List<Size>(), free = Share { cpu: 1.0, memory: 1.0 }
-  for service in 0..@shares.size {
+  for service in @order {
     if draft.is_wanted(service, zone) { candidates.push(service) }
   }
 
@@ -127,7 +131,7 @@ fn Search.repack(edit self, edit draft: Draft) {
   draft.drop_machine(@pick_loose_machine(draft))
   others = min(@rng.between(2, 7), draft.machines.size)
   for _ in 0..others { draft.drop_machine(@rng.below(draft.machines.size)) }
-  for edit weight in @weights { weight = (3.0 * @rng.float()).exp() }
+  for service in @order { @weights[service] = (3.0 * @rng.float()).exp() }
   @fill(edit draft)
 }
 
