@@ -23,6 +23,17 @@ pub fn workload_in(zones: ZoneCount, services: [Service]) -> Workload {
   workload
 }
 
+// These fit six of Wren 32. Each zone has one machine with five of service 1 and two of
+// service 2, and another with three of service 1 and six of service 3.
+pub fn encoding_workload() -> Workload {
+  workload_in(3, [
+    service(0, 2, 3, 2, minimum: 1),
+    service(1, 4, 4, 24, minimum: 16),
+    service(2, 0.1, 4, 6, minimum: 4),
+    service(3, 2, 0.25, 18, minimum: 12, avoids: [2]),
+  ])
+}
+
 // The same services, as someone would have them who added them in this order. Each takes the next
 // id, and names the earlier ones that it stays apart from.
 pub fn retyped(services: [Service], order: [Int]) -> List<Service> {

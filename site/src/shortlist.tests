@@ -1,6 +1,6 @@
 import random
 import ./catalog { machine_types }
-import ./helpers { job_for, retyped, service, workload_in }
+import ./helpers { encoding_workload, job_for, retyped, service, workload_in }
 import ./workload { Amount, ServiceId, ZoneCount }
 
 // Six copies of 1 vCPU and 7 GiB, of which a zone may hold two. Each machine keeps 0.25 and 1.
@@ -125,4 +125,23 @@ test "any services get the same prices in any order" (seed: u32, zones: ZoneCoun
   rng.shuffle(edit order)
   expect prices(workload_in(zones, retyped(services, order)))
     == prices(workload_in(zones, services))
+}
+
+// By hand, each zone has 20 machines with one copy of each small service, and 6 with none.
+test "small copies that stay apart share their machines with large ones" {
+  (large, name, most_cost) = each((8, "Tern 8", 18_096), (18, "Tern 16", 35_880))
+  services = List.filled_by(large + 2, id => if id < large {
+    service(id, 1, 4, 60, minimum: 40)
+  } else {
+    service(id, 0.5, 1, 60, minimum: 40, is_spread: true)
+  })
+
+  priced = quotes_for(workload_in(3, services), machine_types)
+  expect quote_named(priced, name).size() <= 78
+  expect rank(priced, Filters {})[0].cost().units <= most_cost * 100
+}
+
+test "a type wins when its machines have to be filled in two different ways" {
+  best = rank(quotes_for(encoding_workload(), machine_types), Filters {})[0]
+  expect best.name() == "Wren 32" and best.size() == 6 and best.cost() == 3000
 }
