@@ -1,7 +1,8 @@
+import random { Rng }
 import ./catalog { machine_types }
 import ./examples { Example }
 import ./helpers { Sketch, job_for, service, services_from }
-import ./workload { Service, Workload, ZoneCount }
+import ./workload { Amount, Service, ServiceId, Workload, ZoneCount }
 
 // These check the rules again from the spec's words, and share no code with the packer.
 fn is_legal(job: Job, residents: [Size]) -> Bool {
@@ -75,6 +76,75 @@ test "up to seven copies get as few machines as trying every way does" (
 test "trying every way finds a packing that's known to be there" {
   job = job_for([service(0, 3, 1, 2, minimum: 1), service(1, 1, 7, 2)], 4, 8)
   expect can_fit(job, every_copy(job), [], 2) and not can_fit(job, every_copy(job), [], 1)
+}
+
+// By hand, a zone's first machines each take one copy of every small service, and as many large
+// copies as then fit. The large copies that are left fill machines of their own.
+test "many large services, and a few small ones that are spread, pack as well as by hand" {
+  set_time_limit(2m)
+  (large, small, vcpus) = (each(5, 11, 17), each(1, 3), each(8, 16))
+  (zones, share) = each((2, 25), (3, 11), (3, 20), (4, 15))
+  (cpu, copies) = (each(100, 150), zones * share)
+  services = List.filled_by(large + small, id => if id < large {
+    service(id, Amount.units(cpu), 3, copies, minimum: copies - share)
+  } else {
+    service(id, 0.5, 1, copies, minimum: copies - share, is_spread: true)
+  })
+
+  left = max(0, large - (vcpus * 100 - small * 50) / cpu) * share
+  by_hand = zones * (share + left.ceil_div(vcpus * 100 / cpu))
+  fleet = pack(job_for(services, vcpus, 4 * vcpus, zones))
+  expect is_good(fleet) and fleet.machines.size <= by_hand
+}
+
+// Fills a few machines at random, and repeats them in every zone. Returns a job that has just
+// those copies, and the number of machines that they're known to fit.
+fn packed_by_hand(edit rng: Rng) -> (Job, Int) {
+  zones = 2 + rng.below(2)
+  var services = List<Service>()
+  for id in 0..6 + rng.below(7) {
+    (cpu, memory) = (Amount.units(50 + 50 * rng.below(8)), Amount.units(100 + 100 * rng.below(8)))
+    avoids: List<ServiceId> = if id > 0 and rng.chance(0.25) { [rng.below(id)] } else { [] }
+    services.push(service(id, cpu, memory, 1, is_spread: rng.chance(0.2), avoids: avoids))
+  }
+
+  job = job_for(services, 16, 32, zones)
+  var in_zone = List<Size>(), machines = 0
+  for _ in 0..3 {
+    var residents = List<Size>()
+    for _ in 0..50 {
+      residents.push(rng.below(services.size))
+      if not is_legal(job, residents) { _ = residents.pop() }
+    }
+
+    for _ in 0..1 + rng.below(3) {
+      more = in_zone + residents
+      if more.any(at => more.count(it => it == at) * zones > 60) { break }
+      (in_zone, machines) = (more, machines + zones)
+    }
+  }
+
+  wanted = services.filter_map(it => {
+    share = in_zone.count(at => at == it.id)
+    if share == 0 { return none }
+    Service { ..it, copies: share * zones, minimum: share * (zones - 1) }
+  })
+
+  (job_for(wanted, 16, 32, zones), machines)
+}
+
+// The search can't always match a packing that has no room to spare, so this counts its misses.
+test "49 in 50 lists that are known to fit some machines get no more than those" {
+  set_time_limit(2m)
+  var rng = random.new(1), misses = 0
+  for _ in 0..200 {
+    (job, by_hand) = packed_by_hand(edit rng)
+    fleet = pack(job)
+    expect is_good(fleet)
+    if fleet.machines.size > by_hand { misses += 1 }
+  }
+
+  expect misses <= 4
 }
 
 test "a hungry copy is paired with a frugal one" {
