@@ -40,8 +40,8 @@ Where the brief is silent, the page decides as follows.
 - A fleet uses the team's zones, as far as its type is sold in them. Filters never change a price:
   if a service can't survive on a type, no zone gets more than an even share of it, rounded up.
 - Of two fleets that cost the same, the one with fewer machines ranks first.
-- There can be 20 services, of up to 60 copies each. At that size a change takes about half a
-  second to reprice, where the sample takes a tenth.
+- There can be 20 services, of up to 60 copies each. At that size a change takes about 0.3 s to
+  reprice and draw, where the sample takes 0.06 s. The first change after a visit can take over a second.
 - The search may miss the smallest fleet. Each packing says either that no smaller one will do,
   or how few machines haven't been ruled out.
 
@@ -67,8 +67,10 @@ These hold for every workload and every machine type.
 
 ## What's only tested
 
-- That the search ends without a panic, and finds a small fleet. On generated workloads of up to
-  seven copies, it's compared with trying every packing.
+- That the search ends without a panic, and finds a small fleet. Its answer is checked copy by copy
+  on every call, and one that broke a rule would be a panic and never a price. On
+  generated workloads of up to seven copies, it's compared with trying every packing. On longer
+  lists it's compared with packings that are known to exist, and has to match 49 in 50 of them.
 - That the order of the list changes no price. Generated lists are shuffled and priced again.
 - What the family, chip, size and budget filters admit, and which limit is blamed for a size.
 - Everything on the screen: that the drawings, the table, the chart and the tray show the fleet
@@ -84,7 +86,8 @@ It's all in site/src.
 |-|-|
 | workload, catalog, examples, entry | Services, machine types, and a form's entry |
 | fleet, outage, floor, shortlist | The rules, with their claims |
-| draft, packer, order | A packing that refuses bad moves, the search that drives it, and its order of services |
+| packer, layout, order | The search, the packing that it works on, and its order of services |
+| draft | A packing that refuses bad moves, which checks the search's answer |
 | counting, holding | Lemmas for the proofs |
 | figures, racks, scale | Wording, order and axes for the drawings |
 | plan, tracing | State that the views share |

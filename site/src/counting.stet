@@ -18,13 +18,6 @@ pub spec fn has_gained(
   }
 }
 
-pub proof fn counts_after_dropping(machines: [Machine], at: Int, service: Int) {
-  require 0 <= at < machines.size
-
-  spec change = -machines[at].copies_of(service)
-  claim has_gained(machines, machines.swap_removed(at), service, machines[at].zone, change)
-}
-
 // What the first `count` services need, if each has the copies that are in `residents`.
 spec fn need_of_first(
   count: Int,

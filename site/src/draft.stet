@@ -1,6 +1,6 @@
-// A packing that's under way. It refuses any move that would break a rule, so the search that
-// drives it can be as clever as it likes, and needs no proof of its own.
-import ./counting { counts_after_dropping, has_gained }
+// A packing that's under way. It refuses any move that would break a rule, so the search whose
+// answer it checks can be as clever as it likes, and needs no proof of its own.
+import ./counting { has_gained }
 import ./fleet { Fleet, Job, Machine, copies_in_zone, copies_placed, is_sound, zone_limit }
 import ./workload { Resource, must_stay_apart }
 
@@ -40,7 +40,7 @@ pub fn Draft.new(job: Job) -> Draft {
 }
 
 // Whether the service has a copy waiting, and the zone may take it.
-pub fn Draft.is_wanted(self, service: Size, zone: Size) -> Bool {
+fn Draft.is_wanted(self, service: Size, zone: Size) -> Bool {
   @tallies[service].waiting > 0 and @tallies[service].zone_room[zone] > 0
 }
 
@@ -81,24 +81,6 @@ pub fn Draft.add_copy(edit self, service: Size) -> Bool {
   @tallies[service].waiting -= 1
   @tallies[service].zone_room[zone] -= 1
   true
-}
-
-// Gives up a machine, so that its copies are waiting again. The newest machine takes its place.
-pub fn Draft.drop_machine(edit self, at: Size) {
-  claim @job == old @job
-
-  spec before = @machines
-  dropped = @machines.swap_remove(at)
-  for service in 0..@tallies.size {
-    invariant @tallies.size == @job.workload.services.size
-    invariant every done in 0..service { is_right(@tallies[done], done, @machines, @job) }
-    invariant every rest in service..@tallies.size { is_right(@tallies[rest], rest, before, @job) }
-
-    proof counts_after_dropping(before, at, service)
-    freed = dropped.copies_of(service)
-    @tallies[service].waiting += freed
-    @tallies[service].zone_room[dropped.zone] += freed
-  }
 }
 
 pub fn Draft.is_complete(self) -> Bool { @tallies.all(tally => tally.waiting == 0) }

@@ -32,13 +32,11 @@ test "a zone takes no more copies than the service can afford to lose" {
   expect draft.start_machine(0, 1)
 }
 
-test "a copy can't be placed twice, until its machine is dropped" {
+test "a copy can't be placed twice" {
   var draft = Draft(job_for([service(0, 1, 1, 2)], 1, 1))
-  expect draft.start_machine(0, 0) and draft.start_machine(0, 1)
-  expect draft.is_complete() and not draft.start_machine(0, 2)
-  draft.drop_machine(0)
-  expect not draft.is_complete()
+  expect draft.start_machine(0, 1) and not draft.is_complete()
   expect draft.start_machine(0, 2)
+  expect draft.is_complete() and not draft.start_machine(0, 0)
   expect draft.machines.map(machine => machine.zone) == [1, 2]
   expect draft.finish().monthly_cost() == 20
 }

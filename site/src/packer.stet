@@ -1,48 +1,80 @@
-// The search for a small fleet. It fills machines greedily, and then keeps emptying a few and
-// filling them again in another way. Finding the very smallest is NP-hard, so it may miss that.
-import random { Rng }
+// The search for a small fleet. It fills machines greedily. Then, round after round, it gives one
+// up and trades the waiting copies for lighter ones on the others, until none is left over. A
+// service grows heavier while it waits, so those that are hard to place end up placed first.
+// Finding the very smallest fleet is NP-hard, so it may miss that.
 import ./draft { Draft }
-import ./fleet { Fleet, Job, Machine }
+import ./fleet { Fleet, Job }
 import ./floor { floor_of }
+import ./layout { Bin, Layout }
 import ./order { packing_order }
 
-// A round takes longer when there are more copies, so a large workload gets fewer of them.
-const most_rounds = 1000
-const effort = 40_000
+// The work that one type gets, counted in looks at a service. A few copies need less of it.
+const most_work = 180_000
+const work_per_copy = 10_000
 
-// A round that leaves the machines this much looser is still kept, to get out of dead ends.
-const slack = 0.02
+// A round is given up after this many trades.
+const most_trades = 150
 
-// A part of one machine's room, from 0 to 1 in each resource.
-data Share { cpu: F64, memory: F64 }
+// A service's urgency is multiplied by this each time that it's found waiting.
+const growth = 1.02
 
-// Each service has the share that one copy takes, and a weight that says how eagerly it's placed.
-type Search { order: List<Size>, shares: List<Share>, weights: List<F64>, rng: Rng }
+// A round starts with every service at least this urgent, where the most urgent has about 1.
+const least_urgency = 0.01
 
-fn Search.new(job: Job) -> Search {
-  shares = job.workload.services.map(service => Share {
-    cpu: F64(service.need(:cpu)) / F64(job.room(:cpu)),
-    memory: F64(service.need(:memory)) / F64(job.room(:memory)),
-  })
+// In a browser, the random library's 64-bit numbers would take up to a third of the search's time.
+// The seed is fixed, so that the same services always get the same price.
+type Dice { state: u32 = 1 }
 
-  order = packing_order(job.workload.services)
-
-  // The seed is fixed, so that the same services always get the same price.
-  Search { order, shares, weights: List.filled(shares.size, 1.0), rng: random.new(1) }
+fn Dice.below(edit self, count: Size) -> Size {
+  @state = @state *% 1_664_525 +% 1_013_904_223
+  Int(@state >> 16) * count / 65_536
 }
+
+// One of the `count` kinds for which `is_allowed` is true. There has to be one.
+fn Dice.pick(edit self, count: Size, is_allowed: fn(Size) -> Bool) -> Size {
+  var kind = @below(count)
+  while not is_allowed(kind) { kind = (kind + 1) % count }
+  kind
+}
+
+// Each kind has the share of a machine that one copy takes, and an urgency.
+type Search {
+  layout: Layout,
+  shares: List<F64>,
+  urgencies: List<F64>,
+  dice: Dice = Dice {},
+  work: Int = 0,
+}
+
+fn Search.new(take layout: Layout) -> Search {
+  shares = layout.kinds.map(kind => kind.cpu / layout.cpu + kind.memory / layout.memory)
+  Search { layout, urgencies: List.filled(shares.size, 1.0), shares }
+}
+
+fn Search.weight(self, kind: Size) -> F64 { @shares[kind] * @urgencies[kind] }
+
+fn Search.weight_of(self, counts: [Int]) -> F64 {
+  var total = 0.0
+  for kind, count in counts {
+    if count > 0 { total += F64(count) * @weight(kind) }
+  }
+
+  total
+}
+
+// Counts one pass over the services, and what it takes to start one.
+fn Search.count_pass(edit self) { @work += @shares.size + 3 }
 
 // The zone that can take the most of what's waiting. Room beyond that only settles ties, which
 // keeps the zones level.
-fn Search.pick_zone(self, draft: Draft) -> Size {
+fn Search.pick_zone(self) -> Size {
   var best: Size = 0, most = 0.0
-  for zone in 0..draft.job.zones() {
+  for zone in 0..@layout.zones {
     var room = 0.0
-    for service in @order {
-      tally = draft.tallies[service]
-      if tally.waiting == 0 { continue }
-      share = @shares[service]
-      copies = F64(min(tally.zone_room[zone], tally.waiting)) + 0.01 * F64(tally.zone_room[zone])
-      room += copies * (share.cpu + share.memory) * @weights[service]
+    for kind, wanted in @layout.kinds {
+      if wanted.waiting == 0 { continue }
+      zone_room = wanted.zone_room[zone]
+      room += (F64(min(zone_room, wanted.waiting)) + 0.01 * F64(zone_room)) * @weight(kind)
     }
 
     if room > most { (best, most) = (zone, room) }
@@ -51,109 +83,142 @@ fn Search.pick_zone(self, draft: Draft) -> Size {
   best
 }
 
-// The candidate whose shape best matches what's free, favoring those with many copies waiting.
-fn Search.pick_service(self, draft: Draft, candidates: [Size], free: Share) -> Size {
-  var best = candidates[0], most = 0.0
-  for service in candidates {
-    fit = @shares[service].cpu * free.cpu + @shares[service].memory * free.memory
-    score = fit * fit * @weights[service] * F64(draft.tallies[service].waiting)
-    if score > most { (best, most) = (service, score) }
-  }
-
-  best
+// How well a copy's shape matches what's free, favoring the kinds with many copies waiting.
+fn Search.fit(self, at: Size, kind: Size) -> F64 {
+  (bin, wanted) = (@layout.bins[at], @layout.kinds[kind])
+  overlap = wanted.cpu * bin.free_cpu / (@layout.cpu * @layout.cpu)
+    + wanted.memory * bin.free_memory / (@layout.memory * @layout.memory)
+  overlap * overlap * F64(wanted.waiting)
 }
 
-// Starts a machine, and adds copies until the draft has refused every service.
-fn Search.fill_machine(self, edit draft: Draft) {
-  claim draft.job == old draft.job
+// A copy's weight, for the part of what's free that it would take.
+fn Search.density(self, at: Size, kind: Size) -> F64 {
+  (bin, wanted) = (@layout.bins[at], @layout.kinds[kind])
+  @weight(kind) / (wanted.cpu / bin.free_cpu + wanted.memory / bin.free_memory)
+}
 
-  zone = @pick_zone(draft)
-  var candidates = List<Size>(), free = Share { cpu: 1.0, memory: 1.0 }
-  for service in @order {
-    if draft.is_wanted(service, zone) { candidates.push(service) }
-  }
-
-  var service = @pick_service(draft, candidates, free)
-  var is_placed = draft.start_machine(service, zone)
-  if not is_placed { panic("every copy fits on an empty machine") }
-  loop {
-    if is_placed {
-      free.cpu -= @shares[service].cpu
-      free.memory -= @shares[service].memory
-    } else {
-      candidates.retain(other => other != service)
-      if candidates.is_empty() { return }
-    }
-
-    service = @pick_service(draft, candidates, free)
-    is_placed = draft.add_copy(service)
+// Puts every waiting copy in new bins.
+fn Search.fill(edit self) {
+  while not @layout.is_complete() {
+    at = @layout.open_bin(@pick_zone())
+    while @layout.best_to_add(at, it => @fit(at, it)) is some(kind) { @layout.add(at, kind, 1) }
   }
 }
 
-fn Search.fill(self, edit draft: Draft) {
-  claim draft.is_complete() and draft.job == old draft.job
-
-  while not draft.is_complete() { @fill_machine(edit draft) }
-}
-
-// Squaring makes a full machine and a nearly empty one score more than two that are half full.
-fn Search.fullness(self, machine: Machine) -> F64 {
-  var cpu = 0.0, memory = 0.0
-  for resident in machine.residents {
-    cpu += @shares[resident].cpu
-    memory += @shares[resident].memory
-  }
-
-  cpu * cpu + memory * memory
-}
-
-fn Search.tightness(self, draft: Draft) -> F64 {
-  var total = 0.0
-  for machine in draft.machines { total += @fullness(machine) }
-  total
-}
-
-// One of the emptiest machines, since those are the easiest to do without.
-fn Search.pick_loose_machine(edit self, draft: Draft) -> Size {
+// One of the lightest bins, since those are the easiest to do without.
+fn Search.pick_light_bin(edit self) -> Size {
   var best: Size = 0, least = 0.0
-  for at, machine in draft.machines {
-    fullness = @fullness(machine) * (1.0 + @rng.float())
-    if at == 0 or fullness < least { (best, least) = (at, fullness) }
+  for at, bin in @layout.bins {
+    weight = @weight_of(bin.counts) * F64(100 + @dice.below(100))
+    if at == 0 or weight < least { (best, least) = (at, weight) }
   }
 
   best
 }
 
-// Empties a loose machine and a few others, and places their copies again with new weights.
-fn Search.repack(edit self, edit draft: Draft) {
-  claim draft.is_complete() and draft.job == old draft.job
+// Tries a few bins at random, for one that could gain a copy of the kind.
+fn Search.pick_bin_for(edit self, kind: Size) -> Size? {
+  for _ in 0..5 {
+    at = @dice.below(@layout.bins.size)
+    if @layout.could_gain(at, kind) { return at }
+  }
 
-  draft.drop_machine(@pick_loose_machine(draft))
-  others = min(@rng.between(2, 7), draft.machines.size)
-  for _ in 0..others { draft.drop_machine(@rng.below(draft.machines.size)) }
-  for service in @order { @weights[service] = (3.0 * @rng.float()).exp() }
-  @fill(edit draft)
+  none
 }
 
-fn Search.prefers(self, trial: Draft, best: Draft) -> Bool {
-  if trial.machines.size != best.machines.size { return trial.machines.size < best.machines.size }
-  @tightness(trial) >= @tightness(best) - slack
+fn Search.pick_resident(edit self, at: Size) -> Size {
+  @dice.pick(@shares.size, kind => @layout.bins[at].counts[kind] > 0)
+}
+
+// Takes copies out of the bin until the kind can go in, and then perhaps some more, so that the
+// bin can be filled in another way.
+fn Search.make_room(edit self, at: Size, kind: Size) {
+  for other in 0..@shares.size {
+    if @layout.are_rivals(kind, other) { @layout.add(at, other, -@layout.bins[at].counts[other]) }
+  }
+
+  while not @layout.can_add(at, kind) {
+    other = @pick_resident(at)
+    while @layout.bins[at].counts[other] > 0 and not @layout.can_add(at, kind) {
+      @layout.add(at, other, -1)
+    }
+  }
+
+  for _ in 0..@dice.below(3) {
+    if @layout.bins[at].held == 0 { return }
+    other = @pick_resident(at)
+    @layout.add(at, other, -1 - @dice.below(@layout.bins[at].counts[other]))
+  }
+}
+
+// Forces a waiting copy into a bin, and tops the bin up. That's undone if it leaves it lighter.
+fn Search.trade(edit self) {
+  @count_pass()
+  kind = @dice.pick(@shares.size, it => @layout.kinds[it].waiting > 0)
+  @urgencies[kind] *= growth
+  at = @pick_bin_for(kind) else return
+  before = copy @layout.bins[at].counts
+  @make_room(at, kind)
+  var next: Size? = kind
+  while next is some(added) {
+    @count_pass()
+    @layout.add(at, added, 1)
+    next = @layout.best_to_add(at, it => @density(at, it))
+  }
+
+  if @weight_of(@layout.bins[at].counts) >= @weight_of(before) { return }
+  for other, count in before {
+    change = count - @layout.bins[at].counts[other]
+    if change != 0 { @layout.add(at, other, change) }
+  }
+}
+
+// Tries to do without a bin, and returns whether it could. Either way, every copy ends up placed.
+fn Search.do_without(edit self, at: Size) -> Bool {
+  highest = @urgencies.max() else panic("a bin holds some service")
+  for edit urgency in @urgencies { urgency = urgency / highest + least_urgency }
+  @layout.drop_bin(at)
+  for _ in 0..most_trades {
+    @trade()
+    if @layout.is_complete() { return true }
+  }
+
+  @fill()
+  false
+}
+
+fn search(take layout: Layout, fewest: Int, most: Int) -> List<Bin> {
+  var state = Search(layout), has_shrunk = true
+  state.fill()
+  while state.layout.bins.size > fewest and state.work < most {
+    before = copy state.layout
+
+    // The lightest bin may be in a zone that can't spare one, so a failed round is followed by any.
+    at = if has_shrunk { state.pick_light_bin() } else { state.dice.below(before.bins.size) }
+    has_shrunk = state.do_without(at)
+    if state.layout.bins.size > before.bins.size { state.layout = before }
+  }
+
+  state.layout.bins
 }
 
 pub fn pack(job: Job) -> Fleet {
   require job.is_possible()
   claim result.job == job
 
-  var search = Search(job), best = Draft(job)
-  search.fill(edit best)
-  fewest = floor_of(job).machines
-  rounds = min(most_rounds, effort / max(1, job.workload.copy_count()))
-  for _ in 0..rounds {
-    if best.machines.size <= fewest { break }
-    var trial = copy best
-    search.repack(edit trial)
-    if search.prefers(trial, best) { best = trial }
+  order = packing_order(job.workload.services)
+  work = min(most_work, work_per_copy * job.workload.copy_count())
+  var draft = Draft(job)
+  for bin in search(Layout(job, order), floor_of(job).machines, work) {
+    var residents = List<Size>()
+    for kind, count in bin.counts { residents.grow_by(count, order[kind]) }
+    is_allowed = draft.start_machine(residents[0], bin.zone)
+    if not is_allowed { panic("the search keeps the rules") }
+    for service in residents[1..] {
+      if not draft.add_copy(service) { panic("the search keeps the rules") }
+    }
   }
 
-  best.finish()
+  if not draft.is_complete() { panic("the search places every copy") }
+  draft.finish()
 }

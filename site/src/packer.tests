@@ -1,6 +1,7 @@
 import random { Rng }
 import ./catalog { machine_types }
 import ./examples { Example }
+import ./fleet { Machine }
 import ./helpers { Sketch, job_for, service, services_from }
 import ./workload { Amount, Service, ServiceId, Workload, ZoneCount }
 

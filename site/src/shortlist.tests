@@ -1,5 +1,6 @@
 import random
 import ./catalog { machine_types }
+import ./examples { Example }
 import ./helpers { encoding_workload, job_for, retyped, service, workload_in }
 import ./workload { Amount, ServiceId, ZoneCount }
 
@@ -85,6 +86,7 @@ test "five services get the same prices in every order" {
     service(4, 1, 0.25, 18, minimum: 9, avoids: [0]),
   ]
   expected = prices(workload_in(2, services))
+  expect expected.has("6 Swift 16 2232.00")
   for number in 0..120 {
     var order = List<Int>(), rest = number
     for next in 0..5 {
@@ -144,4 +146,10 @@ test "small copies that stay apart share their machines with large ones" {
 test "a type wins when its machines have to be filled in two different ways" {
   best = rank(quotes_for(encoding_workload(), machine_types), Filters {})[0]
   expect best.name() == "Wren 32" and best.size() == 6 and best.cost() == 3000
+}
+
+test "the messaging team's three cheapest fleets" {
+  ranked = rank(quotes_for(Example.messaging.workload(), machine_types), Filters {})
+  expect ranked[..3].map(quote => "{quote.size()} {quote.name()} {quote.cost()}")
+    == ["7 Pelican 8 2324.00", "14 Pelican 4 2352.00", "11 Tern 8 2552.00"]
 }
