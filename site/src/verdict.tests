@@ -1,8 +1,11 @@
-import test_tabs { css, open_tab }
+import test_tabs { BrowserTab, css, open_tab }
+import ./helpers { encoding_workload }
 import ./pages { open_with, small_workload }
 import ./workload { Service, Workload }
 
 with test_tabs
+
+fn headline(tab: BrowserTab) -> Text { tab.texts(css(".verdict h2"))[0] }
 
 test "the sample shows that the cheapest vCPUs make a dear fleet, as memory runs out" {
   tab = open_tab("/")
@@ -36,4 +39,18 @@ test "when one type wins both ways, the runner-up stands beside it" {
   expect tab.texts(css(".verdict h2"))
     == ["Wren 64 makes the cheapest fleet. It's the cheapest per vCPU too."]
   expect tab.texts(css(".pick h3 button")) == ["Wren 64", "Dodo 64"]
+}
+
+test "the headline isn't sure while a type that passes the filters could be cheaper" {
+  tab = open_with(encoding_workload())
+  expect headline(tab)
+    .starts_with("Wren 32 makes the cheapest fleet found. Wren 64 is the cheapest")
+  expect tab.texts(css(".best .total")) == ["$3,000"]
+
+  // Nine of Wren 16 would be $2,268.
+  tab.click(css(".ranking .name", text: "Wren 16"))
+  expect tab.has_text(css(".inspector .reason"), "at least 9 machines.")
+  tab.click("Close")
+  tab.type("Most machines", "6")
+  expect headline(tab).starts_with("Wren 32 makes the cheapest fleet. Wren 64 is the cheapest")
 }
