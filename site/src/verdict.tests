@@ -1,7 +1,9 @@
 import test_tabs { BrowserTab, css, open_tab }
-import ./helpers { encoding_workload }
+import ./catalog { machine_types }
+import ./helpers { Sketch, encoding_workload, services_from, workload_in }
 import ./pages { open_with, small_workload }
-import ./workload { Service, Workload }
+import ./shortlist { Filters, quotes_for, rank }
+import ./workload { Service, Workload, ZoneCount }
 
 with test_tabs
 
@@ -53,4 +55,20 @@ test "the headline isn't sure while a type that passes the filters could be chea
   tab.click("Close")
   tab.type("Most machines", "6")
   expect headline(tab).starts_with("Wren 32 makes the cheapest fleet. Wren 64 is the cheapest")
+}
+
+test "the headline is sure just when no other listed type could cost less" (
+  sketches: List<Sketch>,
+  zones: ZoneCount,
+) {
+  set_time_limit(2m)
+  if sketches.is_empty() { return }
+  workload = workload_in(zones, services_from(sketches, 6))
+  tab = open_with(workload)
+  tab.click("Survives losing a zone")
+  ranked = rank(quotes_for(workload, machine_types), Filters { must_survive: false })
+  in_doubt =
+    ranked[1..].any(it => it.machine_type().monthly_price * it.floor.machines < ranked[0].cost())
+  ending = if in_doubt { " found. " } else { ". " }
+  expect headline(tab).starts_with("{ranked[0].name()} makes the cheapest fleet{ending}")
 }
