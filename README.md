@@ -44,6 +44,8 @@ Where the brief is silent, the page decides as follows.
   reprice and draw, where the sample takes 0.06 s. The first change after a visit can take over a second.
 - The search may miss the smallest fleet. Each packing says either that no smaller one will do,
   or how few machines haven't been ruled out.
+- The headline says "the cheapest fleet" only if every other type that passes the filters would cost
+  at least as much at its "at least" figure. Otherwise it says "the cheapest fleet found".
 
 ## What's proved
 
@@ -61,6 +63,8 @@ These hold for every workload and every machine type.
 - Each type that can hold a copy of every service gets a price, provided that the search ends.
   The ranking has just the priced types that the filters admit, cheapest first.
 - No fleet that spreads its copies as well has fewer machines than a packing's "at least" figure.
+- When the winner counts as surely the cheapest, no other ranked type has a cheaper fleet that
+  spreads its copies as well, whether the search found it or not.
 - A fleet's used, reserved and stranded capacity add up to what's paid for. What's used is the sum
   over its machines, and what's stranded is never negative.
 - The number of copies that the page advises is the least that can survive.
@@ -72,6 +76,7 @@ These hold for every workload and every machine type.
   generated workloads of up to seven copies, it's compared with trying every packing. On longer
   lists it's compared with packings that are known to exist, and has to match 49 in 50 of them.
 - That the order of the list changes no price. Generated lists are shuffled and priced again.
+- That the headline says "found" just when the winner isn't surely the cheapest.
 - What the family, chip, size and budget filters admit, and which limit is blamed for a size.
 - Everything on the screen: that the drawings, the table, the chart and the tray show the fleet
   that was priced. Page tests read them back, and compare them with answers worked out by hand.

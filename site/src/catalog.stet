@@ -16,6 +16,7 @@ pub table Chip | label: Str {
 
 pub type Vcpus = Int where 1 <= it <= 64
 pub type Gib = Int where 1 <= it <= 1024
+pub type Price = Usd where it >= 0
 
 pub data MachineType {
   key name: Text,
@@ -25,7 +26,7 @@ pub data MachineType {
   gib: Gib,
   // It's sold in this many zones, counting from zone A.
   zones: ZoneCount,
-  monthly_price: Usd,
+  monthly_price: Price,
 }
 
 // What one machine has, in hundredths.

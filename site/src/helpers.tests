@@ -34,6 +34,17 @@ pub fn encoding_workload() -> Workload {
   ])
 }
 
+// In two zones, these fit six of Swift 16.
+pub fn chat_services() -> List<Service> {
+  [
+    service(0, 0.25, 3, 4, minimum: 2),
+    service(1, 0.5, 0.25, 18, minimum: 9),
+    service(2, 2, 6, 24, minimum: 12),
+    service(3, 0.5, 1, 8, minimum: 3),
+    service(4, 1, 0.25, 18, minimum: 9, avoids: [0]),
+  ]
+}
+
 // The same services, as someone would have them who added them in this order. Each takes the next
 // id, and names the earlier ones that it stays apart from.
 pub fn retyped(services: [Service], order: [Int]) -> List<Service> {

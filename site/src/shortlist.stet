@@ -133,6 +133,23 @@ pub fn rank(quotes: [Quote], filters: Filters) -> List<Quote> {
   ranked
 }
 
+// Whether the first type would still be the cheapest if each of the others came down to its floor.
+pub fn is_surely_cheapest(ranked: [Quote]) -> Bool {
+  require not ranked.is_empty()
+
+  // The page is never sure while some fleet of another ranked type, found or not, costs less.
+  claim every at in 1..ranked.size {
+    every fleet: Fleet {
+      if result and identical(fleet.job, ranked[at].fleet.job) {
+        fleet.machines.size * fleet.job.machine_type.monthly_price.units >= ranked[0].cost().units
+      }
+    }
+  }
+
+  least = ranked[0].cost()
+  ranked[1..].all(other => other.machine_type().monthly_price * other.floor.machines >= least)
+}
+
 // The type that a price list would suggest. Of several at one price, it's the best ranked.
 pub fn cheapest_per_vcpu(ranked: [Quote]) -> Quote? {
   ranked.min_by(quote => quote.machine_type().price_per_vcpu().units)

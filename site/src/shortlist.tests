@@ -1,7 +1,7 @@
 import random
 import ./catalog { machine_types }
 import ./examples { Example }
-import ./helpers { encoding_workload, job_for, retyped, service, workload_in }
+import ./helpers { chat_services, encoding_workload, job_for, retyped, service, workload_in }
 import ./workload { Amount, ServiceId, ZoneCount }
 
 // Six copies of 1 vCPU and 7 GiB, of which a zone may hold two. Each machine keeps 0.25 and 1.
@@ -78,13 +78,7 @@ test "a type with more vCPUs and the same memory takes no more machines" {
 
 test "five services get the same prices in every order" {
   set_time_limit(2m)
-  services = [
-    service(0, 0.25, 3, 4, minimum: 2),
-    service(1, 0.5, 0.25, 18, minimum: 9),
-    service(2, 2, 6, 24, minimum: 12),
-    service(3, 0.5, 1, 8, minimum: 3),
-    service(4, 1, 0.25, 18, minimum: 9, avoids: [0]),
-  ]
+  services = chat_services()
   expected = prices(workload_in(2, services))
   expect expected.has("6 Swift 16 2232.00")
   for number in 0..120 {
@@ -152,4 +146,18 @@ test "the messaging team's three cheapest fleets" {
   ranked = rank(quotes_for(Example.messaging.workload(), machine_types), Filters {})
   expect ranked[..3].map(quote => "{quote.size()} {quote.name()} {quote.cost()}")
     == ["7 Pelican 8 2324.00", "14 Pelican 4 2352.00", "11 Tern 8 2552.00"]
+}
+
+test "the winner is sure if another type could at best match it, whatever its own floor" {
+  // These take three machines of the first type, whose floor is two, and one of the second.
+  job = job_for([service(0, 3, 1, 1), service(1, 4, 1, 1), service(2, 3, 1, 1)], 5, 64)
+  large = MachineType { ..job.machine_type, name: "Large", vcpus: 10, monthly_price: 20 }
+  dearer = MachineType { ..large, monthly_price: 20.01 }
+  dearest = MachineType { ..large, monthly_price: 31 }
+  verdicts = [large, dearer, dearest].map(other => {
+    ranked = rank(quotes_for(job.workload, [job.machine_type, other]), Filters {})
+    "{ranked[0].name()} {is_surely_cheapest(ranked)}"
+  })
+
+  expect verdicts == ["Large true", "Large false", "Test true"]
 }

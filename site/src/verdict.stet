@@ -4,7 +4,7 @@ import ./figures { dollars, dollars_and_cents }
 import ./inspector { inspect }
 import ./packing { Packing, PackingKey }
 import ./report { Bill, Outcome, Reason }
-import ./shortlist { Quote, cheapest_per_vcpu }
+import ./shortlist { Quote, cheapest_per_vcpu, is_surely_cheapest }
 
 pub view Verdict(ranked: List<Quote>) {
   best = ranked.first() else return
@@ -13,7 +13,11 @@ pub view Verdict(ranked: List<Quote>) {
 
   <section class="verdict" aria-labelledby="verdict-title">
     <h2 id="verdict-title">
-      "{best.name()} makes the cheapest fleet. "
+      if is_surely_cheapest(ranked) {
+        "{best.name()} makes the cheapest fleet. "
+      } else {
+        "{best.name()} makes the cheapest fleet found. "
+      }
       <span>
         if lure.name() == best.name() {
           "It's the cheapest per vCPU too."

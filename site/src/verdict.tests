@@ -1,6 +1,6 @@
 import test_tabs { BrowserTab, css, open_tab }
 import ./catalog { machine_types }
-import ./helpers { Sketch, encoding_workload, services_from, workload_in }
+import ./helpers { Sketch, chat_services, encoding_workload, retyped, services_from, workload_in }
 import ./pages { open_with, small_workload }
 import ./shortlist { Filters, quotes_for, rank }
 import ./workload { Service, Workload, ZoneCount }
@@ -71,4 +71,12 @@ test "the headline is sure just when no other listed type could cost less" (
     ranked[1..].any(it => it.machine_type().monthly_price * it.floor.machines < ranked[0].cost())
   ending = if in_doubt { " found. " } else { ". " }
   expect headline(tab).starts_with("{ranked[0].name()} makes the cheapest fleet{ending}")
+}
+
+test "the headline is the same for a list and its reverse, which shows in its own order" {
+  order: List<Int> = each([0, 1, 2, 3, 4], [4, 3, 2, 1, 0])
+  tab = open_with(workload_in(2, retyped(chat_services(), order)))
+  expect headline(tab).starts_with("Swift 16 makes the cheapest fleet. ")
+  expect tab.texts(css(".best .total")) == ["$2,232"] and tab.count(css(".best .server")) == 6
+  expect tab.texts(css(".title")) == order.map(at => "service {at}")
 }
