@@ -66,8 +66,8 @@ fn Search.weight_of(self, counts: [Int]) -> F64 {
 fn Search.count_pass(edit self) { @work += @shares.size + 3 }
 
 // The zone that can take the most of what's waiting. Room beyond that only settles ties, which
-// keeps the zones level.
-fn Search.pick_zone(self) -> Size {
+// keeps the zones level. The dice settle those that remain, so that every zone gets tried.
+fn Search.pick_zone(edit self) -> Size {
   var best: Size = 0, most = 0.0
   for zone in 0..@layout.zones {
     var room = 0.0
@@ -77,6 +77,7 @@ fn Search.pick_zone(self) -> Size {
       room += (F64(min(zone_room, wanted.waiting)) + 0.01 * F64(zone_room)) * @weight(kind)
     }
 
+    room *= F64(1_000_000 + @dice.below(100))
     if room > most { (best, most) = (zone, room) }
   }
 

@@ -159,6 +159,15 @@ test "a machine is started in the zone that can take all that's left" {
   expect pack(job_for(services, 4, 10, zones: 2)).machines.size == 3
 }
 
+test "a machine can move to a zone that the first packing left empty" {
+  services = [
+    service(0, 1.5, 2.25, 2, minimum: 1),
+    service(1, 1, 1, 2, minimum: 1),
+    service(2, 2, 1, 2, minimum: 1),
+  ]
+  expect pack(job_for(services, 4, 10)).machines.size == 3
+}
+
 test "no services need no machines" { expect pack(job_for([], 4, 8)).machines.is_empty() }
 
 test "the examples are packed by the rules on every type that can hold them" {
