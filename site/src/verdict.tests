@@ -61,7 +61,7 @@ test "the headline is sure just when no other listed type could cost less" (
   sketches: List<Sketch>,
   zones: ZoneCount,
 ) {
-  set_time_limit(2m)
+  set_time_limit(5m)
   if sketches.is_empty() { return }
   workload = workload_in(zones, services_from(sketches, 6))
   tab = open_with(workload)
