@@ -31,6 +31,8 @@ has been tried only in Chromium.
 4. Of two types that use the same zones, one that has at least the other's vCPUs and at least its
    memory never takes more machines.
 5. The same services get the same machine counts and prices, in whatever order they're listed.
+   Their names count only where like services stay apart in patterns that are hard to tell apart,
+   such as a ring of three beside a ring of four.
 
 Where the brief is silent, the page decides as follows.
 
@@ -41,7 +43,8 @@ Where the brief is silent, the page decides as follows.
   if a service can't survive on a type, no zone gets more than an even share of it, rounded up.
 - Of two fleets that cost the same, the one with fewer machines ranks first.
 - There can be 20 services, of up to 60 copies each. At that size a change takes about 0.3 s to
-  reprice and draw, where the sample takes 0.06 s. The first change after a visit can take over a second.
+  reprice and draw, where the sample takes 0.06 s. A large list's first change can take over a
+  second, most of it in drawing.
 - The search may miss the smallest fleet. Each packing says either that no smaller one will do,
   or how few machines haven't been ruled out.
 - The headline says "the cheapest fleet" only if every other type that passes the filters would cost
@@ -60,8 +63,8 @@ These hold for every workload and every machine type.
 - With the zone filter on, losing any one zone leaves each ranked fleet with every service's
   minimum. A fleet is never failed because of how it was packed: it survives whenever an even
   spread of the copies would.
-- Each type that can hold a copy of every service gets a price, provided that the search ends.
-  The ranking has just the priced types that the filters admit, cheapest first.
+- Each type that can hold a copy of every service gets a price, provided that the search ends
+  without a panic. The ranking has just the priced types that the filters admit, cheapest first.
 - No fleet that spreads its copies as well has fewer machines than a packing's "at least" figure.
 - When the winner counts as surely the cheapest, no other ranked type has a cheaper fleet that
   spreads its copies as well, whether the search found it or not.
@@ -72,9 +75,9 @@ These hold for every workload and every machine type.
 ## What's only tested
 
 - That the search ends without a panic, and finds a small fleet. Its answer is checked copy by copy
-  on every call, and one that broke a rule would be a panic and never a price. On
-  generated workloads of up to seven copies, it's compared with trying every packing. On longer
-  lists it's compared with packings that are known to exist, and has to match 49 in 50 of them.
+  on every call, and one that broke a rule would be a panic and never a price. On generated
+  workloads of up to seven copies, it's compared with trying every packing. On longer lists it's
+  compared with packings that are known to exist, and has to match 49 in 50 of them.
 - That the order of the list changes no price. Generated lists are shuffled and priced again.
 - That the headline says "found" just when the winner isn't surely the cheapest.
 - What the family, chip, size and budget filters admit, and which limit is blamed for a size.
