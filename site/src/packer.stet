@@ -145,8 +145,7 @@ fn Search.make_room(edit self, at: Size, kind: Size) {
     }
   }
 
-  for _ in 0..@dice.below(3) {
-    if @layout.bins[at].held == 0 { return }
+  if @dice.below(2) == 1 and @layout.bins[at].held != 0 {
     other = @pick_resident(at)
     @layout.add(at, other, -1 - @dice.below(@layout.bins[at].counts[other]))
   }
@@ -194,8 +193,9 @@ fn search(take layout: Layout, fewest: Int, most: Int) -> List<Bin> {
   while state.layout.bins.size > fewest and state.work < most {
     before = copy state.layout
 
-    // The lightest bin may be in a zone that can't spare one, so a failed round is followed by any.
-    at = if has_shrunk { state.pick_light_bin() } else { state.dice.below(before.bins.size) }
+    // A light bin may be in a zone that can't spare one, so a failed round may be followed by any.
+    is_any = not has_shrunk and state.dice.below(2) == 1
+    at = if is_any { state.dice.below(before.bins.size) } else { state.pick_light_bin() }
     has_shrunk = state.do_without(at)
     if state.layout.bins.size > before.bins.size { state.layout = before }
   }

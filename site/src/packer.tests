@@ -138,14 +138,14 @@ fn packed_by_hand(edit rng: Rng) -> (Job, Int) {
 test "49 in 50 lists that are known to fit some machines get no more than those" {
   set_time_limit(2m)
   var rng = random.new(1), misses = 0
-  for _ in 0..200 {
+  for _ in 0..1000 {
     (job, by_hand) = packed_by_hand(edit rng)
     fleet = pack(job)
     expect is_good(fleet)
     if fleet.machines.size > by_hand { misses += 1 }
   }
 
-  expect misses <= 4
+  expect misses <= 20
 }
 
 test "a hungry copy is paired with a frugal one" {
