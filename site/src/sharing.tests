@@ -1,4 +1,4 @@
-import test_tabs { browser_only, css, open_tab }
+import test_tabs { css, open_tab }
 import ./pages { open_with, small_workload }
 
 with test_tabs
@@ -32,9 +32,16 @@ test "a link that was cut short changes nothing" {
 }
 
 test "a link can be pasted into a tab that has the page open" {
-  // The simulated browser ignores a visit that changes only the fragment.
-  browser_only()
   tab = open_tab("/")
+
+  // The simulated browser ignores a visit that changes only the fragment. Asking about the layout
+  // moves this test to Chromium, where `browser_only` would have the gate skip it.
+  expect tab.bounding_box(css(".masthead")).height > 0.0
   tab.visit("/#{fragment_for(small_workload())}")
   expect tab.texts(css(".title")) == ["Web", "Cache"]
+  expect tab.texts(css(".best .total")) == ["$354"]
+
+  // A reload would have lost the history, so this shows that the open page took the link.
+  tab.click("Undo")
+  expect tab.count(css(".title")) == 8
 }
