@@ -1,5 +1,5 @@
 // The machine types that can be rented. Every name and price is made up.
-import ./workload { Resource, ZoneCount }
+import ./workload { Amount, Resource, ZoneCount }
 
 pub type Usd = Decimal(2)
 
@@ -29,8 +29,13 @@ pub data MachineType {
   monthly_price: Price,
 }
 
+const whole: Amount = 1
+
 // What one machine has, in hundredths.
 pub fn MachineType.capacity(self, resource: Resource) -> Int {
+  claim if resource == :cpu { result == whole.units * @vcpus }
+  claim if resource == :memory { result == whole.units * @gib }
+
   match resource {
     :cpu => @vcpus * 100
     :memory => @gib * 100

@@ -7,7 +7,13 @@ import ./workload { Resource, Service, Workload, ZoneCount, must_stay_apart }
 pub data Job { workload: Workload, machine_type: MachineType }
 
 // The fleet can use the team's zones, as far as the type is sold in them.
-pub fn Job.zones(self) -> ZoneCount { min(@workload.zones, @machine_type.zones) }
+pub fn Job.zones(self) -> ZoneCount {
+  claim every zone: Size {
+    (zone < result) == (zone < @workload.zones and zone < @machine_type.zones)
+  }
+
+  min(@workload.zones, @machine_type.zones)
+}
 
 // What one machine has left for copies once its system has its share, in hundredths.
 pub fn Job.room(self, resource: Resource) -> Int {
@@ -16,10 +22,16 @@ pub fn Job.room(self, resource: Resource) -> Int {
 
 // Whether one copy of the service fits on an empty machine.
 pub fn Job.can_hold(self, service: Service) -> Bool {
+  claim result == fits_alone(service, @workload, @machine_type)
+
   service.need(:cpu) <= @room(:cpu) and service.need(:memory) <= @room(:memory)
 }
 
-pub fn Job.is_possible(self) -> Bool { @workload.services.all(service => @can_hold(service)) }
+pub fn Job.is_possible(self) -> Bool {
+  claim result == can_be_priced(@workload, @machine_type)
+
+  @workload.services.all(service => @can_hold(service))
+}
 
 // Whether this job's type uses the same zones as the other's, and has as much of each resource.
 pub fn Job.is_as_roomy_as(self, other: Job) -> Bool {
@@ -31,6 +43,12 @@ pub fn Job.is_as_roomy_as(self, other: Job) -> Bool {
 // The most copies that one zone may hold. That's as many as the service can afford to lose, unless
 // there are too few zones for that, and then it's an even share.
 pub fn zone_limit(service: Service, zones: ZoneCount) -> Int {
+  // A zone may hold a count if the service can afford to lose it, or if some zone has to hold it.
+  claim every count: Int {
+    (count <= result)
+      == (service.copies - count >= service.minimum or (count - 1) * zones < service.copies)
+  }
+
   max(service.copies - service.minimum, (service.copies + zones - 1) / zones)
 }
 
@@ -38,6 +56,9 @@ pub fn zone_limit(service: Service, zones: ZoneCount) -> Int {
 pub data Machine { zone: Size, residents: List<Size> }
 
 pub fn Machine.copies_of(self, service: Int) -> Int {
+  claim result == @residents.filter(resident => resident == service).size
+  claim (result > 0) == any resident in @residents { resident == service }
+
   @residents.count(resident => resident == service)
 }
 
@@ -49,6 +70,15 @@ pub fn Machine.load(self, services: [Service], resource: Resource) -> Int {
 }
 
 // The rules below are stated with these, which are never built, and can't overflow or panic.
+pub spec fn fits_alone(service: Service, workload: Workload, machine_type: MachineType) -> Bool {
+  service.cpu.units + workload.reserved_cpu.units <= machine_type.vcpus * 100
+    and service.memory.units + workload.reserved_memory.units <= machine_type.gib * 100
+}
+
+pub spec fn can_be_priced(workload: Workload, machine_type: MachineType) -> Bool {
+  every service in workload.services { fits_alone(service, workload, machine_type) }
+}
+
 pub spec fn need_at(services: [Service], at: Int, resource: Resource) -> Int {
   if 0 <= at < services.size { services[at].need(resource) } else { 0 }
 }

@@ -14,6 +14,10 @@ pub fn casualties(fleet: Fleet, lost: Int) -> List<Service> {
     copies_outside_zone(fleet.machines, at, lost) >= service.minimum
   }
 
+  claim every at, service in fleet.job.workload.services {
+    result.has(service) == (copies_outside_zone(fleet.machines, at, lost) < service.minimum)
+  }
+
   var short = List<Service>()
   for at, service in fleet.job.workload.services {
     if copies_left(fleet, at, lost) < service.minimum { short.push(service) }
@@ -44,6 +48,9 @@ pub fn survives(fleet: Fleet) -> Bool {
 
 // Whether the service keeps its minimum when its copies are spread evenly, and a fullest zone goes.
 pub fn can_survive(service: Service, zones: ZoneCount) -> Bool {
+  // The zones have to hold every copy, and each only as many as can be spared.
+  claim result == (service.copies <= zones * (service.copies - service.minimum))
+
   service.copies - (service.copies + zones - 1) / zones >= service.minimum
 }
 
@@ -74,4 +81,9 @@ pub proof fn is_never_in_one_zone(fleet: Fleet, at: Int, zone: Int) {
   require 0 <= at < services.size and services[at].minimum > 0
 
   claim any machine in fleet.machines { machine.zone != zone and machine.copies_of(at) > 0 }
+
+  prove copies_outside_zone(fleet.machines, at, zone) > 0
+  prove if every machine in fleet.machines { machine.zone == zone or machine.copies_of(at) == 0 } {
+    copies_outside_zone(fleet.machines, at, zone) == 0
+  }
 }

@@ -25,3 +25,11 @@ test "a fleet survives just when every service can" (sketches: List<Sketch>, zon
 test "the advice on copies is the least that works" {
   expect [1, 2, 3, 4].map(zones => copies_to_survive(5, zones)) == [none, 10, 8, 7]
 }
+
+test "a fleet uses the team's zones or its type's, whichever are fewer" {
+  (team, sold, used) = each((2, 4, 2), (4, 3, 3), (3, 3, 3))
+  var job = job_for([service(0, 1, 1, 12, minimum: 12)], 64, 64, zones: team)
+  job.machine_type.zones = sold
+  expect pack(job).machines.map(machine => Int(machine.zone)).sorted()
+    == List.filled_by(used, zone => zone)
+}

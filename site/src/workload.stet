@@ -39,6 +39,9 @@ pub Service is Json
 
 // What one copy needs, in hundredths.
 pub fn Service.need(self, resource: Resource) -> Int {
+  claim if resource == :cpu { Amount.units(result) == @cpu }
+  claim if resource == :memory { Amount.units(result) == @memory }
+
   match resource {
     :cpu => @cpu.units
     :memory => @memory.units
@@ -76,6 +79,9 @@ pub fn Workload.new(services: [Service] = []) -> Workload {
 
 // What each machine keeps for its own system, in hundredths.
 pub fn Workload.reserve(self, resource: Resource) -> Int {
+  claim if resource == :cpu { Amount.units(result) == @reserved_cpu }
+  claim if resource == :memory { Amount.units(result) == @reserved_memory }
+
   match resource {
     :cpu => @reserved_cpu.units
     :memory => @reserved_memory.units
