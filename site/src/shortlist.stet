@@ -1,7 +1,7 @@
 // Prices every machine type for a workload, and narrows and ranks the results.
 import ./catalog { Chip, Family, MachineType, Usd }
 import ./counting { loads_add_up }
-import ./fleet { Fleet, Job, load_of }
+import ./fleet { Fleet, Job, can_be_priced, fits_alone, load_of }
 import ./floor { Floor, floor_of, takes_at_least }
 import ./outage { keeps_every_minimum, survives }
 import ./packer { pack }
@@ -30,7 +30,11 @@ pub fn Usage.total(self) -> Int { @used + @reserved + @stranded }
 pub fn Quote.usage(self, resource: Resource) -> Usage {
   spec services = @fleet.job.workload.services
   claim result.used == @fleet.machines.sum(machine => load_of(machine, services, resource))
+  claim result.reserved == @fleet.machines.size * @fleet.job.workload.reserve(resource)
   claim result.total() == @size() * @machine_type().capacity(resource)
+  claim result.stranded == @fleet.machines.sum(
+    machine => @fleet.job.room(resource) - load_of(machine, services, resource)
+  )
   claim result.stranded >= 0
 
   proof loads_add_up(@fleet, resource)
@@ -73,11 +77,10 @@ fn quote_for(own: Fleet, found: [Fleet]) -> Quote {
 
 pub fn quotes_for(workload: Workload, machine_types: [MachineType]) -> List<Quote> {
   claim every quote in result { quote.fleet.job.workload == workload }
-  claim every machine_type in machine_types {
-    if Job { workload, machine_type }.is_possible() {
-      any quote in result { quote.fleet.job.machine_type == machine_type }
-    }
-  }
+
+  // Each type that can hold a copy of every service has one quote, and there are no others.
+  claim result.map(quote => quote.fleet.job.machine_type)
+    == machine_types.filter(machine_type => can_be_priced(workload, machine_type))
 
   // In the same zones, a type that has at least as much of everything never takes more machines.
   claim every larger in result {
@@ -85,7 +88,7 @@ pub fn quotes_for(workload: Workload, machine_types: [MachineType]) -> List<Quot
       if larger.fleet.job.zones() == smaller.fleet.job.zones()
           and larger.machine_type().vcpus >= smaller.machine_type().vcpus
           and larger.machine_type().gib >= smaller.machine_type().gib {
-        larger.size() <= smaller.size()
+        larger.fleet.machines.size <= smaller.fleet.machines.size
       }
     }
   }
@@ -96,6 +99,8 @@ pub fn quotes_for(workload: Workload, machine_types: [MachineType]) -> List<Quot
 
 // The services that have a copy too big for one machine of this type.
 pub fn oversized(workload: Workload, machine_type: MachineType) -> List<Service> {
+  claim result == workload.services.filter(it => not fits_alone(it, workload, machine_type))
+
   job = Job { workload, machine_type }
   workload.services.filter(service => not job.can_hold(service))
 }
@@ -112,7 +117,24 @@ pub data Filters {
   budget: Budget? = none,
 }
 
+// What a fleet costs a month, in cents.
+spec fn price_of(fleet: Fleet) -> Int {
+  fleet.machines.size * fleet.job.machine_type.monthly_price.units
+}
+
+// The filters as rules about a fleet's machines, and not about what its quote says of them.
+spec fn is_filtered_out(fleet: Fleet, filters: Filters) -> Bool {
+  machine_type = fleet.job.machine_type
+  (filters.must_survive and not keeps_every_minimum(fleet))
+    or (filters.family is some(family) and machine_type.family != family)
+    or (filters.chip is some(chip) and machine_type.chip != chip)
+    or (filters.most_machines is some(most) and fleet.machines.size > most)
+    or (filters.budget is some(budget) and price_of(fleet) > budget.units)
+}
+
 pub fn Filters.admits(self, quote: Quote) -> Bool {
+  claim result == not is_filtered_out(quote.fleet, self)
+
   (quote.survives or not @must_survive)
     and (@family is none or @family == quote.machine_type().family)
     and (@chip is none or @chip == quote.machine_type().chip)
@@ -120,10 +142,18 @@ pub fn Filters.admits(self, quote: Quote) -> Bool {
     and (@budget is not some(budget) or quote.cost() <= budget)
 }
 
-// The quotes that pass the filters, cheapest first. Fewer machines win a tie.
+// The cheaper fleet ranks first, and fewer machines win a tie.
+spec fn may_rank_before(a: Fleet, b: Fleet) -> Bool {
+  price_of(a) < price_of(b) or (price_of(a) == price_of(b) and a.machines.size <= b.machines.size)
+}
+
+// The quotes that pass the filters, cheapest first.
 pub fn rank(quotes: [Quote], filters: Filters) -> List<Quote> {
-  claim is_permutation(result, quotes.filter(quote => filters.admits(quote)))
-  claim every at in 1..result.size { result[at - 1].cost() <= result[at].cost() }
+  claim is_permutation(result, quotes.filter(quote => not is_filtered_out(quote.fleet, filters)))
+  claim every later in 0..result.size {
+    every earlier in 0..later { may_rank_before(result[earlier].fleet, result[later].fleet) }
+  }
+
   claim if filters.must_survive {
     every quote in result { keeps_every_minimum(quote.fleet) }
   }
@@ -152,5 +182,12 @@ pub fn is_surely_cheapest(ranked: [Quote]) -> Bool {
 
 // The type that a price list would suggest. Of several at one price, it's the best ranked.
 pub fn cheapest_per_vcpu(ranked: [Quote]) -> Quote? {
+  claim (result is none) == ranked.is_empty()
+  claim if result is some(lure) {
+    ranked.has(lure) and every other in ranked {
+      lure.machine_type().price_per_vcpu() <= other.machine_type().price_per_vcpu()
+    }
+  }
+
   ranked.min_by(quote => quote.machine_type().price_per_vcpu().units)
 }

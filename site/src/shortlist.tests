@@ -161,3 +161,8 @@ test "the winner is sure if another type could at best match it, whatever its ow
 
   expect verdicts == ["Large true", "Large false", "Test true"]
 }
+
+test "each type is quoted once, in the catalog's order" {
+  expect quotes().map(quote => quote.fleet.job.machine_type)
+    == machine_types.filter(it => it.gib >= 8)
+}
