@@ -1,9 +1,10 @@
 // Arithmetic that says how few machines a fleet could possibly have, and why.
 import ./counting { loads_come_in_grains }
-import ./fleet { Fleet, Job, zone_limit }
+import ./fleet { Fleet, Job, Machine, zone_limit }
 import ./holding {
   holders, rivals_need_their_own, size_needs_holders, spread_needs_holders, zones_need_holders,
 }
+import ./outage { is_surviving_packing, survivors_keep_zone_limits }
 import ./workload { Resource, must_stay_apart }
 
 // When two limits ask for as many machines, the earlier one gets the blame.
@@ -21,6 +22,25 @@ pub data Floor { machines: Int, limit: Limit }
 pub spec fn takes_at_least(job: Job, count: Int) -> Bool {
   every fleet: Fleet {
     if identical(fleet.job, job) { count <= fleet.machines.size }
+  }
+}
+
+// No packing that survives losing a zone has fewer than `count` machines, however it's spread.
+pub spec fn survival_takes_at_least(job: Job, count: Int) -> Bool {
+  every machines: List<Machine> {
+    if is_surviving_packing(machines, job) { count <= machines.size }
+  }
+}
+
+pub proof fn floor_binds_survivors(job: Job, count: Int) {
+  require takes_at_least(job, count)
+  claim survival_takes_at_least(job, count)
+
+  prove every machines: List<Machine> {
+    if is_surviving_packing(machines, job) { count <= machines.size }
+  } by {
+    survivors_keep_zone_limits(machines, job)
+    prove count <= Fleet(job, machines).machines.size
   }
 }
 

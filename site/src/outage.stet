@@ -1,5 +1,8 @@
 // What's left of a fleet when a zone is lost.
-import ./fleet { Fleet, copies_outside_zone }
+import ./fleet {
+  Fleet, Job, Machine, copies_outside_zone, is_sound,
+  keeps_zone_limits, places_each_copy_once,
+}
 import ./workload { Minimum, Service, ZoneCount }
 
 pub fn copies_left(fleet: Fleet, service: Int, lost: Int) -> Int {
@@ -71,6 +74,23 @@ pub fn copies_to_survive(minimum: Minimum, zones: ZoneCount) -> Int? {
 pub proof fn survives_if_it_can(fleet: Fleet) {
   require every service in fleet.job.workload.services { can_survive(service, fleet.job.zones()) }
   claim keeps_every_minimum(fleet)
+}
+
+// Any way to place the copies that keeps rules 1 to 3. Unlike a Fleet, it knows of no zone limit.
+pub spec fn is_surviving_packing(machines: [Machine], job: Job) -> Bool {
+  (every machine in machines { is_sound(machine, job) })
+    and places_each_copy_once(machines, job)
+    and every lost in 0..job.zones() {
+      every at, service in job.workload.services {
+        copies_outside_zone(machines, at, lost) >= service.minimum
+      }
+    }
+}
+
+// The zone limits rule out no packing that survives, so what holds of every Fleet holds of those.
+pub proof fn survivors_keep_zone_limits(machines: [Machine], job: Job) {
+  require is_surviving_packing(machines, job)
+  claim keeps_zone_limits(machines, job)
 }
 
 // The harm that the zone filter is there to prevent: a service that's needed, all in one zone.

@@ -40,7 +40,7 @@ pub view Reason(quote: Quote) {
       :zones => "Spreading copies across zones takes at least {@fewest}."
       :apart => "Keeping copies apart takes at least {@fewest}."
     }
-    if quote.size() == quote.floor.machines {
+    if quote.is_surely_smallest() {
       if quote.survives {
         " No smaller fleet survives."
       } else {

@@ -1,9 +1,9 @@
 // Prices every machine type for a workload, and narrows and ranks the results.
 import ./catalog { Chip, Family, MachineType, Usd }
 import ./counting { loads_add_up }
-import ./fleet { Fleet, Job, can_be_priced, fits_alone, load_of }
-import ./floor { Floor, floor_of, takes_at_least }
-import ./outage { keeps_every_minimum, survives }
+import ./fleet { Fleet, Job, Machine, can_be_priced, fits_alone, load_of }
+import ./floor { Floor, floor_binds_survivors, floor_of, survival_takes_at_least, takes_at_least }
+import ./outage { is_surviving_packing, keeps_every_minimum, survives }
 import ./packer { pack }
 import ./workload { Resource, Service, Workload }
 
@@ -11,6 +11,7 @@ import ./workload { Resource, Service, Workload }
 pub type Quote { pub readonly fleet: Fleet, pub readonly floor: Floor, pub readonly survives: Bool }
   claim @survives == keeps_every_minimum(@fleet)
   claim takes_at_least(@fleet.job, @floor.machines)
+  claim survival_takes_at_least(@fleet.job, @floor.machines)
 
 pub fn Quote.machine_type(self) -> read MachineType { @fleet.job.machine_type }
 pub fn Quote.name(self) -> Str { @fleet.job.machine_type.name }
@@ -20,6 +21,14 @@ pub fn Quote.cost(self) -> Usd {
   claim result.units == @fleet.machines.size * @fleet.job.machine_type.monthly_price.units
 
   @fleet.monthly_cost()
+}
+
+// Whether the page may say that no smaller fleet will do.
+pub fn Quote.is_surely_smallest(self) -> Bool {
+  claim if result { takes_at_least(@fleet.job, @fleet.machines.size) }
+  claim if result { survival_takes_at_least(@fleet.job, @fleet.machines.size) }
+
+  @size() == @floor.machines
 }
 
 // Where the capacity that's paid for goes, in hundredths.
@@ -72,7 +81,9 @@ fn quote_for(own: Fleet, found: [Fleet]) -> Quote {
     }
   }
 
-  Quote { floor: floor_of(own.job), survives: survives(fleet), fleet }
+  floor = floor_of(own.job)
+  proof floor_binds_survivors(own.job, floor.machines)
+  Quote { floor, survives: survives(fleet), fleet }
 }
 
 pub fn quotes_for(workload: Workload, machine_types: [MachineType]) -> List<Quote> {
@@ -174,6 +185,21 @@ pub fn is_surely_cheapest(ranked: [Quote]) -> Bool {
         fleet.machines.size * fleet.job.machine_type.monthly_price.units >= ranked[0].cost().units
       }
     }
+  }
+
+  // Nor while any packing of such a type costs less and survives, however it's spread.
+  claim every at in 1..ranked.size {
+    every machines: List<Machine> {
+      if result and is_surviving_packing(machines, ranked[at].fleet.job) {
+        machines.size * ranked[at].machine_type().monthly_price.units >= price_of(ranked[0].fleet)
+      }
+    }
+  }
+
+  // It's only unsure because of some type that might be cheaper.
+  claim result or any at in 1..ranked.size {
+    ranked[at].floor.machines * ranked[at].machine_type().monthly_price.units
+      < price_of(ranked[0].fleet)
   }
 
   least = ranked[0].cost()
