@@ -1,7 +1,6 @@
 // What's left of a fleet when a zone is lost.
 import ./fleet {
-  Fleet, Job, Machine, copies_outside_zone, is_sound,
-  keeps_zone_limits, places_each_copy_once,
+  Fleet, Job, Machine, copies_outside_zone, is_sound, keeps_zone_limits, places_each_copy_once,
 }
 import ./workload { Minimum, Service, ZoneCount }
 
