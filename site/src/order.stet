@@ -1,45 +1,122 @@
 // The order in which the search takes the services. It follows from what they are, and not from
 // their ids or their places in the list, so the same services always get the same fleets.
-import ./workload { Service, must_stay_apart }
+import ./workload { Service, max_services, must_stay_apart }
+
+// Whether this has each position in a list of `size` just once.
+pub spec fn is_order(order: [Size], size: Int) -> Bool {
+  order.size == size and (every at in order { at < size }) and order.all_distinct(at => at)
+}
 
 // For each key, how many come before it. Keys that are equal get the same rank.
 fn ranks_of<K: Ordered>(keys: [K]) -> List<Int> {
+  claim result.size == keys.size and every rank in result { 0 <= rank <= keys.size }
+
   keys.map(key => keys.count(other => other < key))
 }
 
 // Tells apart services that tie by the ranks of their rivals, for as long as that settles a tie.
-fn refine(edit ranks: List<Int>, rivals: [List<Size>]) {
-  loop {
+fn refined(take ranks: List<Int>, rivals: [List<Size>]) -> List<Int> {
+  proved require ranks.size == rivals.size
+  proved require every list in rivals {
+    every at in list { at < rivals.size }
+  }
+
+  claim result.size == rivals.size and every rank in result { rank <= rivals.size }
+  claim never panics
+
+  // Each pass but the last settles a tie, and there are fewer of those than services.
+  for _ in 0..rivals.size {
+    invariant ranks.size == rivals.size
+
     keys = List.filled_by(ranks.size, at => (ranks[at], rivals[at].map(it => ranks[it]).sorted()))
     finer = ranks_of(keys)
-    if finer == ranks { return }
+    if finer == ranks { break }
     ranks = finer
   }
+
+  ranks
 }
 
 fn figures_of(service: Service) -> (Int, Int, Int, Int, Bool) {
   (service.need(:cpu), service.need(:memory), service.copies, service.minimum, service.is_spread)
 }
 
-// The services' positions in the list, in the order that the search takes them.
-pub fn packing_order(services: [Service]) -> List<Size> {
-  positions: List<Size> = List.filled_by(services.size, at => at)
-  rivals = services.map(service => positions.filter(at => must_stay_apart(service, services[at])))
-  var ranks = ranks_of(services.map(figures_of)), order = List<Size>()
-  refine(edit ranks, rivals)
-  for rank in 0..services.size {
-    // Services that still tie are interchangeable, unless their rules form rings of different
-    // sizes or the like. Only then does it matter which name comes first.
-    tied = positions.filter(at => ranks[at] == rank)
-    first = tied.min_by(at => services[at].name[..]) else panic("every rank is taken in turn")
+fn positions_in(services: [Service]) -> List<Size> {
+  claim result.size == services.size and every at, position in result { position == at }
+
+  List.filled_by(services.size, at => at)
+}
+
+fn rivals_of(service: Service, services: [Service]) -> List<Size> {
+  claim every at in result { at < services.size }
+  claim never panics
+
+  var rivals = List<Size>()
+  for at, other in services {
+    if must_stay_apart(service, other) { rivals.push(at) }
+  }
+
+  rivals
+}
+
+// Services that still tie are interchangeable, unless their rules form rings of different sizes or
+// the like. Only then does it matter that the earlier one goes first.
+fn order_by_traits(services: [Service]) -> List<Size> {
+  proved require services.size <= max_services
+  claim is_order(result, services.size)
+  claim never panics
+
+  var left = positions_in(services), order = List<Size>()
+  rivals = services.map(service => rivals_of(service, services))
+  var ranks = refined(ranks_of(services.map(figures_of)), rivals)
+  while not left.is_empty() {
+    invariant is_order(order + left, services.size) and ranks.size == services.size
+    invariant every at in left { at < services.size }
+    invariant every rank in ranks { rank <= services.size + order.size }
+
+    var lowest: Size = 0
+    for place, at in left {
+      if ranks[at] < ranks[left[lowest]] { lowest = place }
+    }
+
+    first = left.remove(lowest)
     order.push(first)
-    for at in tied {
-      if at != first { ranks[at] += 1 }
+    taken = ranks[first]
+    for at, edit rank in ranks {
+      if at != first and rank == taken { rank += 1 }
     }
 
     // Its rivals may now stand out from those of the services that it tied with.
-    if not rivals[first].is_empty() { refine(edit ranks, rivals) }
+    if not rivals[first].is_empty() { ranks = refined(ranks, rivals) }
   }
 
   order
+}
+
+// The form refuses a name that's taken, so ids only count in a link that was made by hand.
+fn order_by_name(services: [Service]) -> List<Size> {
+  claim is_order(result, services.size)
+
+  positions_in(services).sorted_by(at => (services[at].name[..], services[at].id))
+}
+
+// The items at these positions.
+fn picked<T: Copy>(items: [T], positions: [Size]) -> List<T> {
+  proved require every at in positions { at < items.size }
+  claim result.size == positions.size
+  claim every place, at in positions { identical(result[place], items[at]) }
+  claim never panics
+
+  positions.map(at => copy items[at])
+}
+
+// The services' positions in the list, in the order that the search takes them.
+pub fn packing_order(services: [Service]) -> List<Size> {
+  proved require services.size <= max_services
+  claim is_order(result, services.size)
+  claim never panics
+  claim terminates
+
+  by_name = order_by_name(services)
+  picked(by_name, order_by_traits(picked(services, by_name)))
 }

@@ -44,3 +44,12 @@ test "each figure counts toward the order" {
   )
   expect packing_order([Service { ..other, name: "a" }, plain]) == [1, 0]
 }
+
+test "services that a link gave one name are still taken in one order" (seed: u32) {
+  next: List<ServiceId> = [1, 2, 0, 4, 5, 6, 3]
+  services =
+    List.filled_by(7, id => Service { ..service(id, 1, 1, 1, avoids: [next[id]]), name: "same" })
+  var rng = random.new(seed), shuffled = copy services
+  rng.shuffle(edit shuffled)
+  expect as_packed(shuffled) == as_packed(services)
+}

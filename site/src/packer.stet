@@ -7,6 +7,7 @@ import ./fleet { Fleet, Job }
 import ./floor { floor_of }
 import ./layout { Bin, Layout }
 import ./order { packing_order }
+import ./workload { services_are_few }
 
 // The work that one type gets, counted in looks at a service. A few copies need less of it.
 const most_work = 180_000
@@ -207,6 +208,7 @@ pub fn pack(job: Job) -> Fleet {
   require job.is_possible()
   claim result.job == job
 
+  proof services_are_few(job.workload)
   order = packing_order(job.workload.services)
   work = min(most_work, work_per_copy * job.workload.copy_count())
   var draft = Draft(job)

@@ -71,6 +71,14 @@ pub type Workload {
 
 pub Workload is Json
 
+// The limit on services holds however a workload was made, even by a link, since no two share an
+// id.
+pub proof fn services_are_few(workload: Workload) {
+  claim workload.services.size <= max_services
+
+  pigeonhole_in_range(workload.services, service => service.id, 0, max_services)
+}
+
 pub fn Workload.new(services: [Service] = []) -> Workload {
   var workload = Workload {}
   for service in services { workload.put(service) }
