@@ -1,11 +1,6 @@
 // The order in which the search takes the services. It follows from what they are, and not from
 // their ids or their places in the list, so the same services always get the same fleets.
-import ./workload { Service, max_services, must_stay_apart }
-
-// Whether this has each position in a list of `size` just once.
-pub spec fn is_order(order: [Size], size: Int) -> Bool {
-  order.size == size and (every at in order { at < size }) and order.all_distinct(at => at)
-}
+import ./workload { Service, is_order, max_services, must_stay_apart }
 
 // For each key, how many come before it. Keys that are equal get the same rank.
 fn ranks_of<K: Ordered>(keys: [K]) -> List<Int> {

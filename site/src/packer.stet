@@ -5,7 +5,7 @@
 import ./draft { Draft }
 import ./fleet { Fleet, Job }
 import ./floor { floor_of }
-import ./layout { Bin, Layout }
+import ./layout { Bin, Count, Layout }
 import ./order { packing_order }
 import ./workload { services_are_few }
 
@@ -48,13 +48,15 @@ type Search {
 }
 
 fn Search.new(take layout: Layout) -> Search {
-  shares = layout.kinds.map(kind => kind.cpu / layout.cpu + kind.memory / layout.memory)
+  shares = layout.kinds.map(
+    kind => F64(kind.cpu) / F64(layout.cpu) + F64(kind.memory) / F64(layout.memory)
+  )
   Search { layout, urgencies: List.filled(shares.size, 1.0), shares }
 }
 
 fn Search.weight(self, kind: Size) -> F64 { @shares[kind] * @urgencies[kind] }
 
-fn Search.weight_of(self, counts: [Int]) -> F64 {
+fn Search.weight_of(self, counts: [Count]) -> F64 {
   var total = 0.0
   for kind, count in counts {
     if count > 0 { total += F64(count) * @weight(kind) }
@@ -88,15 +90,16 @@ fn Search.pick_zone(edit self) -> Size {
 // How well a copy's shape matches what's free, favoring the kinds with many copies waiting.
 fn Search.fit(self, at: Size, kind: Size) -> F64 {
   (bin, wanted) = (@layout.bins[at], @layout.kinds[kind])
-  overlap = wanted.cpu * bin.free_cpu / (@layout.cpu * @layout.cpu)
-    + wanted.memory * bin.free_memory / (@layout.memory * @layout.memory)
+  (cpu, memory) = (F64(@layout.cpu), F64(@layout.memory))
+  overlap = F64(wanted.cpu) * F64(bin.free_cpu) / (cpu * cpu)
+    + F64(wanted.memory) * F64(bin.free_memory) / (memory * memory)
   overlap * overlap * F64(wanted.waiting)
 }
 
 // A copy's weight, for the part of what's free that it would take.
 fn Search.density(self, at: Size, kind: Size) -> F64 {
   (bin, wanted) = (@layout.bins[at], @layout.kinds[kind])
-  @weight(kind) / (wanted.cpu / bin.free_cpu + wanted.memory / bin.free_memory)
+  @weight(kind) / (F64(wanted.cpu) / F64(bin.free_cpu) + F64(wanted.memory) / F64(bin.free_memory))
 }
 
 // Puts every waiting copy in new bins.
@@ -158,7 +161,7 @@ fn Search.trade(edit self) {
   kind = @dice.pick(@shares.size, it => @layout.kinds[it].waiting > 0)
   @urgencies[kind] *= growth
   at = @pick_bin_for(kind) else return
-  before = copy @layout.bins[at].counts
+  before = copy @layout.bins[at]
   @make_room(at, kind)
   var next: Size? = kind
   while next is some(added) {
@@ -167,11 +170,7 @@ fn Search.trade(edit self) {
     next = @layout.best_to_add(at, it => @density(at, it))
   }
 
-  if @weight_of(@layout.bins[at].counts) >= @weight_of(before) { return }
-  for other, count in before {
-    change = count - @layout.bins[at].counts[other]
-    if change != 0 { @layout.add(at, other, change) }
-  }
+  if @weight_of(@layout.bins[at].counts) < @weight_of(before.counts) { @layout.restore(at, before) }
 }
 
 // Tries to do without a bin, and returns whether it could. Either way, every copy ends up placed.
@@ -211,8 +210,9 @@ pub fn pack(job: Job) -> Fleet {
   proof services_are_few(job.workload)
   order = packing_order(job.workload.services)
   work = min(most_work, work_per_copy * job.workload.copy_count())
+  ordered = Job { workload: job.workload.anonymized(order), machine_type: job.machine_type }
   var draft = Draft(job)
-  for bin in search(Layout(job, order), floor_of(job).machines, work) {
+  for bin in search(Layout(ordered), floor_of(job).machines, work) {
     var residents = List<Size>()
     for kind, count in bin.counts { residents.grow_by(count, order[kind]) }
     is_allowed = draft.start_machine(residents[0], bin.zone)
