@@ -153,6 +153,16 @@ pub fn Layout.is_complete(self) -> Bool {
   @kinds.all(kind => kind.waiting == 0)
 }
 
+pub spec fn Bin.size(self) -> Int { @counts.sum() }
+
+pub fn Layout.is_vacant(self, at: Size) -> Bool {
+  proved require at < @bins.size
+  claim result == (@bins[at].size() == 0)
+  claim never panics
+
+  @bins[at].held == 0
+}
+
 pub spec fn Layout.are_apart(self, a: Int, b: Int) -> Bool {
   services = @job.workload.services
   0 <= a < services.size and 0 <= b < services.size and must_stay_apart(services[a], services[b])
@@ -182,6 +192,31 @@ pub spec fn Layout.allows(self, at: Int, kind: Int) -> Bool {
     and every other in 0..@kinds.size {
       count_in(@bins[at], other) == 0 or not @are_apart(kind, other)
     }
+}
+
+proof fn nothing_needs_nothing(counts: [Count], services: [Service], resource: Resource) {
+  require every count in counts { count == 0 }
+  claim need_of(counts, services, resource) == 0
+}
+
+// Any copy can go in an empty bin, if its zone may take it.
+pub proof fn Layout.vacant_bin_allows(self, at: Int) {
+  require 0 <= at < @bins.size
+  claim every kind in 0..@kinds.size {
+    if @bins[at].size() == 0 and @wants(kind, @bins[at].zone) { @allows(at, kind) }
+  }
+
+  if @bins[at].size() == 0 {
+    nothing_needs_nothing(@bins[at].counts, @job.workload.services, :cpu)
+    nothing_needs_nothing(@bins[at].counts, @job.workload.services, :memory)
+  }
+}
+
+// No copy is ever left with nowhere to go.
+pub proof fn Layout.some_zone_has_room(self) {
+  claim every kind in @kinds {
+    kind.waiting == 0 or any room in kind.zone_room { room > 0 }
+  }
 }
 
 // Whether a copy of the kind is waiting, and may go in the bin as it stands.
@@ -291,10 +326,13 @@ pub fn Layout.add(edit self, at: Size, kind: Size, change: Int) {
   claim @only_changed(at, old self)
   claim @bins[at].counts
     == (old @bins[at].counts).with_item_at(kind, old @bins[at].counts[kind] + change)
-  claim @waiting() == old @waiting() - change
-  claim if change <= 0 {
-    @bins[at].free_cpu >= old @bins[at].free_cpu
-      and @bins[at].free_memory >= old @bins[at].free_memory
+  claim @waiting() == old @waiting() - change and @bins[at].size() == old @bins[at].size() + change
+  claim every other in 0..@kinds.size {
+    if change <= 0 and (old self).wants(other, @bins[at].zone) { @wants(other, @bins[at].zone) }
+  }
+
+  claim every other in 0..@kinds.size {
+    if change <= 0 and (old self).allows(at, other) { @allows(at, other) }
   }
 
   claim never panics
@@ -331,7 +369,7 @@ pub fn Layout.open_bin(edit self, zone: Size) -> Size {
   proved require zone < @zones and not @kinds.is_empty()
   claim identical(@job, old @job) and identical(@kinds, old @kinds)
   claim result == (old @bins).size == @bins.size - 1 and identical(@bins[..result], old @bins)
-  claim @bins[result].zone == zone and @bins[result].held == 0
+  claim @bins[result].zone == zone and @bins[result].size() == 0
   claim never panics
 
   counts: List<Count> = List.filled(@kinds.size, 0)
@@ -343,7 +381,7 @@ pub fn Layout.open_bin(edit self, zone: Size) -> Size {
 pub fn Layout.drop_bin(edit self, at: Size) {
   proved require at < @bins.size
   claim identical(@job, old @job) and identical(@bins, (old @bins).swap_removed(at))
-  claim @waiting() == old @waiting() + old @bins[at].counts.sum()
+  claim @waiting() == old @waiting() + old @bins[at].size()
   claim never panics
 
   dropped = @bins.swap_remove(at)

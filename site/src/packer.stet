@@ -5,9 +5,9 @@
 import ./draft { Draft }
 import ./fleet { Fleet, Job }
 import ./floor { floor_of }
-import ./layout { Bin, Count, Layout }
+import ./layout { Layout }
 import ./order { packing_order }
-import ./workload { services_are_few }
+import ./workload { max_copies, max_services, services_are_few }
 
 // The work that one type gets, counted in looks at a service. A few copies need less of it.
 const most_work = 180_000
@@ -22,43 +22,72 @@ const growth = 1.02
 // A round starts with every service at least this urgent, where the most urgent has about 1.
 const least_urgency = 0.01
 
+// No bin is empty, so there are never more of them than copies.
+const most_bins = max_services * max_copies
+
 // In a browser, the random library's 64-bit numbers would take up to a third of the search's time.
 // The seed is fixed, so that the same services always get the same price.
 type Dice { state: u32 = 1 }
 
 fn Dice.below(edit self, count: Size) -> Size {
+  proved require 0 < count <= most_bins
+  claim result < count
+
   @state = @state *% 1_664_525 +% 1_013_904_223
   Int(@state >> 16) * count / 65_536
 }
 
-// One of the `count` kinds for which `is_allowed` is true. There has to be one.
-fn Dice.pick(edit self, count: Size, is_allowed: fn(Size) -> Bool) -> Size {
-  var kind = @below(count)
-  while not is_allowed(kind) { kind = (kind + 1) % count }
-  kind
+// One of the `count` kinds for which `is_allowed` is true.
+inline fn Dice.pick(edit self, count: Size, is_allowed: fn(Size) -> Bool) -> Size {
+  proved require count <= max_services and any kind in 0..count { is_allowed(kind) }
+  claim result < count and is_allowed(result)
+
+  start = @below(count)
+  for kind in start..count {
+    if is_allowed(kind) { return kind }
+  }
+
+  for kind in 0..start {
+    if is_allowed(kind) { return kind }
+  }
+
+  never
 }
 
-// Each kind has the share of a machine that one copy takes, and an urgency.
+// Each kind has the share of a machine that one copy takes, and an urgency. These only steer the
+// search, so no proof depends on their values.
 type Search {
   layout: Layout,
   shares: List<F64>,
   urgencies: List<F64>,
   dice: Dice = Dice {},
-  work: Int = 0,
+  work_left: Size,
+}
+  claim @shares.size == @layout.kinds.size and @urgencies.size == @layout.kinds.size
+
+spec fn has_no_empty_bin(layout: Layout) -> Bool {
+  every bin in layout.bins { bin.size() > 0 }
 }
 
-fn Search.new(take layout: Layout) -> Search {
-  shares = layout.kinds.map(
-    kind => F64(kind.cpu) / F64(layout.cpu) + F64(kind.memory) / F64(layout.memory)
-  )
-  Search { layout, urgencies: List.filled(shares.size, 1.0), shares }
+// Every copy is placed, and no machine is paid for that holds nothing.
+spec fn is_packed(layout: Layout) -> Bool { layout.waiting() == 0 and has_no_empty_bin(layout) }
+
+fn Search.new(take layout: Layout, work: Size) -> Search {
+  claim identical(result.layout, old layout)
+
+  (cpu, memory) = (F64(layout.cpu), F64(layout.memory))
+  shares = layout.kinds.map(kind => F64(kind.cpu) / cpu + F64(kind.memory) / memory)
+  Search { layout, urgencies: List.filled(shares.size, 1.0), shares, work_left: work }
 }
 
 fn Search.weight(self, kind: Size) -> F64 { @shares[kind] * @urgencies[kind] }
 
-fn Search.weight_of(self, counts: [Count]) -> F64 {
+fn Search.weight_of(self, at: Size) -> F64 {
+  proved require at < @layout.bins.size
+  claim never panics
+
   var total = 0.0
-  for kind, count in counts {
+  for kind, count in @layout.bins[at].counts {
     if count > 0 { total += F64(count) * @weight(kind) }
   }
 
@@ -66,25 +95,43 @@ fn Search.weight_of(self, counts: [Count]) -> F64 {
 }
 
 // Counts one pass over the services, and what it takes to start one.
-fn Search.count_pass(edit self) { @work += @shares.size + 3 }
+fn Search.count_pass(edit self) { @work_left = max(0, @work_left - @shares.size - 3) }
 
 // The zone that can take the most of what's waiting. Room beyond that only settles ties, which
 // keeps the zones level. The dice settle those that remain, so that every zone gets tried.
 fn Search.pick_zone(edit self) -> Size {
-  var best: Size = 0, most = 0.0
+  proved require @layout.waiting() > 0
+  claim any kind in 0..@shares.size { @layout.wants(kind, result) }
+  claim never panics
+
+  var best: Size? = none, most = 0.0
   for zone in 0..@layout.zones {
-    var room = 0.0
+    invariant if best is some(it) {
+      any kind in 0..@shares.size { @layout.wants(kind, it) }
+    }
+
+    invariant if best is none {
+      every it in 0..zone {
+        every kind in 0..@shares.size { not @layout.wants(kind, it) }
+      }
+    }
+
+    var room = 0.0, has_room = false
     for kind, wanted in @layout.kinds {
-      if wanted.waiting == 0 { continue }
+      invariant has_room == any it in 0..kind { @layout.wants(it, zone) }
+
       zone_room = wanted.zone_room[zone]
+      if wanted.waiting == 0 or zone_room == 0 { continue }
+      has_room = true
       room += (F64(min(zone_room, wanted.waiting)) + 0.01 * F64(zone_room)) * @weight(kind)
     }
 
     room *= F64(1_000_000 + @dice.below(100))
-    if room > most { (best, most) = (zone, room) }
+    if has_room and (best is none or room > most) { (best, most) = (zone, room) }
   }
 
-  best
+  proof @layout.some_zone_has_room()
+  best else never
 }
 
 // How well a copy's shape matches what's free, favoring the kinds with many copies waiting.
@@ -102,19 +149,52 @@ fn Search.density(self, at: Size, kind: Size) -> F64 {
   @weight(kind) / (F64(wanted.cpu) / F64(bin.free_cpu) + F64(wanted.memory) / F64(bin.free_memory))
 }
 
+// Opens a bin, and fills it with waiting copies.
+fn Search.fill_new_bin(edit self) {
+  proved require @layout.waiting() > 0 and has_no_empty_bin(@layout)
+  claim identical(@layout.job, old @layout.job) and has_no_empty_bin(@layout)
+  claim @layout.bins.size == old @layout.bins.size + 1 and @layout.waiting() < old @layout.waiting()
+  claim never panics
+  claim terminates
+
+  at = @layout.open_bin(@pick_zone())
+  proof @layout.vacant_bin_allows(at)
+  spec opened = @layout
+  while @layout.best_to_add(at, it => @fit(at, it)) is some(kind) {
+    invariant @layout.only_changed(at, opened)
+    invariant @layout.waiting() + @layout.bins[at].size() == opened.waiting()
+    invariant @layout.bins[at].size() > 0 or identical(@layout, opened)
+    decreases @layout.waiting()
+
+    @layout.add(at, kind, 1)
+  }
+}
+
 // Puts every waiting copy in new bins.
 fn Search.fill(edit self) {
+  proved require has_no_empty_bin(@layout)
+  claim identical(@layout.job, old @layout.job) and is_packed(@layout)
+  claim @layout.bins.size <= old @layout.bins.size + old @layout.waiting()
+  claim never panics
+  claim terminates
+
   while not @layout.is_complete() {
-    at = @layout.open_bin(@pick_zone())
-    while @layout.best_to_add(at, it => @fit(at, it)) is some(kind) { @layout.add(at, kind, 1) }
+    invariant @layout.bins.size + @layout.waiting() <= old @layout.bins.size + old @layout.waiting()
+    decreases @layout.waiting()
+
+    @fill_new_bin()
   }
 }
 
 // One of the lightest bins, since those are the easiest to do without.
 fn Search.pick_light_bin(edit self) -> Size {
+  proved require not @layout.bins.is_empty()
+  claim result < @layout.bins.size
+  claim never panics
+
   var best: Size = 0, least = 0.0
-  for at, bin in @layout.bins {
-    weight = @weight_of(bin.counts) * F64(100 + @dice.below(100))
+  for at in 0..@layout.bins.size {
+    weight = @weight_of(at) * F64(100 + @dice.below(100))
     if at == 0 or weight < least { (best, least) = (at, weight) }
   }
 
@@ -123,6 +203,14 @@ fn Search.pick_light_bin(edit self) -> Size {
 
 // Tries a few bins at random, for one that could gain a copy of the kind.
 fn Search.pick_bin_for(edit self, kind: Size) -> Size? {
+  proved require 0 < @layout.bins.size <= most_bins
+  proved require kind < @shares.size and @layout.kinds[kind].waiting > 0
+  claim if result is some(at) {
+    at < @layout.bins.size and @layout.wants(kind, @layout.bins[at].zone)
+  }
+
+  claim never panics
+
   for _ in 0..5 {
     at = @dice.below(@layout.bins.size)
     if @layout.could_gain(at, kind) { return at }
@@ -132,53 +220,108 @@ fn Search.pick_bin_for(edit self, kind: Size) -> Size? {
 }
 
 fn Search.pick_resident(edit self, at: Size) -> Size {
+  proved require at < @layout.bins.size and @layout.bins[at].size() > 0
+  claim result < @shares.size and @layout.bins[at].counts[result] > 0
+  claim never panics
+
   @dice.pick(@shares.size, kind => @layout.bins[at].counts[kind] > 0)
 }
 
 // Takes copies out of the bin until the kind can go in, and then perhaps some more, so that the
 // bin can be filled in another way.
 fn Search.make_room(edit self, at: Size, kind: Size) {
+  proved require at < @layout.bins.size and @layout.wants(kind, @layout.bins[at].zone)
+  claim @layout.only_changed(at, old @layout) and @layout.allows(at, kind)
+  claim never panics
+  claim terminates
+
   for other in 0..@shares.size {
+    invariant @layout.only_changed(at, old @layout) and @layout.wants(kind, @layout.bins[at].zone)
+
     if @layout.are_rivals(kind, other) { @layout.add(at, other, -@layout.bins[at].counts[other]) }
   }
 
   while not @layout.can_add(at, kind) {
+    invariant @layout.only_changed(at, old @layout) and @layout.wants(kind, @layout.bins[at].zone)
+    decreases @layout.bins[at].size()
+
+    proof @layout.vacant_bin_allows(at)
     other = @pick_resident(at)
+    spec crowd = @layout.bins[at].size()
+    @layout.add(at, other, -1)
     while @layout.bins[at].counts[other] > 0 and not @layout.can_add(at, kind) {
+      invariant @layout.only_changed(at, old @layout) and @layout.wants(kind, @layout.bins[at].zone)
+      invariant @layout.bins[at].size() < crowd
+      decreases @layout.bins[at].size()
+
       @layout.add(at, other, -1)
     }
   }
 
-  if @dice.below(2) == 1 and @layout.bins[at].held != 0 {
+  if @dice.below(2) == 1 and not @layout.is_vacant(at) {
     other = @pick_resident(at)
     @layout.add(at, other, -1 - @dice.below(@layout.bins[at].counts[other]))
   }
 }
 
+// Adds a copy of the kind to the bin, and then whatever else fits.
+fn Search.top_up(edit self, at: Size, kind: Size) {
+  proved require @layout.allows(at, kind)
+  claim @layout.only_changed(at, old @layout) and @layout.bins[at].size() > 0
+  claim @work_left <= old @work_left
+  claim never panics
+  claim terminates
+
+  @count_pass()
+  @layout.add(at, kind, 1)
+  while @layout.best_to_add(at, it => @density(at, it)) is some(added) {
+    invariant @layout.only_changed(at, old @layout) and @layout.bins[at].size() > 0
+    decreases @layout.waiting()
+
+    @count_pass()
+    @layout.add(at, added, 1)
+  }
+}
+
 // Forces a waiting copy into a bin, and tops the bin up. That's undone if it leaves it lighter.
 fn Search.trade(edit self) {
+  proved require @layout.waiting() > 0 and has_no_empty_bin(@layout)
+  proved require 0 < @layout.bins.size <= most_bins
+  claim identical(@layout.job, old @layout.job) and has_no_empty_bin(@layout)
+  claim @layout.bins.size == old @layout.bins.size
+  claim @work_left == 0 or @work_left < old @work_left
+  claim never panics
+  claim terminates
+
   @count_pass()
   kind = @dice.pick(@shares.size, it => @layout.kinds[it].waiting > 0)
   @urgencies[kind] *= growth
   at = @pick_bin_for(kind) else return
-  before = copy @layout.bins[at]
+  (before, weight) = (copy @layout.bins[at], @weight_of(at))
   @make_room(at, kind)
-  var next: Size? = kind
-  while next is some(added) {
-    @count_pass()
-    @layout.add(at, added, 1)
-    next = @layout.best_to_add(at, it => @density(at, it))
-  }
-
-  if @weight_of(@layout.bins[at].counts) < @weight_of(before.counts) { @layout.restore(at, before) }
+  @top_up(at, kind)
+  if @weight_of(at) < weight { @layout.restore(at, before) }
 }
 
 // Tries to do without a bin, and returns whether it could. Either way, every copy ends up placed.
 fn Search.do_without(edit self, at: Size) -> Bool {
-  highest = @urgencies.max() else panic("a bin holds some service")
+  proved require is_packed(@layout)
+    and at < @layout.bins.size
+    and 1 < @layout.bins.size <= most_bins
+  claim identical(@layout.job, old @layout.job) and is_packed(@layout)
+  claim @work_left == 0 or @work_left < old @work_left
+  claim never panics
+  claim terminates
+
+  highest = @urgencies.max() else never
   for edit urgency in @urgencies { urgency = urgency / highest + least_urgency }
   @layout.drop_bin(at)
-  for _ in 0..most_trades {
+  for trades in 0..most_trades {
+    invariant identical(@layout.job, old @layout.job) and has_no_empty_bin(@layout)
+    invariant @layout.waiting() > 0 and @layout.bins.size == old @layout.bins.size - 1
+    invariant @work_left <= old @work_left
+      and (trades == 0 or @work_left == 0 or @work_left < old @work_left)
+
     @trade()
     if @layout.is_complete() { return true }
   }
@@ -187,10 +330,19 @@ fn Search.do_without(edit self, at: Size) -> Bool {
   false
 }
 
-fn search(take layout: Layout, fewest: Int, most: Int) -> List<Bin> {
-  var state = Search(layout), has_shrunk = true
+fn search(job: Job, fewest: Int, work: Size) -> Layout {
+  proved require job.is_possible()
+  claim identical(result.job, Frozen.of(job)) and is_packed(result)
+  claim never panics
+  claim terminates
+
+  var state = Search(Layout(job), work), has_shrunk = true
   state.fill()
-  while state.layout.bins.size > fewest and state.work < most {
+  while state.layout.bins.size > max(fewest, 1) and state.work_left > 0 {
+    invariant identical(state.layout.job, Frozen.of(job)) and is_packed(state.layout)
+    invariant state.layout.bins.size <= most_bins
+    decreases state.work_left
+
     before = copy state.layout
 
     // A light bin may be in a zone that can't spare one, so a failed round may be followed by any.
@@ -200,7 +352,7 @@ fn search(take layout: Layout, fewest: Int, most: Int) -> List<Bin> {
     if state.layout.bins.size > before.bins.size { state.layout = before }
   }
 
-  state.layout.bins
+  state.layout
 }
 
 pub fn pack(job: Job) -> Fleet {
@@ -212,7 +364,7 @@ pub fn pack(job: Job) -> Fleet {
   work = min(most_work, work_per_copy * job.workload.copy_count())
   ordered = Job { workload: job.workload.anonymized(order), machine_type: job.machine_type }
   var draft = Draft(job)
-  for bin in search(Layout(ordered), floor_of(job).machines, work) {
+  for bin in search(ordered, floor_of(job).machines, work).bins {
     var residents = List<Size>()
     for kind, count in bin.counts { residents.grow_by(count, order[kind]) }
     is_allowed = draft.start_machine(residents[0], bin.zone)
