@@ -1,22 +1,6 @@
 // Lemmas about counting the copies on a list of machines. None of this is built into the page.
-import ./fleet {
-  Fleet, Machine, copies_in_zone, copies_outside_zone, copies_placed, load_of, need_at,
-}
+import ./fleet { Fleet, Machine, copies_placed, load_of, need_at }
 import ./workload { Resource, Service }
-
-// Says that the machines now hold `change` more copies of the service, all of them in `zone`.
-pub spec fn has_gained(
-  before: [Machine],
-  after: [Machine],
-  service: Int,
-  zone: Int,
-  change: Int,
-) -> Bool {
-  copies_placed(after, service) == copies_placed(before, service) + change and every other: Int {
-    copies_in_zone(after, service, other)
-      == copies_in_zone(before, service, other) + if other == zone { change } else { 0 }
-  }
-}
 
 // What the first `count` services need, if each has the copies that are in `residents`.
 spec fn need_of_first(

@@ -141,4 +141,9 @@ pub fn Fleet.new(take job: Job, take machines: List<Machine>) -> Fleet {
   Fleet { job, machines }
 }
 
+// Nobody pays for a machine that holds nothing.
+pub spec fn has_no_empty_machine(fleet: Fleet) -> Bool {
+  every machine in fleet.machines { machine.residents.size > 0 }
+}
+
 pub fn Fleet.monthly_cost(self) -> Usd { @job.machine_type.monthly_price * @machines.size }

@@ -5,7 +5,7 @@ import ./holding {
   holders, rivals_need_their_own, size_needs_holders, spread_needs_holders, zones_need_holders,
 }
 import ./outage { is_surviving_packing, survivors_keep_zone_limits }
-import ./workload { Resource, must_stay_apart }
+import ./workload { Resource, most_needed, must_stay_apart }
 
 // When two limits ask for as many machines, the earlier one gets the blame.
 pub table Limit | label: Str {
@@ -53,7 +53,8 @@ spec fn is_held_by_at_least(job: Job, at: Int, count: Int) -> Bool {
 
 // The machines that it takes to hold `total`, if each holds `share`.
 fn machines_for(total: Int, share: Int) -> Int {
-  require share > 0 and total >= 0
+  proved require 0 < share <= most_needed and 0 <= total <= most_needed
+  claim 0 <= result <= total
   claim every count: Int {
     if total <= share * count { result <= count }
   }
@@ -78,9 +79,12 @@ fn grain_of(job: Job, resource: Resource) -> Int {
 
 // Copies that come in halves of a vCPU can use only 3.5 of a machine's 3.75.
 fn floor_by_total(job: Job, resource: Resource) -> Int {
+  proved require job.is_possible() and not job.workload.services.is_empty()
   claim takes_at_least(job, result)
+  claim never panics
 
   grain = grain_of(job, resource)
+  prove grain <= job.workload.services[0].need(resource) <= job.room(resource)
   count = machines_for(job.workload.need(resource), job.room(resource) / grain * grain)
   prove every fleet: Fleet {
     if identical(fleet.job, job) { count <= fleet.machines.size }
@@ -92,6 +96,7 @@ fn floor_by_total(job: Job, resource: Resource) -> Int {
 }
 
 fn floor_by_size(job: Job, at: Size, resource: Resource) -> Int {
+  proved require job.is_possible() and at < job.workload.services.size
   claim is_held_by_at_least(job, at, result)
 
   service = job.workload.services[at]
@@ -106,6 +111,7 @@ fn floor_by_size(job: Job, at: Size, resource: Resource) -> Int {
 }
 
 fn floor_by_zones(job: Job, at: Size) -> Int {
+  proved require job.is_possible() and at < job.workload.services.size
   claim is_held_by_at_least(job, at, result)
 
   service = job.workload.services[at]
@@ -120,6 +126,7 @@ fn floor_by_zones(job: Job, at: Size) -> Int {
 }
 
 fn floor_by_spread(job: Job, at: Size) -> Int {
+  proved require job.is_possible() and at < job.workload.services.size
   claim is_held_by_at_least(job, at, result)
 
   service = job.workload.services[at]
@@ -134,6 +141,7 @@ fn floor_by_spread(job: Job, at: Size) -> Int {
 }
 
 fn floor_alone(job: Job, at: Size) -> Int {
+  proved require job.is_possible() and at < job.workload.services.size
   claim is_held_by_at_least(job, at, result)
 
   by_size = max(floor_by_size(job, at, :cpu), floor_by_size(job, at, :memory))
@@ -142,6 +150,7 @@ fn floor_alone(job: Job, at: Size) -> Int {
 
 // A service and one that it has to avoid each need machines of their own.
 fn floor_by_rivals(job: Job, at: Size) -> Int {
+  proved require job.is_possible() and at < job.workload.services.size
   claim takes_at_least(job, result)
 
   services = job.workload.services
@@ -162,6 +171,7 @@ fn floor_by_rivals(job: Job, at: Size) -> Int {
 }
 
 fn floor_by(job: Job, at: Size, limit: Limit) -> Int {
+  proved require job.is_possible() and at < job.workload.services.size
   claim takes_at_least(job, result)
 
   match limit {
@@ -176,6 +186,7 @@ fn floor_by(job: Job, at: Size, limit: Limit) -> Int {
 pub fn floor_of(job: Job) -> Floor {
   require job.is_possible()
   claim takes_at_least(job, result.machines)
+  claim never panics
 
   var tightest = Floor { machines: 0, limit: :memory }
   for limit in Limit.all {

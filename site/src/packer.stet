@@ -2,10 +2,10 @@
 // up and trades the waiting copies for lighter ones on the others, until none is left over. A
 // service grows heavier while it waits, so those that are hard to place end up placed first.
 // Finding the very smallest fleet is NP-hard, so it may miss that.
-import ./draft { Draft }
-import ./fleet { Fleet, Job }
+import ./fleet { Fleet, Job, has_no_empty_machine }
 import ./floor { floor_of }
 import ./layout { Layout }
+import ./placing { fleet_of }
 import ./order { packing_order }
 import ./workload { max_copies, max_services, services_are_few }
 
@@ -357,23 +357,14 @@ fn search(job: Job, fewest: Int, work: Size) -> Layout {
 
 pub fn pack(job: Job) -> Fleet {
   require job.is_possible()
-  claim result.job == job
+  claim identical(result.job, job)
+  claim has_no_empty_machine(result)
+  claim never panics
+  claim terminates
 
   proof services_are_few(job.workload)
   order = packing_order(job.workload.services)
-  work = min(most_work, work_per_copy * job.workload.copy_count())
   ordered = Job { workload: job.workload.anonymized(order), machine_type: job.machine_type }
-  var draft = Draft(job)
-  for bin in search(ordered, floor_of(job).machines, work).bins {
-    var residents = List<Size>()
-    for kind, count in bin.counts { residents.grow_by(count, order[kind]) }
-    is_allowed = draft.start_machine(residents[0], bin.zone)
-    if not is_allowed { panic("the search keeps the rules") }
-    for service in residents[1..] {
-      if not draft.add_copy(service) { panic("the search keeps the rules") }
-    }
-  }
-
-  if not draft.is_complete() { panic("the search places every copy") }
-  draft.finish()
+  work = min(most_work, work_per_copy * job.workload.copy_count())
+  fleet_of(search(ordered, floor_of(job).machines, work), job, order)
 }

@@ -168,6 +168,17 @@ test "a machine can move to a zone that the first packing left empty" {
   expect pack(job_for(services, 4, 10)).machines.size == 3
 }
 
+// The proofs cover any values. This shows that the built code copes with their extremes too.
+test "the smallest and the largest needs are packed by the rules" {
+  set_time_limit(2m)
+  (cpu, memory) = each((1, 1), (6400, 102_400), (1, 102_400))
+  services = List.filled_by(20, id => {
+    service(id, Amount.units(cpu), Amount.units(memory), 60, minimum: 3 * id, is_spread: id == 19)
+  })
+
+  expect is_good(pack(job_for(services, 64, 1024, zones: each(1, 4))))
+}
+
 test "no services need no machines" { expect pack(job_for([], 4, 8)).machines.is_empty() }
 
 test "the examples are packed by the rules on every type that can hold them" {

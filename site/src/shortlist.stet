@@ -1,7 +1,7 @@
 // Prices every machine type for a workload, and narrows and ranks the results.
 import ./catalog { Chip, Family, MachineType, Usd }
 import ./counting { loads_add_up }
-import ./fleet { Fleet, Job, Machine, can_be_priced, fits_alone, load_of }
+import ./fleet { Fleet, Job, Machine, can_be_priced, fits_alone, has_no_empty_machine, load_of }
 import ./floor { Floor, floor_binds_survivors, floor_of, survival_takes_at_least, takes_at_least }
 import ./outage { is_surviving_packing, keeps_every_minimum, survives }
 import ./packer { pack }
@@ -9,6 +9,7 @@ import ./workload { Resource, Service, Workload }
 
 // A quote has no price of its own to get out of step: that's always counted from its fleet.
 pub type Quote { pub readonly fleet: Fleet, pub readonly floor: Floor, pub readonly survives: Bool }
+  claim has_no_empty_machine(@fleet)
   claim @survives == keeps_every_minimum(@fleet)
   claim takes_at_least(@fleet.job, @floor.machines)
   claim survival_takes_at_least(@fleet.job, @floor.machines)
@@ -40,7 +41,7 @@ pub fn Quote.usage(self, resource: Resource) -> Usage {
   spec services = @fleet.job.workload.services
   claim result.used == @fleet.machines.sum(machine => load_of(machine, services, resource))
   claim result.reserved == @fleet.machines.size * @fleet.job.workload.reserve(resource)
-  claim result.total() == @size() * @machine_type().capacity(resource)
+  claim if result.total() returns total { total == @size() * @machine_type().capacity(resource) }
   claim result.stranded == @fleet.machines.sum(
     machine => @fleet.job.room(resource) - load_of(machine, services, resource)
   )
@@ -56,6 +57,7 @@ pub fn Quote.usage(self, resource: Resource) -> Usage {
 fn fleet_for(workload: Workload, machine_type: MachineType) -> Fleet? {
   claim (result is none) == not Job { workload, machine_type }.is_possible()
   claim if result is some(fleet) { identical(fleet.job, Job { workload, machine_type }) }
+  claim if result is some(fleet) { has_no_empty_machine(fleet) }
 
   job = Job { workload, machine_type }
   if not job.is_possible() { return none }
@@ -65,6 +67,8 @@ fn fleet_for(workload: Workload, machine_type: MachineType) -> Fleet? {
 // A packing fits any roomier type as it is, so a type gets the smallest of those that it can use.
 fn quote_for(own: Fleet, found: [Fleet]) -> Quote {
   proved require every other in found { identical(other.job.workload, own.job.workload) }
+  proved require own.job.is_possible() and has_no_empty_machine(own)
+  proved require every other in found { has_no_empty_machine(other) }
   claim identical(result.fleet.job, own.job)
   claim every other in found {
     if own.job.is_as_roomy_as(other.job) { result.size() <= other.machines.size }
@@ -88,6 +92,10 @@ fn quote_for(own: Fleet, found: [Fleet]) -> Quote {
 
 pub fn quotes_for(workload: Workload, machine_types: [MachineType]) -> List<Quote> {
   claim every quote in result { quote.fleet.job.workload == workload }
+
+  // Whatever the services, the team gets its prices.
+  claim never panics
+  claim terminates
 
   // Each type that can hold a copy of every service has one quote, and there are no others.
   claim result.map(quote => quote.fleet.job.machine_type)
@@ -182,7 +190,8 @@ pub fn is_surely_cheapest(ranked: [Quote]) -> Bool {
   claim every at in 1..ranked.size {
     every fleet: Fleet {
       if result and identical(fleet.job, ranked[at].fleet.job) {
-        fleet.machines.size * fleet.job.machine_type.monthly_price.units >= ranked[0].cost().units
+        fleet.machines.size * fleet.job.machine_type.monthly_price.units
+          >= price_of(ranked[0].fleet)
       }
     }
   }

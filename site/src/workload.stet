@@ -96,12 +96,25 @@ pub fn Workload.reserve(self, resource: Resource) -> Int {
   }
 }
 
+// A full list of the largest copies needs this many hundredths.
+pub const most_needed = max_services * max_copies * 102_400
+
 // What all the copies need together, in hundredths.
 pub fn Workload.need(self, resource: Resource) -> Int {
+  claim 0 <= result <= most_needed
+  claim never panics
+
+  proof services_are_few(self)
   @services.sum(service => service.copies * service.need(resource))
 }
 
-pub fn Workload.copy_count(self) -> Int { @services.sum(service => service.copies) }
+pub fn Workload.copy_count(self) -> Int {
+  claim 0 <= result <= max_services * max_copies
+  claim never panics
+
+  proof services_are_few(self)
+  @services.sum(service => service.copies)
+}
 
 pub fn Workload.find(self, id: Int) -> Service? { @services.first_where(it => it.id == id) }
 
