@@ -6,7 +6,8 @@ import ./fleet { Fleet, Job, has_no_empty_machine }
 import ./floor { floor_of }
 import ./layout { Layout }
 import ./placing { fleet_of }
-import ./order { packing_order }
+import ./order { as_searched, packing_order, search_gets_same_job }
+import ./relisting { is_relisting, is_retyping }
 import ./workload { max_copies, max_services, services_are_few }
 
 // The work that one type gets, counted in looks at a service. A few copies need less of it.
@@ -330,12 +331,14 @@ fn Search.do_without(edit self, at: Size) -> Bool {
   false
 }
 
-fn search(job: Job, fewest: Int, work: Size) -> Layout {
+fn search(job: Job) -> Layout {
   proved require job.is_possible()
   claim identical(result.job, Frozen.of(job)) and is_packed(result)
   claim never panics
   claim terminates
 
+  fewest = floor_of(job).machines
+  work = min(most_work, work_per_copy * job.workload.copy_count())
   var state = Search(Layout(job), work), has_shrunk = true
   state.fill()
   while state.layout.bins.size > max(fewest, 1) and state.work_left > 0 {
@@ -364,7 +367,14 @@ pub fn pack(job: Job) -> Fleet {
 
   proof services_are_few(job.workload)
   order = packing_order(job.workload.services)
-  ordered = Job { workload: job.workload.anonymized(order), machine_type: job.machine_type }
-  work = min(most_work, work_per_copy * job.workload.copy_count())
-  fleet_of(search(ordered, floor_of(job).machines, work), job, order)
+  fleet_of(search(as_searched(job, order)), job, order)
+}
+
+pub proof fn order_changes_no_packing(listed: Job, job: Job, moves: [Size]) {
+  require is_relisting(listed, job, moves) and job.is_possible() and listed.is_possible()
+  require is_retyping(listed.workload.services, job.workload.services, moves)
+  claim pack(listed).machines.size == pack(job).machines.size
+
+  services_are_few(job.workload)
+  search_gets_same_job(listed, job, moves)
 }

@@ -2,16 +2,7 @@
 // and `order` has the position in the team's list of each of its kinds.
 import ./fleet { Fleet, Job, Machine, copies_in_zone, copies_placed, is_sound, need_at, zone_limit }
 import ./layout { Bin, Layout, binned, binned_in_zone, count_in, keeps_rules, need_of }
-import ./workload { Resource, is_reordering }
-
-// Whether two jobs differ only in how their services are listed.
-pub spec fn is_relisting(listed: Job, job: Job, order: [Size]) -> Bool {
-  is_reordering(listed.workload.services, job.workload.services, order)
-    and listed.workload.zones == job.workload.zones
-    and listed.workload.reserved_cpu == job.workload.reserved_cpu
-    and listed.workload.reserved_memory == job.workload.reserved_memory
-    and identical(listed.machine_type, job.machine_type)
-}
+import ./relisting { is_relisting }
 
 spec fn holds_same(machine: Machine, bin: Bin, order: [Size]) -> Bool {
   machine.zone == bin.zone

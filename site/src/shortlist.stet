@@ -4,8 +4,9 @@ import ./counting { loads_add_up }
 import ./fleet { Fleet, Job, Machine, can_be_priced, fits_alone, has_no_empty_machine, load_of }
 import ./floor { Floor, floor_binds_survivors, floor_of, survival_takes_at_least, takes_at_least }
 import ./outage { is_surviving_packing, keeps_every_minimum, survives }
-import ./packer { pack }
-import ./workload { Resource, Service, Workload }
+import ./packer { order_changes_no_packing, pack }
+import ./relisting { is_retyping }
+import ./workload { Resource, Service, Workload, has_same_settings }
 
 // A quote has no price of its own to get out of step: that's always counted from its fleet.
 pub type Quote { pub readonly fleet: Fleet, pub readonly floor: Floor, pub readonly survives: Bool }
@@ -64,6 +65,15 @@ fn fleet_for(workload: Workload, machine_type: MachineType) -> Fleet? {
   pack(job)
 }
 
+spec fn packed_size(workload: Workload, machine_type: MachineType) -> Int {
+  fleet_for(workload, machine_type)?.machines.size else 0
+}
+
+spec fn can_borrow(workload: Workload, own: MachineType, other: MachineType) -> Bool {
+  can_be_priced(workload, other)
+    and Job { workload, machine_type: own }.is_as_roomy_as(Job { workload, machine_type: other })
+}
+
 // A packing fits any roomier type as it is, so a type gets the smallest of those that it can use.
 fn quote_for(own: Fleet, found: [Fleet]) -> Quote {
   proved require every other in found { identical(other.job.workload, own.job.workload) }
@@ -112,8 +122,61 @@ pub fn quotes_for(workload: Workload, machine_types: [MachineType]) -> List<Quot
     }
   }
 
+  // A type's count is the least that the search found for it, or for a type that's no roomier.
+  claim every quote in result {
+    every other in machine_types {
+      if can_borrow(workload, quote.fleet.job.machine_type, other) {
+        quote.fleet.machines.size <= packed_size(workload, other)
+      }
+    }
+  }
+
+  claim every quote in result {
+    any other in machine_types {
+      can_borrow(workload, quote.fleet.job.machine_type, other)
+        and quote.fleet.machines.size == packed_size(workload, other)
+    }
+  }
+
   found = machine_types.filter_map(machine_type => fleet_for(workload, machine_type))
   found.map(own => quote_for(own, found))
+}
+
+// Rule 5: the same services get the same machine counts and prices, however they're listed.
+pub proof fn order_changes_no_price(
+  listed: Workload,
+  workload: Workload,
+  moves: [Size],
+  machine_types: [MachineType],
+) {
+  spec ours = quotes_for(listed, machine_types)
+  spec theirs = quotes_for(workload, machine_types)
+
+  require is_retyping(listed.services, workload.services, moves)
+    and has_same_settings(listed, workload)
+
+  claim ours.size == theirs.size and every at, quote in ours {
+    quote.fleet.job.machine_type == theirs[at].fleet.job.machine_type
+      and quote.fleet.machines.size == theirs[at].fleet.machines.size
+      and price_of(quote.fleet) == price_of(theirs[at].fleet)
+  }
+
+  pigeonhole_in_range(moves, at => at, 0, moves.size)
+  prove every machine_type in machine_types {
+    can_be_priced(listed, machine_type) == can_be_priced(workload, machine_type)
+  }
+
+  prove every machine_type in machine_types {
+    if can_be_priced(workload, machine_type) {
+      packed_size(listed, machine_type) == packed_size(workload, machine_type)
+    }
+  } by {
+    order_changes_no_packing(
+      Job { workload: listed, machine_type },
+      Job { workload, machine_type },
+      moves,
+    )
+  }
 }
 
 // The services that have a copy too big for one machine of this type.

@@ -136,65 +136,21 @@ pub fn Workload.rivals(self, service: Service) -> List<Service> {
   @services.filter(other => other.id != service.id and must_stay_apart(service, other))
 }
 
-// Whether two services differ at most in their ids, their names and whom they avoid.
-pub spec fn has_same_figures(a: Service, b: Service) -> Bool {
-  a.cpu == b.cpu
-    and a.memory == b.memory
-    and a.copies == b.copies
-    and a.minimum == b.minimum
-    and a.is_spread == b.is_spread
-}
+// The same zones and reserves, for other services.
+pub fn Workload.with_services(self, take services: List<Service>) -> Workload {
+  proved require services.all_distinct(service => service.id)
+  claim identical(result.services, old services) and has_same_settings(result, self)
 
-// Whether this has each position in a list of `size` just once.
-pub spec fn is_order(order: [Size], size: Int) -> Bool {
-  order.size == size and (every at in order { at < size }) and order.all_distinct(at => at)
-}
-
-// Whether `listed` is the same services in another order: `order` has the position that each had.
-// Their ids and names may differ, and so may which of two rivals names the other.
-pub spec fn is_reordering(listed: [Service], services: [Service], order: [Size]) -> Bool {
-  is_order(order, services.size) and listed.size == services.size and every a, service in listed {
-    has_same_figures(service, services[order[a]]) and every b, other in listed {
-      must_stay_apart(service, other) == must_stay_apart(services[order[a]], services[order[b]])
-    }
-  }
-}
-
-fn anonymized_at(services: [Service], order: [Size], id: ServiceId) -> Service {
-  proved require is_order(order, services.size) and id < services.size <= max_services
-  claim result.id == id and has_same_figures(result, services[order[id]])
-  claim every other in 0..order.size {
-    result.avoids.has(other) == must_stay_apart(services[order[id]], services[order[other]])
-  }
-
-  claim never panics
-
-  service = services[order[id]]
-  var avoids = List<ServiceId>()
-  for other, at in order {
-    if must_stay_apart(service, services[at]) { avoids.push(other) }
-  }
-
-  Service { ..service, id, name: "service", avoids }
-}
-
-// The services in the given order, with no trace of their names or of the ids that they had.
-pub fn Workload.anonymized(self, order: [Size]) -> Workload {
-  proved require is_order(order, @services.size)
-  claim is_reordering(result.services, @services, order)
-  claim result.zones == @zones
-  claim result.reserved_cpu == @reserved_cpu and result.reserved_memory == @reserved_memory
-  claim never panics
-
-  proof services_are_few(self)
-  var services = List<Service>()
-  for id in 0..order.size { services.push(anonymized_at(@services, order, id)) }
   Workload {
     services,
     zones: @zones,
     reserved_cpu: @reserved_cpu,
     reserved_memory: @reserved_memory,
   }
+}
+
+pub spec fn has_same_settings(a: Workload, b: Workload) -> Bool {
+  a.zones == b.zones and a.reserved_cpu == b.reserved_cpu and a.reserved_memory == b.reserved_memory
 }
 
 // Adds a service, or replaces the one that has its id. It keeps the rules that name it.
