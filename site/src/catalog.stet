@@ -42,7 +42,12 @@ pub fn MachineType.capacity(self, resource: Resource) -> Int {
   }
 }
 
-pub fn MachineType.price_per_vcpu(self) -> Usd { @monthly_price.div(@vcpus, :half_up) }
+pub fn MachineType.price_per_vcpu(self) -> Usd {
+  // It's right to the nearest cent.
+  claim -@vcpus <= 2 * (result.units * @vcpus - @monthly_price.units) <= @vcpus
+
+  @monthly_price.div(@vcpus, :half_up)
+}
 
 table Series | title: Str | family: Family | chip: Chip | gib_per_vcpu: Int | zones: ZoneCount
     | vcpu_price: Usd {

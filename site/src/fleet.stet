@@ -17,6 +17,14 @@ pub fn Job.zones(self) -> ZoneCount {
 
 // What one machine has left for copies once its system has its share, in hundredths.
 pub fn Job.room(self, resource: Resource) -> Int {
+  claim if resource == :cpu {
+    result + @workload.reserved_cpu.units == @machine_type.vcpus * 100
+  }
+
+  claim if resource == :memory {
+    result + @workload.reserved_memory.units == @machine_type.gib * 100
+  }
+
   @machine_type.capacity(resource) - @workload.reserve(resource)
 }
 

@@ -78,6 +78,23 @@ test "a large fleet's identical machines are drawn once, with their count" {
   expect tab.texts(css(".inspector .total")) == ["$7,080"]
 }
 
+test "machines that differ aren't merged, and each rack says what it holds and strands" {
+  // Tern 4 has room for one copy of each, and a zone may hold 20 of Big and 3 of Small.
+  tab = open_with(Workload([
+    Service { id: 0, name: "Big", cpu: 3, memory: 9, copies: 60, minimum: 40 },
+    Service { id: 1, name: "Small", cpu: 0.5, memory: 1, copies: 9, minimum: 6 },
+  ]))
+  tab.click(css(".ranking .name", text: "Tern 4"))
+  expect tab.texts(css(".inspector .total")) == ["$7,080"]
+  for letter in ["A", "B", "C"] {
+    zone = ".inspector [aria-label='Zone {letter}']"
+    expect tab.texts(css("{zone} .count")) == ["× 17", "× 3"]
+    expect tab.texts(css("{zone} .holds")) == ["Big", "Big, Small"]
+    expect tab.texts(css("{zone} .strands"))
+      == ["Strands 0.75 vCPU and 6 GiB", "Strands 0.25 vCPU and 5 GiB"]
+  }
+}
+
 test "a fleet that's above its floor doesn't claim to be the smallest" {
   // 35 GiB would fit in three lots of 15, but no two of these copies fit together.
   tab = open_with(Workload([

@@ -29,6 +29,7 @@ pub fn Quote.cost(self) -> Usd {
 pub fn Quote.is_surely_smallest(self) -> Bool {
   claim if result { takes_at_least(@fleet.job, @fleet.machines.size) }
   claim if result { survival_takes_at_least(@fleet.job, @fleet.machines.size) }
+  claim result or @floor.machines < @fleet.machines.size
 
   @size() == @floor.machines
 }
@@ -42,7 +43,10 @@ pub fn Quote.usage(self, resource: Resource) -> Usage {
   spec services = @fleet.job.workload.services
   claim result.used == @fleet.machines.sum(machine => load_of(machine, services, resource))
   claim result.reserved == @fleet.machines.size * @fleet.job.workload.reserve(resource)
-  claim if result.total() returns total { total == @size() * @machine_type().capacity(resource) }
+  claim if result.total() returns total {
+    total == @fleet.machines.size * @fleet.job.machine_type.capacity(resource)
+  }
+
   claim result.stranded == @fleet.machines.sum(
     machine => @fleet.job.room(resource) - load_of(machine, services, resource)
   )
@@ -71,7 +75,9 @@ spec fn packed_size(workload: Workload, machine_type: MachineType) -> Int {
 
 spec fn can_borrow(workload: Workload, own: MachineType, other: MachineType) -> Bool {
   can_be_priced(workload, other)
-    and Job { workload, machine_type: own }.is_as_roomy_as(Job { workload, machine_type: other })
+    and min(workload.zones, own.zones) == min(workload.zones, other.zones)
+    and own.vcpus >= other.vcpus
+    and own.gib >= other.gib
 }
 
 // A packing fits any roomier type as it is, so a type gets the smallest of those that it can use.
@@ -81,11 +87,11 @@ fn quote_for(own: Fleet, found: [Fleet]) -> Quote {
   proved require every other in found { has_no_empty_machine(other) }
   claim identical(result.fleet.job, own.job)
   claim every other in found {
-    if own.job.is_as_roomy_as(other.job) { result.size() <= other.machines.size }
+    if own.job.is_as_roomy_as(other.job) { result.fleet.machines.size <= other.machines.size }
   }
 
-  claim result.size() == own.machines.size or any other in found {
-    own.job.is_as_roomy_as(other.job) and result.size() == other.machines.size
+  claim result.fleet.machines.size == own.machines.size or any other in found {
+    own.job.is_as_roomy_as(other.job) and result.fleet.machines.size == other.machines.size
   }
 
   var fleet = copy own
@@ -115,8 +121,8 @@ pub fn quotes_for(workload: Workload, machine_types: [MachineType]) -> List<Quot
   claim every larger in result {
     every smaller in result {
       if larger.fleet.job.zones() == smaller.fleet.job.zones()
-          and larger.machine_type().vcpus >= smaller.machine_type().vcpus
-          and larger.machine_type().gib >= smaller.machine_type().gib {
+          and larger.fleet.job.machine_type.vcpus >= smaller.fleet.job.machine_type.vcpus
+          and larger.fleet.job.machine_type.gib >= smaller.fleet.job.machine_type.gib {
         larger.fleet.machines.size <= smaller.fleet.machines.size
       }
     }
@@ -263,14 +269,15 @@ pub fn is_surely_cheapest(ranked: [Quote]) -> Bool {
   claim every at in 1..ranked.size {
     every machines: List<Machine> {
       if result and is_surviving_packing(machines, ranked[at].fleet.job) {
-        machines.size * ranked[at].machine_type().monthly_price.units >= price_of(ranked[0].fleet)
+        machines.size * ranked[at].fleet.job.machine_type.monthly_price.units
+          >= price_of(ranked[0].fleet)
       }
     }
   }
 
   // It's only unsure because of some type that might be cheaper.
   claim result or any at in 1..ranked.size {
-    ranked[at].floor.machines * ranked[at].machine_type().monthly_price.units
+    ranked[at].floor.machines * ranked[at].fleet.job.machine_type.monthly_price.units
       < price_of(ranked[0].fleet)
   }
 
@@ -283,7 +290,7 @@ pub fn cheapest_per_vcpu(ranked: [Quote]) -> Quote? {
   claim (result is none) == ranked.is_empty()
   claim if result is some(lure) {
     ranked.has(lure) and every other in ranked {
-      lure.machine_type().price_per_vcpu() <= other.machine_type().price_per_vcpu()
+      lure.fleet.job.machine_type.price_per_vcpu() <= other.fleet.job.machine_type.price_per_vcpu()
     }
   }
 
