@@ -1,6 +1,6 @@
 // A service as it stands in the form, where it may be half filled in.
 import unicode
-import ./workload { Copies, Minimum, Name, Need, Service, ServiceId, Workload }
+import ./workload { Copies, Minimum, Name, Need, Service, ServiceId, Workload, must_stay_apart }
 
 pub data Entry {
   name: Text = "",
@@ -13,6 +13,13 @@ pub data Entry {
 }
 
 pub fn entry_for(workload: Workload, original: Service?) -> Entry {
+  // Saving replaces all of a service's rules, so the form has to start with every one of them.
+  claim if original is some(service) {
+    result.is_spread == service.is_spread and every other in workload.services {
+      other.id == service.id or result.avoids.has(other.id) == must_stay_apart(service, other)
+    }
+  }
+
   service = original else return Entry {}
   Entry {
     name: service.name,
@@ -48,6 +55,25 @@ fn id_for(workload: Workload, original: Service?) -> ServiceId {
 
 // The service to save in place of `original`, or as a new one if that's none.
 pub fn Entry.to_service(self, workload: Workload, original: Service?) -> Service {
+  // What's saved is what was entered, with every rule that names a service that's still listed.
+  claim if succeeds {
+    @cpu == result.cpu
+      and @memory == result.memory
+      and @copies == result.copies
+      and @minimum == result.minimum
+      and result.is_spread == @is_spread
+      and every other in workload.services {
+        other.id == result.id or result.avoids.has(other.id) == @avoids.has(other.id)
+      }
+  }
+
+  // A new service never takes the place of another.
+  claim if succeeds and original is none {
+    every other in workload.services { other.id != result.id }
+  }
+
+  claim if succeeds and original is some(edited) { result.id == edited.id }
+
   id = id_for(workload, original)
   others = workload.services.filter(other => other.id != id)
   name = Name.of(unicode.trim(@name)) else fail Problem.no_name

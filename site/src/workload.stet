@@ -133,6 +133,11 @@ pub fn Workload.free_id(self) -> ServiceId? {
 
 // The other services that this one has to stay apart from, whichever of the two names the other.
 pub fn Workload.rivals(self, service: Service) -> List<Service> {
+  claim every other in @services {
+    result.has(other)
+      == (other.id != service.id and (service.avoids.has(other.id) or other.avoids.has(service.id)))
+  }
+
   @services.filter(other => other.id != service.id and must_stay_apart(service, other))
 }
 
@@ -153,6 +158,24 @@ pub spec fn has_same_settings(a: Workload, b: Workload) -> Bool {
   a.zones == b.zones and a.reserved_cpu == b.reserved_cpu and a.reserved_memory == b.reserved_memory
 }
 
+// Whether a service is as it was, apart from any rule that names `id`.
+spec fn is_kept(now: Service, was: Service, id: Int) -> Bool {
+  Service { ..now, avoids: was.avoids } == was and every other: ServiceId {
+    other == id or now.avoids.has(other) == was.avoids.has(other)
+  }
+}
+
+// An edit to one service never adds, drops or changes another, or a rule between two others.
+spec fn keeps_others(now: Workload, was: Workload, id: Int) -> Bool {
+  has_same_settings(now, was)
+    and (every before in was.services {
+      before.id == id or any after in now.services { is_kept(after, before, id) }
+    })
+    and every after in now.services {
+      after.id == id or any before in was.services { before.id == after.id }
+    }
+}
+
 // Adds a service, or replaces the one that has its id. It keeps the rules that name it.
 fn Workload.put(edit self, service: Service) {
   if @services.find_where(other => other.id == service.id) is some(at) {
@@ -171,7 +194,7 @@ fn Workload.forget_rules_naming(edit self, id: Int) {
 
 // Adds or replaces a service. Afterward, it stays apart from just the services that it names.
 pub fn Workload.save(edit self, service: Service) {
-  claim @services.has(service)
+  claim @services.has(service) and keeps_others(self, old self, service.id)
   claim every other in @services {
     other.id == service.id or must_stay_apart(service, other) == service.avoids.has(other.id)
   }
@@ -182,6 +205,7 @@ pub fn Workload.save(edit self, service: Service) {
 
 pub fn Workload.remove(edit self, id: ServiceId) {
   claim every service in @services { service.id != id and not service.avoids.has(id) }
+  claim keeps_others(self, old self, id)
 
   @forget_rules_naming(id)
   if @services.find_where(service => service.id == id) is some(at) { _ = @services.remove(at) }
@@ -189,6 +213,13 @@ pub fn Workload.remove(edit self, id: ServiceId) {
 
 // Does nothing if that would be too many copies, or fewer than the service's minimum.
 pub fn Workload.set_copies(edit self, id: Int, count: Int) {
+  claim has_same_settings(self, old self) and @services.size == (old @services).size
+  claim every at, was in old @services {
+    is_changed = was.id == id and max(1, was.minimum) <= count <= max_copies
+    @services[at].copies == (if is_changed { count } else { was.copies })
+      and @services[at] == Service { ..was, copies: @services[at].copies }
+  }
+
   service = @find(id) else return
   copies = Copies.of(count) else return
   if copies >= service.minimum { @put(Service { ..service, copies }) }
