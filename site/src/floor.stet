@@ -39,6 +39,7 @@ pub proof fn floor_binds_survivors(job: Job, count: Int) {
   prove every machines: List<Machine> {
     if is_surviving_packing(machines, job) { count <= machines.size }
   } by {
+    // Such a packing is a Fleet too.
     survivors_keep_zone_limits(machines, job)
     prove count <= Fleet(job, machines).machines.size
   }
@@ -84,7 +85,6 @@ fn floor_by_total(job: Job, resource: Resource) -> Int {
   claim never panics
 
   grain = grain_of(job, resource)
-  prove grain <= job.workload.services[0].need(resource) <= job.room(resource)
   count = machines_for(job.workload.need(resource), job.room(resource) / grain * grain)
   prove every fleet: Fleet {
     if identical(fleet.job, job) { count <= fleet.machines.size }

@@ -1,7 +1,5 @@
 // Lemmas about how many machines have to hold a copy of a service, for the proof of the floor.
-import ./fleet {
-  Fleet, Job, Machine, copies_in_zone, copies_placed, is_sound, load_of, need_at, zone_limit,
-}
+import ./fleet { Fleet, Machine, copies_in_zone, copies_placed, need_at, zone_limit }
 import ./workload { Resource, Service, must_stay_apart }
 
 pub spec fn holders(machines: [Machine], service: Int) -> Int {
@@ -33,7 +31,6 @@ pub proof fn size_needs_holders(fleet: Fleet, at: Int, resource: Resource) {
 
   prove every machine in fleet.machines { machine.copies_of(at) <= fitting } by {
     copies_are_part_of_load(machine.residents, services, at, resource)
-    prove load_of(machine, services, resource) <= fleet.job.room(resource)
   }
 
   holders_hold_all(fleet.machines, at, fitting)

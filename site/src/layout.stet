@@ -5,7 +5,7 @@ import ./workload {
   Resource, Service, ZoneCount, max_copies, max_services, must_stay_apart, services_are_few,
 }
 
-// A set of kinds is a u32 with a bit for each, so `bit` isn't proved if there can be more services.
+// A set of kinds is a u32 with a bit for each. Raising max_services past this fails `bit`'s proof.
 const most_kinds = 32
 
 pub type Count = Int where 0 <= it <= max_copies
@@ -207,7 +207,10 @@ pub proof fn Layout.vacant_bin_allows(self, at: Int) {
   }
 
   if @bins[at].size() == 0 {
+    // All of its processors are free.
     nothing_needs_nothing(@bins[at].counts, @job.workload.services, :cpu)
+
+    // So is all of its memory.
     nothing_needs_nothing(@bins[at].counts, @job.workload.services, :memory)
   }
 }

@@ -2,9 +2,7 @@
 // their ids or their places in the list, so the same services always get the same fleets.
 import ./fleet { Job }
 import ./relisting { anonymized, anonymized_alike, is_order, is_relisting, is_retyping, takes_same }
-import ./workload {
-  Service, Workload, has_same_settings, max_services, must_stay_apart, services_are_few,
-}
+import ./workload { Service, max_services, must_stay_apart, services_are_few }
 
 // For each key, how many come before it. Keys that are equal get the same rank.
 fn ranks_of<K: Ordered>(keys: [K]) -> List<Int> {
@@ -70,7 +68,6 @@ fn order_by_traits(services: [Service]) -> List<Size> {
   var ranks = refined(ranks_of(services.map(figures_of)), rivals)
   while not left.is_empty() {
     invariant is_order(order + left, services.size) and ranks.size == services.size
-    invariant every at in left { at < services.size }
     invariant every rank in ranks { rank <= services.size + order.size }
 
     var lowest: Size = 0
@@ -170,6 +167,7 @@ pub proof fn search_gets_same_job(listed: Job, job: Job, moves: [Size]) {
 
   names_sort_alike(ours, theirs, moves)
   anonymized_alike(ours, order_by_name(ours), theirs, order_by_name(theirs), moves)
+
+  // order_by_traits gets the same list from both, so the final orders match too.
   prove takes_same(packing_order(ours), packing_order(theirs), moves)
-  anonymized_alike(ours, packing_order(ours), theirs, packing_order(theirs), moves)
 }

@@ -102,7 +102,4 @@ pub proof fn is_never_in_one_zone(fleet: Fleet, at: Int, zone: Int) {
   claim any machine in fleet.machines { machine.zone != zone and machine.copies_of(at) > 0 }
 
   prove copies_outside_zone(fleet.machines, at, zone) > 0
-  prove if every machine in fleet.machines { machine.zone == zone or machine.copies_of(at) == 0 } {
-    copies_outside_zone(fleet.machines, at, zone) == 0
-  }
 }

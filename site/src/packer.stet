@@ -5,8 +5,8 @@
 import ./fleet { Fleet, Job, has_no_empty_machine }
 import ./floor { floor_of }
 import ./layout { Layout }
-import ./placing { fleet_of }
 import ./order { as_searched, packing_order, search_gets_same_job }
+import ./placing { fleet_of }
 import ./relisting { is_relisting, is_retyping }
 import ./workload { max_copies, max_services, services_are_few }
 
@@ -107,10 +107,6 @@ fn Search.pick_zone(edit self) -> Size {
 
   var best: Size? = none, most = 0.0
   for zone in 0..@layout.zones {
-    invariant if best is some(it) {
-      any kind in 0..@shares.size { @layout.wants(kind, it) }
-    }
-
     invariant if best is none {
       every it in 0..zone {
         every kind in 0..@shares.size { not @layout.wants(kind, it) }
@@ -237,8 +233,6 @@ fn Search.make_room(edit self, at: Size, kind: Size) {
   claim terminates
 
   for other in 0..@shares.size {
-    invariant @layout.only_changed(at, old @layout) and @layout.wants(kind, @layout.bins[at].zone)
-
     if @layout.are_rivals(kind, other) { @layout.add(at, other, -@layout.bins[at].counts[other]) }
   }
 
@@ -248,11 +242,8 @@ fn Search.make_room(edit self, at: Size, kind: Size) {
 
     proof @layout.vacant_bin_allows(at)
     other = @pick_resident(at)
-    spec crowd = @layout.bins[at].size()
     @layout.add(at, other, -1)
     while @layout.bins[at].counts[other] > 0 and not @layout.can_add(at, kind) {
-      invariant @layout.only_changed(at, old @layout) and @layout.wants(kind, @layout.bins[at].zone)
-      invariant @layout.bins[at].size() < crowd
       decreases @layout.bins[at].size()
 
       @layout.add(at, other, -1)
@@ -318,8 +309,6 @@ fn Search.do_without(edit self, at: Size) -> Bool {
   for edit urgency in @urgencies { urgency = urgency / highest + least_urgency }
   @layout.drop_bin(at)
   for trades in 0..most_trades {
-    invariant identical(@layout.job, old @layout.job) and has_no_empty_bin(@layout)
-    invariant @layout.waiting() > 0 and @layout.bins.size == old @layout.bins.size - 1
     invariant @work_left <= old @work_left
       and (trades == 0 or @work_left == 0 or @work_left < old @work_left)
 
@@ -342,8 +331,8 @@ fn search(job: Job) -> Layout {
   var state = Search(Layout(job), work), has_shrunk = true
   state.fill()
   while state.layout.bins.size > max(fewest, 1) and state.work_left > 0 {
+    // Between rounds, every copy is placed.
     invariant identical(state.layout.job, Frozen.of(job)) and is_packed(state.layout)
-    invariant state.layout.bins.size <= most_bins
     decreases state.work_left
 
     before = copy state.layout

@@ -46,7 +46,6 @@ pub fn fleet_of(layout: Layout, job: Job, order: [Size]) -> Fleet {
 
   var machines = List<Machine>()
   for at, bin in layout.bins {
-    invariant machines.size == at
     invariant every place, machine in machines {
       is_sound(machine, job) and machine.residents.size == layout.bins[place].size()
     }

@@ -1,6 +1,6 @@
 // Puts a fleet's machines in order for drawing. The claims here carry a Fleet's rules over to the
 // racks, which are what the page draws.
-import ./fleet { Fleet, Job, Machine, copies_in_zone, copies_placed, is_sound, need_at }
+import ./fleet { Fleet, Job, Machine, copies_in_zone, copies_placed, is_sound }
 import ./workload { Service }
 
 // A fleet that's larger than this has its identical machines drawn once, with a count.
@@ -24,17 +24,6 @@ spec fn drawn_like(racks: [Rack], like: Machine) -> Int {
   racks.sum(rack => if is_like(rack.machine, like) { rack.count } else { 0 })
 }
 
-proof fn order_is_ignored(a: Machine, b: Machine, job: Job) {
-  spec services = job.workload.services
-
-  require is_like(a, b) and is_sound(b, job)
-
-  claim is_sound(a, job)
-
-  permutation_sum(a.residents, b.residents, it => need_at(services, it, :cpu))
-  permutation_sum(a.residents, b.residents, it => need_at(services, it, :memory))
-}
-
 // The same machine, with each service's copies side by side.
 fn tidied(machine: Machine) -> Machine {
   claim is_like(result, machine)
@@ -44,14 +33,7 @@ fn tidied(machine: Machine) -> Machine {
     if is_sound(machine, job) { is_sound(result, job) }
   }
 
-  tidy = Machine { zone: machine.zone, residents: machine.residents.sorted() }
-  prove every job: Job {
-    if is_sound(machine, job) { is_sound(tidy, job) }
-  } by {
-    order_is_ignored(tidy, machine, job)
-  }
-
-  tidy
+  Machine { zone: machine.zone, residents: machine.residents.sorted() }
 }
 
 // One rack for each machine, or with `is_merged`, for each run of identical ones.

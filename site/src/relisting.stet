@@ -1,7 +1,7 @@
 // What it means to list the same services in another order, and a form of a list that shows nothing
 // but what its services are. The search sees only that form, which is why rule 5 holds.
 import ./fleet { Job }
-import ./workload { Service, ServiceId, Workload, has_same_settings, max_services, must_stay_apart }
+import ./workload { Service, ServiceId, has_same_settings, max_services, must_stay_apart }
 
 // Whether two services differ at most in their ids, their names and whom they avoid.
 pub spec fn has_same_figures(a: Service, b: Service) -> Bool {
@@ -110,7 +110,5 @@ pub proof fn anonymized_alike(
       it => must_stay_apart(listed[order[id]], listed[order[it]]),
       it => must_stay_apart(services[original[id]], services[original[it]]),
     )
-    prove ours[id].avoids.map(it => Int(it)) == theirs[id].avoids.map(it => Int(it))
-    prove ours[id].avoids == theirs[id].avoids
   }
 }
