@@ -52,39 +52,73 @@ Where the brief is silent, the page decides as follows.
 
 ## What's proved
 
-These hold for every workload and every machine type.
+These hold for every workload and every machine type, provided that memory doesn't run out, and
+that Stet's compiler and library are right. None of the five rules is left to a check at run time.
+
+**The packing (rules 1 and 2)**
 
 - Every fleet places each copy exactly once, fits each machine's vCPUs and memory with the
   system's share, and never has two copies together that must stay apart. No code can make a
-  fleet that breaks these.
-- A price is the number of machines in its fleet, times the price of one.
-- A type never takes more machines than one that uses the same zones, and has no more vCPUs and no
-  more memory. That goes for types that can't survive losing a zone too.
+  fleet that breaks these, and no move of the search can overfill a machine or lose a copy.
+- The search always ends, with no panic and with every copy placed. So each type that can hold a
+  copy of every service gets just one price, and no other type gets any. How soon it ends isn't
+  proved.
+- A price is the number of machines in its fleet, times the price of one. None of them is empty.
+- The boxes that are handed to the drawing have each of a zone's machines as often as the fleet
+  does, merged or not. Over the team's zones, that's the machines that are billed and each copy
+  once. A box's label names each service on it, with its copies there. The proof stops at the markup.
+- A fleet's used, reserved and stranded capacity add up to what's paid for. What's used and what's
+  stranded are the sums over its machines, and what's stranded is never negative.
+- Saving, removing or recounting one service changes no other, and no rule between two others. The
+  form's entry starts with all of a service's rules about staying apart, and the figures and rules
+  in an entry are the ones that are saved. The proof stops at the fields, Undo and storage.
+
+**Losing a zone (rule 3)**
+
 - With the zone filter on, losing any one zone leaves each ranked fleet with every service's
   minimum. A fleet is never failed because of how it was packed: it survives whenever an even
   spread of the copies would.
-- Each type that can hold a copy of every service gets a price, provided that the search ends
-  without a panic. The ranking has just the priced types that the filters admit, cheapest first.
-- No fleet that spreads its copies as well has fewer machines than a packing's "at least" figure.
-- When the winner counts as surely the cheapest, no other ranked type has a cheaper fleet that
-  spreads its copies as well, whether the search found it or not.
-- A fleet's used, reserved and stranded capacity add up to what's paid for. What's used is the sum
-  over its machines, and what's stranded is never negative.
+- The services that are named as falling short without a zone are just those that do.
 - The number of copies that the page advises is the least that can survive.
+
+**The ranking (rules 4 and 5)**
+
+- A type never takes more machines than one that uses the same zones, and has no more vCPUs and no
+  more memory. That goes for types that can't survive losing a zone too.
+- The same services, under the same names, get the same machine counts and prices in any order,
+  whichever of two rivals names the other. The form refuses a name that's taken. If a hand-made link
+  repeats one, this holds as long as those services keep their ids.
+- The ranking has just the priced types that meet every filter. They go cheapest first, and fewer
+  machines win a tie.
+- The type that's called the cheapest per vCPU is ranked, and no ranked type is cheaper per vCPU,
+  to the cent.
+
+**What the page is sure of**
+
+- No packing that survives losing a zone has fewer machines than the "at least" figure, however it's
+  spread. Nor has one that doesn't survive, if it spreads its copies as well as the page's must.
+  A fleet counts as surely the smallest just when it's at that figure.
+- When the winner counts as surely the cheapest, no other ranked type has a cheaper packing of
+  either kind, whether the search found it or not. That says nothing of a type that a filter hides,
+  or of a smaller fleet of the winner's own type.
 
 ## What's only tested
 
-- That the search ends without a panic, and finds a small fleet. Its answer is checked copy by copy
-  on every call, and one that broke a rule would be a panic and never a price. On generated
-  workloads of up to seven copies, it's compared with trying every packing. On longer lists it's
-  compared with packings that are known to exist, and has to match 49 in 50 of them.
-- That the order of the list changes no price. Generated lists are shuffled and priced again.
-- That the headline says "found" just when the winner isn't surely the cheapest.
-- What the family, chip, size and budget filters admit, and which limit is blamed for a size.
+- That the search finds a small fleet. On generated workloads of up to seven copies, it's compared
+  with trying every packing. On longer lists it's compared with packings that are known to exist,
+  and has to match 49 in 50 of them.
+- That the "at least" figure is high enough to be of use, and which limit is blamed for it.
+- The second half of rule 5, that renaming services changes no price outside look-alike patterns.
+- That the page says "found" and "No smaller fleet" just when the proved answers call for them.
+- The catalog's figures, and that its 48 names differ, since the page looks a price up by name.
 - Everything on the screen: that the drawings, the table, the chart and the tray show the fleet
-  that was priced. Page tests read them back, and compare them with answers worked out by hand.
-- The form, Undo, saving, two tabs at once, links, and narrow screens. One test of links runs only
-  with `stet test --browser`.
+  that was priced, and that ranking and drawing never panic. Page tests read them back, and compare
+  them with answers worked out by hand.
+- The form, Undo, saving, two tabs at once, links, and narrow screens. The tests of layout, of
+  random use and of pasting a link into an open tab run in Chromium, and none is skipped.
+
+A workload from storage or a link is checked as it's read, and refused if it repeats an id or has a
+number that's out of range.
 
 ## The code
 
@@ -94,10 +128,10 @@ It's all in site/src.
 |-|-|
 | workload, catalog, examples, entry | Services, machine types, and a form's entry |
 | fleet, outage, floor, shortlist | The rules, with their claims |
-| packer, layout, order | The search, the packing that it works on, and its order of services |
-| draft | A packing that refuses bad moves, which checks the search's answer |
+| packer, layout, placing | The search, the packing that it works on, and the fleet made from that |
+| order, relisting | The search's order of services, and why the list's own order can't count |
 | counting, holding | Lemmas for the proofs |
-| figures, racks, scale | Wording, order and axes for the drawings |
+| figures, racks, scale | Wording, boxes and axes for the drawings |
 | plan, tracing | State that the views share |
 | The rest | Views, each with its own style sheet if it needs one |
 
