@@ -86,8 +86,8 @@ that Stet's compiler and library are right. None of the five rules is left to a 
 - A type never takes more machines than one that uses the same zones, and has no more vCPUs and no
   more memory. That goes for types that can't survive losing a zone too.
 - The same services, under the same names, get the same machine counts and prices in any order,
-  whichever of two rivals names the other. The form refuses a name that's taken. If a hand-made link
-  repeats one, this holds as long as those services keep their ids.
+  whichever of two rivals names the other. Services that share a name have to keep their ids too.
+  That the form refuses a name that's taken, so that only a hand-made link can repeat one, is tested.
 - The ranking has just the priced types that meet every filter. They go cheapest first, and fewer
   machines win a tie.
 - The type that's called the cheapest per vCPU is ranked, and no ranked type is cheaper per vCPU,
@@ -97,7 +97,7 @@ that Stet's compiler and library are right. None of the five rules is left to a 
 
 - No packing that survives losing a zone has fewer machines than the "at least" figure, however it's
   spread. Nor has one that doesn't survive, if it spreads its copies as well as the page's must.
-  A fleet counts as surely the smallest just when it's at that figure.
+  A fleet that counts as surely the smallest is so, and one that's at that figure always counts.
 - When the winner counts as surely the cheapest, no other ranked type has a cheaper packing of
   either kind, whether the search found it or not. That says nothing of a type that a filter hides,
   or of a smaller fleet of the winner's own type.
