@@ -114,3 +114,41 @@ test "saving a form that wasn't touched changes nothing that's shown" {
   tab.click("Save")
   expect tab.count(css(".editor")) == 0 and tab.texts(css(".services li")) == before
 }
+
+test "a form that was left open doesn't drop a rule that another tab added" {
+  first = open_with(small_workload())
+  second = open_tab("/")
+  first.click("Edit Web")
+  second.click("Edit Cache")
+  second.type("Never shares a machine with", "we")
+  second.click(role(:option, "Web"))
+  second.click("Save")
+  first.type("GiB for each copy", "5")
+  first.click("Save")
+  expect second.texts(css(".apart")) == ["Apart from Cache", "Apart from Web"]
+  expect first.texts(css(".editor [role=alert]"))
+    == ["Another tab has changed this service. Cancel, and open it again."]
+}
+
+test "a chosen rule doesn't pass to the service that takes its rival's id" {
+  first = open_with(small_workload())
+  second = open_tab("/")
+  first.click("Add a service")
+  first.type("Name", "Index")
+  first.type("Never shares a machine with", "ca")
+  first.click(role(:option, "Cache"))
+  second.click("Edit Cache")
+  second.click("Remove")
+  second.click("Add a service")
+  second.type("Name", "Mail")
+  second.click("Save")
+  first.click("Save")
+  expect second.count(css(".apart")) == 0
+  expect first.texts(css(".editor [role=alert]"))
+    == ["Another tab has renamed or removed a service that you chose."]
+
+  // What was typed can still be saved.
+  first.click(css(".chip-remove"))
+  first.click("Save")
+  expect second.texts(css(".title")) == ["Web", "Mail", "Index"]
+}
