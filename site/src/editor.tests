@@ -1,4 +1,6 @@
+import json
 import test_tabs { css, open_tab, role }
+import ./helpers { service }
 import ./pages { open_with, small_workload }
 import ./workload { Service, Workload }
 
@@ -151,4 +153,43 @@ test "a chosen rule doesn't pass to the service that takes its rival's id" {
   first.click(css(".chip-remove"))
   first.click("Save")
   expect second.texts(css(".title")) == ["Web", "Mail", "Index"]
+}
+
+type Place = Int where 0 <= it <= 2
+type Change = cpu | memory | copies | minimum | spread | name | rule(Place) | removal | successor
+
+// Changes one service as another tab could.
+fn make(edit workload: Workload, id: Place, change: Change) {
+  found = copy (workload.find(id) else return)
+  was = Service { ..found, avoids: workload.rivals(found).map(rival => rival.id) }
+  match change {
+    :cpu => workload.save(Service { ..was, cpu: 2 })
+    :memory => workload.save(Service { ..was, memory: 2 })
+    :copies => workload.set_copies(id, 4)
+    :minimum => workload.save(Service { ..was, minimum: 1 })
+    :spread => workload.save(Service { ..was, is_spread: true })
+    :name => workload.save(Service { ..was, name: "renamed {id}" })
+    :rule(other) => workload.save(Service { ..was, avoids: [other] })
+    :removal => workload.remove(id)
+    :successor => workload.save(Service { ..service(id, 1, 1, 3), name: "successor {id}" })
+  }
+}
+
+test "saving a form that wasn't touched never undoes what another tab did meanwhile" (
+  changes: List<(Place, Change)>,
+) {
+  set_time_limit(3m)
+  var workload =
+    Workload([service(0, 1, 1, 3), service(1, 1, 1, 3, avoids: [0]), service(2, 1, 1, 3)])
+  tab = open_with(workload)
+  opened = tab.texts(css(".services .service-0"))
+  tab.click("Edit service 0")
+  for (id, change) in changes[..min(3, changes.size)] { make(edit workload, id, change) }
+  tab.store(:local, "workload", json.encode(workload))
+  (listed, own) = (tab.texts(css(".services li")), tab.texts(css(".services .service-0")))
+  tab.click("Save")
+  expect tab.texts(css(".services li")) == listed
+
+  // It's only refused if its own service has changed.
+  expect tab.count(css(".editor")) == Int(own != opened)
 }
