@@ -3,10 +3,10 @@ import text_search
 import widgets/combobox { MultiSelect, Option }
 import widgets/dialog
 import widgets/toasts
-import ./entry { Problem, entry_for, is_still_listed }
+import ./entry { Problem, Rival, entry_for, is_still_listed }
 import ./outage { copies_to_survive }
 import ./plan
-import ./workload { Copies, Minimum, Service, ServiceId }
+import ./workload { Copies, Minimum, Name, Service, ServiceId }
 
 type Editing = nothing | new | existing(Service)
 
@@ -25,13 +25,14 @@ pub view ServiceEditor() {
 }
 
 view Form(original: Service?) {
-  var entry = entry_for(plan.workload, original)
+  var opened = entry_for(plan.workload, original)
+  var entry = @opened
   var problem: Problem? = none
 
   live others = plan.workload.services.filter(other => other.id != original?.id)
 
   fn save() {
-    service = @entry.to_service(plan.workload, original) catch e {
+    service = @entry.to_service(plan.workload, original, @opened) catch e {
       @problem = e
       return
     }
@@ -68,7 +69,9 @@ view Form(original: Service?) {
         <input type="checkbox" checked={edit @entry.is_spread}/>
         "Its own copies never share a machine"
       </label>
-      if not @others.is_empty() { <Rivals others={@others} avoids={edit @entry.avoids}/> }
+      if not @others.is_empty() or not @entry.rivals.is_empty() {
+        <Rivals others={@others} rivals={edit @entry.rivals}/>
+      }
       if @problem is some(problem) { <p class="alert danger" role="alert">{problem.text}</p> }
       <footer>
         if original is some(service) {
@@ -102,24 +105,26 @@ view Advice(copies: Copies, minimum: Minimum) {
   }
 }
 
-view Rivals(others: List<Service>, edit avoids: List<ServiceId>) {
-  var search = ""
+fn option_for(id: ServiceId, name: Name) -> Option { Option { value: "{id}", label: name } }
 
-  fn option_for(service: Service) -> Option {
-    Option { value: "{service.id}", label: service.name }
-  }
+fn rival_in(option: Option) -> Rival? {
+  Rival { id: try ServiceId.of(try option.value.to_int()), name: try Name.of(option.label) }
+}
+
+view Rivals(others: List<Service>, edit rivals: List<Rival>) {
+  var search = ""
 
   <div class="rivals">
     <label for="rivals">"Never shares a machine with"</label>
     <MultiSelect
       id="rivals"
       placeholder="Choose services"
-      chosen={others.filter(other => @avoids.has(other.id)).map(other => option_for(other))}
+      chosen={@rivals.map(rival => option_for(rival.id, rival.name))}
       options={others
         .filter(other => text_search.contains(other.name, @search))
-        .map(other => option_for(other))}
+        .map(other => option_for(other.id, other.name))}
       on.search={@search = value}
-      on.change={@avoids = value.filter_map(option => ServiceId.of(try option.value.to_int()))}
+      on.change={@rivals = value.filter_map(rival_in)}
     />
   </div>
 }
