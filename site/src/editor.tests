@@ -193,3 +193,18 @@ test "saving a form that wasn't touched never undoes what another tab did meanwh
   // It's only refused if its own service has changed.
   expect tab.count(css(".editor")) == Int(own != opened)
 }
+
+test "a rival that was typed but not picked isn't dropped in silence" {
+  tab = open_with(small_workload())
+  tab.click("Edit Web")
+  tab.type("Never shares a machine with", "Cache")
+  tab.press("tab")
+  expect tab.value("Never shares a machine with") == "Cache"
+  tab.click("Save")
+  expect tab.texts(css(".editor [role=alert]"))
+    == ["Pick the service that you typed from the list, or clear that field."]
+  tab.type("Never shares a machine with", "Cache")
+  tab.press("enter")
+  tab.click("Save")
+  expect tab.texts(css(".apart")) == ["Apart from Cache", "Apart from Web"]
+}
