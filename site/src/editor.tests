@@ -208,3 +208,24 @@ test "a rival that was typed but not picked isn't dropped in silence" {
   tab.click("Save")
   expect tab.texts(css(".apart")) == ["Apart from Cache", "Apart from Web"]
 }
+
+test "the form only closes on Save once all that's typed in it is saved" {
+  set_time_limit(3m)
+  tab = open_with(small_workload())
+  tab.click("Edit Web")
+  field = each(
+    "Name",
+    "vCPUs for each copy",
+    "GiB for each copy",
+    "Copies",
+    "Minimum after losing a zone",
+    "Never shares a machine with",
+  )
+  typed = each("5", "Cache")
+  tab.type(field, typed)
+  tab.click("Save")
+  if tab.count(css(".editor")) == 1 { return }
+  tab.click(css(".service-0 .title"))
+  saved = tab.value(field)
+  expect saved == typed or saved == "{typed}.00"
+}
