@@ -69,8 +69,9 @@ view Form(original: Service?) {
         <input type="checkbox" checked={edit @entry.is_spread}/>
         "Its own copies never share a machine"
       </label>
-      if not @others.is_empty() or not @entry.rivals.is_empty() {
-        <Rivals others={@others} rivals={edit @entry.rivals}/>
+      // The field stays while it has something in it, even if another tab empties the list.
+      if not (@others.is_empty() and @entry.rivals.is_empty() and @entry.search.is_empty()) {
+        <Rivals others={@others} rivals={edit @entry.rivals} search={edit @entry.search}/>
       }
       if @problem is some(problem) { <p class="alert danger" role="alert">{problem.text}</p> }
       <footer>
@@ -111,9 +112,7 @@ fn rival_in(option: Option) -> Rival? {
   Rival { id: try ServiceId.of(try option.value.to_int()), name: try Name.of(option.label) }
 }
 
-view Rivals(others: List<Service>, edit rivals: List<Rival>) {
-  var search = ""
-
+view Rivals(others: List<Service>, edit rivals: List<Rival>, edit search: Text) {
   <div class="rivals">
     <label for="rivals">"Never shares a machine with"</label>
     <MultiSelect

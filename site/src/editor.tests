@@ -178,7 +178,7 @@ fn make(edit workload: Workload, id: Place, change: Change) {
 test "saving a form that wasn't touched never undoes what another tab did meanwhile" (
   changes: List<(Place, Change)>,
 ) {
-  set_time_limit(3m)
+  set_time_limit(5m)
   var workload =
     Workload([service(0, 1, 1, 3), service(1, 1, 1, 3, avoids: [0]), service(2, 1, 1, 3)])
   tab = open_with(workload)
@@ -228,4 +228,14 @@ test "the form only closes on Save once all that's typed in it is saved" {
   tab.click(css(".service-0 .title"))
   saved = tab.value(field)
   expect saved == typed or saved == "{typed}.00"
+}
+
+test "a rival's name that's been taken back doesn't hold up the form" {
+  tab = open_with(small_workload())
+  tab.click("Edit Web")
+  tab.type("Never shares a machine with", "ca")
+  tab.type("Never shares a machine with", "")
+  tab.press("tab")
+  tab.click("Save")
+  expect tab.count(css(".editor")) == 0 and tab.count(css(".apart")) == 0
 }

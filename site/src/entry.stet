@@ -13,6 +13,8 @@ pub data Entry {
   minimum: Minimum? = 2,
   is_spread: Bool = false,
   rivals: List<Rival> = [],
+  // What's been typed to find a rival, until one is picked.
+  search: Text = "",
 }
 
 // Whether the entry has all of the service's figures, and just its rules about staying apart.
@@ -50,6 +52,7 @@ pub table Problem | text: Str {
   name_taken      | "Another service has that name."
   blank_number    | "Fill in every number."
   high_minimum    | "The minimum can't be more than the copies."
+  unpicked | "Pick the service that you typed from the list, or clear that field."
   list_full       | "The list is full."
   gone            | "Another tab has renamed or removed this service."
   changed | "Another tab has changed this service. Cancel, and open it again."
@@ -80,6 +83,7 @@ pub fn Entry.to_service(self, workload: Workload, original: Service?, opened: En
       and @minimum == result.minimum
       and result.is_spread == @is_spread
       and result.avoids == @rivals.map(rival => rival.id)
+      and @search.is_blank()
   }
 
   // No rule goes to a service other than the one that was chosen.
@@ -113,6 +117,7 @@ pub fn Entry.to_service(self, workload: Workload, original: Service?, opened: En
   (some(cpu), some(memory), some(copies), some(minimum)) =
     (@cpu, @memory, @copies, @minimum) else fail Problem.blank_number
   if minimum > copies { fail Problem.high_minimum }
+  if not @search.is_blank() { fail Problem.unpicked }
   for rival in @rivals {
     if not others.any(other => other.id == rival.id and other.name == rival.name) {
       fail Problem.rival_gone
