@@ -48,3 +48,11 @@ test "on a phone, the services unfold and the tray opens on the screen" {
   tab.click("Compare packings")
   expect 0.0 < tab.bounding_box(css(".tray")).y < 400.0
 }
+
+test "a look at an example doesn't cost someone their own services" {
+  tab = open_with(small_workload())
+  tab.click("Examples")
+  tab.click("Video pipeline")
+  tab.reload()
+  expect tab.texts(css(".title")) == ["Web", "Cache"]
+}
