@@ -1,4 +1,5 @@
 import test_tabs { css, open_tab }
+import ./examples { Example }
 import ./pages { open_with, small_workload }
 
 with test_tabs
@@ -44,4 +45,22 @@ test "a link can be pasted into a tab that has the page open" {
   // A reload would have lost the history, so this shows that the open page took the link.
   tab.click("Undo")
   expect tab.count(css(".title")) == 8
+}
+
+test "neither an example nor a link replaces someone's own work without a yes" {
+  (example, is_link, is_own) = (Example.all[each(0..3)], each(false, true), each(false, true))
+  var before = Example.video.workload()
+  if is_own { before.zones = 4 }
+  var tab = open_with(before)
+  if is_link {
+    tab = open_tab("/#{fragment_for(example.workload())}")
+  } else {
+    tab.click("Examples")
+    tab.click(example.title)
+  }
+
+  expect tab.is_visible("Keep mine") == is_own
+  if is_own { tab.click("Keep mine") }
+  expect tab.stored(:local, "workload")
+    == json.encode(if is_own { before } else { example.workload() })
 }
