@@ -48,12 +48,10 @@ view Page() {
   </div>
 }
 
-fn load(example: Example) {
-  if plan.is_own_work {
-    toasts.show("Your services were replaced. Undo brings them back.")
-  }
+action load(example: Example) {
+  skip if running
 
-  plan.replace_workload(example.workload())
+  await plan.offer_workload(example.workload(), "Open the services in this example?")
 }
 
 view Toolbar() {

@@ -7,8 +7,8 @@ test "an example replaces the services, and Undo brings them back" {
   tab = open_with(small_workload())
   tab.click("Examples")
   tab.click("Video pipeline")
+  tab.click("Open them")
   expect tab.texts(css(".totals")) == ["42 copies · 90.75 vCPU · 114 GiB"]
-  expect tab.is_visible("Your services were replaced. Undo brings them back.")
   tab.click("Undo")
   expect tab.texts(css(".title")) == ["Web", "Cache"]
 }

@@ -1,5 +1,6 @@
 // The page's state: the team's workload, and all that follows from it.
 import storage
+import widgets/dialog
 import extra/undo
 import ./catalog { machine_types }
 import ./examples { Example }
@@ -32,10 +33,21 @@ pub fn change(make_change: fn(edit Workload)) {
   @saved.set(next)
 }
 
-pub fn replace_workload(next: Workload) { change(it => it = copy next) }
-
 // Whether replacing the workload would lose anything that someone typed.
-pub live is_own_work = not Example.all.any(example => example.workload() == @workload)
+live is_own_work = not Example.all.any(example => example.workload() == @workload)
+
+// Undo doesn't outlast a reload, so this asks before it replaces someone's own work.
+pub fn offer_workload(next: Workload, question: Str) {
+  if next == @workload { return }
+  is_wanted = not @is_own_work
+    or await dialog.confirm(
+      question,
+      detail: "They'll replace yours. Undo brings yours back, until you leave the page.",
+      accept: "Open them",
+      decline: "Keep mine",
+    )
+  if is_wanted { change(it => it = copy next) }
+}
 
 pub fn add_copies(id: ServiceId, count: Int) {
   service = @workload.find(id) else return

@@ -4,7 +4,6 @@ import codec
 import icons { Icon }
 import json
 import router
-import widgets/dialog
 import widgets/toasts
 import ./plan
 import ./workload { Workload }
@@ -29,18 +28,6 @@ action copy_link() {
   }
 }
 
-fn offer(shared: Workload) {
-  if shared == plan.workload { return }
-  is_wanted = not plan.is_own_work
-    or await dialog.confirm(
-      "Open the services in this link?",
-      detail: "They'll replace yours. Undo brings yours back, until you leave the page.",
-      accept: "Open them",
-      decline: "Keep mine",
-    )
-  if is_wanted { plan.replace_workload(shared) }
-}
-
 pub view ShareButton() {
   task open_link {
     restart on router.fragment()
@@ -48,7 +35,7 @@ pub view ShareButton() {
     fragment = router.fragment()
     code = fragment.strip_prefix(prefix) else return
     if workload_in(code) is some(shared) {
-      await offer(shared)
+      await plan.offer_workload(shared, "Open the services in this link?")
     } else {
       toasts.show("That link is damaged, so your services are as they were.", kind: :error)
     }
