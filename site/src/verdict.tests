@@ -80,3 +80,23 @@ test "the headline is the same for a list and its reverse, which shows in its ow
   expect tab.texts(css(".best .total")) == ["$2,232"] and tab.count(css(".best .server")) == 6
   expect tab.texts(css(".title")) == order.map(at => "service {at}")
 }
+
+// Wren 16 is over each of these limits as it was packed, but nine of it aren't ruled out.
+test "a limit that hides a type doesn't rule out a cheaper fleet of it" {
+  tab = open_with(encoding_workload())
+  (filter, limit) = each(("Monthly budget", "3000"), ("Most machines", "9"))
+  tab.type(filter, limit)
+  expect not tab.texts(css(".ranking .name")).has("Wren 16")
+  expect headline(tab).starts_with("Wren 32 makes the cheapest fleet found. ")
+  expect tab.texts(css(".best .eyebrow")) == ["Cheapest fleet found"]
+}
+
+test "a budget is only called out of reach if every fleet within it is ruled out" {
+  tab = open_with(encoding_workload())
+  (budget, advice) = each(
+    ("2900", "No fleet that was found passes these filters, but one hasn't been ruled out."),
+    ("1000", "No type passes these filters."),
+  )
+  tab.type("Monthly budget", budget)
+  expect tab.texts(css(".catalog .empty p")) == [advice]
+}
