@@ -27,7 +27,8 @@ spec fn shows(entry: Entry, service: Service, workload: Workload) -> Bool {
     and entry.is_spread == service.is_spread
     and every other in workload.services {
       other.id == service.id
-        or entry.rivals.has(Rival { id: other.id, name: other.name }) == must_stay_apart(service, other)
+        or entry.rivals.has(Rival { id: other.id, name: other.name })
+          == must_stay_apart(service, other)
     }
 }
 
@@ -52,11 +53,11 @@ pub table Problem | text: Str {
   name_taken      | "Another service has that name."
   blank_number    | "Fill in every number."
   high_minimum    | "The minimum can't be more than the copies."
-  unpicked | "Pick the service that you typed from the list, or clear that field."
+  unpicked        | "Pick the service that you typed from the list, or clear that field."
   list_full       | "The list is full."
   gone            | "Another tab has renamed or removed this service."
-  changed | "Another tab has changed this service. Cancel, and open it again."
-  rival_gone | "Another tab has renamed or removed a service that you chose."
+  changed         | "Another tab has changed this service. Cancel, and open it again."
+  rival_gone      | "Another tab has renamed or removed a service that you chose."
 }
 
 // Ids are reused, so the name has to match too.

@@ -1,7 +1,7 @@
 // The page's state: the team's workload, and all that follows from it.
 import storage
-import widgets/dialog
 import extra/undo
+import widgets/dialog
 import ./catalog { machine_types }
 import ./examples { Example }
 import ./filters
