@@ -210,14 +210,19 @@ spec fn price_of(fleet: Fleet) -> Int {
   fleet.machines.size * fleet.job.machine_type.monthly_price.units
 }
 
+// Whether this many machines of the type meet every filter but the one on zones.
+spec fn is_within(filters: Filters, machine_type: MachineType, machines: Int) -> Bool {
+  not ((filters.family is some(family) and machine_type.family != family)
+    or (filters.chip is some(chip) and machine_type.chip != chip)
+    or (filters.most_machines is some(most) and machines > most)
+    or (filters.budget is some(budget)
+      and machines * machine_type.monthly_price.units > budget.units))
+}
+
 // The filters as rules about a fleet's machines, and not about what its quote says of them.
 spec fn is_filtered_out(fleet: Fleet, filters: Filters) -> Bool {
-  machine_type = fleet.job.machine_type
   (filters.must_survive and not keeps_every_minimum(fleet))
-    or (filters.family is some(family) and machine_type.family != family)
-    or (filters.chip is some(chip) and machine_type.chip != chip)
-    or (filters.most_machines is some(most) and fleet.machines.size > most)
-    or (filters.budget is some(budget) and price_of(fleet) > budget.units)
+    or not is_within(filters, fleet.job.machine_type, fleet.machines.size)
 }
 
 pub fn Filters.admits(self, quote: Quote) -> Bool {
@@ -251,38 +256,48 @@ pub fn rank(quotes: [Quote], filters: Filters) -> List<Quote> {
   ranked
 }
 
-// Whether the first type would still be the cheapest if each of the others came down to its floor.
-pub fn is_surely_cheapest(ranked: [Quote]) -> Bool {
-  require not ranked.is_empty()
-
-  // The page is never sure while some fleet of another ranked type, found or not, costs less.
-  claim every at in 1..ranked.size {
+// Whether `best` would still be the cheapest if each other type came down to its floor.
+pub fn is_surely_cheapest(best: Quote, quotes: [Quote], filters: Filters) -> Bool {
+  // The page is never sure while some fleet of another type, found or not, would pass the filters
+  // and cost less.
+  claim every other in quotes {
     every fleet: Fleet {
-      if result and identical(fleet.job, ranked[at].fleet.job) {
-        fleet.machines.size * fleet.job.machine_type.monthly_price.units
-          >= price_of(ranked[0].fleet)
+      if result
+          and identical(fleet.job, other.fleet.job)
+          and fleet.job.machine_type != best.fleet.job.machine_type
+          and not is_filtered_out(fleet, filters) {
+        price_of(fleet) >= price_of(best.fleet)
       }
     }
   }
 
-  // Nor while any packing of such a type costs less and survives, however it's spread.
-  claim every at in 1..ranked.size {
+  // Nor while any such packing survives, however it's spread.
+  claim every other in quotes {
     every machines: List<Machine> {
-      if result and is_surviving_packing(machines, ranked[at].fleet.job) {
-        machines.size * ranked[at].fleet.job.machine_type.monthly_price.units
-          >= price_of(ranked[0].fleet)
+      machine_type = other.fleet.job.machine_type
+      if result
+          and is_surviving_packing(machines, other.fleet.job)
+          and machine_type != best.fleet.job.machine_type
+          and is_within(filters, machine_type, machines.size) {
+        machines.size * machine_type.monthly_price.units >= price_of(best.fleet)
       }
     }
   }
 
-  // It's only unsure because of some type that might be cheaper.
-  claim result or any at in 1..ranked.size {
-    ranked[at].floor.machines * ranked[at].fleet.job.machine_type.monthly_price.units
-      < price_of(ranked[0].fleet)
+  // It's only unsure because of some type that might pass, and be cheaper.
+  claim result or any other in quotes {
+    machine_type = other.fleet.job.machine_type
+    machine_type != best.fleet.job.machine_type
+      and (other.survives or not filters.must_survive)
+      and is_within(filters, machine_type, other.floor.machines)
+      and other.floor.machines * machine_type.monthly_price.units < price_of(best.fleet)
   }
 
-  least = ranked[0].cost()
-  ranked[1..].all(other => other.machine_type().monthly_price * other.floor.machines >= least)
+  quotes.all(
+    other => other.machine_type() == best.machine_type()
+      or not filters.admits(other)
+      or other.machine_type().monthly_price * other.floor.machines >= best.cost()
+  )
 }
 
 // The type that a price list would suggest. Of several at one price, it's the best ranked.

@@ -156,7 +156,7 @@ test "the winner is sure if another type could at best match it, whatever its ow
   dearest = MachineType { ..large, monthly_price: 31 }
   verdicts = [large, dearer, dearest].map(other => {
     ranked = rank(quotes_for(job.workload, [job.machine_type, other]), Filters {})
-    "{ranked[0].name()} {is_surely_cheapest(ranked)}"
+    "{ranked[0].name()} {is_surely_cheapest(ranked[0], ranked, Filters {})}"
   })
 
   expect verdicts == ["Large true", "Large false", "Test true"]

@@ -1,8 +1,10 @@
 // The answer at the top of the page: the cheapest fleet, beside the one that a price list suggests.
 import ./chart { Chart }
 import ./figures { dollars, dollars_and_cents }
+import ./filters
 import ./inspector { inspect }
 import ./packing { Packing, PackingKey }
+import ./plan
 import ./report { Bill, Outcome, Reason }
 import ./shortlist { Quote, cheapest_per_vcpu, is_surely_cheapest }
 
@@ -13,7 +15,7 @@ pub view Verdict(ranked: List<Quote>) {
 
   <section class="verdict" aria-labelledby="verdict-title">
     <h2 id="verdict-title">
-      if is_surely_cheapest(ranked) {
+      if is_surely_cheapest(best, plan.quotes, filters.chosen) {
         "{best.name()} makes the cheapest fleet. "
       } else {
         "{best.name()} makes the cheapest fleet found. "
