@@ -30,7 +30,7 @@ view Page() {
     <ServicesPanel/>
     <main>
       <FilterBar/>
-      <Verdict ranked={plan.ranked}/>
+      <Verdict/>
       <section class="catalog" aria-labelledby="catalog-title">
         <header>
           <h2 id="catalog-title">"Catalog"</h2>

@@ -76,7 +76,11 @@ pub view NothingRanked() {
       </p>
       <button on.click={@chosen.must_survive = false}>"Show the fleets anyway"</button>
     } else {
-      <p>"No type passes these filters."</p>
+      if plan.quotes.any(quote => @chosen.might_admit(quote)) {
+        <p>"No fleet that was found passes these filters, but one hasn't been ruled out."</p>
+      } else {
+        <p>"No type passes these filters."</p>
+      }
       <button on.click={@chosen = Filters { must_survive: false }}>"Turn off every filter"</button>
     }
   </div>

@@ -1,6 +1,7 @@
 // What's left of a fleet when a zone is lost.
 import ./fleet {
-  Fleet, Job, Machine, copies_outside_zone, is_sound, keeps_zone_limits, places_each_copy_once,
+  Fleet, Job, Machine, copies_in_zone, copies_outside_zone, is_sound,
+  keeps_zone_limits, places_each_copy_once,
 }
 import ./workload { Minimum, Service, ZoneCount }
 
@@ -90,6 +91,23 @@ pub spec fn is_surviving_packing(machines: [Machine], job: Job) -> Bool {
 pub proof fn survivors_keep_zone_limits(machines: [Machine], job: Job) {
   require is_surviving_packing(machines, job)
   claim keeps_zone_limits(machines, job)
+}
+
+// A service that survives in some packing would survive an even spread, and so in any Fleet.
+pub proof fn survivors_can_survive(machines: [Machine], job: Job) {
+  require is_surviving_packing(machines, job)
+  claim every service in job.workload.services { can_survive(service, job.zones()) }
+
+  prove every at, service in job.workload.services { can_survive(service, job.zones()) } by {
+    zones_hold_at_most(machines, at, job.zones(), service.copies - service.minimum)
+  }
+}
+
+proof fn zones_hold_at_most(machines: [Machine], service: Int, zones: Int, most: Int) {
+  require zones >= 0 and every zone in 0..zones { copies_in_zone(machines, service, zone) <= most }
+  claim machines.sum(it => if it.zone < zones { it.copies_of(service) } else { 0 }) <= zones * most
+
+  if zones > 0 { zones_hold_at_most(machines, service, zones - 1, most) }
 }
 
 // The harm that the zone filter is there to prevent: a service that's needed, all in one zone.

@@ -3,7 +3,9 @@ import ./catalog { Chip, Family, MachineType, Usd }
 import ./counting { loads_add_up }
 import ./fleet { Fleet, Job, Machine, can_be_priced, fits_alone, has_no_empty_machine, load_of }
 import ./floor { Floor, floor_binds_survivors, floor_of, survival_takes_at_least, takes_at_least }
-import ./outage { is_surviving_packing, keeps_every_minimum, survives }
+import ./outage {
+  is_surviving_packing, keeps_every_minimum, survives, survives_if_it_can, survivors_can_survive,
+}
 import ./packer { order_changes_no_packing, pack }
 import ./relisting { is_retyping }
 import ./workload { Resource, Service, Workload, has_same_settings }
@@ -225,14 +227,52 @@ spec fn is_filtered_out(fleet: Fleet, filters: Filters) -> Bool {
     or not is_within(filters, fleet.job.machine_type, fleet.machines.size)
 }
 
-pub fn Filters.admits(self, quote: Quote) -> Bool {
-  claim result == not is_filtered_out(quote.fleet, self)
-
+// Whether the type would pass if it took this many machines.
+fn Filters.admits_at(self, quote: Quote, machines: Int) -> Bool {
   (quote.survives or not @must_survive)
     and (@family is none or @family == quote.machine_type().family)
     and (@chip is none or @chip == quote.machine_type().chip)
-    and (@most_machines is not some(most) or quote.size() <= most)
-    and (@budget is not some(budget) or quote.cost() <= budget)
+    and (@most_machines is not some(most) or machines <= most)
+    and (@budget is not some(budget) or quote.machine_type().monthly_price * machines <= budget)
+}
+
+pub fn Filters.admits(self, quote: Quote) -> Bool {
+  claim result == not is_filtered_out(quote.fleet, self)
+
+  @admits_at(quote, quote.size())
+}
+
+// Whether a fleet of this type might pass. The packing that was found may not be the smallest.
+pub fn Filters.might_admit(self, quote: Quote) -> Bool {
+  claim result
+    == ((quote.survives or not @must_survive)
+      and is_within(self, quote.fleet.job.machine_type, quote.floor.machines))
+
+  // If not, no packing of it would, whether the search found it or not.
+  claim every fleet: Fleet {
+    if identical(fleet.job, quote.fleet.job) { result or is_filtered_out(fleet, self) }
+  }
+
+  claim every machines: List<Machine> {
+    if is_surviving_packing(machines, quote.fleet.job) {
+      result or not is_within(self, quote.fleet.job.machine_type, machines.size)
+    }
+  }
+
+  prove every machines: List<Machine> {
+    if is_surviving_packing(machines, quote.fleet.job) { quote.survives }
+  } by {
+    survivors_can_survive(machines, quote.fleet.job)
+    survives_if_it_can(quote.fleet)
+  }
+
+  prove every fleet: Fleet {
+    if identical(fleet.job, quote.fleet.job) and keeps_every_minimum(fleet) { quote.survives }
+  } by {
+    prove is_surviving_packing(fleet.machines, quote.fleet.job)
+  }
+
+  @admits_at(quote, quote.floor.machines)
 }
 
 // The cheaper fleet ranks first, and fewer machines win a tie.
@@ -295,7 +335,7 @@ pub fn is_surely_cheapest(best: Quote, quotes: [Quote], filters: Filters) -> Boo
 
   quotes.all(
     other => other.machine_type() == best.machine_type()
-      or not filters.admits(other)
+      or not filters.might_admit(other)
       or other.machine_type().monthly_price * other.floor.machines >= best.cost()
   )
 }

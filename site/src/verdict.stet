@@ -8,14 +8,16 @@ import ./plan
 import ./report { Bill, Outcome, Reason }
 import ./shortlist { Quote, cheapest_per_vcpu, is_surely_cheapest }
 
-pub view Verdict(ranked: List<Quote>) {
+pub view Verdict() {
+  ranked = plan.ranked
   best = ranked.first() else return
   lure = cheapest_per_vcpu(ranked) else return
   extra = lure.cost() - best.cost()
+  is_sure = is_surely_cheapest(best, plan.quotes, filters.chosen)
 
   <section class="verdict" aria-labelledby="verdict-title">
     <h2 id="verdict-title">
-      if is_surely_cheapest(best, plan.quotes, filters.chosen) {
+      if is_sure {
         "{best.name()} makes the cheapest fleet. "
       } else {
         "{best.name()} makes the cheapest fleet found. "
@@ -31,7 +33,13 @@ pub view Verdict(ranked: List<Quote>) {
       </span>
     </h2>
     <div class="cards">
-      <Pick title="Cheapest fleet" quote={best} is_best={true}/>
+      // The card shows a price, so a smaller fleet of its own type has to be ruled out too.
+      is_least = is_sure and best.is_surely_smallest()
+      <Pick
+        title={if is_least { "Cheapest fleet" } else { "Cheapest fleet found" }}
+        quote={best}
+        is_best={true}
+      />
       if lure.name() != best.name() {
         <Pick title="Cheapest per vCPU" quote={lure}/>
       } else if ranked.get(1) is some(second) {

@@ -1,9 +1,11 @@
 import test_tabs { BrowserTab, css, open_tab }
 import ./catalog { machine_types }
-import ./helpers { Sketch, chat_services, encoding_workload, retyped, services_from, workload_in }
+import ./helpers {
+  Sketch, chat_services, encoding_workload, retyped, service, services_from, workload_in,
+}
 import ./pages { open_with, small_workload }
 import ./shortlist { Filters, quotes_for, rank }
-import ./workload { Service, Workload, ZoneCount }
+import ./workload { Amount, Service, Workload, ZoneCount }
 
 with test_tabs
 
@@ -99,4 +101,13 @@ test "a budget is only called out of reach if every fleet within it is ruled out
   )
   tab.type("Monthly budget", budget)
   expect tab.texts(css(".catalog .empty p")) == [advice]
+}
+
+test "the winner's card is only sure if no smaller fleet of its own type could do" {
+  // Only Albatross 64 can hold these. 2,300 GiB would fit in three, but 600 and 550 can't share
+  // one.
+  (memory, title) = each((550, "Cheapest fleet found"), (400, "Cheapest fleet"))
+  tab = open_with(Workload([service(0, 1, 600, 2), service(1, 1, Amount.units(100 * memory), 2)]))
+  expect headline(tab).starts_with("Albatross 64 makes the cheapest fleet. ")
+  expect tab.texts(css(".best .eyebrow")) == [title]
 }
