@@ -166,3 +166,15 @@ test "each type is quoted once, in the catalog's order" {
   expect quotes().map(quote => quote.fleet.job.machine_type)
     == machine_types.filter(it => it.gib >= 8)
 }
+
+test "a type that's sold in one more zone takes no more machines than its twin" {
+  workload = workload_in(4, [
+    service(0, 0.5, 6, 24, minimum: 16),
+    service(1, 2.5, 4, 12, minimum: 8),
+    service(2, 3, 2, 6, minimum: 4),
+    service(3, 1, 6, 24, minimum: 16),
+  ])
+  priced = quotes_for(workload, machine_types)
+  (tern, heron) = (quote_named(priced, "Tern 8"), quote_named(priced, "Heron 8"))
+  expect (tern.size(), heron.size()) == (12, 12) and heron.survives
+}
