@@ -130,6 +130,18 @@ pub fn quotes_for(workload: Workload, machine_types: [MachineType]) -> List<Quot
     }
   }
 
+  // Nor does it with more zones to use, if the other's fleet survives.
+  claim every larger in result {
+    every smaller in result {
+      if keeps_every_minimum(smaller.fleet)
+          and larger.fleet.job.zones() >= smaller.fleet.job.zones()
+          and larger.fleet.job.machine_type.vcpus >= smaller.fleet.job.machine_type.vcpus
+          and larger.fleet.job.machine_type.gib >= smaller.fleet.job.machine_type.gib {
+        larger.fleet.machines.size <= smaller.fleet.machines.size
+      }
+    }
+  }
+
   // A type's count is the least that the search found for it, or for a type that's no roomier.
   claim every quote in result {
     every other in machine_types {
