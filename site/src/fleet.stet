@@ -41,13 +41,6 @@ pub fn Job.is_possible(self) -> Bool {
   @workload.services.all(service => @can_hold(service))
 }
 
-// Whether this job's type uses the same zones as the other's, and has as much of each resource.
-pub fn Job.is_as_roomy_as(self, other: Job) -> Bool {
-  @zones() == other.zones()
-    and @machine_type.vcpus >= other.machine_type.vcpus
-    and @machine_type.gib >= other.machine_type.gib
-}
-
 // The most copies that one zone may hold. That's as many as the service can afford to lose, unless
 // there are too few zones for that, and then it's an even share.
 pub fn zone_limit(service: Service, zones: ZoneCount) -> Int {

@@ -1,7 +1,7 @@
 // What's left of a fleet when a zone is lost.
 import ./fleet {
-  Fleet, Job, Machine, copies_in_zone, copies_outside_zone, is_sound,
-  keeps_zone_limits, places_each_copy_once,
+  Fleet, Job, Machine, copies_in_zone, copies_outside_zone, is_sound, keeps_zone_limits,
+  places_each_copy_once,
 }
 import ./workload { Minimum, Service, ZoneCount }
 
@@ -57,6 +57,12 @@ pub fn can_survive(service: Service, zones: ZoneCount) -> Bool {
   service.copies - (service.copies + zones - 1) / zones >= service.minimum
 }
 
+pub fn can_all_survive(services: [Service], zones: ZoneCount) -> Bool {
+  claim result == every service in services { can_survive(service, zones) }
+
+  services.all(service => can_survive(service, zones))
+}
+
 // The fewest copies that would keep this minimum, or none if no number would.
 pub fn copies_to_survive(minimum: Minimum, zones: ZoneCount) -> Int? {
   claim every service: Service {
@@ -71,9 +77,11 @@ pub fn copies_to_survive(minimum: Minimum, zones: ZoneCount) -> Int? {
 }
 
 // No type fails the zone filter because of how it was packed.
-pub proof fn survives_if_it_can(fleet: Fleet) {
-  require every service in fleet.job.workload.services { can_survive(service, fleet.job.zones()) }
+pub proof fn survives_just_if_it_can(fleet: Fleet) {
   claim keeps_every_minimum(fleet)
+    == can_all_survive(fleet.job.workload.services, fleet.job.zones())
+
+  if keeps_every_minimum(fleet) { survivors_can_survive(fleet.machines, fleet.job) }
 }
 
 // Any way to place the copies that keeps rules 1 to 3. Unlike a Fleet, it knows of no zone limit.

@@ -4,16 +4,19 @@ import ./counting { loads_add_up }
 import ./fleet { Fleet, Job, Machine, can_be_priced, fits_alone, has_no_empty_machine, load_of }
 import ./floor { Floor, floor_binds_survivors, floor_of, survival_takes_at_least, takes_at_least }
 import ./outage {
-  is_surviving_packing, keeps_every_minimum, survives, survives_if_it_can, survivors_can_survive,
+  can_all_survive, is_surviving_packing, keeps_every_minimum, survives, survives_just_if_it_can,
+  survivors_can_survive,
 }
 import ./packer { order_changes_no_packing, pack }
 import ./relisting { is_retyping }
-import ./workload { Resource, Service, Workload, has_same_settings }
+import ./workload { Resource, Service, Workload, ZoneCount, has_same_settings }
 
 // A quote has no price of its own to get out of step: that's always counted from its fleet.
 pub type Quote { pub readonly fleet: Fleet, pub readonly floor: Floor, pub readonly survives: Bool }
   claim has_no_empty_machine(@fleet)
   claim @survives == keeps_every_minimum(@fleet)
+  // Whether a type survives never turns on how it was packed.
+  claim @survives == can_all_survive(@fleet.job.workload.services, @fleet.job.zones())
   claim takes_at_least(@fleet.job, @floor.machines)
   claim survival_takes_at_least(@fleet.job, @floor.machines)
 
@@ -76,10 +79,20 @@ spec fn packed_size(workload: Workload, machine_type: MachineType) -> Int {
 }
 
 spec fn can_borrow(workload: Workload, own: MachineType, other: MachineType) -> Bool {
+  (ours, theirs) = (min(workload.zones, own.zones), min(workload.zones, other.zones))
   can_be_priced(workload, other)
-    and min(workload.zones, own.zones) == min(workload.zones, other.zones)
+    and (ours == theirs or (ours > theirs and can_all_survive(workload.services, theirs)))
     and own.vcpus >= other.vcpus
     and own.gib >= other.gib
+}
+
+// Whether a fleet of `other` would do as it is for `own`. One in fewer zones has to survive, or it
+// wouldn't be spread as well as it could be.
+fn is_as_roomy(own: Job, other: Job) -> Bool {
+  own.machine_type.vcpus >= other.machine_type.vcpus
+    and own.machine_type.gib >= other.machine_type.gib
+    and (own.zones() == other.zones()
+      or (own.zones() > other.zones() and can_all_survive(other.workload.services, other.zones())))
 }
 
 // A packing fits any roomier type as it is, so a type gets the smallest of those that it can use.
@@ -89,22 +102,23 @@ fn quote_for(own: Fleet, found: [Fleet]) -> Quote {
   proved require every other in found { has_no_empty_machine(other) }
   claim identical(result.fleet.job, own.job)
   claim every other in found {
-    if own.job.is_as_roomy_as(other.job) { result.fleet.machines.size <= other.machines.size }
+    if is_as_roomy(own.job, other.job) { result.fleet.machines.size <= other.machines.size }
   }
 
   claim result.fleet.machines.size == own.machines.size or any other in found {
-    own.job.is_as_roomy_as(other.job) and result.fleet.machines.size == other.machines.size
+    is_as_roomy(own.job, other.job) and result.fleet.machines.size == other.machines.size
   }
 
   var fleet = copy own
   for other in found {
-    if own.job.is_as_roomy_as(other.job) and other.machines.size < fleet.machines.size {
+    if is_as_roomy(own.job, other.job) and other.machines.size < fleet.machines.size {
       fleet = Fleet(copy own.job, other.machines)
     }
   }
 
   floor = floor_of(own.job)
   proof floor_binds_survivors(own.job, floor.machines)
+  proof survives_just_if_it_can(fleet)
   Quote { floor, survives: survives(fleet), fleet }
 }
 
@@ -182,6 +196,10 @@ pub proof fn order_changes_no_price(
   }
 
   pigeonhole_in_range(moves, at => at, 0, moves.size)
+  prove every zones: ZoneCount {
+    can_all_survive(listed.services, zones) == can_all_survive(workload.services, zones)
+  }
+
   prove every machine_type in machine_types {
     can_be_priced(listed, machine_type) == can_be_priced(workload, machine_type)
   }
@@ -275,7 +293,6 @@ pub fn Filters.might_admit(self, quote: Quote) -> Bool {
     if is_surviving_packing(machines, quote.fleet.job) { quote.survives }
   } by {
     survivors_can_survive(machines, quote.fleet.job)
-    survives_if_it_can(quote.fleet)
   }
 
   prove every fleet: Fleet {
