@@ -111,3 +111,10 @@ test "the winner's card is only sure if no smaller fleet of its own type could d
   expect headline(tab).starts_with("Albatross 64 makes the cheapest fleet. ")
   expect tab.texts(css(".best .eyebrow")) == [title]
 }
+
+test "memory isn't blamed for a fleet whose processors are full" {
+  tab = open_with(Workload([service(0, 63, 1, 3), service(1, 0.5, 42, 3)]))
+  tab.click(css(".ranking .name", text: "Wren 64"))
+  expect tab.texts(css(".inspector .waste dt")) == ["0% stranded", "31% stranded"]
+  expect tab.has_text(css(".inspector .reason"), "Processors run out first")
+}
