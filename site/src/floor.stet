@@ -183,9 +183,17 @@ fn floor_by(job: Job, at: Size, limit: Limit) -> Int {
   }
 }
 
+// Whether `other` couldn't do with fewer machines either, and fills more of them than `blamed`.
+spec fn is_misblamed(job: Job, machines: Int, blamed: Resource, other: Resource) -> Bool {
+  job.workload.need(other) > (machines - 1) * job.room(other)
+    and job.workload.need(other) * job.room(blamed) > job.workload.need(blamed) * job.room(other)
+}
+
 pub fn floor_of(job: Job) -> Floor {
   require job.is_possible()
   claim takes_at_least(job, result.machines)
+  claim if result.limit == :memory { not is_misblamed(job, result.machines, :memory, :cpu) }
+  claim if result.limit == :cpu { not is_misblamed(job, result.machines, :cpu, :memory) }
   claim never panics
 
   var tightest = Floor { machines: 0, limit: :memory }
