@@ -7,7 +7,6 @@ import ./holding {
 import ./outage { is_surviving_packing, survivors_keep_zone_limits }
 import ./workload { Resource, most_needed, must_stay_apart }
 
-// When two limits ask for as many machines, the earlier one gets the blame.
 pub table Limit | label: Str {
   memory        | "memory"
   cpu           | "processors"
@@ -82,6 +81,7 @@ fn grain_of(job: Job, resource: Resource) -> Int {
 fn floor_by_total(job: Job, resource: Resource) -> Int {
   proved require job.is_possible() and not job.workload.services.is_empty()
   claim takes_at_least(job, result)
+  claim job.workload.need(resource) <= result * job.room(resource)
   claim never panics
 
   grain = grain_of(job, resource)
@@ -170,39 +170,50 @@ fn floor_by_rivals(job: Job, at: Size) -> Int {
   most
 }
 
-fn floor_by(job: Job, at: Size, limit: Limit) -> Int {
-  proved require job.is_possible() and at < job.workload.services.size
-  claim takes_at_least(job, result)
-
-  match limit {
-    :memory => floor_by_total(job, :memory)
-    :cpu => floor_by_total(job, :cpu)
-    :size => max(floor_by_size(job, at, :cpu), floor_by_size(job, at, :memory))
-    :zones => floor_by_zones(job, at)
-    :apart => floor_by_rivals(job, at)
-  }
-}
-
 // Whether `other` couldn't do with fewer machines either, and fills more of them than `blamed`.
 spec fn is_misblamed(job: Job, machines: Int, blamed: Resource, other: Resource) -> Bool {
   job.workload.need(other) > (machines - 1) * job.room(other)
     and job.workload.need(other) * job.room(blamed) > job.workload.need(blamed) * job.room(other)
 }
 
-pub fn floor_of(job: Job) -> Floor {
-  require job.is_possible()
-  claim takes_at_least(job, result.machines)
-  claim if result.limit == :memory { not is_misblamed(job, result.machines, :memory, :cpu) }
-  claim if result.limit == :cpu { not is_misblamed(job, result.machines, :cpu, :memory) }
+spec fn is_fairly_blamed(job: Job, floor: Floor) -> Bool {
+  not (floor.limit == :memory and is_misblamed(job, floor.machines, :memory, :cpu))
+    and not (floor.limit == :cpu and is_misblamed(job, floor.machines, :cpu, :memory))
+}
+
+// The resource that takes more machines, or if they take as many, the one that fills more of them.
+fn floor_by_totals(job: Job) -> Floor {
+  proved require job.is_possible() and not job.workload.services.is_empty()
+  claim takes_at_least(job, result.machines) and is_fairly_blamed(job, result)
   claim never panics
 
-  var tightest = Floor { machines: 0, limit: :memory }
-  for limit in Limit.all {
-    for at in 0..job.workload.services.size {
-      machines = floor_by(job, at, limit)
-      if machines > tightest.machines { tightest = Floor { machines, limit } }
-    }
+  (cpu, memory) = (floor_by_total(job, :cpu), floor_by_total(job, :memory))
+  is_cpu_fuller =
+    job.workload.need(:cpu) * job.room(:memory) > job.workload.need(:memory) * job.room(:cpu)
+  if cpu > memory or (cpu == memory and is_cpu_fuller) {
+    return Floor { machines: cpu, limit: :cpu }
   }
 
+  Floor { machines: memory, limit: :memory }
+}
+
+pub fn floor_of(job: Job) -> Floor {
+  require job.is_possible()
+  claim takes_at_least(job, result.machines) and is_fairly_blamed(job, result)
+  claim never panics
+
+  if job.workload.services.is_empty() { return Floor { machines: 0, limit: :memory } }
+  var size = 0, zones = 0, apart = 0
+  for at in 0..job.workload.services.size {
+    size = max(size, max(floor_by_size(job, at, :cpu), floor_by_size(job, at, :memory)))
+    zones = max(zones, floor_by_zones(job, at))
+    apart = max(apart, floor_by_rivals(job, at))
+  }
+
+  // When two limits ask for as many machines, the earlier one gets the blame.
+  var tightest = floor_by_totals(job)
+  if size > tightest.machines { tightest = Floor { machines: size, limit: :size } }
+  if zones > tightest.machines { tightest = Floor { machines: zones, limit: :zones } }
+  if apart > tightest.machines { tightest = Floor { machines: apart, limit: :apart } }
   tightest
 }
