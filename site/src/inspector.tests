@@ -108,3 +108,13 @@ test "a fleet that's above its floor doesn't claim to be the smallest" {
   // A copy's color goes by its service's id, and not by its place in the list.
   expect tab.count(css(".inspector .cpu .service-5")) == 2
 }
+
+test "the sheet forgets a lost zone that another tab gives up" {
+  first = open_with(small_workload())
+  second = open_tab("/")
+  first.click(css(".ranking .name", text: "Tern 4"))
+  first.click("Lose Zone C")
+  second.click("2 zones")
+  expect first.texts(css(".inspector .outcome")) == ["Can't survive losing a zone"]
+  expect first.attribute("All zones up", "aria-pressed") == "true"
+}
