@@ -1,4 +1,7 @@
+import json
 import test_tabs { css, open_tab, role }
+import ./figures { zone_letter, zone_name }
+import ./helpers { workload_in }
 import ./pages { open_with, small_workload }
 import ./workload { Service, Workload }
 
@@ -117,4 +120,19 @@ test "the sheet forgets a lost zone that another tab gives up" {
   second.click("2 zones")
   expect first.texts(css(".inspector .outcome")) == ["Can't survive losing a zone"]
   expect first.attribute("All zones up", "aria-pressed") == "true"
+}
+
+test "wherever a zone is switched off, it stays so just while the team has it" {
+  tab = open_with(workload_in(4, small_workload().services))
+  if each(true, false) {
+    tab.click("Compare packings")
+  } else {
+    tab.click(css(".ranking .name", text: "Tern 4"))
+  }
+
+  (lost, zones) = (each(0..4), each(2, 3))
+  tab.click("Lose {zone_name(lost)}")
+  tab.store(:local, "workload", json.encode(workload_in(zones, small_workload().services)))
+  expect tab.texts(css("[aria-label='Try losing a zone'] [aria-pressed=true]"))
+    == [if lost < zones { "Lose {zone_letter(lost)}" } else { "All zones up" }]
 }
