@@ -5,7 +5,7 @@ import ./figures { shape }
 import ./finalists { Star }
 import ./packing { Packing, PackingKey }
 import ./plan
-import ./report { Bill, OutagePicker, Outcome, Reason, Survivors, Waste }
+import ./report { Bill, OutagePicker, Outcome, Reason, Survivors, Waste, lost_zone }
 import ./shortlist { Quote }
 import ./tracing
 
@@ -32,7 +32,9 @@ pub view Inspector() {
 }
 
 view Sheet(quote: Quote) {
-  var lost: Int? = none
+  var picked: Int? = none
+
+  live lost = lost_zone(@picked, quote.fleet.job.workload.zones)
 
   <dialog.Sheet
     side={:right}
@@ -58,7 +60,11 @@ view Sheet(quote: Quote) {
         <Waste quote={quote}/>
       </div>
       <div class="drill">
-        <OutagePicker zones={quote.fleet.job.workload.zones} lost={@lost} on.pick={@lost = value}/>
+        <OutagePicker
+          zones={quote.fleet.job.workload.zones}
+          lost={@lost}
+          on.pick={@picked = value}
+        />
         <Outcome quote={quote} lost={@lost}/>
       </div>
       <Survivors fleet={quote.fleet} lost={@lost}/>

@@ -52,6 +52,11 @@ pub view Reason(quote: Quote) {
   </p>
 }
 
+// The team may have given up the zone that was picked.
+pub fn lost_zone(picked: Int?, zones: Int) -> Int? {
+  if picked is some(zone) and zone < zones { picked } else { none }
+}
+
 pub view OutagePicker(zones: Int, lost: Int?, on.pick: Int?) {
   <div class="segmented" role="group" aria-label="Try losing a zone">
     <button aria-pressed={lost is none} on.click={on.pick(none)}>"All zones up"</button>

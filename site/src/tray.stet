@@ -6,7 +6,7 @@ import ./finalists
 import ./inspector { inspect }
 import ./packing { Packing, PackingKey }
 import ./plan
-import ./report { Bill, OutagePicker, Outcome, Reason, Waste }
+import ./report { Bill, OutagePicker, Outcome, Reason, Waste, lost_zone }
 import ./shortlist { oversized }
 
 // The finalists from cheapest to dearest. Those that have no price go last.
@@ -64,8 +64,7 @@ view Token(name: Str) {
 view Comparison() {
   var picked: Int? = none
 
-  // The team may have given up the zone that was picked.
-  live lost = if @picked is some(zone) and zone < plan.workload.zones { @picked } else { none }
+  live lost = lost_zone(@picked, plan.workload.zones)
 
   <div class="comparison">
     <div class="controls">
