@@ -1,4 +1,5 @@
 import test_tabs { BrowserTab, css, open_tab }
+import ./helpers { service, workload_in }
 import ./pages { open_with, small_workload }
 
 with test_tabs
@@ -82,4 +83,11 @@ test "the system's share of the vCPUs counts too" {
   tab.type("vCPUs kept for the system", "1.51")
   tab.press("enter")
   expect best(tab) == "Swift 8 $564"
+}
+
+test "a service that more copies can't save isn't told to add what it can't" {
+  tab = open_with(workload_in(4, [service(0, 1, 1, 60, minimum: 50)]))
+  expect tab.texts(css(".shortfall")) == ["Can't survive losing a zone. Lower its minimum to 45."]
+  expect tab.texts(css(".catalog .empty p"))
+    == ["No fleet can survive losing a zone, as that would leave too few copies of service 0."]
 }
