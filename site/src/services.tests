@@ -91,3 +91,25 @@ test "a service that more copies can't save isn't told to add what it can't" {
   expect tab.texts(css(".catalog .empty p"))
     == ["No fleet can survive losing a zone, as that would leave too few copies of service 0."]
 }
+
+test "each remedy that's offered makes the service survive" {
+  (zones, copies, minimum) = (each(2, 3, 4), each(50, 60), each(31, 41, 46))
+  needy = service(0, 1, 1, copies, minimum: minimum)
+  if can_survive(needy, zones) { return }
+  advice = open_with(workload_in(zones, [needy])).texts(css(".shortfall"))[0]
+  cures = List
+    .filled_by(60, it => it + 1)
+    .filter(it => it >= minimum and can_survive(Service { ..needy, copies: it }, zones))
+  if cures.first() is some(enough) {
+    expect advice.ends_with("Run {enough} copies")
+    return
+  }
+
+  highest = List
+      .filled_by(minimum, it => it)
+      .last_where(it => can_survive(Service { ..needy, minimum: it }, zones))
+    else panic("0 survives")
+  more_zones = zone_counts.first_where(it => can_survive(needy, it))
+  ending = if more_zones is some(count) { ", or use {count} zones." } else { "." }
+  expect advice.ends_with("Lower its minimum to {highest}{ending}")
+}
