@@ -72,7 +72,7 @@ pub view NothingRanked() {
       <p>"No machine type is big enough for {in_words(too_big())}."</p>
     } else if @chosen.must_survive and not @doomed.is_empty() {
       <p>
-        "No fleet can survive losing a zone until there are more copies of {in_words(@doomed.map(it => it.name))}."
+        "No fleet can survive losing a zone, as that would leave too few copies of {in_words(@doomed.map(it => it.name))}."
       </p>
       <button on.click={@chosen.must_survive = false}>"Show the fleets anyway"</button>
     } else {

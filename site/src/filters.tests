@@ -55,7 +55,7 @@ test "an empty ranking says what's in the way" {
     (List<Service>(), "Add a service, and each machine type will be priced for it."),
     (
       List.filled(1, one),
-      "No fleet can survive losing a zone until there are more copies of Solo.",
+      "No fleet can survive losing a zone, as that would leave too few copies of Solo.",
     ),
     (List.filled(1, Service { ..one, cpu: 64 }), "No machine type is big enough for Solo."),
   )

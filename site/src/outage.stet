@@ -49,12 +49,16 @@ pub fn survives(fleet: Fleet) -> Bool {
   true
 }
 
-// Whether the service keeps its minimum when its copies are spread evenly, and a fullest zone goes.
+// The copies that are left when they're spread evenly, and a fullest zone goes.
+pub fn highest_minimum(service: Service, zones: ZoneCount) -> Int {
+  service.copies - (service.copies + zones - 1) / zones
+}
+
 pub fn can_survive(service: Service, zones: ZoneCount) -> Bool {
   // The zones have to hold every copy, and each only as many as can be spared.
   claim result == (service.copies <= zones * (service.copies - service.minimum))
 
-  service.copies - (service.copies + zones - 1) / zones >= service.minimum
+  highest_minimum(service, zones) >= service.minimum
 }
 
 pub fn can_all_survive(services: [Service], zones: ZoneCount) -> Bool {

@@ -2,7 +2,7 @@
 import icons { Icon }
 import ./editor { add_service, edit_service }
 import ./figures { amount, in_words, quantity }
-import ./outage { can_survive, copies_to_survive }
+import ./outage { can_survive, copies_to_survive, highest_minimum }
 import ./plan
 import ./tracing
 import ./workload { Reserve, Service, ZoneCount, max_copies }
@@ -104,7 +104,13 @@ view Shortfall(service: Service) {
       >
         "Run {copies} copies"
       </button>
-      else => "Lower its minimum, or add a zone."
+      else => {
+        "Lower its minimum to {highest_minimum(service, plan.workload.zones)}"
+        if zone_counts.first_where(it => can_survive(service, it)) is some(zones) {
+          ", or use {zones} zones"
+        }
+        "."
+      }
     }
   </small>
 }
