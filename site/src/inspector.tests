@@ -136,3 +136,14 @@ test "wherever a zone is switched off, it stays so just while the team has it" {
   expect tab.texts(css("[aria-label='Try losing a zone'] [aria-pressed=true]"))
     == [if lost < zones { "Lose {zone_letter(lost)}" } else { "All zones up" }]
 }
+
+// A narrow table leaves out columns, and the chart's tooltips need a pointer.
+test "the sheet has every figure that its row in the catalog has" {
+  tab = open_with(small_workload())
+  row = "tbody tr:nth-child({each(1, 2, 33)})"
+  figures = tab.texts(css("{row} :is(.cost, .machines, .vcpu-price, .stranded)"))
+  tab.click(css("{row} .name"))
+  words = tab.texts(css(".inspector :is(header, .figures)")).join(" ").split(' ').list()
+  expect figures.size == 5
+  for figure in figures { expect words.has(figure) }
+}

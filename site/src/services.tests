@@ -113,3 +113,15 @@ test "each remedy that's offered makes the service survive" {
   ending = if more_zones is some(count) { ", or use {count} zones." } else { "." }
   expect advice.ends_with("Lower its minimum to {highest}{ending}")
 }
+
+test "tabbing to a service picks out its copies, as pointing at it does" {
+  tab = open_with(small_workload())
+  tab.focus("More copies of Web")
+  expect tab.count(css(".dimmed")) == 0
+  tab.press("tab")
+  expect tab.is_focused("Edit Cache")
+  expect tab.count(css(".best .dimmed.service-0")) == 12
+  expect tab.count(css(".dimmed.service-1")) == 0
+  for _ in 0..3 { tab.press("tab") }
+  expect tab.is_focused("2 zones") and tab.count(css(".dimmed")) == 0
+}
