@@ -1,7 +1,7 @@
 // A sheet that shows the whole packing behind one price.
 import icons { Icon }
 import widgets/dialog
-import ./figures { shape }
+import ./figures { dollars_and_cents, shape }
 import ./finalists { Star }
 import ./packing { Packing, PackingKey }
 import ./plan
@@ -48,6 +48,7 @@ view Sheet(quote: Quote) {
           <h2>{quote.name()}</h2>
           <p>
             "{shape(quote.machine_type())} · sold in {quote.machine_type().zones.with_noun("zone", "zones")}"
+            " · {dollars_and_cents(quote.machine_type().price_per_vcpu())} per vCPU"
           </p>
         </hgroup>
         <Star name={quote.name()}/>

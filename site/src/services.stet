@@ -56,6 +56,8 @@ view ServiceRow(service: Service) {
     class="service-{service.id}"
     on.pointerenter={tracing.start(service.id)}
     on.pointerleave={tracing.stop()}
+    on.keyup={if event.key == "Tab" { tracing.tab_to(service.id) }}
+    on.focusout={tracing.tab_away()}
   >
     <span class="swatch"></span>
     <button class="plain title" aria-label="Edit {service.name}" on.click={edit_service(service)}>
