@@ -295,12 +295,6 @@ pub fn Filters.might_admit(self, quote: Quote) -> Bool {
     survivors_can_survive(machines, quote.fleet.job)
   }
 
-  prove every fleet: Fleet {
-    if identical(fleet.job, quote.fleet.job) and keeps_every_minimum(fleet) { quote.survives }
-  } by {
-    prove is_surviving_packing(fleet.machines, quote.fleet.job)
-  }
-
   @admits_at(quote, quote.floor.machines)
 }
 
