@@ -12,11 +12,24 @@ has been tried only in Chromium.
     stet test --thorough --scripts    # runs the tests, some of them in Chromium
     stet release                      # writes the site to site/dist
 
+## Open questions
+
+The brief doesn't settle these.
+
+- **Should turning the zone filter off lower the prices?** It doesn't: copies stay spread across
+  zones. For three small copies that need two up, Dodo 4 at $94 is then "the cheapest fleet", though
+  one Wren 4 at $66 would hold them. The alternative is a second price, with no spreading.
+- **Is a quick search good enough?** Its misses aren't steady, so making a service smaller can raise
+  the best price, as it did for 6 of 300 drawn lists. So can renaming one, in the patterns of rule 5.
+  The alternative is a longer search, which would slow each change or have to run behind it.
+- **Should there be more than one saved list?** Opening an example or a link replaces the only one,
+  after asking. Undo brings it back only until a reload, or a change in another tab.
+
 ## Using it
 
 - **List your services,** or start from an example. Each has its needs, its copies, the minimum
   that has to outlast a zone, and what it must stay apart from. Every change reprices the catalog,
-  and can be undone. Point at a service to pick out its copies.
+  and can be undone. Point at a service, or tab to it, to pick out its copies.
 - **Filter** by surviving a zone's loss, family, chip, fleet size or budget.
 - **Click a type** to see the packing behind its price, machine by machine, and switch a zone off.
 - **Star up to four finalists,** and open the tray to compare their packings and what they strand.
@@ -29,7 +42,7 @@ has been tried only in Chromium.
 2. Copies that must stay apart never share a machine.
 3. A type passes the zone filter only if losing any one zone leaves every service its minimum.
 4. Of two types that use the same zones, one that has at least the other's vCPUs and at least its
-   memory never takes more machines.
+   memory never takes more machines. Nor does it with more zones, if the other's fleet survives.
 5. The same services get the same machine counts and prices, in whatever order they're listed.
    Their names count only where like services stay apart in patterns that are hard to tell apart,
    such as a ring of three beside a ring of four.
@@ -47,8 +60,12 @@ Where the brief is silent, the page decides as follows.
   second, most of it in drawing.
 - The search may miss the smallest fleet. Each packing says either that no smaller one will do,
   or how few machines haven't been ruled out.
-- The headline says "the cheapest fleet" only if every other type that passes the filters would cost
-  at least as much at its "at least" figure. Otherwise it says "the cheapest fleet found".
+- The headline says "the cheapest fleet" only if every other type, at its "at least" figure, would
+  cost as much or fail the filters. Otherwise it says "the cheapest fleet found". The winner's card
+  also says "found" while a smaller fleet of its own type isn't ruled out.
+- If memory and processors take as many machines, the fuller one is said to run out first.
+- A form isn't saved if another tab has changed its service or a rival that it names, or while a
+  rival's name is typed but not picked. It says why.
 
 ## What's proved
 
@@ -70,21 +87,24 @@ that Stet's compiler and library are right. None of the five rules is left to a 
 - A fleet's used, reserved and stranded capacity add up to what's paid for. What's used and what's
   stranded are the sums over its machines, and what's stranded is never negative.
 - Saving, removing or recounting one service changes no other, and no rule between two others. The
-  form's entry starts with all of a service's rules about staying apart, and the figures and rules
-  in an entry are the ones that are saved. The proof stops at the fields, Undo and storage.
+  form's entry starts with all of a service's figures and rules about staying apart, and those in an
+  entry are the ones that are saved. Saving never replaces a figure or a rule that the entry didn't
+  start with, and a rule goes only to a service with the id and name that were chosen. That a good
+  entry is accepted is only tested, and the proof stops at the fields, Undo and storage.
 
 **Losing a zone (rule 3)**
 
 - With the zone filter on, losing any one zone leaves each ranked fleet with every service's
-  minimum. A fleet is never failed because of how it was packed: it survives whenever an even
-  spread of the copies would.
+  minimum. A fleet is never failed because of how it was packed: it survives just when an even
+  spread of the copies would, and if that wouldn't, no packing would.
 - The services that are named as falling short without a zone are just those that do.
 - The number of copies that the page advises is the least that can survive.
 
 **The ranking (rules 4 and 5)**
 
 - A type never takes more machines than one that uses the same zones, and has no more vCPUs and no
-  more memory. That goes for types that can't survive losing a zone too.
+  more memory. That goes for types that can't survive losing a zone too. Nor does it take more than
+  such a type that uses fewer zones, and survives.
 - The same services, under the same names, get the same machine counts and prices in any order,
   whichever of two rivals names the other. Services that share a name have to keep their ids too.
   That the form refuses a name that's taken, so that only a hand-made link can repeat one, is tested.
@@ -98,24 +118,30 @@ that Stet's compiler and library are right. None of the five rules is left to a 
 - No packing that survives losing a zone has fewer machines than the "at least" figure, however it's
   spread. Nor has one that doesn't survive, if it spreads its copies as well as the page's must.
   A fleet that counts as surely the smallest is so, and one that's at that figure always counts.
-- When the winner counts as surely the cheapest, no other ranked type has a cheaper packing of
-  either kind, whether the search found it or not. That says nothing of a type that a filter hides,
-  or of a smaller fleet of the winner's own type.
+- When the winner counts as surely the cheapest, no other priced type has a cheaper packing of either
+  kind that would pass the filters, whether the search found it or not. That says nothing of a
+  smaller fleet of the winner's own type, or of a packing that neither survives nor is spread.
+- A type that counts as unable to pass the filters has no packing of either kind that would.
+- Memory is never said to run out first if the processors' total takes as many machines and fills
+  more of them, nor the other way round.
 
 ## What's only tested
 
 - That the search finds a small fleet. On generated workloads of up to seven copies, it's compared
   with trying every packing. On longer lists it's compared with packings that are known to exist,
   and has to match 49 in 50 of them.
-- That the "at least" figure is high enough to be of use, and which limit is blamed for it.
+- That the "at least" figure is high enough to be of use, and the rest of how a limit is blamed.
 - The second half of rule 5, that renaming services changes no price outside look-alike patterns.
-- That the page says "found" and "No smaller fleet" just when the proved answers call for them.
+- That the page says "found", "No smaller fleet" and "No type passes" just when the proved answers
+  call for them.
+- The minimum and the count of zones that are advised when no count of copies would do.
 - The catalog's figures, and that its 48 names differ, since the page looks a price up by name.
 - Everything on the screen: that the drawings, the table, the chart and the tray show the fleet
   that was priced, and that ranking and drawing never panic. Page tests read them back, and compare
   them with answers worked out by hand.
-- The form, Undo, saving, two tabs at once, links, and narrow screens. The tests of layout, of
-  random use and of pasting a link into an open tab run in Chromium, and none is skipped.
+- The form, Undo, saving, two tabs at once, links, the keyboard, and narrow screens. The tests of
+  layout, of random use, of some typing in the form and of pasting a link into an open tab run in
+  Chromium, and none is skipped.
 
 A workload from storage or a link is checked as it's read, and refused if it repeats an id or has a
 number that's out of range.
