@@ -48,6 +48,7 @@ test "a link can be pasted into a tab that has the page open" {
 }
 
 test "neither an example nor a link replaces someone's own work without a yes" {
+  set_time_limit(3m)
   (example, is_link, is_own) = (Example.all[each(0..3)], each(false, true), each(false, true))
   var before = Example.video.workload()
   if is_own { before.zones = 4 }
