@@ -1,0 +1,54 @@
+// Pricing a team in one zone, and saying when the prices are for more.
+import test_tabs { BrowserTab, css, open_tab }
+import ./pages { open_with, test_setup }
+
+with test_tabs
+
+const spread_line = "These prices still spread copies across zones."
+
+fn ranking(tab: BrowserTab) -> List<Text> {
+  (costs, machines) = (tab.texts(css(".ranking .cost")), tab.texts(css(".ranking .machines")))
+  names = tab.texts(css(".ranking .name"))
+  List.filled_by(names.size, at => "{machines[at]} {names[at]} {costs[at]}")
+}
+
+fn zones_chosen(tab: BrowserTab) -> List<Text> {
+  tab.texts(css("[aria-labelledby=zones-label] [aria-pressed=true]"))
+}
+
+test "with the zone filter off, the page offers the price of one zone" {
+  tab = open_with(test_setup())
+  expect ranking(tab)[0] == "3 Wren 2 $105" and not tab.is_visible(spread_line)
+  tab.click("Survives losing a zone")
+  expect ranking(tab)[0] == "1 Dodo 4 $94" and ranking(tab).has("3 Wren 2 $105")
+  expect tab.is_visible(spread_line)
+  expect tab.texts(css(".best .reason"))[0].ends_with(" No smaller fleet holds them.")
+  tab.click("Use 1 zone")
+  expect not tab.is_visible(spread_line) and zones_chosen(tab) == ["1"]
+  expect ranking(tab)[..3] == ["1 Wren 4 $66", "1 Dodo 4 $94", "1 Swift 4 $96"]
+  tab.click("Undo")
+  expect tab.is_visible(spread_line) and zones_chosen(tab) == ["3"]
+  expect ranking(tab)[0] == "1 Dodo 4 $94"
+}
+
+test "one zone is saved and shared, and no fleet survives losing it" {
+  tab = open_with(test_setup())
+  tab.click("1 zone")
+  tab.reload()
+  tab.click("Copy link")
+  link = tab.copied() else panic("the link was copied")
+  friend = open_tab("/#{link.cut('#').1 else ""}", browser: "friend")
+  for reader in [tab, friend] {
+    expect zones_chosen(reader) == ["1"] and ranking(reader) == []
+    expect reader.texts(css(".catalog .empty p"))
+      == ["No fleet can survive losing a zone, as that would leave too few copies of Web."]
+    expect reader.texts(css(".shortfall"))
+      == ["Can't survive losing a zone. Lower its minimum to 0, or use 3 zones."]
+  }
+}
+
+test "a service with no minimum isn't spread, with the zone filter on or off" {
+  tab = open_with(test_setup(minimum: 0))
+  if each(false, true) { tab.click("Survives losing a zone") }
+  expect ranking(tab)[0] == "1 Wren 4 $66" and not tab.is_visible(spread_line)
+}
