@@ -1,6 +1,6 @@
 // Arithmetic that says how few machines a fleet could possibly have, and why.
 import ./counting { loads_come_in_grains }
-import ./fleet { Fleet, Job, Machine, zone_limit }
+import ./fleet { Fleet, Job, Machine, is_sound, places_each_copy_once, zone_limit }
 import ./holding {
   holders, rivals_need_their_own, size_needs_holders, spread_needs_holders, zones_need_holders,
 }
@@ -42,6 +42,17 @@ pub proof fn floor_binds_survivors(job: Job, count: Int) {
     survivors_keep_zone_limits(machines, job)
     prove count <= Fleet(job, machines).machines.size
   }
+}
+
+// In one zone there's nothing to spread, so a floor holds of every packing that keeps rules 1 and 2.
+pub proof fn floor_binds_all_in_one_zone(job: Job, count: Int, machines: List<Machine>) {
+  require job.zones() == 1 and takes_at_least(job, count)
+  require (every machine in machines { is_sound(machine, job) })
+    and places_each_copy_once(machines, job)
+  claim count <= machines.size
+
+  // Such a packing is a Fleet too.
+  prove count <= Fleet(job, machines).machines.size
 }
 
 // No fleet for this job has fewer than `count` machines with a copy of the service.

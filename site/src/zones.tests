@@ -1,5 +1,6 @@
 // Pricing a team in one zone, and saying when the prices are for more.
 import test_tabs { BrowserTab, css, open_tab }
+import ./helpers { service, workload_in }
 import ./pages { open_with, test_setup }
 
 with test_tabs
@@ -51,4 +52,33 @@ test "a service with no minimum isn't spread, with the zone filter on or off" {
   tab = open_with(test_setup(minimum: 0))
   if each(false, true) { tab.click("Survives losing a zone") }
   expect ranking(tab)[0] == "1 Wren 4 $66" and not tab.is_visible(spread_line)
+}
+
+test "the line on spreading shows just when the filter is off and copies may be spread" {
+  set_time_limit(2m)
+  (zones, minimum) = (each(1, 2, 3, 4), each(0, 1))
+  tab = open_with(workload_in(zones, [service(0, 1, 1, 3), service(1, 1, 1, 2, minimum: minimum)]))
+  expect zones_chosen(tab) == ["{zones}"] and not tab.is_visible(spread_line)
+  tab.click("Survives losing a zone")
+  is_spread = zones >= 2 and minimum > 0
+  expect tab.is_visible(spread_line) == is_spread and tab.is_visible("Use 1 zone") == is_spread
+
+  // A budget that hides every fleet may be enough for one zone, so the line stays.
+  tab.type("Monthly budget", "1")
+  expect ranking(tab) == [] and tab.is_visible(spread_line) == is_spread
+}
+
+test "a fleet is only said to be spread if its type and its team both have zones for that" {
+  (zones, name, minimum, ending) = each(
+    (1, "Wren 4", 2, "holds them"),
+    (3, "Dodo 4", 2, "holds them"),
+    (3, "Puffin 4", 2, "is spread as well"),
+    (2, "Wren 4", 2, "is spread as well"),
+    (3, "Wren 4", 2, "survives"),
+    (1, "Wren 4", 0, "survives"),
+  )
+  tab = open_with(workload_in(zones, test_setup(minimum: minimum).services))
+  tab.click("Survives losing a zone")
+  tab.click(css(".ranking .name", text: name))
+  expect tab.texts(css(".inspector .reason"))[0].ends_with(" No smaller fleet {ending}.")
 }
