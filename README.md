@@ -16,9 +16,6 @@ has been tried only in Chromium.
 
 The brief doesn't settle these.
 
-- **Should turning the zone filter off lower the prices?** It doesn't: copies stay spread across
-  zones. For three small copies that need two up, Dodo 4 at $94 is then "the cheapest fleet", though
-  one Wren 4 at $66 would hold them. The alternative is a second price, with no spreading.
 - **Is a quick search good enough?** Its misses aren't steady, so making a service smaller can raise
   the best price, as it did for 6 of 300 drawn lists. So can renaming one, in the patterns of rule 5.
   The alternative is a longer search, which would slow each change or have to run behind it.
@@ -30,6 +27,7 @@ The brief doesn't settle these.
 - **List your services,** or start from an example. Each has its needs, its copies, the minimum
   that has to outlast a zone, and what it must stay apart from. Every change reprices the catalog,
   and can be undone. Point at a service, or tab to it, to pick out its copies.
+- **Use one to four zones.** One gives the price with no spreading, as for a test setup.
 - **Filter** by surviving a zone's loss, family, chip, fleet size or budget.
 - **Click a type** to see the packing behind its price, machine by machine, and switch a zone off.
 - **Star up to four finalists,** and open the tray to compare their packings and what they strand.
@@ -54,6 +52,9 @@ Where the brief is silent, the page decides as follows.
 - The minimum counts copies that are already running. Nothing is restarted in another zone.
 - A fleet uses the team's zones, as far as its type is sold in them. Filters never change a price:
   if a service can't survive on a type, no zone gets more than an even share of it, rounded up.
+- While the zone filter is off, the team has two zones or more, and some service has a minimum, a
+  line says that the prices still spread copies, and offers one zone. It shows even if the other
+  filters leave no headline.
 - Of two fleets that cost the same, the one with fewer machines ranks first.
 - There can be 20 services, of up to 60 copies each. At that size a change takes about 0.3 s to
   reprice and draw, where the sample takes 0.06 s. A large list's first change can take over a
@@ -117,7 +118,8 @@ that Stet's compiler and library are right. None of the five rules is left to a 
 
 - No packing that survives losing a zone has fewer machines than the "at least" figure, however it's
   spread. Nor has one that doesn't survive, if it spreads its copies as well as the page's must.
-  A fleet that counts as surely the smallest is so, and one that's at that figure always counts.
+  Where a type uses one zone, no packing at all has fewer. A fleet that counts as surely the
+  smallest is so, and one that's at that figure always counts.
 - When the winner counts as surely the cheapest, no other priced type has a cheaper packing of either
   kind that would pass the filters, whether the search found it or not. That says nothing of a
   smaller fleet of the winner's own type, or of a packing that neither survives nor is spread.
@@ -133,7 +135,7 @@ that Stet's compiler and library are right. None of the five rules is left to a 
 - That the "at least" figure is high enough to be of use, and the rest of how a limit is blamed.
 - The second half of rule 5, that renaming services changes no price outside look-alike patterns.
 - That the page says "found", "No smaller fleet" and "No type passes" just when the proved answers
-  call for them.
+  call for them, and when it shows the line on spreading.
 - The minimum and the count of zones that are advised when no count of copies would do.
 - The catalog's figures, and that its 48 names differ, since the page looks a price up by name.
 - Everything on the screen: that the drawings, the table, the chart and the tray show the fleet

@@ -43,6 +43,8 @@ pub view Reason(quote: Quote) {
     if quote.is_surely_smallest() {
       if quote.survives {
         " No smaller fleet survives."
+      } else if quote.fleet.job.zones() == 1 {
+        " No smaller fleet holds them."
       } else {
         " No smaller fleet is spread as well."
       }

@@ -117,7 +117,7 @@ view Shortfall(service: Service) {
   </small>
 }
 
-const zone_counts: List<ZoneCount> = [2, 3, 4]
+const zone_counts: List<ZoneCount> = [1, 2, 3, 4]
 
 view Settings() {
   <div class="settings">
@@ -126,7 +126,7 @@ view Settings() {
       <div class="segmented" role="group" aria-labelledby="zones-label">
         for zones in zone_counts {
           <button
-            aria-label="{zones} zones"
+            aria-label={zones.with_noun("zone", "zones")}
             aria-pressed={plan.workload.zones == zones}
             on.click={plan.change(it => it.zones = zones)}
           >

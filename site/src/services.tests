@@ -123,5 +123,5 @@ test "tabbing to a service picks out its copies, as pointing at it does" {
   expect tab.count(css(".best .dimmed.service-0")) == 12
   expect tab.count(css(".dimmed.service-1")) == 0
   for _ in 0..3 { tab.press("tab") }
-  expect tab.is_focused("2 zones") and tab.count(css(".dimmed")) == 0
+  expect tab.is_focused("1 zone") and tab.count(css(".dimmed")) == 0
 }

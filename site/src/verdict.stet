@@ -9,13 +9,30 @@ import ./report { Bill, Outcome, Reason }
 import ./shortlist { Quote, cheapest_per_vcpu, is_surely_cheapest }
 
 pub view Verdict() {
+  // With nothing ranked there's no headline, but the price of one zone may still pass the filters.
+  if plan.ranked.is_empty() { <Spreading/> } else { <Winner/> }
+}
+
+// Filters never change a price, so turning the zone filter off doesn't gather the copies together.
+view Spreading() {
+  live has_minimum = plan.workload.services.any(service => service.minimum > 0)
+
+  if not filters.chosen.must_survive and plan.workload.zones >= 2 and @has_minimum {
+    <p class="spreading">
+      <span>"These prices still spread copies across zones."</span>
+      <button class="small" on.click={plan.change(it => it.zones = 1)}>"Use 1 zone"</button>
+    </p>
+  }
+}
+
+view Winner() {
   ranked = plan.ranked
   best = ranked.first() else return
   lure = cheapest_per_vcpu(ranked) else return
   extra = lure.cost() - best.cost()
   is_sure = is_surely_cheapest(best, plan.quotes, filters.chosen)
 
-  <section class="verdict" aria-labelledby="verdict-title">
+  <section class="verdict" aria-labelledby="verdict-title" tabindex="-1">
     <h2 id="verdict-title">
       if is_sure {
         "{best.name()} makes the cheapest fleet. "
@@ -32,6 +49,7 @@ pub view Verdict() {
         }
       </span>
     </h2>
+    <Spreading/>
     <div class="cards">
       // The card shows a price, so a smaller fleet of its own type has to be ruled out too.
       is_least = is_sure and best.is_surely_smallest()
