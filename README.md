@@ -45,6 +45,9 @@ The brief doesn't settle these.
    Their names count only where like services stay apart in patterns that are hard to tell apart,
    such as a ring of three beside a ring of four.
 
+Saved services that can't be read are never overwritten until you press **Start afresh**. Until then
+a notice stays in view, changes are priced but not saved, and **Copy the text** copies what's stored.
+
 Where the brief is silent, the page decides as follows.
 
 - A fleet has machines of one type. Each keeps a share for its own system, which you can set.
@@ -65,6 +68,10 @@ Where the brief is silent, the page decides as follows.
   cost as much or fail the filters. Otherwise it says "the cheapest fleet found". The winner's card
   also says "found" while a smaller fleet of its own type isn't ruled out.
 - If memory and processors take as many machines, the fuller one is said to run out first.
+- If the saved services can't be read as the page opens, it shows the sample. If another tab writes
+  such text later, the list on the screen stays, since it may be the last good copy. When another tab
+  saves a list that can be read, that takes the place of any changes that weren't saved. Finalists
+  are saved throughout.
 - A form isn't saved if another tab has changed its service or a rival that it names, or while a
   rival's name is typed but not picked. It says why.
 
@@ -141,6 +148,9 @@ that Stet's compiler and library are right. None of the five rules is left to a 
 - Everything on the screen: that the drawings, the table, the chart and the tray show the fleet
   that was priced, and that ranking and drawing never panic. Page tests read them back, and compare
   them with answers worked out by hand.
+- That saved services that can't be read are left alone. The compiler checks that only `keep`, Start
+  afresh and the finalists write to storage, and tests check what those do. A browser has no lock on
+  this storage, so a write by another tab in the same few milliseconds can be missed.
 - The form, Undo, saving, two tabs at once, links, the keyboard, and narrow screens. The tests of
   layout, of random use, of some typing in the form and of pasting a link into an open tab run in
   Chromium, and none is skipped.

@@ -6,6 +6,7 @@
   --font-size: 14px;
   --radius: 8px;
   --gutter: 1rem;
+  --notice-height: 0rem;
   --canvas: light-dark(#f3f5f4, #0d1213);
   --panel: light-dark(#fff, #161d1e);
   --track: light-dark(#e6eae9, #2a3435);
@@ -24,6 +25,13 @@ body { background: var(--canvas); font-variant-numeric: tabular-nums }
 /* These keep the focused control, and notices, clear of the filters and the tray. */
 :is(.verdict, .catalog) button { scroll-margin-block: 6rem }
 .toasts { --toasts-inset: auto 1rem 4.5rem auto }
+
+/* The notice about saved services stays at the top, so whatever else stays in view makes room. */
+:root:has(.unreadable) { --notice-height: 3rem; scroll-padding-top: var(--notice-height) }
+
+@media (max-width: 900px) {
+  :root:has(.unreadable) { --notice-height: 6rem }
+}
 
 h2 { margin: 0; font-size: 1.05rem }
 

@@ -7,17 +7,23 @@ import widgets/tooltips
 import ./editor { ServiceEditor }
 import ./examples { Example }
 import ./filters { Census, FilterBar, NothingRanked }
+import ./finalists
 import ./inspector { Inspector }
 import ./plan
 import ./ranking { Ranking }
 import ./services { ServicesPanel }
 import ./sharing { ShareButton }
 import ./tray { Tray }
+import ./unreadable { UnreadableNotice }
 import ./verdict { Verdict }
 
 const config = site.Config { base: "./" }
 
+// Nothing goes around `keep`, which never saves over services that can't be read.
+claim never uses Storage.set except [plan.keep, plan.start_afresh, finalists.add, finalists.remove]
+
 view Page() {
+  if plan.is_unreadable { <UnreadableNotice/> }
   <div class="app">
     <header class="masthead">
       <Icon name={icons.server}/>

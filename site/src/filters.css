@@ -16,7 +16,7 @@
 .census { margin: 0; color: var(--muted-foreground); font-size: 0.85rem }
 
 @media (min-width: 901px) {
-  .filters { position: sticky; top: 0; z-index: 4 }
+  .filters { position: sticky; top: var(--notice-height); z-index: 4 }
 }
 
 @media (max-width: 640px) {

@@ -44,7 +44,8 @@ pub proof fn floor_binds_survivors(job: Job, count: Int) {
   }
 }
 
-// In one zone there's nothing to spread, so a floor holds of every packing that keeps rules 1 and 2.
+// In one zone there's nothing to spread, so a floor holds of every packing that keeps rules 1
+// and 2.
 pub proof fn floor_binds_all_in_one_zone(job: Job, count: Int, machines: List<Machine>) {
   require job.zones() == 1 and takes_at_least(job, count)
   require (every machine in machines { is_sound(machine, job) })

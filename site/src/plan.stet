@@ -1,4 +1,5 @@
 // The page's state: the team's workload, and all that follows from it.
+import json
 import storage
 import extra/undo
 import widgets/dialog
@@ -10,11 +11,49 @@ import ./workload { ServiceId, Workload }
 
 var history = undo.History<Workload>.new()
 
-// After another tab's change, Undo would erase that tab's work, so the history is dropped.
-live saved =
-  storage.slot("workload", Example.messaging.workload(), on.outside_change: @history.clear())
+// The changed workload, while saving it would replace text that can't be read.
+var unsaved: Workload? = none
 
-pub live workload = @saved.value
+const saved_key = "workload"
+
+live saved =
+  storage.slot(saved_key, Example.messaging.workload(), on.outside_change: take_other_tabs_list())
+
+// After another tab's change, Undo would erase that tab's work, so the history is dropped.
+fn take_other_tabs_list() {
+  @history.clear()
+  @unsaved = none
+}
+
+pub live workload = @unsaved else @saved.value
+pub live is_unreadable = @saved.is_unreadable
+
+pub fn saved_text() -> Text? { Storage.get(:local, saved_key) }
+
+// Every change comes through here, so none is saved over text that can't be read.
+fn keep(next: Workload) {
+  was_unreadable = @is_unreadable
+
+  // A tab that was frozen hasn't heard what the others wrote.
+  @saved.read_again()
+  if @is_unreadable { @unsaved = next } else if not was_unreadable { @saved.set(next) }
+}
+
+// Saves the workload on the screen in place of that text, unless another tab has already mended it.
+// Returns false if the browser wouldn't save it.
+pub fn start_afresh() -> Bool {
+  @saved.read_again()
+  if not @is_unreadable { return true }
+
+  // The slot's own `set` skips a value that it already has, as it does an untouched sample.
+  if not Storage.set(:local, saved_key, json.encode(@workload)) { return false }
+
+  // The slot takes that for another tab's change, but these steps are still safe to undo.
+  steps = copy @history
+  @saved.read_again()
+  @history = steps
+  true
+}
 
 // With no services every fleet is empty, and there's nothing to rank.
 pub live quotes = if @workload.services.is_empty() {
@@ -30,7 +69,7 @@ pub fn quote_named(name: Str) -> Quote? { @quotes.first_where(quote => quote.nam
 pub fn change(make_change: fn(edit Workload)) {
   var next = copy @workload
   @history.change(edit next, make_change)
-  @saved.set(next)
+  keep(next)
 }
 
 // Whether replacing the workload would lose anything that someone typed.
@@ -60,10 +99,10 @@ pub live can_redo = @history.can_redo()
 
 pub fn undo_change() {
   var next = copy @workload
-  if @history.undo(edit next) { @saved.set(next) }
+  if @history.undo(edit next) { keep(next) }
 }
 
 pub fn redo_change() {
   var next = copy @workload
-  if @history.redo(edit next) { @saved.set(next) }
+  if @history.redo(edit next) { keep(next) }
 }

@@ -33,7 +33,7 @@ li .shortfall { color: var(--alarm) }
 .setting input { min-width: 0; padding-right: 0 }
 
 @media (min-width: 901px) {
-  .team { position: sticky; top: 0; height: 100dvh; overflow-y: auto }
+  .team { position: sticky; top: var(--notice-height); height: calc(100dvh - var(--notice-height)); overflow-y: auto }
   .fold { display: none }
 }
 

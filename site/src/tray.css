@@ -24,7 +24,7 @@ header { display: flex; align-items: center; gap: 0.8rem; padding: 0.6rem var(--
   font-size: 0.85rem;
 }
 
-.comparison { display: grid; gap: 0.8rem; max-height: 72dvh; padding: 0.2rem var(--gutter) 1rem; overflow-y: auto; grid-template-columns: minmax(0, 1fr) }
+.comparison { display: grid; gap: 0.8rem; max-height: calc(72dvh - var(--notice-height)); padding: 0.2rem var(--gutter) 1rem; overflow-y: auto; grid-template-columns: minmax(0, 1fr) }
 .controls { display: flex; flex-wrap: wrap; align-items: center; gap: 0.5rem 1rem }
 .cards { display: grid; grid-template-columns: repeat(auto-fit, minmax(15rem, 1fr)); gap: 0.8rem }
 

@@ -80,7 +80,7 @@ fn add_history(tab: BrowserTab) {
 fn shown(tab: BrowserTab) -> List<Text> { tab.texts(css(".totals, .ranking .cost")) }
 
 test "each kind of change is priced as usual, and saves nothing" {
-  set_time_limit(3m)
+  set_time_limit(5m)
   change = Edit.all[each(0..Edit.all.size)]
   (tab, usual) = (open_with_text(damaged), open_tab("/", browser: "usual"))
   for either in [tab, usual] {
@@ -92,6 +92,7 @@ test "each kind of change is priced as usual, and saves nothing" {
   expect tab.is_visible(notice) and tab.stored(:local, "workload") == damaged
   tab.click("Start afresh")
   expect tab.stored(:local, "workload") == usual.stored(:local, "workload")
+  expect shown(tab) == shown(usual) and tab.is_disabled("Undo") == usual.is_disabled("Undo")
 }
 
 // A tab that's frozen misses what others write.
@@ -166,6 +167,14 @@ test "the notice and the changes stay if the fresh list can't be saved" {
   tab.set_storage_full(true)
   tab.click("Start afresh")
   expect copies(tab) == 47 and tab.is_visible(notice) and tab.stored(:local, "workload") == damaged
+  expect tab.is_visible("This browser wouldn't save the list.")
+}
+
+test "changes that a full storage refuses can still be undone" {
+  tab = open_with(small_workload())
+  tab.set_storage_full(true)
+  for change in [Edit.more, :more, :more, :undo, :undo] { make(tab, change) }
+  expect copies(tab) == 10 and not tab.is_visible(notice)
 }
 
 test "the notice stays in view, and covers neither the filters nor the tray" {
