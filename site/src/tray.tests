@@ -1,5 +1,7 @@
 import test_tabs { BrowserTab, css }
+import ./helpers { service }
 import ./pages { open_with, small_workload }
+import ./workload { Workload }
 
 with test_tabs
 
@@ -65,4 +67,17 @@ test "an empty tray says how to fill it" {
   tab.click("Take out Pelican 8")
   expect tab.is_visible("Star a few types in the catalog to compare them here.")
   expect tab.is_disabled("Compare packings")
+}
+
+test "of two finalists that cost the same, the one with fewer machines comes first" {
+  tab = open_with(Workload([service(0, 1, 3, 6, minimum: 4)]))
+  tab.store(:local, "finalists", `{"names":["Wren 4", "Heron 4"]}`)
+  if each(false, true) { tab.type("Chip", "Arm") }
+  expect tokens(tab) == ["Heron 4", "Wren 4"]
+  tab.click("Compare packings")
+  expect tokens(tab) == ["Heron 4", "Wren 4"]
+  expect tab.texts(css(".finalist h3")) == ["Heron 4", "Wren 4"]
+  expect tab.texts(css(".finalist .total")) == ["$396", "$396"]
+  expect tab.texts(css(".finalist .sum"))
+    == ["a month for 3 machines at $132", "a month for 6 machines at $66"]
 }
