@@ -319,6 +319,13 @@ pub fn rank(quotes: [Quote], filters: Filters) -> List<Quote> {
   ranked
 }
 
+// The finalists from cheapest to dearest. Those that have no price go last.
+pub fn line_up(finalists: [MachineType], quotes: [Quote]) -> List<MachineType> {
+  finalists.sorted_by(
+    it => quotes.first_where(quote => quote.name() == it.name)?.cost().units else Int.max_value()
+  )
+}
+
 // Whether `best` would still be the cheapest if each other type came down to its floor.
 pub fn is_surely_cheapest(best: Quote, quotes: [Quote], filters: Filters) -> Bool {
   // The page is never sure while some fleet of another type, found or not, would pass the filters

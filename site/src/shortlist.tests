@@ -1,7 +1,9 @@
 import random
 import ./catalog { machine_types }
 import ./examples { Example }
-import ./helpers { chat_services, encoding_workload, job_for, retyped, service, workload_in }
+import ./helpers {
+  Sketch, chat_services, encoding_workload, job_for, retyped, service, services_from, workload_in,
+}
 import ./workload { Amount, ServiceId, ZoneCount }
 
 // Six copies of 1 vCPU and 7 GiB, of which a zone may hold two. Each machine keeps 0.25 and 1.
@@ -177,4 +179,28 @@ test "a type that's sold in one more zone takes no more machines than its twin" 
   priced = quotes_for(workload, machine_types)
   (tern, heron) = (quote_named(priced, "Tern 8"), quote_named(priced, "Heron 8"))
   expect (tern.size(), heron.size()) == (12, 12) and heron.survives
+}
+
+// The tray holds only four, but more make ties likelier.
+test "finalists keep the ranking's order under any filters, and those with no price go last" (
+  sketches: List<Sketch>,
+  zones: ZoneCount,
+  filters: Filters,
+  seed: u32,
+) {
+  set_time_limit(2m)
+  var rng = random.new(seed), finalists = List<MachineType>()
+  for machine_type in machine_types {
+    if rng.chance(0.7) { finalists.push(machine_type) }
+  }
+
+  priced = quotes_for(workload_in(zones, services_from(sketches, 2)), machine_types)
+  lineup = line_up(finalists, priced)
+  for chosen in [filters, Filters {}, Filters { must_survive: false }] {
+    ranked = rank(priced, chosen).map(quote => copy quote.machine_type())
+    expect lineup.filter(it => ranked.has(it)) == ranked.filter(it => finalists.has(it))
+  }
+
+  unpriced = finalists.filter(it => not priced.any(quote => quote.name() == it.name))
+  expect lineup.size == finalists.size and lineup[lineup.size - unpriced.size..] == unpriced
 }

@@ -7,11 +7,9 @@ import ./inspector { inspect }
 import ./packing { Packing, PackingKey }
 import ./plan
 import ./report { Bill, OutagePicker, Outcome, Reason, Waste, lost_zone }
-import ./shortlist { oversized }
+import ./shortlist { line_up, oversized }
 
-// The finalists from cheapest to dearest. Those that have no price go last.
-live lineup =
-  finalists.types.sorted_by(it => plan.quote_named(it.name)?.cost().units else Int.max_value())
+live lineup = line_up(finalists.types, plan.quotes)
 
 pub view Tray() {
   var wants_open = false
