@@ -58,7 +58,8 @@ Where the brief is silent, the page decides as follows.
 - While the zone filter is off, the team has two zones or more, and some service has a minimum, a
   line says that the prices still spread copies, and offers one zone. It shows even if the other
   filters leave no headline.
-- Of two fleets that cost the same, the one with fewer machines ranks first.
+- Of two fleets that cost the same, the one with fewer machines ranks first. Finalists go in the
+  ranking's order, even those that a filter hides, and those with no price go last.
 - There can be 20 services, of up to 60 copies each. At that size a change takes about 0.3 s to
   reprice and draw, where the sample takes 0.06 s. A large list's first change can take over a
   second, most of it in drawing.
@@ -144,6 +145,8 @@ that Stet's compiler and library are right. None of the five rules is left to a 
 - That the page says "found", "No smaller fleet" and "No type passes" just when the proved answers
   call for them, and when it shows the line on spreading.
 - The minimum and the count of zones that are advised when no count of copies would do.
+- That finalists are in the ranking's order. They're put through the proved ranking, and compared
+  with the whole catalog's on generated lists and filters.
 - The catalog's figures, and that its 48 names differ, since the page looks a price up by name.
 - Everything on the screen: that the drawings, the table, the chart and the tray show the fleet
   that was priced, and that ranking and drawing never panic. Page tests read them back, and compare

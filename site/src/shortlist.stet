@@ -319,11 +319,11 @@ pub fn rank(quotes: [Quote], filters: Filters) -> List<Quote> {
   ranked
 }
 
-// The finalists from cheapest to dearest. Those that have no price go last.
+// The finalists in the ranking's order, whatever the filters. Those that have no price go last.
 pub fn line_up(finalists: [MachineType], quotes: [Quote]) -> List<MachineType> {
-  finalists.sorted_by(
-    it => quotes.first_where(quote => quote.name() == it.name)?.cost().units else Int.max_value()
-  )
+  theirs = quotes.filter(quote => finalists.has(quote.machine_type()))
+  priced = rank(theirs, Filters { must_survive: false }).map(quote => quote.fleet.job.machine_type)
+  priced + finalists.filter(it => not priced.has(it))
 }
 
 // Whether `best` would still be the cheapest if each other type came down to its floor.
