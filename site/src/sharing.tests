@@ -1,6 +1,7 @@
-import test_tabs { css, open_tab }
+import test_tabs { BrowserTab, css, open_tab }
 import ./examples { Example }
 import ./pages { open_with, small_workload }
+import ./workload { Service }
 
 with test_tabs
 
@@ -64,4 +65,25 @@ test "neither an example nor a link replaces someone's own work without a yes" {
   if is_own { tab.click("Keep mine") }
   expect tab.stored(:local, "workload")
     == json.encode(if is_own { before } else { example.workload() })
+}
+
+fn web_naming_cache(times: Size) -> Workload {
+  cache = Service { id: 1, name: "Cache", cpu: 1, memory: 1, copies: 3, minimum: 2 }
+  Workload([Service { ..cache, id: 0, name: "Web", avoids: List.filled(times, cache.id) }, cache])
+}
+
+fn copied_fragment(tab: BrowserTab) -> Text {
+  tab.click("Copy link")
+  link = tab.copied() else panic("the link was copied")
+  link.cut('#').1 else panic("it has a fragment")
+}
+
+test "a rival that's named 2,000 times, in a link or a saved list, is read as named once" {
+  (repeated, once) = (web_naming_cache(2000), web_naming_cache(1))
+  is_link = each(true, false)
+  tab = if is_link { open_tab("/#{fragment_for(repeated)}") } else { open_with(repeated) }
+  expect tab.texts(css(".service-0 .apart")) == ["Apart from Cache"]
+  expect not tab.is_visible("Start afresh")
+  expect copied_fragment(tab) == fragment_for(once)
+  if is_link { expect tab.stored(:local, "workload") == json.encode(once) }
 }
