@@ -7,7 +7,7 @@ import ./catalog { machine_types }
 import ./examples { Example }
 import ./filters
 import ./shortlist { Quote, quotes_for, rank }
-import ./workload { ServiceId, Workload }
+import ./workload { ServiceId, Workload, read_workload }
 
 var history = undo.History<Workload>.new()
 
@@ -16,8 +16,12 @@ var unsaved: Workload? = none
 
 const saved_key = "workload"
 
-live saved =
-  storage.slot(saved_key, Example.messaging.workload(), on.outside_change: take_other_tabs_list())
+live saved = storage.slot(
+  saved_key,
+  Example.messaging.workload(),
+  from_text: read_workload,
+  on.outside_change: take_other_tabs_list(),
+)
 
 // After another tab's change, Undo would erase that tab's work, so the history is dropped.
 fn take_other_tabs_list() {

@@ -6,7 +6,7 @@ import json
 import router
 import widgets/toasts
 import ./plan
-import ./workload { Workload }
+import ./workload { Workload, read_workload }
 
 const prefix = "services="
 
@@ -14,7 +14,7 @@ fn fragment_for(workload: Workload) -> Text { prefix + codec.base64_url(json.enc
 
 fn workload_in(code: Str) -> Workload? {
   bytes = try codec.from_base64_exact(code, codec.base64_url_safe)
-  json.try_decode<Workload>(try bytes.utf8())
+  read_workload(try bytes.utf8())
 }
 
 action copy_link() {

@@ -71,6 +71,31 @@ pub type Workload {
 
 pub Workload is Json
 
+// Reads the text of a link or a saved list.
+pub fn read_workload(text: Str) -> Workload? {
+  spec written = json.try_decode<Workload>(text)
+
+  // No rival is named twice, so however long the text is, the workload is small.
+  claim if result is some(workload) {
+    every service in workload.services { service.avoids.all_distinct(id => id) }
+  }
+
+  // Nothing is refused for that, and no figure or rule changes.
+  claim (result is none) == (written is none)
+  claim if result is some(now) and written is some(was) {
+    has_same_settings(now, was)
+      and now.services.size == was.services.size
+      and every at, service in now.services { means_the_same(service, was.services[at]) }
+  }
+
+  json.try_decode<Workload>(text)
+}
+
+spec fn means_the_same(a: Service, b: Service) -> Bool {
+  Service { ..a, avoids: b.avoids } == b
+    and every id: ServiceId { a.avoids.has(id) == b.avoids.has(id) }
+}
+
 // The limit on services holds however a workload was made, even by a link, since no two share an
 // id.
 pub proof fn services_are_few(workload: Workload) {
