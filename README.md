@@ -100,6 +100,8 @@ that Stet's compiler and library are right. None of the five rules is left to a 
   entry are the ones that are saved. Saving never replaces a figure or a rule that the entry didn't
   start with, and a rule goes only to a service with the id and name that were chosen. That a good
   entry is accepted is only tested, and the proof stops at the fields, Undo and storage.
+- Reading a link or a saved list leaves no service naming a rival twice. That changes no figure and
+  no rule, and refuses nothing more.
 
 **Losing a zone (rule 3)**
 
@@ -159,7 +161,7 @@ that Stet's compiler and library are right. None of the five rules is left to a 
   Chromium, and none is skipped.
 
 A workload from storage or a link is checked as it's read, and refused if it repeats an id or has a
-number that's out of range.
+number that's out of range. A rival that a service names again is read as named once.
 
 ## The code
 

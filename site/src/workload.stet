@@ -88,7 +88,16 @@ pub fn read_workload(text: Str) -> Workload? {
       and every at, service in now.services { means_the_same(service, was.services[at]) }
   }
 
-  json.try_decode<Workload>(text)
+  workload = try json.try_decode<Workload>(text)
+  workload.with_services(workload.services.map(without_repeats))
+}
+
+fn without_repeats(service: Service) -> Service {
+  claim result.avoids.all_distinct(id => id) and means_the_same(result, service)
+
+  var avoids = List<ServiceId>()
+  for id in service.avoids { avoids.push_unique(id) }
+  Service { ..service, avoids }
 }
 
 spec fn means_the_same(a: Service, b: Service) -> Bool {
