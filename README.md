@@ -28,7 +28,8 @@ The brief doesn't settle these.
   that has to outlast a zone, and what it must stay apart from. Every change reprices the catalog,
   and can be undone. Point at a service, or tab to it, to pick out its copies.
 - **Use one to four zones.** One gives the price with no spreading, as for a test setup.
-- **Filter** by surviving a zone's loss, family, chip, fleet size or budget.
+- **Filter** by surviving a zone's loss, family, chip, fleet size or budget. A budget can be written
+  as the page writes a price, such as $2,400. A field that refuses an entry says what it takes.
 - **Click a type** to see the packing behind its price, machine by machine, and switch a zone off.
 - **Star up to four finalists,** and open the tray to compare their packings and what they strand.
 - Your services and finalists are kept in the browser. **Copy link** shares the services.

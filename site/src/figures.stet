@@ -22,6 +22,17 @@ pub fn dollars(sum: Usd) -> Text {
   if sum.units % 100 == 0 { "${(sum.units / 100).with_commas()}" } else { dollars_and_cents(sum) }
 }
 
+// Reads a price that begins with "$". Its commas may be left out, but not misplaced.
+pub fn read_dollars(text: Str) -> Usd? {
+  (whole, part) = (try text.trim().strip_prefix("$")).trim().cut('.')
+  (digits, cents) = (whole.replace(",", ""), part else "")
+  if digits != whole and digits.to_int()?.with_commas() != whole { return none }
+
+  // "$2.400" may mean thousands.
+  if cents.size > 2 { return none }
+  Usd.read("{digits}.{cents}")
+}
+
 // Rounds to the nearest whole percent.
 pub fn percent(part: Int, whole: Int) -> Int {
   if whole == 0 { 0 } else { (200 * part + whole) / (2 * whole) }
@@ -45,3 +56,10 @@ expect [0, 5, 250, 123_425].map(amount) == ["0", "0.05", "2.5", "1,234.25"]
 expect dollars(2324) == "$2,324" and dollars(0.5) == "$0.50"
 expect [percent(1, 3), percent(2, 3), percent(1, 200), percent(0, 0)] == [33, 67, 1, 0]
 expect in_words(["a"]) == "a" and in_words(["a", "b", "c"]) == "a, b and c"
+
+test "a price reads back as it's written, with its commas or without" (cents: u32) {
+  sum = Usd.units(cents)
+  for text in [dollars(sum), dollars_and_cents(sum)] {
+    expect read_dollars(text) == sum and read_dollars(text.replace(",", "")) == sum
+  }
+}

@@ -10,8 +10,8 @@
 }
 
 .filters select { width: auto }
-.filters > input { flex: 1 1 6.5rem; width: 0; max-width: 8rem }
-.filters > input:invalid { border-color: var(--alarm); color: var(--alarm) }
+.filters :global(form > input) { flex: 1 1 6.5rem; width: 0; max-width: 8rem }
+.filters :global(input[aria-invalid=true]) { border-color: var(--alarm); color: var(--alarm) }
 .zone-filter { margin-right: auto; font-weight: 600; white-space: nowrap }
 .census { margin: 0; color: var(--muted-foreground); font-size: 0.85rem }
 
@@ -21,5 +21,5 @@
 
 @media (max-width: 640px) {
   .zone-filter { flex-basis: 100% }
-  .filters select, .filters > input { flex: 1 1 40%; max-width: none }
+  .filters select, .filters :global(form > input) { flex: 1 1 40%; max-width: none }
 }

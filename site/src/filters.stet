@@ -1,12 +1,19 @@
 // The controls that narrow the catalog, and the account of what they leave out.
-import ./catalog { Chip, Family, machine_types }
+import ./catalog { Chip, Family, Usd, machine_types }
 import ./editor { add_service }
 import ./figures { in_words }
+import ./number_field { NumberField }
 import ./outage { can_survive }
 import ./plan
-import ./shortlist { Filters, oversized }
+import ./shortlist { Budget, Filters, FleetSize, oversized }
 
 pub var chosen = Filters {}
+
+fn budget_of(cents: Int) -> Budget? { Budget.of(Usd.units(cents)) }
+
+fn fleet_size_of(hundredths: Int) -> FleetSize? {
+  if hundredths % 100 == 0 { FleetSize.of(hundredths / 100) } else { none }
+}
 
 pub view FilterBar() {
   <div class="filters" role="group" aria-label="Filters">
@@ -22,17 +29,24 @@ pub view FilterBar() {
       <option value="">"Any chip"</option>
       for chip in Chip.all { <option value={chip.name}>{chip.label}</option> }
     </select>
-    <input
+    <NumberField
       inputmode="numeric"
-      aria-label="Most machines"
+      label="Most machines"
       placeholder="Most machines"
-      value={edit @chosen.most_machines}
+      takes="Enter a whole number from 1 to 9999."
+      hundredths={@chosen.most_machines.map(most => 100 * most)}
+      convert={fleet_size_of}
+      on.type={@chosen.most_machines = value}
     />
-    <input
+    <NumberField
       inputmode="decimal"
-      aria-label="Monthly budget"
+      label="Monthly budget"
       placeholder="Budget in $"
-      value={edit @chosen.budget}
+      takes="Enter an amount in dollars, from $0 to $100,000,000, with at most two decimals."
+      is_price={true}
+      hundredths={@chosen.budget?.units}
+      convert={budget_of}
+      on.type={@chosen.budget = value}
     />
     if @chosen != Filters {} {
       <button class="ghost" on.click={@chosen = Filters {}}>"Reset"</button>

@@ -29,8 +29,8 @@ li .shortfall { color: var(--alarm) }
 .settings { display: grid; gap: 0.8rem; padding: 0.9rem 1.25rem 1.25rem; border-top: 1px solid var(--border) }
 .setting { display: flex; align-items: center; gap: 0.4rem; font-size: 0.85rem }
 .setting > span { flex: 1; line-height: 1.25 }
-.setting .input { flex: none; width: 5.9rem }
-.setting input { min-width: 0; padding-right: 0 }
+.setting :global(.input) { flex: none; width: 5.9rem }
+.setting :global(input) { min-width: 0; padding-right: 0 }
 
 @media (min-width: 901px) {
   .team { position: sticky; top: var(--notice-height); height: calc(100dvh - var(--notice-height)); overflow-y: auto }

@@ -2,10 +2,11 @@
 import icons { Icon }
 import ./editor { add_service, edit_service }
 import ./figures { amount, in_words, quantity }
+import ./number_field { NumberField }
 import ./outage { can_survive, copies_to_survive, highest_minimum }
 import ./plan
 import ./tracing
-import ./workload { Reserve, Service, ZoneCount, max_copies }
+import ./workload { Amount, Reserve, Resource, Service, ZoneCount, max_copies }
 
 pub view ServicesPanel() {
   // On a narrow screen the list starts out folded, so that the answer is in view.
@@ -137,24 +138,22 @@ view Settings() {
     </div>
     <div class="setting">
       <span>"System's share of each machine"</span>
-      <div class="input">
-        <input
-          inputmode="decimal"
-          aria-label="vCPUs kept for the system"
-          value={plan.workload.reserved_cpu}
-          on.change={plan.change(it => it.reserved_cpu = value)}
-        />
-        <span>"vCPU"</span>
-      </div>
-      <div class="input">
-        <input
-          inputmode="decimal"
-          aria-label="GiB kept for the system"
-          value={plan.workload.reserved_memory}
-          on.change={plan.change(it => it.reserved_memory = value)}
-        />
-        <span>"GiB"</span>
-      </div>
+      <Share resource={:cpu} label="vCPUs" on.enter={plan.change(it => it.reserved_cpu = value)}/>
+      <Share resource={:memory} label="GiB" on.enter={plan.change(it => it.reserved_memory = value)}/>
     </div>
   </div>
+}
+
+fn reserve_of(hundredths: Int) -> Reserve? { Reserve.of(Amount.units(hundredths)) }
+
+view Share(resource: Resource, label: Str, on.enter: Reserve) {
+  <NumberField
+    inputmode="decimal"
+    label="{label} kept for the system"
+    takes="Enter a number from 0 to 16, with at most two decimals."
+    hundredths={plan.workload.reserve(resource)}
+    convert={reserve_of}
+    unit={resource.unit}
+    on.enter={on.enter(value)}
+  />
 }

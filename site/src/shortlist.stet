@@ -225,8 +225,8 @@ pub fn oversized(workload: Workload, machine_type: MachineType) -> List<Service>
   workload.services.filter(service => not job.can_hold(service))
 }
 
-pub type Budget = Usd where 0 <= it <= 100_000_000, "Enter an amount in dollars."
-pub type FleetSize = Int where 1 <= it <= 9999, "Enter a whole number from 1 to 9999."
+pub type Budget = Usd where 0 <= it <= 100_000_000
+pub type FleetSize = Int where 1 <= it <= 9999
 
 // A filter that's none lets every type through.
 pub data Filters {

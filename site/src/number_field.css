@@ -1,0 +1,1 @@
+form:not(.input) { display: contents }
