@@ -1,4 +1,4 @@
-import test_tabs { BrowserTab, css }
+import test_tabs { BrowserTab, css, open_tab }
 import ./helpers { service }
 import ./pages { open_with, small_workload }
 import ./workload { Workload }
@@ -80,4 +80,13 @@ test "of two finalists that cost the same, the one with fewer machines comes fir
   expect tab.texts(css(".finalist .total")) == ["$396", "$396"]
   expect tab.texts(css(".finalist .sum"))
     == ["a month for 3 machines at $132", "a month for 6 machines at $66"]
+}
+
+test "on a phone, the open tray names each service beside its color" {
+  tab = open_tab("/")
+  tab.resize(390, 800)
+  tab.click("Compare packings")
+  expect tab.texts(css(".tray li:has(.swatch)"))
+    == ["Gateway", "Chat API", "Presence", "History", "Queue", "Search", "Push", "Thumbnails"]
+  for part in ["html", ".tray", ".comparison"] { expect not tab.overflows_horizontally(css(part)) }
 }
