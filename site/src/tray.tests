@@ -1,7 +1,7 @@
 import test_tabs { BrowserTab, css, open_tab }
 import ./helpers { service }
 import ./pages { open_with, small_workload }
-import ./workload { Workload }
+import ./workload { Service, Workload }
 
 with test_tabs
 
@@ -88,5 +88,25 @@ test "on a phone, the open tray names each service beside its color" {
   tab.click("Compare packings")
   expect tab.texts(css(".tray li:has(.swatch)"))
     == ["Gateway", "Chat API", "Presence", "History", "Queue", "Search", "Push", "Thumbnails"]
+  for part in ["html", ".tray", ".comparison"] { expect not tab.overflows_horizontally(css(part)) }
+}
+
+// A color goes by a service's id, so these are listed in another order, with the longest names.
+test "each color in the tray's drawings has its service's name, however long the list" {
+  set_time_limit(2m)
+  services = List.filled_by(20, at => Service {
+    ..service(19 - at, 1, 1, 1),
+    name: "{at}".pad_end(120, 'w'),
+  })
+
+  tab = open_with(Workload(services))
+  tab.resize(each(390, 1280), 800)
+  tab.click("Compare packings")
+  for listed in services {
+    color = ".service-{listed.id}"
+    expect tab.count(css(".finalist .copy{color}")) == 4
+    expect tab.texts(css(".tray li{color}:has(.swatch)")) == [listed.name]
+  }
+
   for part in ["html", ".tray", ".comparison"] { expect not tab.overflows_horizontally(css(part)) }
 }
