@@ -32,6 +32,7 @@ The brief doesn't settle these.
   as the page writes a price, such as $2,400. A field that refuses an entry says what it takes.
 - **Click a type** to see the packing behind its price, machine by machine, and switch a zone off.
 - **Star up to four finalists,** and open the tray to compare their packings and what they strand.
+  It names each service beside its color.
 - Your services and finalists are kept in the browser. **Copy link** shares the services.
 
 ## Its rules

@@ -26,6 +26,8 @@ header { display: flex; align-items: center; gap: 0.8rem; padding: 0.6rem var(--
 
 .comparison { display: grid; gap: 0.8rem; max-height: calc(72dvh - var(--notice-height)); padding: 0.2rem var(--gutter) 1rem; overflow-y: auto; grid-template-columns: minmax(0, 1fr) }
 .controls { display: flex; flex-wrap: wrap; align-items: center; gap: 0.5rem 1rem }
+.colors { display: flex; flex-wrap: wrap; gap: 0.2rem 1rem; margin: 0; padding: 0; font-size: 0.8rem; list-style: none }
+.colors li { display: flex; align-items: center; gap: 0.35rem; margin: 0; overflow-wrap: anywhere }
 .cards { display: grid; grid-template-columns: repeat(auto-fit, minmax(15rem, 1fr)); gap: 0.8rem }
 
 .finalist {

@@ -69,6 +69,11 @@ view Comparison() {
       <OutagePicker zones={plan.workload.zones} lost={@lost} on.pick={@picked = value}/>
       <PackingKey/>
     </div>
+    <ul class="colors" aria-label="Each service's color">
+      for service in plan.workload.services {
+        <li class="service-{service.id}"><span class="swatch"></span>{service.name}</li>
+      }
+    </ul>
     <div class="cards">
       for machine_type in @lineup { <Finalist machine_type={machine_type} lost={@lost}/> }
     </div>
