@@ -239,3 +239,20 @@ test "a rival's name that's been taken back doesn't hold up the form" {
   tab.click("Save")
   expect tab.count(css(".editor")) == 0 and tab.count(css(".apart")) == 0
 }
+
+test "each number that the form refuses says what its field takes" {
+  (field, advice) = each(
+    ("vCPUs for each copy", "Enter a number from 0.01 to 1024."),
+    ("GiB for each copy", "Enter a number from 0.01 to 1024."),
+    ("Copies", "Enter a whole number from 1 to 60."),
+    ("Minimum after losing a zone", "Enter a whole number from 0 to 60."),
+  )
+  tab = open_with(small_workload())
+  tab.click("Edit Web")
+  tab.type(field, "2000")
+  tab.click("Save")
+  expect tab.texts(css(".editor [role=alert]")) == [advice]
+  tab.type(field, "5")
+  tab.click("Save")
+  expect tab.count(css(".editor")) == 0
+}
