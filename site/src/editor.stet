@@ -6,7 +6,7 @@ import widgets/toasts
 import ./entry { Problem, Rival, entry_for, is_still_listed }
 import ./outage { copies_to_survive }
 import ./plan
-import ./workload { Copies, Minimum, Name, Service, ServiceId }
+import ./workload { Copies, Minimum, Name, Need, Service, ServiceId }
 
 type Editing = nothing | new | existing(Service)
 
@@ -24,6 +24,8 @@ pub view ServiceEditor() {
   }
 }
 
+data Figures { cpu: Need, memory: Need, copies: Copies, minimum: Minimum }
+
 view Form(original: Service?) {
   var opened = entry_for(plan.workload, original)
   var entry = @opened
@@ -31,7 +33,8 @@ view Form(original: Service?) {
 
   live others = plan.workload.services.filter(other => other.id != original?.id)
 
-  fn save() {
+  // Reading the figures from the form is what makes a refused field show its type's message.
+  fn save(_checked: Figures) {
     service = @entry.to_service(plan.workload, original, @opened) catch e {
       @problem = e
       return
@@ -42,7 +45,7 @@ view Form(original: Service?) {
   }
 
   <dialog.AlertDialog class="editor" aria-labelledby="editor-title" on.close={close()}>
-    <form on.submit={save()} on.input={@problem = none}>
+    <form autocomplete="off" on.submit={save(form)} on.input={@problem = none}>
       <h2 id="editor-title">
         if original is none { "Add a service" } else { "Edit the service" }
       </h2>
@@ -50,17 +53,29 @@ view Form(original: Service?) {
         "Name" <input autofocus maxlength="30" autocomplete="off" value={edit @entry.name}/>
       </label>
       <div class="pair">
-        <label>
-          "vCPUs for each copy" <input required inputmode="decimal" value={edit @entry.cpu}/>
-        </label>
-        <label>
-          "GiB for each copy" <input required inputmode="decimal" value={edit @entry.memory}/>
-        </label>
-        <label>"Copies" <input required inputmode="numeric" value={edit @entry.copies}/></label>
-        <label>
-          "Minimum after losing a zone"
-          <input required inputmode="numeric" value={edit @entry.minimum}/>
-        </label>
+        <div>
+          <label>
+            "vCPUs for each copy"
+            <input required inputmode="decimal" name="cpu" value={edit @entry.cpu}/>
+          </label>
+        </div>
+        <div>
+          <label>
+            "GiB for each copy"
+            <input required inputmode="decimal" name="memory" value={edit @entry.memory}/>
+          </label>
+        </div>
+        <div>
+          <label>
+            "Copies" <input required inputmode="numeric" name="copies" value={edit @entry.copies}/>
+          </label>
+        </div>
+        <div>
+          <label>
+            "Minimum after losing a zone"
+            <input required inputmode="numeric" name="minimum" value={edit @entry.minimum}/>
+          </label>
+        </div>
       </div>
       if @entry.copies is some(copies) and @entry.minimum is some(minimum) {
         <Advice copies={copies} minimum={minimum}/>

@@ -139,7 +139,11 @@ view Settings() {
     <div class="setting">
       <span>"System's share of each machine"</span>
       <Share resource={:cpu} label="vCPUs" on.enter={plan.change(it => it.reserved_cpu = value)}/>
-      <Share resource={:memory} label="GiB" on.enter={plan.change(it => it.reserved_memory = value)}/>
+      <Share
+        resource={:memory}
+        label="GiB"
+        on.enter={plan.change(it => it.reserved_memory = value)}
+      />
     </div>
   </div>
 }
