@@ -97,6 +97,7 @@ that Stet's compiler and library are right. None of the five rules is left to a 
   once. A box's label names each service on it, with its copies there. The proof stops at the markup.
 - A fleet's used, reserved and stranded capacity add up to what's paid for. What's used and what's
   stranded are the sums over its machines, and what's stranded is never negative.
+- The total of copies is the sum of the services' copies.
 - Saving, removing or recounting one service changes no other, and no rule between two others. The
   form's entry starts with all of a service's figures and rules about staying apart, and those in an
   entry are the ones that are saved. Saving never replaces a figure or a rule that the entry didn't

@@ -125,3 +125,11 @@ test "tabbing to a service picks out its copies, as pointing at it does" {
   for _ in 0..3 { tab.press("tab") }
   expect tab.is_focused("1 zone") and tab.count(css(".dimmed")) == 0
 }
+
+test "the total counts every copy of a large service" {
+  tab = open_with(workload_in(3, [
+    service(0, 1, 2, 60, minimum: 40),
+    service(1, 0.5, 4, 45, minimum: 30),
+  ]))
+  expect tab.texts(css(".totals")) == ["105 copies · 82.5 vCPU · 300 GiB"]
+}

@@ -143,6 +143,7 @@ pub fn Workload.need(self, resource: Resource) -> Int {
 }
 
 pub fn Workload.copy_count(self) -> Int {
+  claim result == @services.sum(service => service.copies)
   claim 0 <= result <= max_services * max_copies
   claim never panics
 
