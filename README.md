@@ -12,16 +12,6 @@ has been tried only in Chromium.
     stet test --thorough --scripts    # runs the tests, some of them in Chromium
     stet release                      # writes the site to site/dist
 
-## Open questions
-
-The brief doesn't settle these.
-
-- **Is a quick search good enough?** Its misses aren't steady, so making a service smaller can raise
-  the best price, as it did for 6 of 300 drawn lists. So can renaming one, in the patterns of rule 5.
-  The alternative is a longer search, which would slow each change or have to run behind it.
-- **Should there be more than one saved list?** Opening an example or a link replaces the only one,
-  after asking. Undo brings it back only until a reload, or a change in another tab.
-
 ## Using it
 
 - **List your services,** or start from an example. Each has its needs, its copies, the minimum
@@ -62,11 +52,6 @@ Where the brief is silent, the page decides as follows.
   filters leave no headline.
 - Of two fleets that cost the same, the one with fewer machines ranks first. Finalists go in the
   ranking's order, even those that a filter hides, and those with no price go last.
-- There can be 20 services, of up to 60 copies each. At that size a change takes about 0.3 s to
-  reprice and draw, where the sample takes 0.06 s. A large list's first change can take over a
-  second, most of it in drawing.
-- The search may miss the smallest fleet. Each packing says either that no smaller one will do,
-  or how few machines haven't been ruled out.
 - The headline says "the cheapest fleet" only if every other type, at its "at least" figure, would
   cost as much or fail the filters. Otherwise it says "the cheapest fleet found". The winner's card
   also says "found" while a smaller fleet of its own type isn't ruled out.
@@ -77,6 +62,18 @@ Where the brief is silent, the page decides as follows.
   are saved throughout.
 - A form isn't saved if another tab has changed its service or a rival that it names, or while a
   rival's name is typed but not picked. It says why.
+
+## Its limits
+
+- **The search is quick, and may miss the smallest fleet.** Each packing says either that no smaller
+  one will do, or how few machines haven't been ruled out. Its misses aren't steady, so making a
+  service smaller can raise the best price, as it did for 6 of 300 drawn lists.
+- **A name may change a price,** in the patterns that rule 5 gives.
+- **There's one saved list.** Opening an example or a link replaces it, after asking. Undo brings it
+  back only until a reload, or a change in another tab.
+- **There can be 20 services, of up to 60 copies each.** At that size a change takes 0.3 to 0.8 s to
+  reprice and draw, depending on the services, where the sample takes about 0.06 s. Those are
+  medians for six drawn lists in one to four zones, in Chromium.
 
 ## What's proved
 
@@ -159,6 +156,7 @@ that Stet's compiler and library are right. None of the five rules is left to a 
 - That saved services that can't be read are left alone. The compiler checks that only `keep`, Start
   afresh and the finalists write to storage, and tests check what those do. A browser has no lock on
   this storage, so a write by another tab in the same few milliseconds can be missed.
+- What the number fields accept, and what they say when they refuse.
 - The form, Undo, saving, two tabs at once, links, the keyboard, and narrow screens. The tests of
   layout, of random use, of some typing in the form and of pasting a link into an open tab run in
   Chromium, and none is skipped.
