@@ -23,6 +23,8 @@ has been tried only in Chromium.
 - **Click a type** to see the packing behind its price, machine by machine, and switch a zone off.
 - **Star up to four finalists,** and open the tray to compare their packings and what they strand.
   It names each service beside its color.
+- **Split the services between two pools,** each on a type of its own. Choose a service's pool in
+  its form, or press **Suggest a split**. **Use one pool** moves them all back to pool 1.
 - Your services and finalists are kept in the browser. **Copy link** shares the services.
 
 ## Its rules
@@ -40,7 +42,29 @@ has been tried only in Chromium.
 Saved services that can't be read are never overwritten until you press **Start afresh**. Until then
 a notice stays in view, changes are priced but not saved, and **Copy the text** copies what's stored.
 
-Where the brief is silent, the page decides as follows.
+### Two pools
+
+Each service is in pool 1 or pool 2, and the list is *split* while both have services. A *pair* is a
+type for each pool. Pools share zones but never machines, and each is priced as if its services were
+the whole list. The catalog, the chart and the tray still price everything on one type.
+
+6. A pair's price is the sum of two displayed packings, which together place each copy once, in its
+   service's pool. Rules 1 to 5 hold for them.
+7. No pair that passes the filters is cheaper than the first one listed.
+8. A suggestion changes only which pool services are in, and is applied only if it lowers the best
+   price, or gives one where there was none.
+
+The zone, family and chip filters apply to each pool's fleet, and the budget and most machines to
+the pair's totals. The cheapest pair ranks first, then the one with fewer machines, then the one
+whose pool 1 costs less. The best five are listed, and any change to the list or the filters goes
+back to drawing the first.
+
+**Suggest a split** orders the services by exact GiB per vCPU, and tries every cut between different
+ratios, with the lower ratios in pool 1. **It tries no other split, and another may be cheaper.** The
+cut with the cheapest pair wins, then fewer machines, then fewer services in pool 1. Its result is
+dropped if the list or the filters change while it's working.
+
+### Where the brief is silent
 
 - A fleet has machines of one type. Each keeps a share for its own system, which you can set.
 - *Stranded* capacity is all that's paid for, but isn't used by a copy or the system.
@@ -50,6 +74,8 @@ Where the brief is silent, the page decides as follows.
 - While the zone filter is off, the team has two zones or more, and some service has a minimum, a
   line says that the prices still spread copies, and offers one zone. It shows even if the other
   filters leave no headline.
+- A service that can't survive losing a zone has a red line that says so, except in one zone with
+  the zone filter off.
 - Of two fleets that cost the same, the one with fewer machines ranks first. Finalists go in the
   ranking's order, even those that a filter hides, and those with no price go last.
 - The headline says "the cheapest fleet" only if every other type, at its "at least" figure, would
