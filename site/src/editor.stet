@@ -88,6 +88,13 @@ view Form(original: Service?) {
       if not (@others.is_empty() and @entry.rivals.is_empty() and @entry.search.is_empty()) {
         <Rivals others={@others} rivals={edit @entry.rivals} search={edit @entry.search}/>
       }
+      <label>
+        "Pool"
+        <select value={edit @entry.pool}>
+          <option value="1">"Pool 1"</option>
+          <option value="2">"Pool 2"</option>
+        </select>
+      </label>
       if @problem is some(problem) { <p class="alert danger" role="alert">{problem.text}</p> }
       <footer>
         if original is some(service) {

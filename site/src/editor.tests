@@ -156,7 +156,18 @@ test "a chosen rule doesn't pass to the service that takes its rival's id" {
 }
 
 type Place = Int where 0 <= it <= 2
-type Change = cpu | memory | copies | minimum | spread | name | rule(Place) | removal | successor
+
+type Change =
+  | cpu
+  | memory
+  | copies
+  | minimum
+  | spread
+  | name
+  | pool
+  | rule(Place)
+  | removal
+  | successor
 
 // Changes one service as another tab could.
 fn make(edit workload: Workload, id: Place, change: Change) {
@@ -169,11 +180,15 @@ fn make(edit workload: Workload, id: Place, change: Change) {
     :minimum => workload.save(Service { ..was, minimum: 1 })
     :spread => workload.save(Service { ..was, is_spread: true })
     :name => workload.save(Service { ..was, name: "renamed {id}" })
+    :pool => workload.save(Service { ..was, pool: 2 })
     :rule(other) => workload.save(Service { ..was, avoids: [other] })
     :removal => workload.remove(id)
     :successor => workload.save(Service { ..service(id, 1, 1, 3), name: "successor {id}" })
   }
 }
+
+// A row's pool is left out, since that comes and goes as other services move.
+const own_row = ".services .service-0 > :not(.in-pool)"
 
 test "saving a form that wasn't touched never undoes what another tab did meanwhile" (
   changes: List<(Place, Change)>,
@@ -182,16 +197,16 @@ test "saving a form that wasn't touched never undoes what another tab did meanwh
   var workload =
     Workload([service(0, 1, 1, 3), service(1, 1, 1, 3, avoids: [0]), service(2, 1, 1, 3)])
   tab = open_with(workload)
-  opened = tab.texts(css(".services .service-0"))
+  opened = tab.texts(css(own_row))
   tab.click("Edit service 0")
   for (id, change) in changes[..min(3, changes.size)] { make(edit workload, id, change) }
   tab.store(:local, "workload", json.encode(workload))
-  (listed, own) = (tab.texts(css(".services li")), tab.texts(css(".services .service-0")))
+  (listed, own) = (tab.texts(css(".services li")), tab.texts(css(own_row)))
   tab.click("Save")
   expect tab.texts(css(".services li")) == listed
 
   // It's only refused if its own service has changed.
-  expect tab.count(css(".editor")) == Int(own != opened)
+  expect tab.count(css(".editor")) == Int(own != opened or workload.find(0)?.pool != 1)
 }
 
 test "a rival that was typed but not picked isn't dropped in silence" {

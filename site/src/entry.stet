@@ -1,6 +1,6 @@
 // A service as it stands in the form, where it may be half filled in.
 import unicode
-import ./workload { Copies, Minimum, Name, Need, Service, ServiceId, Workload, must_stay_apart }
+import ./workload { Copies, Minimum, Name, Need, Pool, Service, ServiceId, Workload, must_stay_apart }
 
 // Ids are reused, so the form knows a service by its name too.
 pub data Rival { id: ServiceId, name: Name }
@@ -13,6 +13,7 @@ pub data Entry {
   minimum: Minimum? = 2,
   is_spread: Bool = false,
   rivals: List<Rival> = [],
+  pool: Pool = 1,
   // What's been typed to find a rival, until one is picked.
   search: Text = "",
 }
@@ -25,6 +26,7 @@ spec fn shows(entry: Entry, service: Service, workload: Workload) -> Bool {
     and entry.copies == service.copies
     and entry.minimum == service.minimum
     and entry.is_spread == service.is_spread
+    and entry.pool == service.pool
     and every other in workload.services {
       other.id == service.id
         or entry.rivals.has(Rival { id: other.id, name: other.name })
@@ -45,6 +47,7 @@ pub fn entry_for(workload: Workload, original: Service?) -> Entry {
     minimum: service.minimum,
     is_spread: service.is_spread,
     rivals: workload.rivals(service).map(rival => Rival { id: rival.id, name: rival.name }),
+    pool: service.pool,
   }
 }
 
@@ -84,6 +87,7 @@ pub fn Entry.to_service(self, workload: Workload, original: Service?, opened: En
       and @minimum == result.minimum
       and result.is_spread == @is_spread
       and result.avoids == @rivals.map(rival => rival.id)
+      and result.pool == @pool
       and @search.is_blank()
   }
 
@@ -126,5 +130,5 @@ pub fn Entry.to_service(self, workload: Workload, original: Service?, opened: En
   }
 
   avoids = @rivals.map(rival => rival.id)
-  Service { id, name, cpu, memory, copies, minimum, is_spread: @is_spread, avoids }
+  Service { id, name, cpu, memory, copies, minimum, is_spread: @is_spread, avoids, pool: @pool }
 }

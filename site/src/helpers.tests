@@ -1,7 +1,7 @@
 import ./catalog { Gib, MachineType, Vcpus }
 import ./fleet { Job }
 import ./workload {
-  Amount, Copies, Minimum, Need, Service, ServiceId, Workload, ZoneCount, must_stay_apart,
+  Amount, Copies, Minimum, Need, Pool, Service, ServiceId, Workload, ZoneCount, must_stay_apart,
 }
 
 pub fn service(
@@ -12,8 +12,9 @@ pub fn service(
   minimum: Minimum = 0,
   is_spread: Bool = false,
   avoids: List<ServiceId> = [],
+  pool: Pool = 1,
 ) -> Service {
-  Service { id, name: "service {id}", cpu, memory, copies, minimum, is_spread, avoids }
+  Service { id, name: "service {id}", cpu, memory, copies, minimum, is_spread, avoids, pool }
 }
 
 // Each machine keeps 0.25 vCPU and 1 GiB, as it does when the page starts.

@@ -30,6 +30,7 @@ fn take_other_tabs_list() {
 }
 
 pub live workload = @unsaved else @saved.value
+pub live is_split = @workload.is_split()
 pub live is_unreadable = @saved.is_unreadable
 
 pub fn saved_text() -> Text? { Storage.get(:local, saved_key) }

@@ -3,7 +3,7 @@
 import ./fleet { Job }
 import ./workload { Service, ServiceId, has_same_settings, max_services, must_stay_apart }
 
-// Whether two services differ at most in their ids, their names and whom they avoid.
+// Whether two services differ at most in their ids, their names, their pools and whom they avoid.
 pub spec fn has_same_figures(a: Service, b: Service) -> Bool {
   a.cpu == b.cpu
     and a.memory == b.memory
@@ -64,7 +64,7 @@ fn anonymized_at(services: [Service], order: [Size], id: ServiceId) -> Service {
     if must_stay_apart(service, services[at]) { avoids.push(other) }
   }
 
-  Service { ..service, id, name: "service", avoids }
+  Service { ..service, id, name: "service", avoids, pool: 1 }
 }
 
 spec fn is_anonymized(service: Service, services: [Service], order: [Size], id: Int) -> Bool {
@@ -72,12 +72,13 @@ spec fn is_anonymized(service: Service, services: [Service], order: [Size], id: 
 
   service.id == id
     and service.name == "service"
+    and service.pool == 1
     and has_same_figures(service, services[order[id]])
     and service.avoids.map(it => Int(it)) == range_list(0, order.size)
       .filter(it => must_stay_apart(services[order[id]], services[order[it]]))
 }
 
-// The services in the given order, with no trace of their names or of the ids that they had.
+// The services in the given order, with no trace of the names, ids or pools that they had.
 pub fn anonymized(services: [Service], order: [Size]) -> List<Service> {
   proved require is_order(order, services.size) and services.size <= max_services
   claim result.size == services.size

@@ -17,6 +17,7 @@ li {
 
 li:hover { background: var(--canvas) }
 li small { grid-column: 2 / -1; color: var(--muted-foreground); font-size: 0.8rem; overflow-wrap: anywhere }
+li .in-pool { color: var(--primary-text); font-weight: 600 }
 li .shortfall { color: var(--alarm) }
 .title { display: flex; justify-content: start; align-items: center; gap: 0.4rem; font-weight: 600; text-align: start; overflow-wrap: anywhere }
 .title :global(svg) { flex: none; width: 0.75rem; height: 0.75rem; color: var(--muted-foreground) }
@@ -39,5 +40,5 @@ li .shortfall { color: var(--alarm) }
 
 @media (max-width: 900px) {
   .team { border-right: 0; border-bottom: 1px solid var(--border) }
-  .folded > :not(header) { display: none }
+  .folded > :is(.services, .full, .settings) { display: none }
 }

@@ -5,6 +5,7 @@ import ./figures { amount, in_words, quantity }
 import ./number_field { NumberField }
 import ./outage { can_survive, copies_to_survive, highest_minimum }
 import ./plan
+import ./splitting { SplitControls }
 import ./tracing
 import ./workload { Amount, Reserve, Resource, Service, ZoneCount, max_copies }
 
@@ -35,6 +36,7 @@ pub view ServicesPanel() {
         if @is_unfolded { "Hide" } else { "Show" }
       </button>
     </header>
+    <SplitControls/>
     <ul class="services" tabindex="-1">
       for service in @workload.services { <ServiceRow service={service}/> }
     </ul>
@@ -69,6 +71,7 @@ view ServiceRow(service: Service) {
       "{quantity(service.need(:cpu), :cpu)} · {quantity(service.need(:memory), :memory)}"
       " · needs {service.minimum} up"
     </small>
+    if plan.is_split { <small class="in-pool">"Pool {service.pool}"</small> }
     if not @apart.is_empty() { <small class="apart">"Apart from {in_words(@apart)}"</small> }
     if not can_survive(service, plan.workload.zones) { <Shortfall service={service}/> }
   </li>

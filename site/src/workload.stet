@@ -20,6 +20,7 @@ pub type Name = Text where 1 <= it.size <= 120
 pub type Copies = Int where 1 <= it <= max_copies, "Enter a whole number from 1 to 60."
 pub type Minimum = Int where 0 <= it <= max_copies, "Enter a whole number from 0 to 60."
 pub type ZoneCount = Int where 1 <= it <= 4
+pub type Pool = Int where 1 <= it <= 2
 
 pub data Service {
   key id: ServiceId,
@@ -33,6 +34,8 @@ pub data Service {
   is_spread: Bool = false,
   // It may not share a machine with these. Only one service of a pair has to name the other.
   avoids: List<ServiceId> = [],
+  // While the list is split, each pool has machines of its own.
+  pool: Pool = 1,
 } where minimum <= copies
 
 pub Service is Json
@@ -191,6 +194,29 @@ pub fn Workload.with_services(self, take services: List<Service>) -> Workload {
 
 pub spec fn has_same_settings(a: Workload, b: Workload) -> Bool {
   a.zones == b.zones and a.reserved_cpu == b.reserved_cpu and a.reserved_memory == b.reserved_memory
+}
+
+pub fn Workload.is_split(self) -> Bool {
+  claim result == any a in @services {
+    any b in @services { a.pool != b.pool }
+  }
+
+  @services.any(service => service.pool == 1) and @services.any(service => service.pool == 2)
+}
+
+// Whether nothing differs but which pool services are in.
+pub spec fn is_regrouping(now: Workload, was: Workload) -> Bool {
+  has_same_settings(now, was)
+    and now.services.size == was.services.size
+    and every at, service in now.services {
+      service == Service { ..was.services[at], pool: service.pool }
+    }
+}
+
+pub fn Workload.use_one_pool(edit self) {
+  claim is_regrouping(self, old self) and every service in @services { service.pool == 1 }
+
+  @services = @services.map(service => Service { ..service, pool: 1 })
 }
 
 // Whether a service is as it was, apart from any rule that names `id`.

@@ -62,3 +62,8 @@ test "saved text is refused if it repeats an id, or asks for more survivors than
   expect json.try_decode<Workload>(text.replace(`"id":3`, `"id":0`)) is none
   expect json.try_decode<Workload>(text.replace(`"minimum":0`, `"minimum":2`)) is none
 }
+
+test "saved text is refused if it names a third pool" {
+  expect read_workload(json.encode(sample()).replace(`"pool":1`, `"pool":2`)) is not none
+  expect read_workload(json.encode(sample()).replace(`"pool":1`, `"pool":3`)) is none
+}
