@@ -43,3 +43,17 @@ pub fn open_link_from(tab: BrowserTab) -> BrowserTab {
   link = tab.copied() else panic("the link was copied")
   open_tab("/#{link.cut('#').1 else ""}", browser: "friend")
 }
+
+pub fn encoder_and_cache() -> Workload {
+  Workload([
+    Service { id: 0, name: "Encoder", cpu: 3, memory: 2, copies: 6, minimum: 4 },
+    Service { id: 1, name: "Cache", cpu: 0.5, memory: 14, copies: 6, minimum: 4, pool: 2 },
+  ])
+}
+
+pub fn web_and_batch() -> Workload {
+  Workload([
+    Service { id: 0, name: "Web", cpu: 1, memory: 1, copies: 3, minimum: 2 },
+    Service { id: 1, name: "Batch", cpu: 3, memory: 12, copies: 2, minimum: 0, pool: 2 },
+  ])
+}

@@ -238,7 +238,7 @@ pub data Filters {
 }
 
 // What a fleet costs a month, in cents.
-spec fn price_of(fleet: Fleet) -> Int {
+pub spec fn price_of(fleet: Fleet) -> Int {
   fleet.machines.size * fleet.job.machine_type.monthly_price.units
 }
 

@@ -204,6 +204,14 @@ pub fn Workload.is_split(self) -> Bool {
   @services.any(service => service.pool == 1) and @services.any(service => service.pool == 2)
 }
 
+// One pool's services, as if they were the whole list.
+pub fn Workload.in_pool(self, pool: Pool) -> Workload {
+  claim result.services == @services.filter(service => service.pool == pool)
+  claim has_same_settings(result, self)
+
+  @with_services(@services.filter(service => service.pool == pool))
+}
+
 // Whether nothing differs but which pool services are in.
 pub spec fn is_regrouping(now: Workload, was: Workload) -> Bool {
   has_same_settings(now, was)
