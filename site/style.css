@@ -23,7 +23,7 @@
 body { background: var(--canvas); font-variant-numeric: tabular-nums }
 
 /* These keep the focused control, and notices, clear of the filters and the tray. */
-:is(.verdict, .catalog) button { scroll-margin-block: 6rem }
+:is(.pools, .verdict, .catalog) button { scroll-margin-block: 6rem }
 .toasts { --toasts-inset: auto 1rem 4.5rem auto }
 
 /* The notice about saved services stays at the top, so whatever else stays in view makes room. */

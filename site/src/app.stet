@@ -10,6 +10,7 @@ import ./filters { Census, FilterBar, NothingRanked }
 import ./finalists
 import ./inspector { Inspector }
 import ./plan
+import ./pools { Pools }
 import ./ranking { Ranking }
 import ./services { ServicesPanel }
 import ./sharing { ShareButton }
@@ -36,6 +37,7 @@ view Page() {
     <ServicesPanel/>
     <main>
       <FilterBar/>
+      if plan.is_split { <Pools/> }
       <Verdict/>
       <section class="catalog" aria-labelledby="catalog-title">
         <header>

@@ -6,6 +6,7 @@ import widgets/dialog
 import ./catalog { machine_types }
 import ./examples { Example }
 import ./filters
+import ./pairs { best_pairs, pairs_for }
 import ./shortlist { Quote, quotes_for, rank }
 import ./workload { ServiceId, Workload, read_workload }
 
@@ -68,6 +69,10 @@ pub live quotes = if @workload.services.is_empty() {
 }
 
 pub live ranked = rank(@quotes, filters.chosen)
+
+// A filter only ranks these again, and doesn't pack anything.
+live all_pairs = pairs_for(@workload, machine_types)
+pub live listed_pairs = best_pairs(@all_pairs, filters.chosen)
 
 pub fn quote_named(name: Str) -> Quote? { @quotes.first_where(quote => quote.name() == name) }
 

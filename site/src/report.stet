@@ -3,6 +3,7 @@ import icons { Icon }
 import ./figures { amount, dollars, in_words, percent, quantity, zone_letter, zone_name }
 import ./fleet { Fleet }
 import ./outage { casualties, copies_left }
+import ./pairs { Pair }
 import ./shortlist { Quote }
 import ./tracing
 import ./workload { Resource }
@@ -96,15 +97,22 @@ pub view Survivors(fleet: Fleet, lost: Int?) {
   </ul>
 }
 
+fn names_short(fleet: Fleet, lost: Int?) -> List<Text> {
+  casualties(fleet, lost else return []).map(it => it.name)
+}
+
 // Whether the fleet survives losing one zone, or any zone if `lost` is none.
 pub view Outcome(quote: Quote, lost: Int?) {
-  live short = if lost is some(zone) {
-    casualties(quote.fleet, zone).map(it => it.name)
-  } else {
-    []
-  }
+  <Standing survives={quote.survives} short={names_short(quote.fleet, lost)} lost={lost}/>
+}
 
-  live is_safe = if lost is none { quote.survives } else { @short.is_empty() }
+pub view PairOutcome(pair: Pair, lost: Int?) {
+  short = names_short(pair.first.fleet, lost) + names_short(pair.second.fleet, lost)
+  <Standing survives={pair.survives()} short={short} lost={lost}/>
+}
+
+view Standing(survives: Bool, short: List<Text>, lost: Int?) {
+  live is_safe = if lost is none { survives } else { short.is_empty() }
 
   <p class="outcome" class.success={@is_safe} class.danger={not @is_safe}>
     <Icon name={if @is_safe { icons.shield_check } else { icons.shield_x }}/>
@@ -112,7 +120,7 @@ pub view Outcome(quote: Quote, lost: Int?) {
       (none, true) => "Survives losing any one zone"
       (none, false) => "Can't survive losing a zone"
       (some(zone), true) => "Survives without {zone_name(zone)}"
-      (some(_), false) => "Too few left of {in_words(@short)}"
+      (some(_), false) => "Too few left of {in_words(short)}"
     }
   </p>
 }

@@ -1,0 +1,46 @@
+.pools { display: grid; grid-template-columns: minmax(0, 1fr); gap: 0.7rem; padding-bottom: var(--gutter); border-bottom: 1px solid var(--edge); outline: none }
+h2 { font-size: 1.15rem; line-height: 1.35 }
+
+.pairs { display: grid; grid-template-columns: repeat(auto-fit, minmax(9.5rem, 1fr)); gap: 0.5rem; margin: 0; padding: 0; list-style: none }
+.pairs li { display: grid; margin: 0 }
+
+.pairs button {
+  display: grid;
+  align-content: start;
+  justify-content: start;
+  gap: 0.1rem;
+  padding: 0.5rem 0.7rem;
+  border: 1px solid var(--border);
+  border-radius: 8px;
+  background: var(--panel);
+  font-size: 0.85rem;
+  text-align: start;
+}
+
+.pairs button:hover { border-color: var(--edge) }
+.pairs button[aria-pressed="true"] { border-color: var(--primary-text); box-shadow: 0 0 0 1px var(--primary-text) }
+.pairs strong { font-size: 1.05rem }
+.pairs small { color: var(--alarm); font-size: 0.75rem }
+.half { display: block }
+
+.drill { display: flex; flex-wrap: wrap; align-items: center; gap: 0.5rem 1rem }
+.cards { display: flex; flex-wrap: wrap; gap: 0.8rem }
+
+.pool {
+  flex: 1 1 19rem;
+  min-width: 0;
+  display: flex;
+  flex-direction: column;
+  gap: 0.6rem;
+  padding: 0.8rem;
+  border: 1px solid var(--border);
+  border-radius: 12px;
+  background: var(--panel);
+}
+
+hgroup { gap: 0 }
+.eyebrow { margin: 0; color: var(--primary-text); font-size: 0.8rem; font-weight: 600 }
+h3 { display: flex; flex-wrap: wrap; align-items: baseline; gap: 0 0.6rem; margin: 0 }
+h3, h3 button { font-size: 1.05rem; font-weight: 700 }
+h3 small { color: var(--muted-foreground); font-size: 0.85rem; font-weight: 400 }
+.drawing { display: grid; max-height: 15rem; overflow-y: auto }
