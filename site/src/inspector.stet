@@ -8,6 +8,7 @@ import ./plan
 import ./report { Bill, OutagePicker, Outcome, Reason, Survivors, Waste, lost_zone }
 import ./shortlist { Quote }
 import ./tracing
+import ./workload { Pool }
 
 var inspected: Text? = none
 
@@ -28,31 +29,33 @@ pub view Inspector() {
     close()
   }
 
-  if @quote is some(quote) { <Sheet quote={quote}/> }
+  if @quote is some(quote) { <TypeSheet quote={quote}/> }
 }
 
-view Sheet(quote: Quote) {
+view TypeSheet(quote: Quote) {
   var picked: Int? = none
 
+  <Sheet quote={quote} picked={edit @picked} on.close={close()}/>
+}
+
+// `picked` is the zone that's switched off. With a `pool`, the quote is for that pool alone.
+pub view Sheet(quote: Quote, edit picked: Int?, pool: Pool? = none, on.close) {
+  live title = if pool is some(number) { "Pool {number}: {quote.name()}" } else { "{quote.name()}" }
   live lost = lost_zone(@picked, quote.fleet.job.workload.zones)
 
-  <dialog.Sheet
-    side={:right}
-    class="inspector"
-    aria-label="{quote.name()} packing"
-    on.close={close()}
-  >
+  <dialog.Sheet side={:right} class="inspector" aria-label="{@title} packing" on.close={on.close()}>
     <div class="inside">
       <header>
         <hgroup>
-          <h2>{quote.name()}</h2>
+          <h2>{@title}</h2>
           <p>
             "{shape(quote.machine_type())} · sold in {quote.machine_type().zones.with_noun("zone", "zones")}"
             " · {dollars_and_cents(quote.machine_type().price_per_vcpu())} per vCPU"
           </p>
         </hgroup>
-        <Star name={quote.name()}/>
-        <button class="ghost icon" aria-label="Close" on.click={close()}>
+        // A finalist is priced for the whole list, so a pool has no star.
+        if pool is none { <Star name={quote.name()}/> }
+        <button class="ghost icon" aria-label="Close" on.click={on.close()}>
           <Icon name={icons.x}/>
         </button>
       </header>

@@ -2,11 +2,13 @@
 import ./catalog { Usd }
 import ./figures { dollars, shape }
 import ./filters
+import ./inspector { Sheet }
 import ./packing { Packing, PackingKey }
 import ./pairs { Pair }
 import ./plan
 import ./report { Bill, OutagePicker, PairOutcome, Survivors, Waste, lost_zone }
 import ./shortlist { Quote }
+import ./tracing
 import ./workload { Pool }
 
 const both_pools: List<Pool> = [1, 2]
@@ -70,7 +72,14 @@ view Choice(pair: Pair, is_drawn: Bool, on.pick) {
 }
 
 view Drawing(pair: Pair, edit picked_zone: Int?) {
+  var opened: Pool? = none
+
   live lost = lost_zone(@picked_zone, plan.workload.zones)
+
+  fn close() {
+    @opened = none
+    tracing.stop()
+  }
 
   <div class="drill">
     <OutagePicker zones={plan.workload.zones} lost={@lost} on.pick={@picked_zone = value}/>
@@ -78,18 +87,28 @@ view Drawing(pair: Pair, edit picked_zone: Int?) {
   </div>
   <div class="cards">
     for pool in both_pools {
-      <PoolCard pool={pool} quote={pair.quote(pool)} lost={@lost}/>
+      <PoolCard pool={pool} quote={pair.quote(pool)} lost={@lost} on.open={@opened = pool}/>
     }
   </div>
   <PackingKey/>
+  if @opened is some(pool) {
+    <Sheet quote={pair.quote(pool)} picked={edit @picked_zone} pool={pool} on.close={close()}/>
+  }
 }
 
-view PoolCard(pool: Pool, quote: Quote, lost: Int?) {
+view PoolCard(pool: Pool, quote: Quote, lost: Int?, on.open) {
   <article class="pool" aria-label="Pool {pool}">
     <hgroup>
       <p class="eyebrow">"Pool {pool}"</p>
       <h3>
-        {quote.name()}
+        <button
+          class="link"
+          data-tip="See every machine"
+          aria-label="See pool {pool}'s {quote.name()} packing"
+          on.click={on.open()}
+        >
+          {quote.name()}
+        </button>
         <small>{shape(quote.machine_type())}</small>
       </h3>
     </hgroup>

@@ -130,3 +130,37 @@ test "two pools may cost the same as one type" {
   tab = open_with(workload_in(3, [service(0, 1, 1, 1), service(1, 1, 1, 1, avoids: [0], pool: 2)]))
   expect summary(tab) == ["Two pools cost $70 a month, the same as Wren 2 alone."]
 }
+
+test "a pool opens machine by machine, and shares its lost zone with the other" {
+  tab = open_with(encoder_and_cache())
+  pick(tab, 2)
+  tab.click("Lose Zone B")
+  tab.click("See pool 1's Wren 4 packing")
+  expect tab.texts(css(".inspector :is(h2, .total, .left)"))
+    == ["Pool 1: Wren 4", "$396", "4 up, needs 4"]
+  expect tab.texts(css(".inspector .holds")) == List.filled(6, "Encoder")
+  expect tab.texts(css(".inspector .strands")) == List.filled(6, "Strands 0.75 vCPU and 1 GiB")
+  expect tab.count(css(".inspector .star")) == 0
+  tab.click(css(".inspector [aria-label='Lose Zone C']"))
+  tab.click("Close")
+  expect tab.texts(css(".pool .lost .zone-name")) == ["C is lost", "C is lost"]
+  tab.click("See pool 2's Albatross 2 packing")
+  expect tab.texts(css(".inspector .holds")) == List.filled(3, "Cache × 2")
+  tab.press("escape")
+
+  // The catalog's sheet for the same type still has the whole list.
+  tab.click(css(".ranking .name", text: "Pelican 8"))
+  expect tab.texts(css(".inspector .holds")) == List.filled(3, "Encoder × 2, Cache × 2")
+  expect tab.count(css(".inspector .star")) == 1 and tab.count(css(".inspector .lost")) == 0
+}
+
+test "a pool's sheet closes for good when another tab takes its pair away" {
+  tab = open_with(encoder_and_cache())
+  tab.click("See pool 1's Wren 8 packing")
+  var doomed = encoder_and_cache()
+  if each(true, false) { doomed.use_one_pool() } else { doomed.zones = 1 }
+  for workload in [doomed, encoder_and_cache()] {
+    tab.store(:local, "workload", json.encode(workload))
+    expect tab.count(css(".inspector")) == 0
+  }
+}
