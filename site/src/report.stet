@@ -30,7 +30,7 @@ pub view Waste(quote: Quote) {
 }
 
 // Says why the fleet is as large as it is, and whether a smaller one is ruled out.
-pub view Reason(quote: Quote) {
+pub view Reason(quote: Quote, noun: Str = "fleet") {
   live fewest = quote.floor.machines.with_noun("machine", "machines")
 
   <p class="reason">
@@ -43,11 +43,11 @@ pub view Reason(quote: Quote) {
     }
     if quote.is_surely_smallest() {
       if quote.survives {
-        " No smaller fleet survives."
+        " No smaller {noun} survives."
       } else if quote.fleet.job.zones() == 1 {
-        " No smaller fleet holds them."
+        " No smaller {noun} holds them."
       } else {
-        " No smaller fleet is spread as well."
+        " No smaller {noun} is spread as well."
       }
     } else {
       " The smallest packing found has {quote.size().with_commas()}."

@@ -32,18 +32,21 @@ view Winner() {
   extra = lure.cost() - best.cost()
   is_sure = is_surely_cheapest(best, plan.quotes, filters.chosen)
 
+  // A pair may well be cheaper than the winner.
+  fleet = if plan.is_split { "one-type fleet" } else { "fleet" }
+
   <section class="verdict" aria-labelledby="verdict-title" tabindex="-1">
     <h2 id="verdict-title">
       if is_sure {
-        "{best.name()} makes the cheapest fleet. "
+        "{best.name()} makes the cheapest {fleet}. "
       } else {
-        "{best.name()} makes the cheapest fleet found. "
+        "{best.name()} makes the cheapest {fleet} found. "
       }
       <span>
         if lure.name() == best.name() {
           "It's the cheapest per vCPU too."
         } else if extra == 0 {
-          "{lure.name()} is the cheapest per vCPU, and its fleet costs the same."
+          "{lure.name()} is the cheapest per vCPU, and its {fleet} costs the same."
         } else {
           "{lure.name()} is the cheapest per vCPU, but costs {dollars(extra)} more a month."
         }
@@ -54,9 +57,10 @@ view Winner() {
       // The card shows a price, so a smaller fleet of its own type has to be ruled out too.
       is_least = is_sure and best.is_surely_smallest()
       <Pick
-        title={if is_least { "Cheapest fleet" } else { "Cheapest fleet found" }}
+        title={if is_least { "Cheapest {fleet}" } else { "Cheapest {fleet} found" }}
         quote={best}
         is_best={true}
+        noun={fleet}
       />
       if lure.name() != best.name() {
         <Pick title="Cheapest per vCPU" quote={lure}/>
@@ -72,7 +76,7 @@ view Winner() {
   </section>
 }
 
-view Pick(title: Str, quote: Quote, is_best: Bool = false) {
+view Pick(title: Str, quote: Quote, is_best: Bool = false, noun: Str = "fleet") {
   <article class="pick" class.best={is_best} aria-label={title}>
     <hgroup>
       <p class="eyebrow">{title}</p>
@@ -91,6 +95,6 @@ view Pick(title: Str, quote: Quote, is_best: Bool = false) {
     <Bill quote={quote}/>
     if not quote.survives { <Outcome quote={quote} lost={none}/> }
     <div class="drawing"><Packing fleet={quote.fleet}/></div>
-    <Reason quote={quote}/>
+    <Reason quote={quote} noun={noun}/>
   </article>
 }

@@ -3,7 +3,7 @@ import ./catalog { machine_types }
 import ./helpers {
   Sketch, chat_services, encoding_workload, retyped, service, services_from, workload_in,
 }
-import ./pages { open_with, small_workload }
+import ./pages { encoder_and_cache, move_to_pool, open_with, small_workload }
 import ./shortlist { Filters, quotes_for, rank }
 import ./workload { Amount, Service, Workload, ZoneCount }
 
@@ -117,4 +117,23 @@ test "memory isn't blamed for a fleet whose processors are full" {
   tab.click(css(".ranking .name", text: "Wren 64"))
   expect tab.texts(css(".inspector .waste dt")) == ["0% stranded", "31% stranded"]
   expect tab.has_text(css(".inspector .reason"), "Processors run out first")
+}
+
+test "while the list is split, the headline and its card speak of a one-type fleet" {
+  tab = open_with(encoder_and_cache())
+  expect headline(tab).starts_with("Pelican 8 makes the cheapest one-type fleet found. ")
+  expect tab.texts(css(".best :is(.eyebrow, .total)")) == ["Cheapest one-type fleet found", "$996"]
+  expect tab.texts(css(".best .reason"))[0].ends_with(" No smaller one-type fleet survives.")
+  move_to_pool(tab, "Encoder", 2)
+  expect headline(tab).starts_with("Pelican 8 makes the cheapest fleet found. ")
+  expect tab.texts(css(".best .eyebrow")) == ["Cheapest fleet found"]
+}
+
+test "a split changes no one-type price, and a winner that's sure stays so" {
+  tab = open_with(small_workload())
+  catalog = tab.texts(css(".ranking tbody tr, .token"))
+  move_to_pool(tab, "Cache", 2)
+  expect tab.texts(css(".ranking tbody tr, .token")) == catalog
+  expect headline(tab).starts_with("Tern 4 makes the cheapest one-type fleet. ")
+  expect tab.texts(css(".best .eyebrow")) == ["Cheapest one-type fleet"]
 }
