@@ -12,6 +12,8 @@ type Editing = nothing | new | existing(Service)
 
 var editing = Editing.nothing
 
+pub live is_open = @editing is not :nothing
+
 pub fn add_service() { @editing = :new }
 pub fn edit_service(service: Service) { @editing = :existing(service) }
 fn close() { @editing = :nothing }

@@ -82,6 +82,13 @@ pub fn change(make_change: fn(edit Workload)) {
   keep(next)
 }
 
+// For a change that took time to work out. It's dropped unless the list is still as it `was`, even
+// in a tab that was frozen meanwhile, and hasn't heard what the others wrote.
+pub fn replace_if_unchanged(was: Workload, next: Workload) {
+  @saved.read_again()
+  if @workload == was { change(it => it = copy next) }
+}
+
 // Whether replacing the workload would lose anything that someone typed.
 live is_own_work = not Example.all.any(example => example.workload() == @workload)
 

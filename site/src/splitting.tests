@@ -1,6 +1,10 @@
 import codec
-import test_tabs { BrowserTab, css, open_blank_tab, open_tab }
-import ./pages { move_to_pool, open_link_from, open_with, web_apart_from_store }
+import json
+import test_tabs { BrowserTab, css, open_blank_tab, open_tab, wait }
+import ./examples { Example }
+import ./helpers { retyped, service }
+import ./pages { encoder_and_cache, move_to_pool, open_link_from, open_with, web_apart_from_store }
+import ./workload { Amount, Workload }
 
 with test_tabs
 
@@ -60,4 +64,146 @@ test "a link or a list from before there were pools opens in pool 1, with no not
   expect tab.count(css(".unreadable, .toast, dialog")) == 0
   move_to_pool(tab, "Web", 2)
   expect pools(tab) == ["Pool 2", "Pool 1"]
+}
+
+fn status(tab: BrowserTab) -> Text { tab.texts(css(".splitting [role=status]")).join("") }
+fn summary(tab: BrowserTab) -> List<Text> { tab.texts(css(".pools > h2")) }
+fn first_pair(tab: BrowserTab) -> Text { tab.texts(css(".pairs button"))[0] }
+
+fn ask(tab: BrowserTab) {
+  tab.click("Suggest a split")
+  expect status(tab) == "Working out a split…"
+}
+
+fn ask_and_wait(tab: BrowserTab) {
+  ask(tab)
+  wait(1s)
+}
+
+test "a split is only offered for two services or more" {
+  count = each(0, 1, 2)
+  tab = open_with(Workload(encoder_and_cache().services[..count]))
+  expect tab.is_visible("Suggest a split") == (count == 2)
+}
+
+test "a suggestion is one step of Undo, and one that changes nothing is none" {
+  order: List<Int> = each([0, 1, 2, 3, 4], [4, 3, 2, 1, 0])
+  tab = open_with(Workload(retyped(Example.video.workload().services, order)))
+  ask_and_wait(tab)
+  expect tab.texts(css("[aria-label='Pool 1'] .who")).sorted() == ["Encoder", "Packager"]
+  expect first_pair(tab) == "$1,848 9 Wren 8 with 3 Tern 8" and status(tab) == ""
+  expect summary(tab) == ["Two pools cost $1,848 a month, $328 less than Wren 8 alone."]
+  ask_and_wait(tab)
+  expect status(tab) == "No split found beats $1,848."
+  tab.click("Undo")
+  expect pools(tab) == [] and tab.is_disabled("Undo") and status(tab) == ""
+}
+
+test "the messaging team's suggestion leaves only Thumbnails in pool 1" {
+  tab = open_tab("/")
+  ask_and_wait(tab)
+  expect pools(tab) == List<Text>.filled(7, "Pool 2") + ["Pool 1"]
+  expect first_pair(tab) == "$2,142 3 Swift 2 with 6 Pelican 8"
+  expect summary(tab) == ["Two pools cost $2,142 a month, $182 less than Pelican 8 alone."]
+  tab.type("Most machines", "8")
+  expect first_pair(tab) == "$2,184 2 Swift 4 with 6 Pelican 8"
+}
+
+test "on a phone, a split can be suggested and read, and nothing scrolls sideways" {
+  set_time_limit(2m)
+  tab = open_tab("/")
+  width = each(360, 390, 920)
+  tab.resize(width, 800)
+  ask_and_wait(tab)
+  expect tab.count(css(".pool")) == 2 and not tab.overflows_horizontally(css("html"))
+  for pool in [1, 2] {
+    expect not tab.overflows_horizontally(css("[aria-label='Pool {pool}']"))
+  }
+
+  for box in tab.bounding_boxes(css(".pool")) { expect 280.0 < box.width < F64(width) }
+}
+
+test "nothing moves if no split beats one type" {
+  (services, price) = each(
+    ([service(0, 1, 1, 3, minimum: 2), service(1, 0.5, 2, 3, minimum: 2)], "$150"),
+    ([service(0, 1, 2, 3, minimum: 2), service(1, 2, 4, 3, minimum: 2)], "$288"),
+  )
+  tab = open_with(Workload(services))
+  ask_and_wait(tab)
+  expect status(tab) == "No split found beats {price}."
+  expect pools(tab) == [] and tab.is_disabled("Undo")
+}
+
+test "the page says so if nothing passes the filters, until they change" {
+  tab = open_with(encoder_and_cache())
+  tab.type("Monthly budget", "$776")
+  ask_and_wait(tab)
+  expect status(tab) == "No split found passes these filters." and tab.is_disabled("Undo")
+  tab.click("Reset")
+  expect status(tab) == ""
+}
+
+test "a suggestion is dropped after any change, even one that's taken back" {
+  set_time_limit(2m)
+  tab = open_with(web_apart_from_store(1))
+  ask(tab)
+  change = each("list", "list and back", "filter", "filter and back", "other tab")
+  match change {
+    "list" | "list and back" => tab.click("4 zones")
+    "filter" | "filter and back" => tab.type("Chip", "Arm")
+    else => tab.store(:local, "workload", json.encode(Example.video.workload()))
+  }
+
+  expect status(tab) == "The list or the filters changed, so the search was stopped."
+  if change == "list and back" { tab.click("Undo") }
+  if change == "filter and back" { tab.click("Reset") }
+  wait(1m)
+  expect pools(tab) == []
+  ask_and_wait(tab)
+  expect pools(tab) != []
+}
+
+test "a suggestion doesn't replace a list that the tab hasn't yet heard of" {
+  (tab, other) = (open_with(web_apart_from_store(1)), json.encode(Example.video.workload()))
+  ask(tab)
+  tab.store(:local, "workload", other, is_heard: false)
+  wait(1s)
+  expect tab.stored(:local, "workload") == other and pools(tab) == []
+}
+
+test "an entry that the press itself finishes is part of the search" {
+  tab = open_with(web_apart_from_store(1))
+  tab.type("GiB kept for the system", "0.5")
+  ask_and_wait(tab)
+  expect pools(tab) == ["Pool 1", "Pool 2"] and tab.value("GiB kept for the system") == "0.5"
+}
+
+test "a suggestion waits for an open form, whose change comes first" {
+  tab = open_with(web_apart_from_store(1))
+  ask(tab)
+  tab.click("Edit Store")
+  tab.type("Copies", "4")
+  wait(1s)
+  is_saved = each(true, false)
+  tab.click(if is_saved { "Save" } else { "Cancel" })
+  wait(1s)
+  expect tab.count(css(".editor")) == 0
+  expect tab.texts(css(".copies")) == ["3", if is_saved { "4" } else { "3" }]
+  expect pools(tab).is_empty() == is_saved
+}
+
+test "the longest list can be changed while the page is working" {
+  set_time_limit(5m)
+  tab = open_with(Workload(List.filled_by(20, id => {
+    service(id, Amount.units(400 - 18 * id), Amount.units(100 + 70 * id), 60, minimum: 30)
+  })))
+
+  before = tab.texts(css(".ranking .cost"))
+  ask(tab)
+  tab.click("Fewer copies of service 0")
+  expect tab.texts(css(".copies"))[0] == "59" and tab.texts(css(".ranking .cost")) != before
+  wait(10m)
+  expect pools(tab) == []
+  tab.click("Undo")
+  expect tab.is_disabled("Undo")
 }
