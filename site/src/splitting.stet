@@ -30,12 +30,7 @@ action suggest_split() {
 task drop_answer {
   restart on plan.workload, filters.chosen
 
-  @notice = if suggest_split.running {
-    "The list or the filters changed, so the search was stopped."
-  } else {
-    ""
-  }
-
+  @notice = if suggest_split.running { "Stopped, as the list or filters changed." } else { "" }
   suggest_split.stop()
 }
 

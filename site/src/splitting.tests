@@ -154,7 +154,7 @@ test "a suggestion is dropped after any change, even one that's taken back" {
     else => tab.store(:local, "workload", json.encode(Example.video.workload()))
   }
 
-  expect status(tab) == "The list or the filters changed, so the search was stopped."
+  expect status(tab) == "Stopped, as the list or filters changed."
   if change == "list and back" { tab.click("Undo") }
   if change == "filter and back" { tab.click("Reset") }
   wait(1m)
@@ -206,4 +206,13 @@ test "the longest list can be changed while the page is working" {
   expect pools(tab) == []
   tab.click("Undo")
   expect tab.is_disabled("Undo")
+}
+
+test "the services stay where they are as the notices come and go" {
+  tab = open_with(web_apart_from_store(1))
+  top = tab.bounding_box(css(".services")).y
+  for button in ["Suggest a split", "More copies of Web", "More copies of Web"] {
+    tab.click(button)
+    expect tab.bounding_box(css(".services")).y == top
+  }
 }
