@@ -2,6 +2,7 @@
 import icons { Icon }
 import ./editor { add_service, edit_service }
 import ./figures { amount, in_words, quantity }
+import ./filters
 import ./number_field { NumberField }
 import ./outage { can_survive, copies_to_survive, highest_minimum }
 import ./plan
@@ -55,6 +56,9 @@ fn apart_from(service: Service) -> List<Text> {
 view ServiceRow(service: Service) {
   live apart = apart_from(service)
 
+  // Someone who has one zone and the zone filter off isn't trying to survive.
+  live is_test_setup = plan.workload.zones == 1 and not filters.chosen.must_survive
+
   <li
     class="service-{service.id}"
     on.pointerenter={tracing.start(service.id)}
@@ -73,7 +77,7 @@ view ServiceRow(service: Service) {
     </small>
     if plan.is_split { <small class="in-pool">"Pool {service.pool}"</small> }
     if not @apart.is_empty() { <small class="apart">"Apart from {in_words(@apart)}"</small> }
-    if not can_survive(service, plan.workload.zones) { <Shortfall service={service}/> }
+    if not (@is_test_setup or can_survive(service, plan.workload.zones)) { <Shortfall service={service}/> }
   </li>
 }
 

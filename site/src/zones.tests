@@ -82,3 +82,10 @@ test "a fleet is only said to be spread if its type and its team both have zones
   tab.click(css(".ranking .name", text: name))
   expect tab.texts(css(".inspector .reason"))[0].ends_with(" No smaller fleet {ending}.")
 }
+
+test "a service that can't survive has its red line, except in one zone with the filter off" {
+  (zones, is_off) = (each(1, 2), each(false, true))
+  tab = open_with(workload_in(zones, test_setup().services))
+  if is_off { tab.click("Survives losing a zone") }
+  expect tab.count(css(".shortfall")) == if zones == 1 and is_off { 0 } else { 1 }
+}
