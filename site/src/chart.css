@@ -7,6 +7,8 @@ circle:hover { fill: var(--foreground) }
 circle.named { fill: var(--primary-text) }
 circle.fragile { fill: var(--panel); stroke: var(--alarm); stroke-width: 1.5 }
 
+.leader { stroke: var(--primary-text) }
+
 .label {
   fill: var(--foreground);
   stroke: var(--panel);
