@@ -147,3 +147,38 @@ test "the sheet has every figure that its row in the catalog has" {
   expect figures.size == 5
   for figure in figures { expect words.has(figure) }
 }
+
+test "a name stays on the same line as its count, in the sheet and in a tooltip" {
+  set_time_limit(2m)
+  names = ["Chat API", "push-gateway", "Search index", "Thumbnails", "Mail relay", "read-cache"]
+  tab = open_with(workload_in(4, List.filled_by(names.size, id => {
+    Service { id, name: names[id], cpu: 0.25, memory: 1, copies: 8, minimum: 6 }
+  })))
+
+  tab.resize(each(390, 700, 1280), 800)
+  tab.click(css(".ranking .name", text: "Heron 4"))
+  expect tab.texts(css(".inspector .holds"))
+    == List.filled(4, names.map(name => "{name} × 2").join(", "))
+  line = tab.bounding_boxes(css(".inspector .zone-name"))[0].height
+  expect tab.bounding_boxes(css(".inspector .holds"))[0].height > 1.5 * line
+  for box in tab.bounding_boxes(css(".inspector .mention")) { expect box.height < 1.5 * line }
+  tip = tab.attribute(css(".best [aria-label='Zone A'] .server"), "data-tip") else ""
+  expect tip.split(' ').list().size == names.size
+}
+
+test "a name that's too wide for its box keeps its count on its last line" {
+  set_time_limit(2m)
+  name = "NotificationDispatcherWorkers{each("1", "é")}"
+  tab = open_with(workload_in(4, [
+    Service { id: 0, name, cpu: 1, memory: 4, copies: 8, minimum: 6 },
+  ]))
+  tab.click(css(".ranking .name", text: "Heron 4"))
+  expect tab.texts(css(".inspector .holds")) == List.filled(4, "{name} × 2")
+  expect tab.texts(css(".inspector .ending"))[0] == "{name[29..]} × 2"
+  for width in [700, 950, 1280] {
+    tab.resize(width, 800)
+    line = tab.bounding_boxes(css(".inspector .zone-name"))[0].height
+    expect tab.bounding_boxes(css(".inspector .ending"))[0].height < 1.5 * line
+    expect not tab.overflows_horizontally(css(".inspector [aria-label='Zone A'] .holds"))
+  }
+}

@@ -43,6 +43,9 @@
 .labeled .bar { height: 1rem }
 .unit { color: var(--muted-foreground); font-size: 0.7rem; line-height: 1 }
 .holds, .strands { grid-column: 1 / -1; font-size: 0.8rem; line-height: 1.35; overflow-wrap: anywhere }
+/* A name and its count go to the next line together. */
+.mention { display: inline-block }
+.ending { white-space: nowrap }
 .labeled .holds { margin-top: 0.2rem }
 .strands { color: var(--muted-foreground) }
 

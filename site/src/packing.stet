@@ -31,6 +31,9 @@ fn stranded_on(job: Job, machine: Machine, resource: Resource) -> Int {
   job.room(resource) - machine.load(job.workload.services, resource)
 }
 
+// A tooltip is plain text, so it's the spaces in a name that keep that on one line.
+fn unbroken(parts: [Text]) -> Text { parts.map(part => part.replace(" ", "\u{a0}")).join(", ") }
+
 view Server(job: Job, rack: Rack, is_labeled: Bool) {
   live holds = contents(rack.machine, job.workload.services)
   live strands = Resource.all.map(it => quantity(stranded_on(job, rack.machine, it), it))
@@ -38,7 +41,7 @@ view Server(job: Job, rack: Rack, is_labeled: Bool) {
   <div
     class="server"
     class.stacked={rack.count > 1}
-    data-tip={if is_labeled { none } else { @holds }}
+    data-tip={if is_labeled { none } else { unbroken(@holds) }}
   >
     if rack.count > 1 { <div class="count">"× {rack.count}"</div> }
     for resource in Resource.all {
@@ -47,11 +50,28 @@ view Server(job: Job, rack: Rack, is_labeled: Bool) {
       }
       <Bar job={job} machine={rack.machine} resource={resource}/>
     }
-    <div class="holds" class.sr-only={not is_labeled}>{@holds}</div>
     if is_labeled {
+      <div class="holds">
+        for at, part in @holds key at {
+          if at > 0 { " " }
+          <Mention text={part} is_last={at + 1 == @holds.size}/>
+        }
+      </div>
       <div class="strands">"Strands {@strands.join(" and ")}"</div>
+    } else {
+      <div class="holds sr-only">{@holds.join(", ")}</div>
     }
   </div>
+}
+
+// A name that's wider than its box has to break, but its last letter stays with its count.
+view Mention(text: Str, is_last: Bool) {
+  name = text.cut_text("\u{a0}×").0
+  start = name.first_bytes(max(0, name.size - 1))
+
+  <span class="mention">
+    {start}<span class="ending">{text[start.size..]} if not is_last { "," }</span>
+  </span>
 }
 
 view Bar(job: Job, machine: Machine, resource: Resource) {

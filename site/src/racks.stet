@@ -110,7 +110,7 @@ pub proof fn zones_show_whole_fleet(fleet: Fleet) {
 }
 
 spec fn mention(name: [u8], copies: Int) -> [u8] {
-  if copies == 1 { name } else { name + " × " + signed_decimal(copies) }
+  if copies == 1 { name } else { name + "\u{a0}×\u{a0}" + signed_decimal(copies) }
 }
 
 // Of the first `count` services, each that's on the machine is named once, with its copies there.
@@ -123,9 +123,9 @@ spec fn mentions(machine: Machine, services: [Service], count: Int) -> [[u8]] {
   if copies == 0 { earlier } else { earlier + [mention(services[count - 1].name, copies)] }
 }
 
-// Says what's on a machine, as in "Web × 2, Cache".
-pub fn contents(machine: Machine, services: [Service]) -> Text {
-  claim result == mentions(machine, services, services.size).join(", ")
+// Says what's on a machine, as in "Web × 2" and "Cache". A line can't break at a count's spaces.
+pub fn contents(machine: Machine, services: [Service]) -> List<Text> {
+  claim result.map(part => part.bytes) == mentions(machine, services, services.size)
 
   var parts = List<Text>()
   for at, service in services {
@@ -133,8 +133,8 @@ pub fn contents(machine: Machine, services: [Service]) -> Text {
 
     copies = machine.copies_of(at)
     if copies == 1 { parts.push(service.name) }
-    if copies > 1 { parts.push("{service.name} × {copies}") }
+    if copies > 1 { parts.push("{service.name}\u{a0}×\u{a0}{copies}") }
   }
 
-  parts.join(", ")
+  parts
 }

@@ -27,5 +27,5 @@ test "only machines with the very same copies are merged" {
 test "a machine's contents name each service that's there once, in the list's order" {
   services = [service(7, 1, 1, 9), service(3, 1, 1, 9), service(5, 1, 1, 9)]
   expect contents(Machine { zone: 0, residents: [2, 0, 2, 2] }, services)
-    == "service 7, service 5 × 3"
+    == ["service 7", "service 5\u{a0}×\u{a0}3"]
 }
