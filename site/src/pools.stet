@@ -8,7 +8,6 @@ import ./pairs { Pair }
 import ./plan
 import ./report { Bill, OutagePicker, PairOutcome, Survivors, Waste, lost_zone }
 import ./shortlist { Quote }
-import ./tracing
 import ./workload { Pool }
 
 const both_pools: List<Pool> = [1, 2]
@@ -76,11 +75,6 @@ view Drawing(pair: Pair, edit picked_zone: Int?) {
 
   live lost = lost_zone(@picked_zone, plan.workload.zones)
 
-  fn close() {
-    @opened = none
-    tracing.stop()
-  }
-
   <div class="drill">
     <OutagePicker zones={plan.workload.zones} lost={@lost} on.pick={@picked_zone = value}/>
     <PairOutcome pair={pair} lost={@lost}/>
@@ -92,7 +86,12 @@ view Drawing(pair: Pair, edit picked_zone: Int?) {
   </div>
   <PackingKey/>
   if @opened is some(pool) {
-    <Sheet quote={pair.quote(pool)} picked={edit @picked_zone} pool={pool} on.close={close()}/>
+    <Sheet
+      quote={pair.quote(pool)}
+      picked={edit @picked_zone}
+      pool={pool}
+      on.close={@opened = none}
+    />
   }
 }
 

@@ -164,3 +164,15 @@ test "a pool's sheet closes for good when another tab takes its pair away" {
     expect tab.count(css(".inspector")) == 0
   }
 }
+
+test "pointing at a pool's service picks out its copies, until its row goes" {
+  tab = open_with(encoder_and_cache())
+  for (pointed, other) in [(0, 1), (1, 0)] {
+    tab.hover(css(".pool .survivors .service-{pointed}"))
+    expect tab.count(css(".pool .dimmed.service-{other}")) == 12
+    expect tab.count(css(".dimmed.service-{pointed}")) == 0
+  }
+
+  tab.press_in("Use one pool", "enter")
+  expect summary(tab) == [] and tab.count(css(".dimmed")) == 0
+}

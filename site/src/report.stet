@@ -6,7 +6,7 @@ import ./outage { casualties, copies_left }
 import ./pairs { Pair }
 import ./shortlist { Quote }
 import ./tracing
-import ./workload { Resource }
+import ./workload { Resource, Service }
 
 pub view Bill(quote: Quote) {
   <p class="bill">
@@ -80,21 +80,37 @@ pub view Survivors(fleet: Fleet, lost: Int?) {
   <ul class="survivors" aria-label="Copies running">
     for at, service in fleet.job.workload.services {
       left = if lost is some(zone) { copies_left(fleet, at, zone) } else { Int(service.copies) }
-      <li
-        class="service-{service.id}"
-        on.pointerenter={tracing.start(service.id)}
-        on.pointerleave={tracing.stop()}
-        class.short={left < service.minimum}
-      >
-        <span class="swatch"></span>
-        <span class="who">{service.name}</span>
-        <span class="left">"{left} up, needs {service.minimum}"</span>
-        if left < service.minimum {
-          <Icon name={icons.triangle_alert}/><span class="sr-only">"Below its minimum"</span>
-        }
-      </li>
+      <Survivor service={service} left={left}/>
     }
   </ul>
+}
+
+view Survivor(service: Service, left: Int) {
+  var is_pointed_at = false
+
+  // A pool's row can go from under the pointer, and is then never told that the pointer left.
+  task trace_copies {
+    run while @is_pointed_at
+
+    tracing.start(service.id)
+    id = service.id
+    on_exit(() => tracing.leave(id))
+    await until false
+  }
+
+  <li
+    class="service-{service.id}"
+    on.pointerenter={@is_pointed_at = true}
+    on.pointerleave={@is_pointed_at = false}
+    class.short={left < service.minimum}
+  >
+    <span class="swatch"></span>
+    <span class="who">{service.name}</span>
+    <span class="left">"{left} up, needs {service.minimum}"</span>
+    if left < service.minimum {
+      <Icon name={icons.triangle_alert}/><span class="sr-only">"Below its minimum"</span>
+    }
+  </li>
 }
 
 fn names_short(fleet: Fleet, lost: Int?) -> List<Text> {
