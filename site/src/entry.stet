@@ -1,6 +1,8 @@
 // A service as it stands in the form, where it may be half filled in.
 import unicode
-import ./workload { Copies, Minimum, Name, Need, Pool, Service, ServiceId, Workload, must_stay_apart }
+import ./workload {
+  Copies, Minimum, Name, Need, Pool, Service, ServiceId, Workload, must_stay_apart,
+}
 
 // Ids are reused, so the form knows a service by its name too.
 pub data Rival { id: ServiceId, name: Name }

@@ -70,7 +70,10 @@ view Mention(text: Str, is_last: Bool) {
   start = name.first_bytes(max(0, name.size - 1))
 
   <span class="mention">
-    {start}<span class="ending">{text[start.size..]} if not is_last { "," }</span>
+    {start}
+    <span class="ending">
+      {text[start.size..]} if not is_last { "," }
+    </span>
   </span>
 }
 

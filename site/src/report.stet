@@ -124,6 +124,7 @@ pub view Outcome(quote: Quote, lost: Int?) {
 
 pub view PairOutcome(pair: Pair, lost: Int?) {
   short = names_short(pair.first.fleet, lost) + names_short(pair.second.fleet, lost)
+
   <Standing survives={pair.survives()} short={short} lost={lost}/>
 }
 

@@ -77,7 +77,9 @@ view ServiceRow(service: Service) {
     </small>
     if plan.is_split { <small class="in-pool">"Pool {service.pool}"</small> }
     if not @apart.is_empty() { <small class="apart">"Apart from {in_words(@apart)}"</small> }
-    if not (@is_test_setup or can_survive(service, plan.workload.zones)) { <Shortfall service={service}/> }
+    if not (@is_test_setup or can_survive(service, plan.workload.zones)) {
+      <Shortfall service={service}/>
+    }
   </li>
 }
 

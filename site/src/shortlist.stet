@@ -252,7 +252,7 @@ spec fn is_within(filters: Filters, machine_type: MachineType, machines: Int) ->
 }
 
 // The filters as rules about a fleet's machines, and not about what its quote says of them.
-spec fn is_filtered_out(fleet: Fleet, filters: Filters) -> Bool {
+pub spec fn is_filtered_out(fleet: Fleet, filters: Filters) -> Bool {
   (filters.must_survive and not keeps_every_minimum(fleet))
     or not is_within(filters, fleet.job.machine_type, fleet.machines.size)
 }
@@ -308,6 +308,11 @@ pub fn rank(quotes: [Quote], filters: Filters) -> List<Quote> {
   claim is_permutation(result, quotes.filter(quote => not is_filtered_out(quote.fleet, filters)))
   claim every later in 0..result.size {
     every earlier in 0..later { may_rank_before(result[earlier].fleet, result[later].fleet) }
+  }
+
+  claim every quote in quotes {
+    is_filtered_out(quote.fleet, filters)
+      or (result.size > 0 and price_of(result[0].fleet) <= price_of(quote.fleet))
   }
 
   claim if filters.must_survive {

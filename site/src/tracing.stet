@@ -11,7 +11,11 @@ live traced = [@tabbed_to, @pointed_at].filter_map(id => plan.workload.find(try 
 
 pub fn start(id: ServiceId) { (@pointed_at, @tabbed_to) = (id, none) }
 pub fn stop() { @pointed_at = none }
-pub fn leave(id: ServiceId) { if @pointed_at == id { stop() } }
+
+pub fn leave(id: ServiceId) {
+  if @pointed_at == id { stop() }
+}
+
 pub fn tab_to(id: ServiceId) { @tabbed_to = id }
 pub fn tab_away() { @tabbed_to = none }
 pub fn is_dimmed(id: ServiceId) -> Bool { @traced is some(other) and other != id }
