@@ -1,6 +1,6 @@
 // Prices a split list with a type for each pool, and narrows and ranks those pairs.
 import ./catalog { MachineType, Usd }
-import ./fleet { Fleet, copies_placed }
+import ./fleet { Fleet }
 import ./outage { keeps_every_minimum }
 import ./shortlist { Filters, Quote, price_of, quotes_for }
 import ./workload { Pool, Service, Workload, has_same_settings }
@@ -104,8 +104,6 @@ pub proof fn copies_stay_in_their_pool(
       machine.residents.count(at => at < services.size and services[at].id == service.id)
         == machine.copies_of(own)
     }
-
-    prove copies_on(fleet, service) == copies_placed(fleet.machines, own)
   } else {
     prove every other in services { other.id != service.id }
   }

@@ -129,8 +129,6 @@ pub fn contents(machine: Machine, services: [Service]) -> List<Text> {
 
   var parts = List<Text>()
   for at, service in services {
-    invariant parts.map(part => part.bytes) == mentions(machine, services, at)
-
     copies = machine.copies_of(at)
     if copies == 1 { parts.push(service.name) }
     if copies > 1 { parts.push("{service.name}\u{a0}×\u{a0}{copies}") }
