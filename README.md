@@ -86,6 +86,10 @@ dropped if the list or the filters change while it's working.
   such text later, the list on the screen stays, since it may be the last good copy. When another tab
   saves a list that can be read, that takes the place of any changes that weren't saved. Finalists
   are saved throughout.
+- A suggestion that's ready while a service's form is open waits for the form to close. It's dropped
+  if that changes the list.
+- A pool's sheet shares its lost zone with the drawn pair. It has no star, since a finalist is priced
+  for the whole list.
 - A form isn't saved if another tab has changed its service or a rival that it names, or while a
   rival's name is typed but not picked. It says why.
 
@@ -99,12 +103,14 @@ dropped if the list or the filters change while it's working.
   back only until a reload, or a change in another tab.
 - **There can be 20 services, of up to 60 copies each.** At that size a change takes 0.3 to 0.8 s to
   reprice and draw, depending on the services, where the sample takes about 0.06 s. Those are
-  medians for six drawn lists in one to four zones, in Chromium.
+  medians for six drawn lists in one to four zones, in Chromium. While such a list is split, a
+  change takes 0.7 to 1.6 s. Suggesting a split takes 3 to 7 s, off the page's thread, and about
+  0.4 s for the sample.
 
 ## What's proved
 
 These hold for every workload and every machine type, provided that memory doesn't run out, and
-that Stet's compiler and library are right. None of the five rules is left to a check at run time.
+that Stet's compiler and library are right. None of the eight rules is left to a check at run time.
 
 **The packing (rules 1 and 2)**
 
@@ -122,8 +128,8 @@ that Stet's compiler and library are right. None of the five rules is left to a 
   stranded are the sums over its machines, and what's stranded is never negative.
 - The total of copies is the sum of the services' copies.
 - Saving, removing or recounting one service changes no other, and no rule between two others. The
-  form's entry starts with all of a service's figures and rules about staying apart, and those in an
-  entry are the ones that are saved. Saving never replaces a figure or a rule that the entry didn't
+  form's entry starts with all of a service's figures, its pool and its rules about staying apart,
+  and those in an entry are the ones that are saved. Saving never replaces any that the entry didn't
   start with, and a rule goes only to a service with the id and name that were chosen. That a good
   entry is accepted is only tested, and the proof stops at the fields, Undo and storage.
 - Reading a link or a saved list leaves no service naming a rival twice. That changes no figure and
@@ -150,6 +156,19 @@ that Stet's compiler and library are right. None of the five rules is left to a 
 - The type that's called the cheapest per vCPU is ranked, and no ranked type is cheaper per vCPU,
   to the cent.
 
+**Two pools (rules 6 to 8)**
+
+- A pair's price is the sum of its two fleets' prices. Each fleet has every copy of its own pool's
+  services once, and none of the other's. It's one that the pool's services would get as a whole
+  list, so all that's proved above holds of it.
+- Every choice of two priced types is a pair. Those that are listed are the best five that pass the
+  filters, or all if fewer do, in the order given above. None that passes is cheaper than the first.
+- A suggestion changes only pools, and its first pair is cheaper than every type and pair that passed
+  before. It's a cut by exact ratio, and no other cut is better by the order given above.
+- "No split found beats" names the lowest price that passes, and no cut has a cheaper pair. "No split
+  found passes" means that no cut, no type and no current pair does.
+- Using one pool changes only pools, and no one-type price depends on them.
+
 **What the page is sure of**
 
 - No packing that survives losing a zone has fewer machines than the "at least" figure, however it's
@@ -170,15 +189,20 @@ that Stet's compiler and library are right. None of the five rules is left to a 
   and has to match 49 in 50 of them.
 - That the "at least" figure is high enough to be of use, and the rest of how a limit is blamed.
 - The second half of rule 5, that renaming services changes no price outside look-alike patterns.
+- That a list's pairs and its suggestion don't depend on its order. On generated lists and filters,
+  both are compared with following the steps by hand, and with the list reversed.
+- That a suggestion is applied as one step, only to the list and filters that it was asked of. Page
+  tests simulate its worker, so the real one has only been tried by hand.
 - That the page says "found", "No smaller fleet" and "No type passes" just when the proved answers
   call for them, and when it shows the line on spreading.
 - The minimum and the count of zones that are advised when no count of copies would do.
 - That finalists are in the ranking's order. They're put through the proved ranking, and compared
   with the whole catalog's on generated lists and filters.
 - The catalog's figures, and that its 48 names differ, since the page looks a price up by name.
-- Everything on the screen: that the drawings, the table, the chart and the tray show the fleet
-  that was priced, and that ranking and drawing never panic. Page tests read them back, and compare
-  them with answers worked out by hand.
+- Everything on the screen: that the drawings, the table, the chart, the tray and the pools show
+  the fleet that was priced, and that ranking, suggesting and drawing never panic. Page tests read
+  them back, and compare them with answers worked out by hand.
+- That the chart's labels find room and cover no dot, and that a name stays with its count.
 - That saved services that can't be read are left alone. The compiler checks that only `keep`, Start
   afresh and the finalists write to storage, and tests check what those do. A browser has no lock on
   this storage, so a write by another tab in the same few milliseconds can be missed.
@@ -197,11 +221,11 @@ It's all in site/src.
 | Files | What they hold |
 |-|-|
 | workload, catalog, examples, entry | Services, machine types, and a form's entry |
-| fleet, outage, floor, shortlist | The rules, with their claims |
+| fleet, outage, floor, shortlist, pairs, cuts | The rules, with their claims |
 | packer, layout, placing | The search, the packing that it works on, and the fleet made from that |
 | order, relisting | The search's order of services, and why the list's own order can't count |
 | counting, holding | Lemmas for the proofs |
-| figures, racks, scale | Wording, boxes and axes for the drawings |
+| figures, racks, scale, labels | Wording, boxes, axes and labels for the drawings |
 | plan, tracing | State that the views share |
 | The rest | Views, each with its own style sheet if it needs one |
 
@@ -210,4 +234,5 @@ It leaves out the data table's own toolbar, since the filters also drive the ver
 the proved ranking, and its cards, since dropping columns keeps the prices in line on a phone. It
 leaves out the range slider too, as a budget has only an upper end. The tray isn't a dialog's sheet,
 because that's modal, and the services have to stay editable while it's open. Stet has no part for
-charts, so the plot is plain SVG.
+charts, so the plot is plain SVG. The five pairs are buttons and not a data table, since one of them
+is picked, and their order is fixed.

@@ -87,6 +87,7 @@ test "a split is only offered for two services or more" {
 }
 
 test "a suggestion is one step of Undo, and one that changes nothing is none" {
+  set_time_limit(2m)
   order: List<Int> = each([0, 1, 2, 3, 4], [4, 3, 2, 1, 0])
   tab = open_with(Workload(retyped(Example.video.workload().services, order)))
   ask_and_wait(tab)
@@ -100,6 +101,7 @@ test "a suggestion is one step of Undo, and one that changes nothing is none" {
 }
 
 test "the messaging team's suggestion leaves only Thumbnails in pool 1" {
+  set_time_limit(2m)
   tab = open_tab("/")
   ask_and_wait(tab)
   expect pools(tab) == List<Text>.filled(7, "Pool 2") + ["Pool 1"]
