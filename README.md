@@ -160,7 +160,7 @@ that Stet's compiler and library are right. None of the eight rules is left to a
 
 - A pair's price is the sum of its two fleets' prices. Each fleet has every copy of its own pool's
   services once, and none of the other's. It's one that the pool's services would get as a whole
-  list, so all that's proved above holds of it.
+  list, so what's proved above of a fleet and its price holds of it.
 - Every choice of two priced types is a pair. Those that are listed are the best five that pass the
   filters, or all if fewer do, in the order given above. None that passes is cheaper than the first.
 - A suggestion changes only pools, and its first pair is cheaper than every type and pair that passed

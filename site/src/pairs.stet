@@ -51,7 +51,8 @@ pub fn pairs_for(workload: Workload, machine_types: [MachineType]) -> List<Pair>
     is_for_pool(pair.first.fleet, workload, 1) and is_for_pool(pair.second.fleet, workload, 2)
   }
 
-  // Each pool is priced as a whole list is, and no choice of two types is left out.
+  // Each pool is priced as a whole list is, and no choice of two types is left out or repeated.
+  claim result.size == if workload.is_split() { ones.size * twos.size } else { 0 }
   claim every pair in result {
     workload.is_split() and ones.has(pair.first.value) and twos.has(pair.second.value)
   }
@@ -69,6 +70,7 @@ pub fn pairs_for(workload: Workload, machine_types: [MachineType]) -> List<Pair>
   seconds = quotes_for(workload.in_pool(2), machine_types).map(quote => Frozen.of(quote))
   var pairs = List<Pair>()
   for at, first in firsts {
+    invariant pairs.size == at * seconds.size
     invariant every earlier in 0..at {
       every second in seconds { pairs.has(Pair { first: firsts[earlier], second }) }
     }
@@ -143,6 +145,7 @@ pub spec fn may_rank_before(a: Pair, b: Pair) -> Bool {
 pub fn best_pairs(pairs: [Pair], filters: Filters) -> List<Pair> {
   claim result.size == min(5, pairs.count(pair => meets(pair, filters)))
   claim every pair in result { pairs.has(pair) and meets(pair, filters) }
+  claim every pair in result { result.count_of(pair) <= pairs.count_of(pair) }
   claim every later in 0..result.size {
     every earlier in 0..later { may_rank_before(result[earlier], result[later]) }
   }
