@@ -18,6 +18,7 @@ has been tried only in Chromium.
   that has to outlast a zone, and what it must stay apart from. Every change reprices the catalog,
   and can be undone. Point at a service, or tab to it, to pick out its copies.
 - **Use one to four zones.** One gives the price with no spreading, as for a test setup.
+- **Keep a spare in each zone,** so that a machine's copies have somewhere to move.
 - **Filter** by surviving a zone's loss, family, chip, fleet size or budget. A budget can be written
   as the page writes a price, such as $2,400. A field that refuses an entry says what it takes.
 - **Click a type** to see the packing behind its price, machine by machine, and switch a zone off.
@@ -64,13 +65,31 @@ ratios, with the lower ratios in pool 1. **It tries no other split, and another 
 cut with the cheapest pair wins, then fewer machines, then fewer services in pool 1. Its result is
 dropped if the list or the filters change while it's working.
 
+### Spares
+
+**Keep a spare in each zone** is saved, shared and undone like the number of zones. It's off in the
+examples, and in links and lists from before it was there.
+
+9. With the switch on, a fleet has just one spare in each zone where it runs a copy, and none
+   elsewhere. A spare is one more machine of the fleet's type. Each pool has its own.
+10. When the page says that a fleet is the cheapest, or that no smaller one will do, that's true with
+    spares counted.
+11. With the switch off, every price and packing is as it was before there were spares.
+
+A spare holds no copies, so it does nothing toward surviving a zone's loss. Spares count in every
+price and every fleet's number of machines, and so in rules 1 to 8. They're left out of stranded
+capacity, and of the numbers in the line that says why a fleet is as large as it is.
+
 ### Where the brief is silent
 
 - A fleet has machines of one type. Each keeps a share for its own system, which you can set.
-- *Stranded* capacity is all that's paid for, but isn't used by a copy or the system.
+- *Stranded* capacity is all that's paid for, but isn't used by a copy or the system, on the machines
+  that aren't spares.
 - The minimum counts copies that are already running. Nothing is restarted in another zone.
 - A fleet uses the team's zones, as far as its type is sold in them. Filters never change a price:
   if a service can't survive on a type, no zone gets more than an even share of it, rounded up.
+- Each zone in use costs a spare, so with the switch on, the search also tries fewer zones, as far as
+  that spread allows. It takes such a packing only if that rents fewer machines in all.
 - While the zone filter is off, the team has two zones or more, and some service has a minimum, a
   line says that the prices still spread copies, and offers one zone. It shows even if the other
   filters leave no headline.
