@@ -91,7 +91,9 @@ pub view NothingRanked() {
       <button on.click={@chosen.must_survive = false}>"Show the fleets anyway"</button>
     } else {
       if plan.quotes.any(quote => @chosen.might_admit(quote)) {
-        <p>"No fleet that was found passes these filters, but one hasn't been ruled out."</p>
+        // A pair may well pass.
+        fleet = if plan.is_split { "one-type fleet" } else { "fleet" }
+        <p>"No {fleet} that was found passes these filters, but one hasn't been ruled out."</p>
       } else {
         <p>"No type passes these filters."</p>
       }

@@ -103,6 +103,14 @@ test "a budget is only called out of reach if every fleet within it is ruled out
   expect tab.texts(css(".catalog .empty p")) == [advice]
 }
 
+test "while the list is split, the empty catalog speaks of a one-type fleet" {
+  tab = open_with(encoding_workload())
+  move_to_pool(tab, "service 2", 2)
+  tab.type("Monthly budget", "$2,900")
+  expect tab.texts(css(".catalog .empty p"))
+    == ["No one-type fleet that was found passes these filters, but one hasn't been ruled out."]
+}
+
 test "the winner's card is only sure if no smaller fleet of its own type could do" {
   // Only Albatross 64 can hold these. 2,300 GiB would fit in three, but 600 and 550 can't share
   // one.
