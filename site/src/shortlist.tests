@@ -1,4 +1,6 @@
+import codec
 import random
+import sha256
 import ./catalog { machine_types }
 import ./examples { Example }
 import ./helpers {
@@ -203,4 +205,30 @@ test "finalists keep the ranking's order under any filters, and those with no pr
 
   unpriced = finalists.filter(it => not priced.any(quote => quote.name() == it.name))
   expect lineup.size == finalists.size and lineup[lineup.size - unpriced.size..] == unpriced
+}
+
+// A digest of each type's price, and of which copies are on which machine in which zone.
+fn fingerprint(workload: Workload) -> Text {
+  var written = ""
+  for quote in quotes_for(workload, machine_types) {
+    written.add("\n{quote.size()} {quote.name()} {quote.cost()}")
+    for machine in quote.fleet.machines {
+      written.add(" {machine.zone}:{machine.residents.map(it => "{it}").join(",")}")
+    }
+  }
+
+  codec.hex(sha256.sha256(written)[..4])
+}
+
+// Rule 11. These were recorded before there were spares, for one to four zones.
+test "with no spares, every price and packing is as it was" {
+  set_time_limit(2m)
+  (services, recorded) = each(
+    (Example.messaging.workload().services, "74baad61 fe4e4b3c 9a7d4ecb 1e693588"),
+    (Example.video.workload().services, "fac0a16c d79e0a51 b543be8b df971855"),
+    (chat_services(), "b2446975 3e15b165 cc45995f b8640a6d"),
+    (List.filled_by(3, id => service(id, 1.5, 3, 7 + id)), "f3b341f6 c59d87fa 4c3316ca 86f3e5e4"),
+  )
+  zone_counts: List<ZoneCount> = [1, 2, 3, 4]
+  expect zone_counts.map(zones => fingerprint(workload_in(zones, services))).join(" ") == recorded
 }
