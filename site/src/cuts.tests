@@ -73,7 +73,7 @@ fn by_hand(workload: Workload, filters: Filters) -> Suggestion {
       it.pool = if ratios[at] < order[count] { 1 } else { 2 }
     }
 
-    cut = workload_in(workload.zones, services)
+    cut = workload_in(workload.zones, services, keeps_spares: workload.keeps_spares)
     for pair in best_pairs(pairs_for(cut, machine_types), filters) {
       found.push((pair.cost().units, pair.size(), count, cut))
     }
@@ -92,6 +92,7 @@ test "the suggestion is the one that trying each cut by hand gives, in any order
   first: Sketch,
   others: List<(Sketch, Pool)>,
   zones: ZoneCount,
+  keeps_spares: Bool,
   must_survive: Bool,
   chip: Chip?,
   most: Limit?,
@@ -100,10 +101,11 @@ test "the suggestion is the one that trying each cut by hand gives, in any order
   var services = services_from([first] + others.map(it => it.0), 5)
   for at in 1..services.size { services[at].pool = others[at - 1].1 }
   filters = Filters { must_survive, chip, most_machines: FleetSize.of(most else 0) }
-  workload = workload_in(zones, services)
+  workload = workload_in(zones, services, keeps_spares: keeps_spares)
   suggestion = suggest(workload, machine_types, filters)
   expect suggestion == by_hand(workload, filters)
   reversed = retyped(services, List.filled_by(services.size, at => at).reversed())
-  expect first_pool(suggest(workload_in(zones, reversed), machine_types, filters))
-    == first_pool(suggestion)
+  expect first_pool(
+    suggest(workload_in(zones, reversed, keeps_spares: keeps_spares), machine_types, filters)
+  ) == first_pool(suggestion)
 }

@@ -130,21 +130,59 @@ pub spec fn keeps_zone_limits(machines: [Machine], job: Job) -> Bool {
   }
 }
 
-pub type Fleet { pub readonly job: Job, pub readonly machines: List<Machine> }
+pub spec fn runs_a_copy(machines: [Machine], zone: Int) -> Bool {
+  any machine in machines { machine.zone == zone and machine.residents.size > 0 }
+}
+
+// How many spares go with these machines.
+pub spec fn spares_for(machines: [Machine], job: Job) -> Int {
+  if not job.workload.keeps_spares { return 0 }
+  range_list(0, job.zones()).count(zone => runs_a_copy(machines, zone))
+}
+
+// How many machines are paid for, with their spares.
+pub spec fn rented(machines: [Machine], job: Job) -> Int {
+  machines.size + spares_for(machines, job)
+}
+
+// `spares` has the zone of each spare. Those aren't in `machines`, so they can't hold a copy.
+pub type Fleet {
+  pub readonly job: Job,
+  pub readonly machines: List<Machine>,
+  pub readonly spares: List<Int>,
+}
   claim every machine in @machines { is_sound(machine, @job) }
   claim places_each_copy_once(@machines, @job)
   claim keeps_zone_limits(@machines, @job)
+  // Rule 9: just one spare in each zone that runs a copy, and none elsewhere or with the switch
+  // off.
+  claim every zone: Int {
+    @spares.count_of(zone) == Int(@job.workload.keeps_spares and runs_a_copy(@machines, zone))
+  }
+  claim @spares.size == spares_for(@machines, @job)
 
 pub fn Fleet.new(take job: Job, take machines: List<Machine>) -> Fleet {
   proved require every machine in machines { is_sound(machine, job) }
   proved require places_each_copy_once(machines, job) and keeps_zone_limits(machines, job)
 
-  Fleet { job, machines }
+  var spares = List<Int>()
+  if job.workload.keeps_spares {
+    for zone in 0..job.zones() {
+      if machines.any(it => it.zone == zone and not it.residents.is_empty()) { spares.push(zone) }
+    }
+  }
+
+  Fleet { job, machines, spares }
 }
 
-// Nobody pays for a machine that holds nothing.
+// Spares aside, nobody pays for a machine that holds nothing.
 pub spec fn has_no_empty_machine(fleet: Fleet) -> Bool {
   every machine in fleet.machines { machine.residents.size > 0 }
 }
 
-pub fn Fleet.monthly_cost(self) -> Usd { @job.machine_type.monthly_price * @machines.size }
+pub spec fn size_of(fleet: Fleet) -> Int { fleet.machines.size + fleet.spares.size }
+
+// Its number of machines, spares and all.
+pub fn Fleet.size(self) -> Int { @machines.size + @spares.size }
+
+pub fn Fleet.monthly_cost(self) -> Usd { @job.machine_type.monthly_price * @size() }

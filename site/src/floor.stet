@@ -1,6 +1,6 @@
 // Arithmetic that says how few machines a fleet could possibly have, and why.
 import ./counting { loads_come_in_grains }
-import ./fleet { Fleet, Job, Machine, is_sound, places_each_copy_once, zone_limit }
+import ./fleet { Fleet, Job, Machine, is_sound, places_each_copy_once, spares_for, zone_limit }
 import ./holding {
   holders, rivals_need_their_own, size_needs_holders, spread_needs_holders, zones_need_holders,
 }
@@ -15,9 +15,13 @@ pub table Limit | label: Str {
   apart         | "keeping apart"
 }
 
-pub data Floor { machines: Int, limit: Limit }
+// `machines` and its `limit` leave spares out.
+pub data Floor { machines: Int, limit: Limit, spares: Int = 0 }
 
-// No fleet for this job has fewer than `count` machines.
+// The fewest machines that could be rented, spares and all.
+pub fn Floor.size(self) -> Int { @machines + @spares }
+
+// No fleet for this job has fewer than `count` machines, before its spares.
 pub spec fn takes_at_least(job: Job, count: Int) -> Bool {
   every fleet: Fleet {
     if identical(fleet.job, job) { count <= fleet.machines.size }
@@ -31,29 +35,48 @@ pub spec fn survival_takes_at_least(job: Job, count: Int) -> Bool {
   }
 }
 
-pub proof fn floor_binds_survivors(job: Job, count: Int) {
-  require takes_at_least(job, count)
-  claim survival_takes_at_least(job, count)
+// No fleet for this job has fewer than `count` spares.
+pub spec fn spares_at_least(job: Job, count: Int) -> Bool {
+  every fleet: Fleet {
+    if identical(fleet.job, job) { count <= fleet.spares.size }
+  }
+}
+
+// Nor has any packing that survives losing a zone.
+pub spec fn survival_spares_at_least(job: Job, count: Int) -> Bool {
+  every machines: List<Machine> {
+    if is_surviving_packing(machines, job) { count <= spares_for(machines, job) }
+  }
+}
+
+pub proof fn floor_binds_survivors(job: Job, floor: Floor) {
+  require takes_at_least(job, floor.machines) and spares_at_least(job, floor.spares)
+  claim survival_takes_at_least(job, floor.machines) and survival_spares_at_least(job, floor.spares)
 
   prove every machines: List<Machine> {
-    if is_surviving_packing(machines, job) { count <= machines.size }
+    if is_surviving_packing(machines, job) {
+      floor.machines <= machines.size and floor.spares <= spares_for(machines, job)
+    }
   } by {
     // Such a packing is a Fleet too.
     survivors_keep_zone_limits(machines, job)
-    prove count <= Fleet(job, machines).machines.size
+    prove floor.machines <= Fleet(job, machines).machines.size
+    prove floor.spares <= Fleet(job, machines).spares.size
   }
 }
 
 // In one zone there's nothing to spread, so a floor holds of every packing that keeps rules 1
 // and 2.
-pub proof fn floor_binds_all_in_one_zone(job: Job, count: Int, machines: List<Machine>) {
-  require job.zones() == 1 and takes_at_least(job, count)
+pub proof fn floor_binds_all_in_one_zone(job: Job, floor: Floor, machines: List<Machine>) {
+  require job.zones() == 1
+  require takes_at_least(job, floor.machines) and spares_at_least(job, floor.spares)
   require (every machine in machines { is_sound(machine, job) })
     and places_each_copy_once(machines, job)
-  claim count <= machines.size
+  claim floor.machines <= machines.size and floor.spares <= spares_for(machines, job)
 
   // Such a packing is a Fleet too.
-  prove count <= Fleet(job, machines).machines.size
+  prove floor.machines <= Fleet(job, machines).machines.size
+  prove floor.spares <= Fleet(job, machines).spares.size
 }
 
 // No fleet for this job has fewer than `count` machines with a copy of the service.
@@ -125,6 +148,7 @@ fn floor_by_size(job: Job, at: Size, resource: Resource) -> Int {
 fn floor_by_zones(job: Job, at: Size) -> Int {
   proved require job.is_possible() and at < job.workload.services.size
   claim is_held_by_at_least(job, at, result)
+  claim if job.workload.keeps_spares { spares_at_least(job, result) }
 
   service = job.workload.services[at]
   count = machines_for(service.copies, zone_limit(service, job.zones()))
@@ -212,6 +236,7 @@ fn floor_by_totals(job: Job) -> Floor {
 pub fn floor_of(job: Job) -> Floor {
   require job.is_possible()
   claim takes_at_least(job, result.machines) and is_fairly_blamed(job, result)
+  claim spares_at_least(job, result.spares)
   claim never panics
 
   if job.workload.services.is_empty() { return Floor { machines: 0, limit: :memory } }
@@ -227,5 +252,8 @@ pub fn floor_of(job: Job) -> Floor {
   if size > tightest.machines { tightest = Floor { machines: size, limit: :size } }
   if zones > tightest.machines { tightest = Floor { machines: zones, limit: :zones } }
   if apart > tightest.machines { tightest = Floor { machines: apart, limit: :apart } }
+
+  // The copies have to run in this many zones, and each of those takes a spare.
+  if job.workload.keeps_spares { tightest.spares = zones }
   tightest
 }

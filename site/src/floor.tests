@@ -1,4 +1,4 @@
-import ./helpers { job_for, service }
+import ./helpers { job_for, service, with_spares }
 
 test "the resource that runs out first sets the floor" {
   expect floor_of(job_for([service(0, 1, 3, 6)], 4, 8)) == Floor { machines: 3, limit: :memory }
@@ -24,4 +24,11 @@ test "services that stay apart add up" {
 test "room that no copy is small enough to use doesn't count" {
   expect floor_of(job_for([service(0, 2, 1, 4), service(1, 4, 1, 3)], 5, 64))
     == Floor { machines: 5, limit: :cpu }
+}
+
+test "a spare is counted for each zone that the copies can't do without" {
+  (minimum, spares) = each((0, 1), (3, 2), (4, 3), (6, 3))
+  var job = job_for([service(0, 1, 5, 6, minimum: minimum), service(1, 1, 1, 1)], 4, 8, zones: 4)
+  job.workload = with_spares(job.workload)
+  expect floor_of(job) == Floor { machines: 6, limit: :size, spares }
 }

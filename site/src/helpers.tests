@@ -18,9 +18,14 @@ pub fn service(
 }
 
 // Each machine keeps 0.25 vCPU and 1 GiB, as it does when the page starts.
-pub fn workload_in(zones: ZoneCount, services: [Service]) -> Workload {
+pub fn workload_in(zones: ZoneCount, services: [Service], keeps_spares: Bool = false) -> Workload {
   var workload = Workload(services)
-  workload.zones = zones
+  (workload.zones, workload.keeps_spares) = (zones, keeps_spares)
+  workload
+}
+
+pub fn with_spares(take workload: Workload) -> Workload {
+  workload.keeps_spares = true
   workload
 }
 

@@ -2,7 +2,7 @@
 // up and trades the waiting copies for lighter ones on the others, until none is left over. A
 // service grows heavier while it waits, so those that are hard to place end up placed first.
 // Finding the very smallest fleet is NP-hard, so it may miss that.
-import ./fleet { Fleet, Job, has_no_empty_machine }
+import ./fleet { Fleet, Job, has_no_empty_machine, size_of }
 import ./floor { floor_of }
 import ./layout { Layout }
 import ./order { as_searched, packing_order, search_gets_same_job }
@@ -362,7 +362,7 @@ pub fn pack(job: Job) -> Fleet {
 pub proof fn order_changes_no_packing(listed: Job, job: Job, moves: [Size]) {
   require is_relisting(listed, job, moves) and job.is_possible() and listed.is_possible()
   require is_retyping(listed.workload.services, job.workload.services, moves)
-  claim pack(listed).machines.size == pack(job).machines.size
+  claim size_of(pack(listed)) == size_of(pack(job))
 
   services_are_few(job.workload)
   search_gets_same_job(listed, job, moves)

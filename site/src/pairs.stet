@@ -1,6 +1,6 @@
 // Prices a split list with a type for each pool, and narrows and ranks those pairs.
 import ./catalog { MachineType, Usd }
-import ./fleet { Fleet }
+import ./fleet { Fleet, size_of }
 import ./outage { keeps_every_minimum }
 import ./shortlist { Filters, Quote, price_of, quotes_for }
 import ./workload { Pool, Service, Workload, has_same_settings }
@@ -19,7 +19,7 @@ pub spec fn total_price(pair: Pair) -> Int {
 }
 
 pub spec fn total_machines(pair: Pair) -> Int {
-  pair.first.fleet.machines.size + pair.second.fleet.machines.size
+  size_of(pair.first.fleet) + size_of(pair.second.fleet)
 }
 
 pub fn Pair.cost(self) -> Usd {
@@ -36,7 +36,7 @@ pub fn Pair.survives(self) -> Bool {
   @first.survives and @second.survives
 }
 
-// Whether the fleet is for just this pool's services, with the team's zones and system's share.
+// Whether the fleet is for just this pool's services, with the team's other settings.
 spec fn is_for_pool(fleet: Fleet, workload: Workload, pool: Pool) -> Bool {
   fleet.job.workload.services == workload.services.filter(service => service.pool == pool)
     and has_same_settings(fleet.job.workload, workload)

@@ -69,7 +69,10 @@ fn ranked_alone(workload: Workload, pool: Pool, filters: Filters) -> List<Quote>
   }
 
   services = retyped(workload.services, order).map(it => Service { ..it, pool: 1 })
-  quotes = quotes_for(workload_in(workload.zones, services), machine_types)
+  quotes = quotes_for(
+    workload_in(workload.zones, services, keeps_spares: workload.keeps_spares),
+    machine_types,
+  )
   ranked = rank(quotes, Filters { ..filters, most_machines: none, budget: none })
   if services.is_empty() { [] } else { ranked }
 }
@@ -79,6 +82,7 @@ type Limit = Int where 1 <= it <= 12
 test "the pairs are those that come of pricing each half by hand, in any order" (
   sketches: List<(Sketch, Pool)>,
   zones: ZoneCount,
+  keeps_spares: Bool,
   must_survive: Bool,
   family: Family?,
   chip: Chip?,
@@ -90,7 +94,7 @@ test "the pairs are those that come of pricing each half by hand, in any order" 
   most_machines = FleetSize.of(limits.0 else 0)
   budget = Budget.of(Usd.units(10_000 * (limits.1 else -1)))
   filters = Filters { must_survive, family, chip, most_machines, budget }
-  workload = workload_in(zones, services)
+  workload = workload_in(zones, services, keeps_spares: keeps_spares)
   seconds = ranked_alone(workload, 2, filters)
   var by_hand = List<(Int, Int, Int)>()
   for first in ranked_alone(workload, 1, filters) {
@@ -104,7 +108,7 @@ test "the pairs are those that come of pricing each half by hand, in any order" 
 
   by_hand.sort()
   reversed = retyped(services, List.filled_by(services.size, at => at).reversed())
-  for either in [workload, workload_in(zones, reversed)] {
+  for either in [workload, workload_in(zones, reversed, keeps_spares: keeps_spares)] {
     expect best_pairs(pairs_for(either, machine_types), filters)
         .map(pair => (pair.cost().units, pair.size(), pair.quote(1).cost().units))
       == by_hand[..min(5, by_hand.size)]

@@ -1,8 +1,13 @@
 // Prices every machine type for a workload, and narrows and ranks the results.
 import ./catalog { Chip, Family, MachineType, Usd }
 import ./counting { loads_add_up }
-import ./fleet { Fleet, Job, Machine, can_be_priced, fits_alone, has_no_empty_machine, load_of }
-import ./floor { Floor, floor_binds_survivors, floor_of, survival_takes_at_least, takes_at_least }
+import ./fleet {
+  Fleet, Job, Machine, can_be_priced, fits_alone, has_no_empty_machine, load_of, rented, size_of,
+}
+import ./floor {
+  Floor, floor_binds_survivors, floor_of, spares_at_least, survival_spares_at_least,
+  survival_takes_at_least, takes_at_least,
+}
 import ./outage {
   can_all_survive, is_surviving_packing, keeps_every_minimum, survives, survives_just_if_it_can,
   survivors_can_survive,
@@ -19,13 +24,16 @@ pub type Quote { pub readonly fleet: Fleet, pub readonly floor: Floor, pub reado
   claim @survives == can_all_survive(@fleet.job.workload.services, @fleet.job.zones())
   claim takes_at_least(@fleet.job, @floor.machines)
   claim survival_takes_at_least(@fleet.job, @floor.machines)
+  claim spares_at_least(@fleet.job, @floor.spares)
+  claim survival_spares_at_least(@fleet.job, @floor.spares)
 
 pub fn Quote.machine_type(self) -> read MachineType { @fleet.job.machine_type }
 pub fn Quote.name(self) -> Str { @fleet.job.machine_type.name }
-pub fn Quote.size(self) -> Size { @fleet.machines.size }
+pub fn Quote.size(self) -> Int { @fleet.size() }
 
 pub fn Quote.cost(self) -> Usd {
-  claim result.units == @fleet.machines.size * @fleet.job.machine_type.monthly_price.units
+  claim result.units
+    == rented(@fleet.machines, @fleet.job) * @fleet.job.machine_type.monthly_price.units
 
   @fleet.monthly_cost()
 }
@@ -34,12 +42,24 @@ pub fn Quote.cost(self) -> Usd {
 pub fn Quote.is_surely_smallest(self) -> Bool {
   claim if result { takes_at_least(@fleet.job, @fleet.machines.size) }
   claim if result { survival_takes_at_least(@fleet.job, @fleet.machines.size) }
-  claim result or @floor.machines < @fleet.machines.size
 
-  @size() == @floor.machines
+  // Rule 10: that's true with spares counted, of any fleet and of any packing that survives.
+  claim every other: Fleet {
+    if result and identical(other.job, @fleet.job) { size_of(@fleet) <= size_of(other) }
+  }
+
+  claim every machines: List<Machine> {
+    if result and is_surviving_packing(machines, @fleet.job) {
+      size_of(@fleet) <= rented(machines, @fleet.job)
+    }
+  }
+
+  claim result or @floor.machines + @floor.spares < size_of(@fleet)
+
+  @size() == @floor.size()
 }
 
-// Where the capacity that's paid for goes, in hundredths.
+// Where the capacity that's paid for goes, in hundredths. It leaves spares out.
 pub data Usage { used: Int, reserved: Int, stranded: Int }
 
 pub fn Usage.total(self) -> Int { @used + @reserved + @stranded }
@@ -59,8 +79,8 @@ pub fn Quote.usage(self, resource: Resource) -> Usage {
 
   proof loads_add_up(@fleet, resource)
   used = @fleet.job.workload.need(resource)
-  reserved = @size() * @fleet.job.workload.reserve(resource)
-  Usage { used, reserved, stranded: @size() * @fleet.job.room(resource) - used }
+  reserved = @fleet.machines.size * @fleet.job.workload.reserve(resource)
+  Usage { used, reserved, stranded: @fleet.machines.size * @fleet.job.room(resource) - used }
 }
 
 // Returns none if one of the services is too big for this type.
@@ -75,7 +95,7 @@ fn fleet_for(workload: Workload, machine_type: MachineType) -> Fleet? {
 }
 
 spec fn packed_size(workload: Workload, machine_type: MachineType) -> Int {
-  fleet_for(workload, machine_type)?.machines.size else 0
+  if fleet_for(workload, machine_type) is some(fleet) { size_of(fleet) } else { 0 }
 }
 
 spec fn can_borrow(workload: Workload, own: MachineType, other: MachineType) -> Bool {
@@ -102,22 +122,22 @@ fn quote_for(own: Fleet, found: [Fleet]) -> Quote {
   proved require every other in found { has_no_empty_machine(other) }
   claim identical(result.fleet.job, own.job)
   claim every other in found {
-    if is_as_roomy(own.job, other.job) { result.fleet.machines.size <= other.machines.size }
+    if is_as_roomy(own.job, other.job) { size_of(result.fleet) <= size_of(other) }
   }
 
-  claim result.fleet.machines.size == own.machines.size or any other in found {
-    is_as_roomy(own.job, other.job) and result.fleet.machines.size == other.machines.size
+  claim size_of(result.fleet) == size_of(own) or any other in found {
+    is_as_roomy(own.job, other.job) and size_of(result.fleet) == size_of(other)
   }
 
   var fleet = copy own
   for other in found {
-    if is_as_roomy(own.job, other.job) and other.machines.size < fleet.machines.size {
+    if is_as_roomy(own.job, other.job) and other.size() < fleet.size() {
       fleet = Fleet(copy own.job, other.machines)
     }
   }
 
   floor = floor_of(own.job)
-  proof floor_binds_survivors(own.job, floor.machines)
+  proof floor_binds_survivors(own.job, floor)
   proof survives_just_if_it_can(fleet)
   Quote { floor, survives: survives(fleet), fleet }
 }
@@ -139,7 +159,7 @@ pub fn quotes_for(workload: Workload, machine_types: [MachineType]) -> List<Quot
       if larger.fleet.job.zones() == smaller.fleet.job.zones()
           and larger.fleet.job.machine_type.vcpus >= smaller.fleet.job.machine_type.vcpus
           and larger.fleet.job.machine_type.gib >= smaller.fleet.job.machine_type.gib {
-        larger.fleet.machines.size <= smaller.fleet.machines.size
+        size_of(larger.fleet) <= size_of(smaller.fleet)
       }
     }
   }
@@ -151,7 +171,7 @@ pub fn quotes_for(workload: Workload, machine_types: [MachineType]) -> List<Quot
           and larger.fleet.job.zones() >= smaller.fleet.job.zones()
           and larger.fleet.job.machine_type.vcpus >= smaller.fleet.job.machine_type.vcpus
           and larger.fleet.job.machine_type.gib >= smaller.fleet.job.machine_type.gib {
-        larger.fleet.machines.size <= smaller.fleet.machines.size
+        size_of(larger.fleet) <= size_of(smaller.fleet)
       }
     }
   }
@@ -160,7 +180,7 @@ pub fn quotes_for(workload: Workload, machine_types: [MachineType]) -> List<Quot
   claim every quote in result {
     every other in machine_types {
       if can_borrow(workload, quote.fleet.job.machine_type, other) {
-        quote.fleet.machines.size <= packed_size(workload, other)
+        size_of(quote.fleet) <= packed_size(workload, other)
       }
     }
   }
@@ -168,7 +188,7 @@ pub fn quotes_for(workload: Workload, machine_types: [MachineType]) -> List<Quot
   claim every quote in result {
     any other in machine_types {
       can_borrow(workload, quote.fleet.job.machine_type, other)
-        and quote.fleet.machines.size == packed_size(workload, other)
+        and size_of(quote.fleet) == packed_size(workload, other)
     }
   }
 
@@ -191,7 +211,7 @@ pub proof fn order_changes_no_price(
 
   claim ours.size == theirs.size and every at, quote in ours {
     quote.fleet.job.machine_type == theirs[at].fleet.job.machine_type
-      and quote.fleet.machines.size == theirs[at].fleet.machines.size
+      and size_of(quote.fleet) == size_of(theirs[at].fleet)
       and price_of(quote.fleet) == price_of(theirs[at].fleet)
   }
 
@@ -239,7 +259,7 @@ pub data Filters {
 
 // What a fleet costs a month, in cents.
 pub spec fn price_of(fleet: Fleet) -> Int {
-  fleet.machines.size * fleet.job.machine_type.monthly_price.units
+  size_of(fleet) * fleet.job.machine_type.monthly_price.units
 }
 
 // Whether this many machines of the type meet every filter but the one on zones.
@@ -254,7 +274,7 @@ spec fn is_within(filters: Filters, machine_type: MachineType, machines: Int) ->
 // The filters as rules about a fleet's machines, and not about what its quote says of them.
 pub spec fn is_filtered_out(fleet: Fleet, filters: Filters) -> Bool {
   (filters.must_survive and not keeps_every_minimum(fleet))
-    or not is_within(filters, fleet.job.machine_type, fleet.machines.size)
+    or not is_within(filters, fleet.job.machine_type, size_of(fleet))
 }
 
 // Whether the type would pass if it took this many machines.
@@ -276,7 +296,7 @@ pub fn Filters.admits(self, quote: Quote) -> Bool {
 pub fn Filters.might_admit(self, quote: Quote) -> Bool {
   claim result
     == ((quote.survives or not @must_survive)
-      and is_within(self, quote.fleet.job.machine_type, quote.floor.machines))
+      and is_within(self, quote.fleet.job.machine_type, quote.floor.machines + quote.floor.spares))
 
   // If not, no packing of it would, whether the search found it or not.
   claim every fleet: Fleet {
@@ -285,7 +305,7 @@ pub fn Filters.might_admit(self, quote: Quote) -> Bool {
 
   claim every machines: List<Machine> {
     if is_surviving_packing(machines, quote.fleet.job) {
-      result or not is_within(self, quote.fleet.job.machine_type, machines.size)
+      result or not is_within(self, quote.fleet.job.machine_type, rented(machines, quote.fleet.job))
     }
   }
 
@@ -295,12 +315,12 @@ pub fn Filters.might_admit(self, quote: Quote) -> Bool {
     survivors_can_survive(machines, quote.fleet.job)
   }
 
-  @admits_at(quote, quote.floor.machines)
+  @admits_at(quote, quote.floor.size())
 }
 
 // The cheaper fleet ranks first, and fewer machines win a tie.
 spec fn may_rank_before(a: Fleet, b: Fleet) -> Bool {
-  price_of(a) < price_of(b) or (price_of(a) == price_of(b) and a.machines.size <= b.machines.size)
+  price_of(a) < price_of(b) or (price_of(a) == price_of(b) and size_of(a) <= size_of(b))
 }
 
 // The quotes that pass the filters, cheapest first.
@@ -349,29 +369,30 @@ pub fn is_surely_cheapest(best: Quote, quotes: [Quote], filters: Filters) -> Boo
   // Nor while any such packing survives, however it's spread.
   claim every other in quotes {
     every machines: List<Machine> {
-      machine_type = other.fleet.job.machine_type
+      (machine_type, size) = (other.fleet.job.machine_type, rented(machines, other.fleet.job))
       if result
           and is_surviving_packing(machines, other.fleet.job)
           and machine_type != best.fleet.job.machine_type
-          and is_within(filters, machine_type, machines.size) {
-        machines.size * machine_type.monthly_price.units >= price_of(best.fleet)
+          and is_within(filters, machine_type, size) {
+        size * machine_type.monthly_price.units >= price_of(best.fleet)
       }
     }
   }
 
   // It's only unsure because of some type that might pass, and be cheaper.
   claim result or any other in quotes {
-    machine_type = other.fleet.job.machine_type
+    (machine_type, fewest) =
+      (other.fleet.job.machine_type, other.floor.machines + other.floor.spares)
     machine_type != best.fleet.job.machine_type
       and (other.survives or not filters.must_survive)
-      and is_within(filters, machine_type, other.floor.machines)
-      and other.floor.machines * machine_type.monthly_price.units < price_of(best.fleet)
+      and is_within(filters, machine_type, fewest)
+      and fewest * machine_type.monthly_price.units < price_of(best.fleet)
   }
 
   quotes.all(
     other => other.machine_type() == best.machine_type()
       or not filters.might_admit(other)
-      or other.machine_type().monthly_price * other.floor.machines >= best.cost()
+      or other.machine_type().monthly_price * other.floor.size() >= best.cost()
   )
 }
 

@@ -4,7 +4,8 @@ import sha256
 import ./catalog { machine_types }
 import ./examples { Example }
 import ./helpers {
-  Sketch, chat_services, encoding_workload, job_for, retyped, service, services_from, workload_in,
+  Sketch, chat_services, encoding_workload, job_for, retyped, service, services_from, with_spares,
+  workload_in,
 }
 import ./workload { Amount, ServiceId, ZoneCount }
 
@@ -97,7 +98,11 @@ test "five services get the same prices in every order" {
 }
 
 // There are few sizes to draw from, so that services often differ only in what they avoid.
-test "any services get the same prices in any order" (seed: u32, zones: ZoneCount) {
+test "any services get the same prices in any order" (
+  seed: u32,
+  zones: ZoneCount,
+  keeps_spares: Bool,
+) {
   set_time_limit(2m)
   var rng = random.new(seed), services = List<Service>()
   for id in 0..4 + rng.below(9) {
@@ -123,8 +128,8 @@ test "any services get the same prices in any order" (seed: u32, zones: ZoneCoun
 
   var order = List.filled_by(services.size, at => at)
   rng.shuffle(edit order)
-  expect prices(workload_in(zones, retyped(services, order)))
-    == prices(workload_in(zones, services))
+  expect prices(workload_in(zones, retyped(services, order), keeps_spares: keeps_spares))
+    == prices(workload_in(zones, services, keeps_spares: keeps_spares))
 }
 
 // By hand, each zone has 20 machines with one copy of each small service, and 6 with none.
@@ -231,4 +236,35 @@ test "with no spares, every price and packing is as it was" {
   )
   zone_counts: List<ZoneCount> = [1, 2, 3, 4]
   expect zone_counts.map(zones => fingerprint(workload_in(zones, services))).join(" ") == recorded
+}
+
+test "spares count in a fleet's price and size, and not in what it strands" {
+  ranked = rank(quotes_for(with_spares(Example.messaging.workload()), machine_types), Filters {})
+  expect ranked[..4].map(quote => "{quote.size()} {quote.name()} {quote.cost()}")
+    == ["17 Pelican 4 2856.00", "14 Tern 8 3248.00", "28 Tern 4 3304.00", "10 Pelican 8 3320.00"]
+  expect ranked[0].usage(:cpu) == Usage { used: 4800, reserved: 350, stranded: 450 }
+  expect ranked[0].floor == Floor { machines: 14, limit: :cpu, spares: 3 }
+  expect ranked[0].is_surely_smallest()
+}
+
+test "a type is ruled out by a limit that its spares alone would break" {
+  best =
+    quote_named(quotes_for(with_spares(Example.messaging.workload()), machine_types), "Pelican 4")
+  expect Filters { budget: 2856, most_machines: 17 }.might_admit(best)
+  expect not Filters { budget: 2855 }.might_admit(best)
+  expect not Filters { most_machines: 16 }.might_admit(best)
+}
+
+test "each zone that runs a copy has one spare, which is paid for" (
+  sketches: List<Sketch>,
+  zones: ZoneCount,
+) {
+  set_time_limit(2m)
+  workload = workload_in(zones, services_from(sketches, 4), keeps_spares: true)
+  for quote in quotes_for(workload, machine_types) {
+    in_use = Set.of(quote.fleet.machines.map(machine => Int(machine.zone)))
+    expect quote.fleet.spares.size == in_use.size and Set.of(quote.fleet.spares) == in_use
+    expect quote.cost()
+      == quote.machine_type().monthly_price * (quote.fleet.machines.size + in_use.size)
+  }
 }

@@ -63,6 +63,8 @@ pub fn must_stay_apart(a: Service, b: Service) -> Bool {
 pub type Workload {
   pub readonly services: List<Service> = [],
   pub zones: ZoneCount = 3,
+  // If this is set, a fleet rents one more machine in each zone where it runs a copy.
+  pub keeps_spares: Bool = false,
   // Every machine keeps this much for its own system.
   pub reserved_cpu: Reserve = 0.25,
   pub reserved_memory: Reserve = 1,
@@ -179,7 +181,7 @@ pub fn Workload.rivals(self, service: Service) -> List<Service> {
   @services.filter(other => other.id != service.id and must_stay_apart(service, other))
 }
 
-// The same zones and reserves, for other services.
+// The same zones, spares and reserves, for other services.
 pub fn Workload.with_services(self, take services: List<Service>) -> Workload {
   proved require services.all_distinct(service => service.id)
   claim identical(result.services, old services) and has_same_settings(result, self)
@@ -187,13 +189,17 @@ pub fn Workload.with_services(self, take services: List<Service>) -> Workload {
   Workload {
     services,
     zones: @zones,
+    keeps_spares: @keeps_spares,
     reserved_cpu: @reserved_cpu,
     reserved_memory: @reserved_memory,
   }
 }
 
 pub spec fn has_same_settings(a: Workload, b: Workload) -> Bool {
-  a.zones == b.zones and a.reserved_cpu == b.reserved_cpu and a.reserved_memory == b.reserved_memory
+  a.zones == b.zones
+    and a.keeps_spares == b.keeps_spares
+    and a.reserved_cpu == b.reserved_cpu
+    and a.reserved_memory == b.reserved_memory
 }
 
 pub fn Workload.is_split(self) -> Bool {
