@@ -53,6 +53,16 @@ pub fn zone_limit(service: Service, zones: ZoneCount) -> Int {
   max(service.copies - service.minimum, (service.copies + zones - 1) / zones)
 }
 
+// The same job, as if the type were sold in just the first `zones` zones.
+pub fn Job.within(self, zones: ZoneCount) -> Job {
+  Job { workload: @workload, machine_type: MachineType { ..@machine_type, zones } }
+}
+
+// Whether the copies can keep to this many zones, with none holding more than it may.
+pub fn Job.can_do_with(self, zones: ZoneCount) -> Bool {
+  zones <= @zones() and @workload.services.all(it => zone_limit(it, zones) <= zone_limit(it, @zones()))
+}
+
 // `residents` has an entry for each copy on the machine: its service's position in the workload.
 pub data Machine { zone: Size, residents: List<Size> }
 

@@ -347,6 +347,39 @@ fn search(job: Job) -> Layout {
   state.layout
 }
 
+// The layout's machines, and a spare for each zone that has any.
+fn size_with_spares(layout: Layout) -> Int {
+  claim never panics
+
+  var spares = 0
+  for zone in 0..layout.zones {
+    if layout.bins.any(bin => bin.zone == zone) { spares += 1 }
+  }
+
+  layout.bins.size + spares
+}
+
+// The search keeps the zones level, but each that's in use may cost a spare. So it then tries
+// fewer.
+fn search_zones(job: Job) -> Layout {
+  proved require job.is_possible()
+  claim identical(result.job, Frozen.of(job.within(result.zones))) and is_packed(result)
+  claim job.can_do_with(result.zones)
+  claim never panics
+  claim terminates
+
+  var best = search(job.within(job.zones()))
+  if not job.workload.keeps_spares { return best }
+  fewest = floor_of(job).machines
+  for zones in 1..job.zones() {
+    if not job.can_do_with(zones) or size_with_spares(best) - zones <= fewest { continue }
+    found = search(job.within(zones))
+    if size_with_spares(found) < size_with_spares(best) { best = found }
+  }
+
+  best
+}
+
 pub fn pack(job: Job) -> Fleet {
   require job.is_possible()
   claim identical(result.job, job)
@@ -356,7 +389,8 @@ pub fn pack(job: Job) -> Fleet {
 
   proof services_are_few(job.workload)
   order = packing_order(job.workload.services)
-  fleet_of(search(as_searched(job, order)), job, order)
+  layout = search_zones(as_searched(job, order))
+  Fleet(job, fleet_of(layout, job.within(layout.zones), order).machines)
 }
 
 pub proof fn order_changes_no_packing(listed: Job, job: Job, moves: [Size]) {

@@ -2,7 +2,7 @@ import random { Rng }
 import ./catalog { machine_types }
 import ./examples { Example }
 import ./fleet { Machine }
-import ./helpers { Sketch, job_for, service, services_from }
+import ./helpers { Sketch, job_for, service, services_from, with_spares }
 import ./workload { Amount, Service, ServiceId, Workload, ZoneCount }
 
 // These check the rules again from the spec's words, and share no code with the packer.
@@ -31,8 +31,10 @@ fn is_good(fleet: Fleet) -> Bool {
     and fleet.machines.all(it => not it.residents.is_empty() and is_legal(fleet.job, it.residents))
 }
 
-// Tries every way to put the copies on at most `budget` machines.
+// Tries every way to put the copies on at most `budget` machines, counting their spares.
 fn can_fit(job: Job, copies: [Size], machines: List<Machine>, budget: Int) -> Bool {
+  spares = if job.workload.keeps_spares { Set.of(machines.map(it => it.zone)).size } else { 0 }
+  if machines.size + spares > budget { return false }
   next = copies.first() else return true
   wanted = job.workload.services[next]
   limit = max(wanted.copies - wanted.minimum, wanted.copies.ceil_div(job.zones()))
@@ -53,11 +55,17 @@ fn can_fit(job: Job, copies: [Size], machines: List<Machine>, budget: Int) -> Bo
   false
 }
 
-test "any workload is packed by the rules" (sketches: List<Sketch>, zones: ZoneCount) {
-  job = job_for(services_from(sketches, 6), 6, 16, zones)
+test "any workload is packed by the rules" (
+  sketches: List<Sketch>,
+  zones: ZoneCount,
+  keeps_spares: Bool,
+) {
+  var job = job_for(services_from(sketches, 6), 6, 16, zones)
+  job.workload.keeps_spares = keeps_spares
   fleet = pack(job)
   expect is_good(fleet)
   expect fleet.machines.size >= floor_of(job).machines
+  expect fleet.spares.size >= floor_of(job).spares
 }
 
 test "up to seven copies get as few machines as trying every way does" (
@@ -70,13 +78,18 @@ test "up to seven copies get as few machines as trying every way does" (
   }
 
   if services.is_empty() { return }
-  job = job_for(services, 4, 10, zones)
-  expect not can_fit(job, every_copy(job), [], pack(job).machines.size - 1)
+  var job = job_for(services, 4, 10, zones)
+  for keeps_spares in [false, true] {
+    job.workload.keeps_spares = keeps_spares
+    expect not can_fit(job, every_copy(job), [], pack(job).size() - 1)
+  }
 }
 
 test "trying every way finds a packing that's known to be there" {
   job = job_for([service(0, 3, 1, 2, minimum: 1), service(1, 1, 7, 2)], 4, 8)
   expect can_fit(job, every_copy(job), [], 2) and not can_fit(job, every_copy(job), [], 1)
+  spared = Job { ..job, workload: with_spares(job.workload) }
+  expect can_fit(spared, every_copy(job), [], 4) and not can_fit(spared, every_copy(job), [], 3)
 }
 
 // By hand, a zone's first machines each take one copy of every small service, and as many large
@@ -177,6 +190,15 @@ test "the smallest and the largest needs are packed by the rules" {
   })
 
   expect is_good(pack(job_for(services, 64, 1024, zones: each(1, 4))))
+}
+
+test "with spares, copies are spread over no more zones than pays" {
+  // Each copy fills a machine, and a zone may hold as many as can be lost.
+  (minimum, spares) = each((0, 1), (6, 2), (8, 3), (9, 4))
+  var job = job_for([service(0, 1, 1, 12, minimum: minimum)], 1, 1, zones: 4)
+  job.workload.keeps_spares = true
+  fleet = pack(job)
+  expect (fleet.machines.size, fleet.spares.size) == (12, spares)
 }
 
 test "no services need no machines" { expect pack(job_for([], 4, 8)).machines.is_empty() }

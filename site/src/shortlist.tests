@@ -268,3 +268,17 @@ test "each zone that runs a copy has one spare, which is paid for" (
       == quote.machine_type().monthly_price * (quote.fleet.machines.size + in_use.size)
   }
 }
+
+test "no fleet costs more than adding spares by hand to the one that's found without them" (
+  sketches: List<Sketch>,
+  zones: ZoneCount,
+) {
+  set_time_limit(2m)
+  workload = workload_in(zones, services_from(sketches, 6))
+  spared = quotes_for(with_spares(workload), machine_types)
+  for at, plain in quotes_for(workload, machine_types) {
+    in_use = Set.of(plain.fleet.machines.map(machine => machine.zone))
+    expect spared[at].name() == plain.name() and spared[at].survives == plain.survives
+    expect spared[at].size() <= plain.size() + in_use.size
+  }
+}
