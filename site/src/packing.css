@@ -28,6 +28,7 @@
 }
 
 .server.stacked { margin-bottom: 3px; box-shadow: 0 2px 0 var(--panel), 0 3px 0 var(--edge) }
+.server.spare { place-items: center; min-height: calc(1.4rem + 10px); border-style: dashed; color: var(--muted-foreground); font-size: 0.75rem }
 .count { grid-column: 1 / -1; font-size: 0.75rem; font-weight: 600; line-height: 1.2 }
 
 /* Whatever the system and the copies leave uncovered shows as stranded. */
@@ -40,6 +41,7 @@
 .labeled { gap: 0.6rem }
 .labeled .zone { gap: 0.5rem; padding: 0.5rem }
 .labeled .server { grid-template-columns: auto minmax(0, 1fr); align-items: center; gap: 3px 0.4rem; padding: 0.5rem }
+.labeled .spare { grid-template-columns: minmax(0, 1fr); min-height: 3.2rem; font-size: 0.8rem }
 .labeled .bar { height: 1rem }
 .unit { color: var(--muted-foreground); font-size: 0.7rem; line-height: 1 }
 .holds, .strands { grid-column: 1 / -1; font-size: 0.8rem; line-height: 1.35; overflow-wrap: anywhere }

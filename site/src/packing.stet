@@ -17,6 +17,7 @@ pub view Packing(fleet: Fleet, lost: Int? = none, is_labeled: Bool = false) {
         for at, rack in racks key at {
           <Server job={fleet.job} rack={rack} is_labeled={is_labeled}/>
         }
+        if fleet.spares.has(zone) { <div class="server spare">"Spare"</div> }
         if racks.is_empty() {
           <div class="vacant">
             if zone < fleet.job.zones() { "Not needed" } else { "Not sold here" }

@@ -44,3 +44,5 @@ h3 { display: flex; flex-wrap: wrap; align-items: baseline; gap: 0 0.6rem; margi
 h3, h3 button { font-size: 1.05rem; font-weight: 700 }
 h3 small { color: var(--muted-foreground); font-size: 0.85rem; font-weight: 400 }
 .drawing { display: grid; max-height: 15rem; overflow-y: auto }
+/* The spares take one more row. */
+.drawing:has(:global(.spare)) { max-height: 17.3rem }

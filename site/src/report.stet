@@ -13,6 +13,7 @@ pub view Bill(quote: Quote) {
     <strong class="total">{dollars(quote.cost())}</strong>
     <span class="sum">
       "a month for {quote.size().with_noun("machine", "machines")} at {dollars(quote.machine_type().monthly_price)}"
+      if not quote.fleet.spares.is_empty() { ", {quote.fleet.spares.size} of them spare" }
     </span>
   </p>
 }
@@ -29,9 +30,12 @@ pub view Waste(quote: Quote) {
   </dl>
 }
 
-// Says why the fleet is as large as it is, and whether a smaller one is ruled out.
+// Says why the fleet is as large as it is, and whether a smaller one is ruled out. Its numbers
+// leave spares out.
 pub view Reason(quote: Quote, noun: Str = "fleet") {
+  live has_spares = not quote.fleet.spares.is_empty()
   live fewest = quote.floor.machines.with_noun("machine", "machines")
+    + if @has_spares { ", not counting spares" } else { "" }
 
   <p class="reason">
     match quote.floor.limit {
@@ -49,8 +53,11 @@ pub view Reason(quote: Quote, noun: Str = "fleet") {
       } else {
         " No smaller {noun} is spread as well."
       }
+    } else if quote.fleet.machines.size == quote.floor.machines {
+      " The packing found has that many, but one in fewer zones, with fewer spares, isn't ruled out."
     } else {
-      " The smallest packing found has {quote.size().with_commas()}."
+      " The smallest packing found has {quote.fleet.machines.size.with_commas()}"
+      if @has_spares { ", plus spares." } else { "." }
     }
   </p>
 }

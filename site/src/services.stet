@@ -145,6 +145,15 @@ view Settings() {
         }
       </div>
     </div>
+    <label class="setting">
+      <span>"Keep a spare in each zone"</span>
+      <input
+        type="checkbox"
+        role="switch"
+        checked={plan.workload.keeps_spares}
+        on.change={plan.change(it => it.keeps_spares = checked)}
+      />
+    </label>
     <div class="setting">
       <span>"System's share of each machine"</span>
       <Share resource={:cpu} label="vCPUs" on.enter={plan.change(it => it.reserved_cpu = value)}/>
