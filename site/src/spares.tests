@@ -1,7 +1,8 @@
 // Keeping a spare machine in each zone, as the page shows it.
-import test_tabs { BrowserTab, css, open_tab }
+import codec
+import test_tabs { BrowserTab, css, open_blank_tab, open_tab, wait }
 import ./helpers { service, with_spares, workload_in }
-import ./pages { open_with, test_setup }
+import ./pages { encoder_and_cache, open_link_from, open_with, test_setup }
 
 with test_tabs
 
@@ -146,4 +147,100 @@ test "on a phone, the switch can be reached, each spare is in view, and nothing 
 
   tab.click("Compare packings")
   for part in ["html", ".comparison"] { expect not tab.overflows_horizontally(css(part)) }
+}
+
+fn summary(tab: BrowserTab) -> List<Text> { tab.texts(css(".pools > h2")) }
+fn pairs(tab: BrowserTab) -> List<Text> { tab.texts(css(".pairs button")) }
+fn status(tab: BrowserTab) -> List<Text> { tab.texts(css(".splitting [role=status]")) }
+
+test "each pool has its own spares, after a reload and in a link too" {
+  tab = open_with(encoder_and_cache())
+  tab.click(switch)
+  tab.reload()
+  for reader in [tab, open_link_from(tab)] {
+    expect reader.is_checked(switch)
+    expect summary(reader) == ["Two pools cost $1,368 a month, $144 less than Pelican 4 alone."]
+    expect pairs(reader)[..2]
+      == ["$1,368 9 Wren 4 with 9 Pelican 2", "$1,380 9 Wren 4 with 6 Albatross 2"]
+    for pool in [1, 2] {
+      expect reader.count(css("[aria-label='Pool {pool}'] .spare")) == 3
+    }
+  }
+}
+
+test "the most machines counts both pools' spares" {
+  tab = open_with(with_spares(encoder_and_cache()))
+  tab.type("Most machines", "12")
+  expect pairs(tab)[0] == "$1,554 6 Wren 8 with 6 Albatross 2"
+  expect summary(tab) == ["Two pools cost $1,554 a month, $42 more than Pelican 4 alone."]
+  tab.type("Most machines", "11")
+  expect summary(tab) == ["No pair found passes these filters."]
+}
+
+test "a split that pays without spares isn't suggested with them" {
+  set_time_limit(2m)
+  tab = open_tab("/")
+  tab.click(switch)
+  tab.click("Suggest a split")
+  wait(1s)
+  expect status(tab) == ["No split found beats $2,856."] and tab.count(css(".in-pool")) == 0
+  tab.click(switch)
+  tab.click("Suggest a split")
+  wait(1s)
+  expect pairs(tab)[0] == "$2,142 3 Swift 2 with 6 Pelican 8"
+}
+
+test "flipping the switch drops a suggestion that's being worked out" {
+  set_time_limit(2m)
+  tab = open_tab("/")
+  if each(false, true) { tab.click(switch) }
+  tab.click("Suggest a split")
+  tab.click(switch)
+  wait(1m)
+  expect status(tab) == ["Stopped, as the list or filters changed."]
+  expect tab.count(css(".in-pool")) == 0
+}
+
+test "a suggested split keeps the switch on" {
+  var workload = with_spares(encoder_and_cache())
+  workload.use_one_pool()
+  tab = open_with(workload)
+  tab.click("Suggest a split")
+  wait(1s)
+  expect tab.is_checked(switch) and pairs(tab)[0] == "$1,368 9 Wren 4 with 9 Pelican 2"
+}
+
+// As the page wrote it before there were spares.
+const old_list = `{"services":[`
+  + `{"id":0,"name":"Encoder","cpu":3.00,"memory":2.00,"copies":6,"minimum":4,"is_spread":false,"avoids":[],"pool":1},`
+  + `{"id":1,"name":"Cache","cpu":0.50,"memory":14.00,"copies":6,"minimum":4,"is_spread":false,"avoids":[],"pool":2}`
+  + `],"zones":3,"reserved_cpu":0.25,"reserved_memory":1.00}`
+
+test "a link or a list from before there were spares opens with the switch off, and no notice" {
+  tab = open_blank_tab()
+  if each(true, false) {
+    tab.visit("/#services={codec.base64_url(old_list)}")
+  } else {
+    tab.store(:local, "workload", old_list)
+    tab.visit("/")
+  }
+
+  expect not tab.is_checked(switch) and pairs(tab)[0] == "$777 3 Wren 8 with 3 Albatross 2"
+  expect tab.count(css(".unreadable, .toast, dialog")) == 0
+}
+
+test "an example turns the switch off, and one Undo brings back the list with it on" {
+  tab = open_with(with_spares(encoder_and_cache()))
+  for button in ["Examples", "Video pipeline", "Open them"] { tab.click(button) }
+  expect not tab.is_checked(switch) and tab.count(css(".spare")) == 0
+  tab.click("Undo")
+  expect tab.is_checked(switch) and pairs(tab)[0] == "$1,368 9 Wren 4 with 9 Pelican 2"
+}
+
+test "the switch follows another tab's" {
+  (tab, other) = (open_with(test_setup()), open_tab("/"))
+  tab.click(switch)
+  expect other.is_checked(switch) and ranking(other)[0] == "6 Wren 2 $210"
+  other.click(switch)
+  expect not tab.is_checked(switch) and ranking(tab)[0] == "3 Wren 2 $105"
 }

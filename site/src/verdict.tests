@@ -62,15 +62,17 @@ test "the headline isn't sure while a type that passes the filters could be chea
 test "the headline is sure just when no other listed type could cost less" (
   sketches: List<Sketch>,
   zones: ZoneCount,
+  keeps_spares: Bool,
 ) {
   set_time_limit(5m)
   if sketches.is_empty() { return }
-  workload = workload_in(zones, services_from(sketches, 6))
+  workload = workload_in(zones, services_from(sketches, 6), keeps_spares: keeps_spares)
   tab = open_with(workload)
   tab.click("Survives losing a zone")
   ranked = rank(quotes_for(workload, machine_types), Filters { must_survive: false })
-  in_doubt =
-    ranked[1..].any(it => it.machine_type().monthly_price * it.floor.machines < ranked[0].cost())
+  in_doubt = ranked[1..].any(
+    it => it.machine_type().monthly_price * (it.floor.machines + it.floor.spares) < ranked[0].cost()
+  )
   ending = if in_doubt { " found. " } else { ". " }
   expect headline(tab).starts_with("{ranked[0].name()} makes the cheapest fleet{ending}")
 }
