@@ -60,7 +60,8 @@ pub fn Job.within(self, zones: ZoneCount) -> Job {
 
 // Whether the copies can keep to this many zones, with none holding more than it may.
 pub fn Job.can_do_with(self, zones: ZoneCount) -> Bool {
-  zones <= @zones() and @workload.services.all(it => zone_limit(it, zones) <= zone_limit(it, @zones()))
+  zones <= @zones()
+    and @workload.services.all(it => zone_limit(it, zones) <= zone_limit(it, @zones()))
 }
 
 // `residents` has an entry for each copy on the machine: its service's position in the workload.
@@ -147,7 +148,7 @@ pub spec fn runs_a_copy(machines: [Machine], zone: Int) -> Bool {
 // How many spares go with these machines.
 pub spec fn spares_for(machines: [Machine], job: Job) -> Int {
   if not job.workload.keeps_spares { return 0 }
-  range_list(0, job.zones()).count(zone => runs_a_copy(machines, zone))
+  range_list(0, job.workload.zones).count(zone => runs_a_copy(machines, zone))
 }
 
 // How many machines are paid for, with their spares.
@@ -174,15 +175,24 @@ pub type Fleet {
 pub fn Fleet.new(take job: Job, take machines: List<Machine>) -> Fleet {
   proved require every machine in machines { is_sound(machine, job) }
   proved require places_each_copy_once(machines, job) and keeps_zone_limits(machines, job)
+  claim identical(result.job, old job) and identical(result.machines, old machines)
 
   var spares = List<Int>()
   if job.workload.keeps_spares {
-    for zone in 0..job.zones() {
+    for zone in 0..job.workload.zones {
       if machines.any(it => it.zone == zone and not it.residents.is_empty()) { spares.push(zone) }
     }
   }
 
   Fleet { job, machines, spares }
+}
+
+// A fleet that was packed into fewer zones will do as it is for the whole job.
+pub fn Fleet.widened(self, job: Job, zones: ProofOnly<ZoneCount>) -> Fleet {
+  proved require identical(@job, job.within(zones)) and job.can_do_with(zones)
+  claim identical(result.job, job) and identical(result.machines, @machines)
+
+  Fleet(job, @machines)
 }
 
 // Spares aside, nobody pays for a machine that holds nothing.

@@ -3,6 +3,7 @@ import ./counting { loads_come_in_grains }
 import ./fleet { Fleet, Job, Machine, is_sound, places_each_copy_once, spares_for, zone_limit }
 import ./holding {
   holders, rivals_need_their_own, size_needs_holders, spread_needs_holders, zones_need_holders,
+  zones_need_spares,
 }
 import ./outage { is_surviving_packing, survivors_keep_zone_limits }
 import ./workload { Resource, most_needed, must_stay_apart }
@@ -156,6 +157,12 @@ fn floor_by_zones(job: Job, at: Size) -> Int {
     if identical(fleet.job, job) { count <= holders(fleet.machines, at) }
   } by {
     zones_need_holders(fleet, at)
+  }
+
+  prove every fleet: Fleet {
+    if identical(fleet.job, job) and job.workload.keeps_spares { count <= fleet.spares.size }
+  } by {
+    zones_need_spares(fleet, at)
   }
 
   count

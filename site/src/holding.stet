@@ -1,5 +1,5 @@
 // Lemmas about how many machines have to hold a copy of a service, for the proof of the floor.
-import ./fleet { Fleet, Machine, copies_in_zone, copies_placed, need_at, zone_limit }
+import ./fleet { Fleet, Machine, copies_in_zone, copies_placed, need_at, runs_a_copy, zone_limit }
 import ./workload { Resource, Service, must_stay_apart }
 
 pub spec fn holders(machines: [Machine], service: Int) -> Int {
@@ -52,6 +52,25 @@ pub proof fn zones_need_holders(fleet: Fleet, at: Int) {
 
   copies_are_part_of_zone(fleet.machines, at)
   holders_hold_all(fleet.machines, at, limit)
+}
+
+proof fn zones_in_use_hold_all(machines: [Machine], service: Int, zones: Int, most: Int) {
+  require zones >= 0 and every zone in 0..zones { copies_in_zone(machines, service, zone) <= most }
+  claim machines.sum(it => if it.zone < zones { it.copies_of(service) } else { 0 })
+    <= most * range_list(0, zones).count(zone => runs_a_copy(machines, zone))
+
+  if zones > 0 { zones_in_use_hold_all(machines, service, zones - 1, most) }
+}
+
+pub proof fn zones_need_spares(fleet: Fleet, at: Int) {
+  spec services = fleet.job.workload.services
+
+  require 0 <= at < services.size and fleet.job.workload.keeps_spares
+
+  spec limit = zone_limit(services[at], fleet.job.zones())
+  claim services[at].copies <= limit * fleet.spares.size
+
+  zones_in_use_hold_all(fleet.machines, at, fleet.job.workload.zones, limit)
 }
 
 proof fn appears_once(residents: [Size], at: Int) {

@@ -2,13 +2,13 @@
 // up and trades the waiting copies for lighter ones on the others, until none is left over. A
 // service grows heavier while it waits, so those that are hard to place end up placed first.
 // Finding the very smallest fleet is NP-hard, so it may miss that.
-import ./fleet { Fleet, Job, has_no_empty_machine, size_of }
+import ./fleet { Fleet, Job, has_no_empty_machine, size_of, zone_limit }
 import ./floor { floor_of }
 import ./layout { Layout }
 import ./order { as_searched, packing_order, search_gets_same_job }
 import ./placing { fleet_of }
 import ./relisting { is_relisting, is_retyping }
-import ./workload { max_copies, max_services, services_are_few }
+import ./workload { ZoneCount, max_copies, max_services, services_are_few }
 
 // The work that one type gets, counted in looks at a service. A few copies need less of it.
 const most_work = 180_000
@@ -380,17 +380,49 @@ fn search_zones(job: Job) -> Layout {
   best
 }
 
+// What the layout's fleet will rent, which doesn't depend on which service is which.
+spec fn rented_for(layout: Layout) -> Int {
+  workload = layout.job.workload
+  in_use = range_list(0, workload.zones).count(zone => layout.bins.any(bin => bin.zone == zone))
+  layout.bins.size + if workload.keeps_spares { in_use } else { 0 }
+}
+
+proof fn relisting_needs_same_zones(listed: Job, job: Job, order: [Size], zones: ZoneCount) {
+  require is_relisting(listed, job, order) and listed.can_do_with(zones)
+  claim job.can_do_with(zones)
+
+  pigeonhole_in_range(order, at => at, 0, order.size)
+  prove every kind, at in order {
+    (ours, theirs) = (listed.workload.services[kind], job.workload.services[at])
+    zone_limit(ours, zones) == zone_limit(theirs, zones)
+      and zone_limit(ours, job.zones()) == zone_limit(theirs, job.zones())
+  }
+}
+
+fn fleet_from(layout: Layout, job: Job, order: [Size]) -> Fleet {
+  proved require is_relisting(layout.job, job.within(layout.zones), order)
+  proved require is_packed(layout) and job.can_do_with(layout.zones)
+  claim identical(result.job, job) and has_no_empty_machine(result)
+  claim size_of(result) == rented_for(layout)
+  claim never panics
+
+  fleet_of(layout, job.within(layout.zones), order).widened(job, proof_only(layout.zones))
+}
+
 pub fn pack(job: Job) -> Fleet {
   require job.is_possible()
   claim identical(result.job, job)
   claim has_no_empty_machine(result)
+  claim size_of(result)
+    == rented_for(search_zones(as_searched(job, packing_order(job.workload.services))))
   claim never panics
   claim terminates
 
   proof services_are_few(job.workload)
   order = packing_order(job.workload.services)
   layout = search_zones(as_searched(job, order))
-  Fleet(job, fleet_of(layout, job.within(layout.zones), order).machines)
+  proof relisting_needs_same_zones(as_searched(job, order), job, order, layout.zones)
+  fleet_from(layout, job, order)
 }
 
 pub proof fn order_changes_no_packing(listed: Job, job: Job, moves: [Size]) {

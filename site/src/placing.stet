@@ -42,12 +42,15 @@ pub fn fleet_of(layout: Layout, job: Job, order: [Size]) -> Fleet {
   proved require is_relisting(layout.job, job, order) and layout.waiting() == 0
   claim identical(result.job, job) and result.machines.size == layout.bins.size
   claim every at, machine in result.machines { machine.residents.size == layout.bins[at].size() }
+  claim every at, machine in result.machines { machine.zone == layout.bins[at].zone }
   claim never panics
 
   var machines = List<Machine>()
   for at, bin in layout.bins {
     invariant every place, machine in machines {
-      is_sound(machine, job) and machine.residents.size == layout.bins[place].size()
+      is_sound(machine, job)
+        and machine.residents.size == layout.bins[place].size()
+        and machine.zone == layout.bins[place].zone
     }
 
     invariant every kind, service in order {

@@ -92,11 +92,12 @@ proof fn zones_add_up(machines: [Machine], service: Int, zones: Int) {
   if zones > 0 { zones_add_up(machines, service, zones - 1) }
 }
 
-// The page draws each of the team's zones. Together they show the machines that are billed, and
-// each copy once.
+// The page draws each of the team's zones. Together they show the machines and the spares that are
+// billed, and each copy once.
 pub proof fn zones_show_whole_fleet(fleet: Fleet) {
   spec zones = range_list(0, fleet.job.workload.zones)
   claim zones.sum(zone => fleet.machines.count(it => it.zone == zone)) == fleet.machines.size
+  claim zones.count(zone => fleet.spares.has(zone)) == fleet.spares.size
   claim every at, service in fleet.job.workload.services {
     zones.sum(zone => copies_in_zone(fleet.machines, at, zone)) == service.copies
   }

@@ -29,7 +29,12 @@ pub type Quote { pub readonly fleet: Fleet, pub readonly floor: Floor, pub reado
 
 pub fn Quote.machine_type(self) -> read MachineType { @fleet.job.machine_type }
 pub fn Quote.name(self) -> Str { @fleet.job.machine_type.name }
-pub fn Quote.size(self) -> Int { @fleet.size() }
+
+pub fn Quote.size(self) -> Int {
+  claim result == rented(@fleet.machines, @fleet.job)
+
+  @fleet.size()
+}
 
 pub fn Quote.cost(self) -> Usd {
   claim result.units
