@@ -62,7 +62,6 @@ pub proof fn floor_binds_survivors(job: Job, floor: Floor) {
     // Such a packing is a Fleet too.
     survivors_keep_zone_limits(machines, job)
     prove floor.machines <= Fleet(job, machines).machines.size
-    prove floor.spares <= Fleet(job, machines).spares.size
   }
 }
 
@@ -77,7 +76,6 @@ pub proof fn floor_binds_all_in_one_zone(job: Job, floor: Floor, machines: List<
 
   // Such a packing is a Fleet too.
   prove floor.machines <= Fleet(job, machines).machines.size
-  prove floor.spares <= Fleet(job, machines).spares.size
 }
 
 // No fleet for this job has fewer than `count` machines with a copy of the service.

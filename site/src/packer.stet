@@ -2,7 +2,7 @@
 // up and trades the waiting copies for lighter ones on the others, until none is left over. A
 // service grows heavier while it waits, so those that are hard to place end up placed first.
 // Finding the very smallest fleet is NP-hard, so it may miss that.
-import ./fleet { Fleet, Job, has_no_empty_machine, size_of, zone_limit }
+import ./fleet { Fleet, Job, has_no_empty_machine, size_of }
 import ./floor { floor_of }
 import ./layout { Layout }
 import ./order { as_searched, packing_order, search_gets_same_job }
@@ -392,11 +392,6 @@ proof fn relisting_needs_same_zones(listed: Job, job: Job, order: [Size], zones:
   claim job.can_do_with(zones)
 
   pigeonhole_in_range(order, at => at, 0, order.size)
-  prove every kind, at in order {
-    (ours, theirs) = (listed.workload.services[kind], job.workload.services[at])
-    zone_limit(ours, zones) == zone_limit(theirs, zones)
-      and zone_limit(ours, job.zones()) == zone_limit(theirs, job.zones())
-  }
 }
 
 fn fleet_from(layout: Layout, job: Job, order: [Size]) -> Fleet {
