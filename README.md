@@ -89,7 +89,10 @@ capacity, and of the numbers in the line that says why a fleet is as large as it
 - A fleet uses the team's zones, as far as its type is sold in them. Filters never change a price:
   if a service can't survive on a type, no zone gets more than an even share of it, rounded up.
 - Each zone in use costs a spare, so with the switch on, the search also tries fewer zones, as far as
-  that spread allows. It takes such a packing only if that rents fewer machines in all.
+  that spread allows. It takes such a packing only if that rents fewer machines in all. So the
+  switch can move copies, and change what a fleet strands.
+- A fleet that's at its "at least" figure isn't called the smallest while one in fewer zones, with
+  fewer spares, isn't ruled out. Its line says so.
 - While the zone filter is off, the team has two zones or more, and some service has a minimum, a
   line says that the prices still spread copies, and offers one zone. It shows even if the other
   filters leave no headline.
@@ -124,12 +127,13 @@ capacity, and of the numbers in the line that says why a fleet is as large as it
   reprice and draw, depending on the services, where the sample takes about 0.06 s. Those are
   medians for six drawn lists in one to four zones, in Chromium. While such a list is split, a
   change takes 0.7 to 1.6 s. Suggesting a split takes 3 to 7 s, off the page's thread, and about
-  0.4 s for the sample.
+  0.4 s for the sample. With spares, a change takes about as long if minimums are half the copies
+  or more, and up to twice as long if they're all 0.
 
 ## What's proved
 
 These hold for every workload and every machine type, provided that memory doesn't run out, and
-that Stet's compiler and library are right. None of the eight rules is left to a check at run time.
+that Stet's compiler and library are right. No rule is left to a check at run time.
 
 **The packing (rules 1 and 2)**
 
@@ -139,12 +143,13 @@ that Stet's compiler and library are right. None of the eight rules is left to a
 - The search always ends, with no panic and with every copy placed. So each type that can hold a
   copy of every service gets just one price, and no other type gets any. How soon it ends isn't
   proved.
-- A price is the number of machines in its fleet, times the price of one. None of them is empty.
+- A price is the number of machines in its fleet, times the price of one. Only a spare is empty.
 - The boxes that are handed to the drawing have each of a zone's machines as often as the fleet
-  does, merged or not. Over the team's zones, that's the machines that are billed and each copy
-  once. A box's label names each service on it, with its copies there. The proof stops at the markup.
-- A fleet's used, reserved and stranded capacity add up to what's paid for. What's used and what's
-  stranded are the sums over its machines, and what's stranded is never negative.
+  does, merged or not. Over the team's zones, those and the spares are the machines that are billed,
+  and have each copy once. A box's label names each service on it, with its copies there. The proof
+  stops at the markup.
+- A fleet's used, reserved and stranded capacity add up to what's paid for, spares aside. What's
+  used and what's stranded are the sums over its machines, and what's stranded is never negative.
 - The total of copies is the sum of the services' copies.
 - Saving, removing or recounting one service changes no other, and no rule between two others. The
   form's entry starts with all of a service's figures, its pool and its rules about staying apart,
@@ -188,25 +193,40 @@ that Stet's compiler and library are right. None of the eight rules is left to a
   found passes" means that no cut, no type and no current pair does.
 - Using one pool changes only pools, and no one-type price depends on them.
 
-**What the page is sure of**
+**Spares (rule 9, and part of rule 11)**
 
-- No packing that survives losing a zone has fewer machines than the "at least" figure, however it's
-  spread. Nor has one that doesn't survive, if it spreads its copies as well as the page's must.
-  Where a type uses one zone, no packing at all has fewer. A fleet that counts as surely the
-  smallest is so, and one that's at that figure always counts.
+- With the switch on, every fleet has just one spare in each zone where it runs a copy, and none
+  elsewhere. With it off, no fleet has any. No code can make a fleet that breaks this.
+- Wherever the ranking and the pools above speak of a price or a number of machines, that counts
+  spares. A pool and a suggestion keep the list's switch.
+
+**What the page is sure of (rule 10)**
+
+- No packing that survives losing a zone has fewer machines than the "at least" figure before its
+  spares, however it's spread. Nor has one that doesn't survive, if it spreads its copies as well as
+  the page's must. Where a type uses one zone, no packing at all has fewer. The same goes for the
+  fewest spares that the page allows for.
+- A fleet that counts as surely the smallest is so, with spares counted or not. One that's at both
+  of those figures always counts.
 - When the winner counts as surely the cheapest, no other priced type has a cheaper packing of either
-  kind that would pass the filters, whether the search found it or not. That says nothing of a
-  smaller fleet of the winner's own type, or of a packing that neither survives nor is spread.
-- A type that counts as unable to pass the filters has no packing of either kind that would.
+  kind that would pass the filters, with spares counted, whether the search found it or not. That
+  says nothing of a smaller fleet of the winner's own type, or of a packing that neither survives nor
+  is spread.
+- A type that counts as unable to pass the filters has no packing of either kind that would, with
+  its spares.
 - Memory is never said to run out first if the processors' total takes as many machines and fills
   more of them, nor the other way round.
 
 ## What's only tested
 
 - That the search finds a small fleet. On generated workloads of up to seven copies, it's compared
-  with trying every packing. On longer lists it's compared with packings that are known to exist,
-  and has to match 49 in 50 of them.
-- That the "at least" figure is high enough to be of use, and the rest of how a limit is blamed.
+  with trying every packing, with spares and without. On longer lists, without spares, it's compared
+  with packings that are known to exist, and has to match 49 in 50 of them.
+- That no fleet costs more than adding spares by hand to the one that's found without them.
+- Rule 11. Every type's price and packing is compared with a record from before there were spares,
+  for four lists in one to four zones.
+- That the "at least" figure and the fewest spares are high enough to be of use, and the rest of how a
+  limit is blamed.
 - The second half of rule 5, that renaming services changes no price outside look-alike patterns.
 - That a list's pairs and its suggestion don't depend on its order. On generated lists and filters,
   both are compared with following the steps by hand, and with the list reversed.
@@ -226,9 +246,9 @@ that Stet's compiler and library are right. None of the eight rules is left to a
   afresh and the finalists write to storage, and tests check what those do. A browser has no lock on
   this storage, so a write by another tab in the same few milliseconds can be missed.
 - What the number fields accept, and what they say when they refuse.
-- The form, Undo, saving, two tabs at once, links, the keyboard, and narrow screens. The tests of
-  layout, of random use, of some typing in the form and of pasting a link into an open tab run in
-  Chromium, and none is skipped.
+- The form, the switch, Undo, saving, two tabs at once, links, the keyboard, and narrow screens. The
+  tests of layout, of random use, of some typing in the form and of pasting a link into an open tab
+  run in Chromium, and none is skipped.
 
 A workload from storage or a link is checked as it's read, and refused if it repeats an id or has a
 number that's out of range. A rival that a service names again is read as named once.
