@@ -135,6 +135,10 @@ capacity, and of the numbers in the line that says why a fleet is as large as it
 These hold for every workload and every machine type, provided that memory doesn't run out, and
 that Stet's compiler and library are right. No rule is left to a check at run time.
 
+The ranking, the pairs and the suggestions compare the packings that the search found, and count
+their spares. A cheaper packing may exist. Only "What the page is sure of" rules any out, and it says
+nothing of pairs.
+
 **The packing (rules 1 and 2)**
 
 - Every fleet places each copy exactly once, fits each machine's vCPUs and memory with the
@@ -144,20 +148,20 @@ that Stet's compiler and library are right. No rule is left to a check at run ti
   copy of every service gets just one price, and no other type gets any. How soon it ends isn't
   proved.
 - A price is the number of machines in its fleet, times the price of one. Only a spare is empty.
-- The boxes that are handed to the drawing have each of a zone's machines as often as the fleet
-  does, merged or not. Over the team's zones, those and the spares are the machines that are billed,
-  and have each copy once. A box's label names each service on it, with its copies there. The proof
-  stops at the markup.
+- The boxes in a drawing, with the spares, stand for just the machines that are billed, and hold each
+  copy once. A box's label names each service on it, with its copies there. Putting the boxes on the
+  screen is only tested.
 - A fleet's used, reserved and stranded capacity add up to what's paid for, spares aside. What's
   used and what's stranded are the sums over its machines, and what's stranded is never negative.
 - The total of copies is the sum of the services' copies.
-- Saving, removing or recounting one service changes no other, and no rule between two others. The
-  form's entry starts with all of a service's figures, its pool and its rules about staying apart,
-  and those in an entry are the ones that are saved. Saving never replaces any that the entry didn't
-  start with, and a rule goes only to a service with the id and name that were chosen. That a good
-  entry is accepted is only tested, and the proof stops at the fields, Undo and storage.
-- Reading a link or a saved list leaves no service naming a rival twice. That changes no figure and
-  no rule, and refuses nothing more.
+
+**Editing the list**
+
+- Saving, removing or recounting one service changes no other, and no rule between two others.
+- The form starts with a service's figures, its pool and its rivals, which are the services that it
+  stays apart from. It saves those as they were entered, and never over a change that it didn't
+  show. Its fields, that it accepts a good entry, Undo and storage are only tested.
+- If a link or a saved list names a rival twice, it's read as named once, and nothing else changes.
 
 **Losing a zone (rule 3)**
 
@@ -173,8 +177,8 @@ that Stet's compiler and library are right. No rule is left to a check at run ti
   more memory. That goes for types that can't survive losing a zone too. Nor does it take more than
   such a type that uses fewer zones, and survives.
 - The same services, under the same names, get the same machine counts and prices in any order,
-  whichever of two rivals names the other. Services that share a name have to keep their ids too.
-  That the form refuses a name that's taken, so that only a hand-made link can repeat one, is tested.
+  whichever of two rivals names the other. No two may share a name. That the form refuses a name
+  that's taken is only tested, and a hand-made link can repeat one.
 - The ranking has just the priced types that meet every filter. They go cheapest first, and fewer
   machines win a tie.
 - The type that's called the cheapest per vCPU is ranked, and no ranked type is cheaper per vCPU,
@@ -197,25 +201,27 @@ that Stet's compiler and library are right. No rule is left to a check at run ti
 
 - With the switch on, every fleet has just one spare in each zone where it runs a copy, and none
   elsewhere. With it off, no fleet has any. No code can make a fleet that breaks this.
-- Wherever the ranking and the pools above speak of a price or a number of machines, that counts
-  spares. A pool and a suggestion keep the list's switch.
+- A pool and a suggestion keep the list's switch.
 
-**What the page is sure of (rule 10)**
+**What the page is sure of (part of rule 10)**
 
-- No packing that survives losing a zone has fewer machines than the "at least" figure before its
-  spares, however it's spread. Nor has one that doesn't survive, if it spreads its copies as well as
-  the page's must. Where a type uses one zone, no packing at all has fewer. The same goes for the
-  fewest spares that the page allows for.
-- A fleet that counts as surely the smallest is so, with spares counted or not. One that's at both
-  of those figures always counts.
-- When the winner counts as surely the cheapest, no other priced type has a cheaper packing of either
-  kind that would pass the filters, with spares counted, whether the search found it or not. That
-  says nothing of a smaller fleet of the winner's own type, or of a packing that neither survives nor
-  is spread.
-- A type that counts as unable to pass the filters has no packing of either kind that would, with
-  its spares.
+These hold against every one-type packing that survives losing a zone, whether the search found it or
+not. They also hold against one that doesn't survive, if it spreads its copies as the page's must.
+With the zone filter off, a packing that's less spread may be cheaper. The answers are proved, but
+that the page picks its words by them is only tested.
+
+- No packing of a type has fewer machines than its "at least" figure, which leaves spares out.
+- "No smaller fleet" means that no packing of that type has fewer machines, whether or not spares
+  are counted. Another type may take fewer.
+- When the headline says "the cheapest fleet" without "found", no other type has a cheaper packing
+  that passes the filters, with spares counted. A smaller fleet of the winner's own type is only
+  ruled out if its card leaves out "found" too.
+- "No type passes" means that no packing of any type would, with spares counted.
 - Memory is never said to run out first if the processors' total takes as many machines and fills
   more of them, nor the other way round.
+
+The word "cheapest" in the catalog's first row isn't covered. It shows even when a cheaper fleet was
+missed, which breaks rule 10 (see REVIEWS.md), so go by the headline's card.
 
 ## What's only tested
 
