@@ -1,0 +1,44 @@
+// Whatever the list, what the page is sure of has to be true as it's worded.
+import random
+import test_tabs { css }
+import ./catalog { machine_types }
+import ./helpers { service, workload_in }
+import ./pages { open_with }
+import ./shortlist { Filters, quotes_for, rank }
+import ./workload { Amount, Service, ServiceId, Workload }
+
+with test_tabs
+
+// Its copies have awkward sizes, so that many of its fleets are above their "at least" figures.
+fn drawn_list(seed: Int) -> Workload {
+  var rng = random.new(u64(seed)), services = List<Service>()
+  for id in 0..2 + rng.below(3) {
+    (cpu, memory) = (Amount.units(50 + 50 * rng.below(6)), Amount.units(50 + 150 * rng.below(7)))
+    copies = 1 + rng.below(12)
+    var avoids = List<ServiceId>()
+    for earlier in 0..id {
+      if rng.below(3) < seed % 3 { avoids.push(earlier) }
+    }
+
+    minimum = copies * rng.below(3) / 3
+    services.push(
+      service(id, cpu, memory, copies, minimum: minimum, is_spread: rng.chance(0.1), avoids: avoids)
+    )
+  }
+
+  workload_in(3, services, keeps_spares: rng.chance(0.5))
+}
+
+test "a price is called the cheapest just when no fleet of any type could cost less" {
+  set_time_limit(2m)
+  workload = drawn_list(each(0..40))
+  tab = open_with(workload)
+  ranked = rank(quotes_for(workload, machine_types), Filters {})
+  if ranked.any(it => it.machine_type().monthly_price * it.floor.size() < ranked[0].cost()) {
+    expect tab.texts(css(".best .eyebrow")) == ["Cheapest fleet found"]
+    expect tab.texts(css(".ranking .extra", showing: "cheapest")) == ["cheapest found"]
+  } else {
+    expect tab.texts(css(".best .eyebrow")) == ["Cheapest fleet"]
+    expect tab.texts(css(".ranking .extra", showing: "cheapest")) == ["cheapest"]
+  }
+}
