@@ -102,7 +102,9 @@ capacity, and of the numbers in the line that says why a fleet is as large as it
   ranking's order, even those that a filter hides, and those with no price go last.
 - The headline says "the cheapest fleet" only if every other type, at its "at least" figure, would
   cost as much or fail the filters. Otherwise it says "the cheapest fleet found". The winner's card
-  also says "found" while a smaller fleet of its own type isn't ruled out.
+  also says "found" while a smaller fleet of its own type isn't ruled out. The winner's row in the
+  catalog says "cheapest found" just when that card says "found", and otherwise "cheapest". Like the
+  rest of the catalog, it speaks of one-type fleets.
 - If memory and processors take as many machines, the fuller one is said to run out first.
 - If the saved services can't be read as the page opens, it shows the sample. If another tab writes
   such text later, the list on the screen stays, since it may be the last good copy. When another tab
@@ -215,13 +217,10 @@ that the page picks its words by them is only tested.
   are counted. Another type may take fewer.
 - When the headline says "the cheapest fleet" without "found", no other type has a cheaper packing
   that passes the filters, with spares counted. A smaller fleet of the winner's own type is only
-  ruled out if its card leaves out "found" too.
+  ruled out if its card and its row leave out "found" too.
 - "No type passes" means that no packing of any type would, with spares counted.
 - Memory is never said to run out first if the processors' total takes as many machines and fills
   more of them, nor the other way round.
-
-The word "cheapest" in the catalog's first row isn't covered. It shows even when a cheaper fleet was
-missed, which breaks rule 10 (see REVIEWS.md), so go by the headline's card.
 
 ## What's only tested
 

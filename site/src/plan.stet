@@ -7,7 +7,7 @@ import ./catalog { machine_types }
 import ./examples { Example }
 import ./filters
 import ./pairs { best_pairs, pairs_for }
-import ./shortlist { Quote, quotes_for, rank }
+import ./shortlist { Quote, is_surely_cheapest, quotes_for, rank }
 import ./workload { ServiceId, Workload, read_workload }
 
 var history = undo.History<Workload>.new()
@@ -69,6 +69,13 @@ pub live quotes = if @workload.services.is_empty() {
 }
 
 pub live ranked = rank(@quotes, filters.chosen)
+
+// Whether the page may leave out "found" when it calls the winner's type the cheapest.
+pub live is_type_sure =
+  @ranked.first() is some(best) and is_surely_cheapest(best, @quotes, filters.chosen)
+
+// To say that of its price, a smaller fleet of its own type has to be ruled out too.
+pub live is_price_sure = @is_type_sure and @ranked[0].is_surely_smallest()
 
 // A filter only ranks these again, and doesn't pack anything.
 live all_pairs = pairs_for(@workload, machine_types)

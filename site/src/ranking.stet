@@ -84,7 +84,13 @@ view Cell(row: Row, field: Str) {
     "cost" => <span>
       <strong class="cost">{dollars(row.cost)}</strong>
       <small class="extra">
-        if row.rank == 1 { "cheapest" } else { "+{row.extra_percent.with_commas()}%" }
+        if row.rank > 1 {
+          "+{row.extra_percent.with_commas()}%"
+        } else if plan.is_price_sure {
+          "cheapest"
+        } else {
+          "cheapest found"
+        }
       </small>
     </span>
     "machines" => <span>

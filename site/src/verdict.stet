@@ -6,7 +6,7 @@ import ./inspector { inspect }
 import ./packing { Packing, PackingKey }
 import ./plan
 import ./report { Bill, Outcome, Reason }
-import ./shortlist { Quote, cheapest_per_vcpu, is_surely_cheapest }
+import ./shortlist { Quote, cheapest_per_vcpu }
 
 pub view Verdict() {
   // With nothing ranked there's no headline, but the price of one zone may still pass the filters.
@@ -30,14 +30,13 @@ view Winner() {
   best = ranked.first() else return
   lure = cheapest_per_vcpu(ranked) else return
   extra = lure.cost() - best.cost()
-  is_sure = is_surely_cheapest(best, plan.quotes, filters.chosen)
 
   // A pair may well be cheaper than the winner.
   fleet = if plan.is_split { "one-type fleet" } else { "fleet" }
 
   <section class="verdict" aria-labelledby="verdict-title" tabindex="-1">
     <h2 id="verdict-title">
-      if is_sure {
+      if plan.is_type_sure {
         "{best.name()} makes the cheapest {fleet}. "
       } else {
         "{best.name()} makes the cheapest {fleet} found. "
@@ -54,10 +53,8 @@ view Winner() {
     </h2>
     <Spreading/>
     <div class="cards">
-      // The card shows a price, so a smaller fleet of its own type has to be ruled out too.
-      is_least = is_sure and best.is_surely_smallest()
       <Pick
-        title={if is_least { "Cheapest {fleet}" } else { "Cheapest {fleet} found" }}
+        title={if plan.is_price_sure { "Cheapest {fleet}" } else { "Cheapest {fleet} found" }}
         quote={best}
         is_best={true}
         noun={fleet}

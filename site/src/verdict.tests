@@ -93,6 +93,7 @@ test "a limit that hides a type doesn't rule out a cheaper fleet of it" {
   expect not tab.texts(css(".ranking .name")).has("Wren 16")
   expect headline(tab).starts_with("Wren 32 makes the cheapest fleet found. ")
   expect tab.texts(css(".best .eyebrow")) == ["Cheapest fleet found"]
+  expect tab.texts(css(".ranking .extra"))[0] == "cheapest found"
 }
 
 test "a budget is only called out of reach if every fleet within it is ruled out" {
@@ -113,13 +114,14 @@ test "while the list is split, the empty catalog speaks of a one-type fleet" {
     == ["No one-type fleet that was found passes these filters, but one hasn't been ruled out."]
 }
 
-test "the winner's card is only sure if no smaller fleet of its own type could do" {
+test "the winner's card and row are only sure if no smaller fleet of its own type could do" {
   // Only Albatross 64 can hold these. 2,300 GiB would fit in three, but 600 and 550 can't share
   // one.
-  (memory, title) = each((550, "Cheapest fleet found"), (400, "Cheapest fleet"))
+  (memory, ending) = each((550, " found"), (400, ""))
   tab = open_with(Workload([service(0, 1, 600, 2), service(1, 1, Amount.units(100 * memory), 2)]))
   expect headline(tab).starts_with("Albatross 64 makes the cheapest fleet. ")
-  expect tab.texts(css(".best .eyebrow")) == [title]
+  expect tab.texts(css(".best .eyebrow")) == ["Cheapest fleet{ending}"]
+  expect tab.texts(css(".ranking .extra")) == ["cheapest{ending}"]
 }
 
 test "memory isn't blamed for a fleet whose processors are full" {
