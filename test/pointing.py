@@ -64,9 +64,29 @@ def check_tabbing(tab):
     check(tab, "leaving it", None, lambda: tab.run("() => document.activeElement.blur()"), place)
 
 
+# Each has as many copies as the page takes. A split list is drawn once more, in its pools.
+LISTS = {
+    "like services": [service(id, 0.1, 0.25, 60, 30) for id in range(20)],
+    "the smallest copies, split": [service(id, 0.01, 0.01, 60, 30, pool=1 + id % 2) for id in range(20)],
+    "hundreds of unlike machines, split": [
+        service(id, (30 + 13 * id) / 100, (50 + 37 * (7 * id % 20)) / 100, 60, 30, pool=1 + id % 2, is_spread=id % 3 == 0)
+        for id in range(20)
+    ],
+}
+
 with open_tab() as tab:
-    services = [service(id, 0.1, 0.25, 60, 30) for id in range(20)]
-    tab.open(dict(services=services), ["Tern 8", "Pelican 8", "Tern 32", "Tern 64"])
-    tab.click(".tray header > button")
-    check_pointing(tab, ".services", "h1")
-    check_tabbing(tab)
+    for name, services in LISTS.items():
+        tab.open(dict(services=services), ["Tern 8", "Pelican 8", "Tern 32", "Tern 64"])
+        print(f"{name}, with the tray shut")
+        check_pointing(tab, ".services", "h1")
+
+        print(f"{name}, with the tray open")
+        tab.click(".tray header > button")
+        check_pointing(tab, ".services", "h1")
+        check_tabbing(tab)
+
+        print(f"{name}, in a sheet over the tray, with a zone lost in both")
+        tab.click(".tray [aria-label='Lose Zone A']")
+        tab.click(".finalist[aria-label='Tern 8'] h3 button")
+        tab.click(".inspector [aria-label='Lose Zone A']")
+        check_pointing(tab, ".inspector .survivors", ".inspector h2")
