@@ -130,7 +130,8 @@ capacity, and of the numbers in the line that says why a fleet is as large as it
   medians for six drawn lists in one to four zones, in Chromium. While such a list is split, a
   change takes 0.7 to 1.6 s. Suggesting a split takes 3 to 7 s, off the page's thread, and about
   0.4 s for the sample. With spares, a change takes about as long if minimums are half the copies
-  or more, and up to twice as long if they're all 0.
+  or more, and up to twice as long if they're all 0. Picking out a service's copies takes up to
+  0.6 s, with four finalists in the open tray.
 
 ## What's proved
 
@@ -250,6 +251,8 @@ that the page picks its words by them is only tested.
 - That saved services that can't be read are left alone. The compiler checks that only `keep`, Start
   afresh and the finalists write to storage, and tests check what those do. A browser has no lock on
   this storage, so a write by another tab in the same few milliseconds can be missed.
+- That pointing at a service, or tabbing to it, picks out its copies in under a second. A script
+  times the page's thread in Chromium, on three of the largest lists.
 - What the number fields accept, and what they say when they refuse.
 - The form, the switch, Undo, saving, two tabs at once, links, the keyboard, and narrow screens. The
   tests of layout, of random use, of some typing in the form and of pasting a link into an open tab
@@ -260,7 +263,8 @@ number that's out of range. A rival that a service names again is read as named 
 
 ## The code
 
-It's all in site/src.
+It's all in site/src, but for the scripts in test/, which drive the built site in Chromium and need
+Python 3.10 or later.
 
 | Files | What they hold |
 |-|-|

@@ -35,8 +35,9 @@
 .bar { display: flex; height: 0.7rem; border-radius: 2px; background: var(--hatch); overflow: hidden }
 .bar span { flex: none; box-shadow: inset -0.75px 0 var(--panel) }
 .system { background: var(--system) }
-.copy { background: var(--service); transition: background 0.15s }
-.copy.dimmed { background: var(--track) }
+/* Thousands of these can change at once, so a transition here would freeze the page. */
+.copy { background-color: var(--service) }
+.copy.dimmed { background-color: var(--track) }
 
 .labeled { gap: 0.6rem }
 .labeled .zone { gap: 0.5rem; padding: 0.5rem }
