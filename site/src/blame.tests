@@ -1,0 +1,69 @@
+// Which limit the page gives for a fleet's size.
+import test_tabs { BrowserTab, css, in_row, open_tab }
+import ./helpers { service, workload_in }
+import ./pages { open_with }
+import ./workload { Service }
+
+with test_tabs
+
+fn row(tab: BrowserTab, name: Str) -> List<Text> {
+  tab.texts(in_row(name, css(":is(.cost, .extra, .machines, .limit)")))
+}
+
+fn all_apart() -> List<Service> {
+  [
+    service(0, 0.5, 3.5, 3, minimum: 2),
+    service(1, 0.5, 3.5, 3, minimum: 2, avoids: [0]),
+    service(2, 0.5, 3.5, 3, minimum: 2, avoids: [0, 1]),
+    service(3, 0.5, 3.5, 3, minimum: 2, avoids: [0, 1, 2]),
+  ]
+}
+
+test "four services that all stay apart set the size of every fleet" {
+  tab = open_with(workload_in(3, all_apart()))
+  expect tab.texts(css(".ranking .machines")) == List.filled(33, "12")
+  expect tab.texts(css(".ranking .limit")) == List.filled(33, "set by keeping apart")
+  expect tab.texts(css(".verdict h2"))[0].starts_with("Tern 2 makes the cheapest fleet. ")
+  expect row(tab, "Tern 2") == ["$732", "cheapest", "12", "set by keeping apart"]
+  expect tab.texts(css(".best .reason"))
+    == ["Keeping copies apart takes at least 12 machines. No smaller fleet survives."]
+}
+
+test "such a group counts with one service fewer, beside another service, and with spares" {
+  web = service(4, 0.1, 0.25, 3, minimum: 2)
+  (workload, cost, machines, figure) = each(
+    (workload_in(3, all_apart()[..3]), "$549", "9", 9),
+    (workload_in(3, all_apart() + [web]), "$732", "12", 12),
+    (workload_in(3, all_apart(), keeps_spares: true), "$915", "15", 12),
+  )
+  tab = open_with(workload)
+  expect row(tab, "Tern 2") == [cost, "cheapest", machines, "set by keeping apart"]
+  expect tab.has_text(css(".best .reason"), "Keeping copies apart takes at least {figure} machines")
+}
+
+fn tight_fit() -> List<Service> {
+  [service(0, 0.5, 3, 45, minimum: 30), service(1, 1.5, 8, 54, minimum: 36)]
+}
+
+// Nine Tern 16 hold these for $4,140, but the search misses that.
+test "a fleet that's above its figure isn't said to be set by anything" {
+  tab = open_with(workload_in(3, tight_fit()))
+  expect row(tab, "Tern 8") == ["$4,872", "cheapest found", "21", "at least 19 for memory"]
+  expect tab.texts(css(".best .reason"))
+    == ["Memory takes at least 19 machines. The smallest packing found has 21."]
+}
+
+test "spares don't put a fleet above its figure" {
+  tab = open_with(workload_in(3, tight_fit(), keeps_spares: true))
+  expect row(tab, "Tern 8")[2..] == ["24", "at least 19 for memory"]
+  expect row(tab, "Pelican 4")[2..] == ["33", "set by processors"]
+}
+
+test "the sample has fleets at their figures, and one above it" {
+  tab = open_tab("/")
+  expect row(tab, "Pelican 8") == ["$2,324", "cheapest", "7", "set by processors"]
+  expect tab.texts(css(".best .reason"))
+    == ["Processors run out first, and take at least 7 machines. No smaller fleet survives."]
+  expect row(tab, "Tern 8")[2..] == ["11", "set by memory"]
+  expect row(tab, "Tern 4")[2..] == ["25", "at least 23 for memory"]
+}
