@@ -189,6 +189,28 @@ fn floor_alone(job: Job, at: Size) -> Int {
   max(by_size, max(floor_by_zones(job, at), floor_by_spread(job, at)))
 }
 
+// Whether the services at these positions all stay apart from each other.
+spec fn is_rival_group(job: Job, group: Set<Int>) -> Bool {
+  every a, service in job.workload.services {
+    every b, other in job.workload.services {
+      a == b or not group.has(a) or not group.has(b) or must_stay_apart(service, other)
+    }
+  }
+}
+
+// Whether `count` has room for the machines of each service, in every such group.
+spec fn counts_every_group(job: Job, count: Int) -> Bool {
+  require job.is_possible()
+
+  every group: Set<Int> {
+    if is_rival_group(job, group) {
+      range_list(0, job.workload.services.size)
+          .sum(at => if group.has(at) { floor_alone(job, at) } else { 0 })
+        <= count
+    }
+  }
+}
+
 // A service and one that it has to avoid each need machines of their own.
 fn floor_by_rivals(job: Job, at: Size) -> Int {
   proved require job.is_possible() and at < job.workload.services.size
@@ -242,6 +264,7 @@ pub fn floor_of(job: Job) -> Floor {
   require job.is_possible()
   claim takes_at_least(job, result.machines) and is_fairly_blamed(job, result)
   claim spares_at_least(job, result.spares)
+  claim counts_every_group(job, result.machines)
   claim never panics
 
   if job.workload.services.is_empty() { return Floor { machines: 0, limit: :memory } }

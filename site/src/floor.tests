@@ -1,4 +1,6 @@
+import random
 import ./helpers { job_for, service, with_spares }
+import ./workload { Service, ServiceId }
 
 test "the resource that runs out first sets the floor" {
   expect floor_of(job_for([service(0, 1, 3, 6)], 4, 8)) == Floor { machines: 3, limit: :memory }
@@ -19,6 +21,32 @@ test "services that stay apart add up" {
   expect floor_of(job_for([spread], 64, 64)) == Floor { machines: 4, limit: :apart }
   rival = service(1, 1, 1, 2, minimum: 1, avoids: [0])
   expect floor_of(job_for([spread, rival], 64, 64)) == Floor { machines: 6, limit: :apart }
+}
+
+// Each service's copies are spread, and so small that only keeping apart matters.
+test "the floor is that of the rivals who take the most machines, as trying every group shows" (
+  seed: u32,
+) {
+  var rng = random.new(seed), services = List<Service>()
+  (count, chance) = (1 + rng.below(10), rng.float())
+  for id in 0..count {
+    var avoids = List<ServiceId>()
+    for other in 0..count {
+      if rng.chance(chance) { avoids.push(other) }
+    }
+
+    services.push(service(id, 0.01, 0.01, 2 + rng.below(9), is_spread: true, avoids: avoids))
+  }
+
+  var most = 0
+  for chosen in 0..(1 << count) {
+    group = services.filter(it => (chosen >> it.id) & 1 == 1)
+    if group.all(a => group.all(b => a.id == b.id or a.avoids.has(b.id) or b.avoids.has(a.id))) {
+      most = max(most, group.sum(it => it.copies))
+    }
+  }
+
+  expect floor_of(job_for(services, 64, 64)) == Floor { machines: most, limit: :apart }
 }
 
 test "room that no copy is small enough to use doesn't count" {

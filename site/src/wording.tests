@@ -42,3 +42,34 @@ test "a price is called the cheapest just when no fleet of any type could cost l
     expect tab.texts(css(".ranking .extra", showing: "cheapest")) == ["cheapest"]
   }
 }
+
+test "a limit sets a fleet's size, or runs out first, just when it takes all but the spares" {
+  set_time_limit(2m)
+  workload = drawn_list(each(0..20))
+  tab = open_with(workload)
+  ranked = rank(quotes_for(workload, machine_types), Filters {})
+  limits = tab.texts(css(".ranking .limit"))
+  for at, quote in ranked {
+    (figure, limit) = (quote.floor.machines, quote.floor.limit.label)
+    is_set = figure == quote.size() - quote.fleet.spares.size
+    expect limits[at] == if is_set { "set by {limit}" } else { "at least {figure} for {limit}" }
+  }
+
+  for quote in ranked[..3] {
+    tab.click(css(".ranking .name", text: quote.name()))
+    is_set = quote.floor.machines == quote.size() - quote.fleet.spares.size
+    opening = match (quote.floor.limit, is_set) {
+      (:memory, true) => "Memory runs out first, and takes"
+      (:memory, false) => "Memory takes"
+      (:cpu, true) => "Processors run out first, and take"
+      (:cpu, false) => "Processors take"
+      (:size, _) => "So few of the largest copies fit together that they take"
+      (:zones, _) => "Spreading copies across zones takes"
+      (:apart, _) => "Keeping copies apart takes"
+    }
+
+    line = tab.texts(css(".inspector .reason"))[0]
+    expect line.starts_with("{opening} at least {quote.floor.machines} machine")
+    tab.click("Close")
+  }
+}
