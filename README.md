@@ -105,7 +105,9 @@ capacity, and of the numbers in the line that says why a fleet is as large as it
   also says "found" while a smaller fleet of its own type isn't ruled out. The winner's row in the
   catalog says "cheapest found" just when that card says "found", and otherwise "cheapest". Like the
   rest of the catalog, it speaks of one-type fleets.
-- If memory and processors take as many machines, the fuller one is said to run out first.
+- A limit is said to set a fleet's size, or to run out first, only if it takes all of the fleet's
+  machines, spares aside. A larger fleet's row gives the figure, as in "at least 19 for memory".
+- If memory and processors take as many machines, the fuller one is named.
 - If the saved services can't be read as the page opens, it shows the sample. If another tab writes
   such text later, the list on the screen stays, since it may be the last good copy. When another tab
   saves a list that can be read, that takes the place of any changes that weren't saved. Finalists

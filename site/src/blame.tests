@@ -67,3 +67,15 @@ test "the sample has fleets at their figures, and one above it" {
   expect row(tab, "Tern 8")[2..] == ["11", "set by memory"]
   expect row(tab, "Tern 4")[2..] == ["25", "at least 23 for memory"]
 }
+
+test "the longer words on a row don't make anything scroll sideways" {
+  set_time_limit(2m)
+  ring = List.filled_by(5, id => service(id, 1, 1, 60, is_spread: true, avoids: [(id + 1) % 5]))
+  tab = open_with(workload_in(3, each(tight_fit(), ring)))
+  expect tab.texts(css(".ranking .extra"))[0] == "cheapest found"
+  expect tab.texts(css(".ranking .limit"))[0].starts_with("at least ")
+  for width in [360, 390, 490, 630, 901, 991, 1260] {
+    tab.resize(width, 800)
+    for part in ["html", ".ranking"] { expect not tab.overflows_horizontally(css(part)) }
+  }
+}

@@ -106,7 +106,7 @@ test "a fleet that's above its floor doesn't claim to be the smallest" {
   ]))
   tab.click(css(".ranking .name", text: "Tern 4"))
   expect tab.texts(css(".inspector .reason"))
-    == ["Memory runs out first, and takes at least 3 machines. The smallest packing found has 4."]
+    == ["Memory takes at least 3 machines. The smallest packing found has 4."]
 
   // A copy's color goes by its service's id, and not by its place in the list.
   expect tab.count(css(".inspector .cpu .service-5")) == 2

@@ -19,6 +19,7 @@ small { display: block; color: var(--muted-foreground); font-size: 0.75rem; font
 .gauge span { background: var(--hatch) }
 
 .name { color: inherit; font-weight: 600; text-decoration: none }
+.limit { white-space: normal }
 small.fragile { color: var(--alarm) }
 .ranking :global(th), .ranking :global(td) { padding-inline: 0.5rem }
 
@@ -29,11 +30,11 @@ small.fragile { color: var(--alarm) }
 
 @media (max-width: 620px), (min-width: 901px) and (max-width: 990px) {
   .ranking :global(tr > :nth-child(4)), .limit { display: none }
+  small { white-space: normal }
 }
 
 @media (max-width: 480px) {
   .ranking :global(tr > :nth-child(3)) { display: none }
   .ranking :global(th), .ranking :global(td) { padding-inline: 0.2rem }
   .type { gap: 0.3rem }
-  small { white-space: normal }
 }

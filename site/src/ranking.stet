@@ -24,6 +24,11 @@ data Row {
 
 Row is fields.Fields
 
+fn limit_of(quote: Quote) -> Text {
+  if quote.is_at_floor() { return "set by {quote.floor.limit.label}" }
+  "at least {quote.floor.machines.with_commas()} for {quote.floor.limit.label}"
+}
+
 fn rows_for(ranked: [Quote]) -> List<Row> {
   List.filled_by(ranked.size, at => {
     (quote, least) = (ranked[at], ranked[0].cost().units)
@@ -35,7 +40,7 @@ fn rows_for(ranked: [Quote]) -> List<Row> {
       cost: quote.cost(),
       extra_percent: percent(quote.cost().units - least, least),
       machines: quote.size(),
-      limit: quote.floor.limit.label,
+      limit: limit_of(quote),
       stranded_cpu: percent(cpu.stranded, cpu.total()),
       stranded_memory: percent(memory.stranded, memory.total()),
       vcpu_price: quote.machine_type().price_per_vcpu(),
@@ -95,7 +100,7 @@ view Cell(row: Row, field: Str) {
     </span>
     "machines" => <span>
       <span class="machines">{row.machines.with_commas()}</span>
-      <small class="limit">"set by {row.limit}"</small>
+      <small class="limit">{row.limit}</small>
     </span>
     "vcpu_price" => <span class="vcpu-price">{dollars_and_cents(row.vcpu_price)}</span>
     "stranded_cpu" => <Stranded percent={row.stranded_cpu}/>

@@ -39,8 +39,10 @@ pub view Reason(quote: Quote, noun: Str = "fleet") {
 
   <p class="reason">
     match quote.floor.limit {
-      :memory => "Memory runs out first, and takes at least {@fewest}."
-      :cpu => "Processors run out first, and take at least {@fewest}."
+      :memory if quote.is_at_floor() => "Memory runs out first, and takes at least {@fewest}."
+      :memory => "Memory takes at least {@fewest}."
+      :cpu if quote.is_at_floor() => "Processors run out first, and take at least {@fewest}."
+      :cpu => "Processors take at least {@fewest}."
       :size => "So few of the largest copies fit together that they take at least {@fewest}."
       :zones => "Spreading copies across zones takes at least {@fewest}."
       :apart => "Keeping copies apart takes at least {@fewest}."
@@ -53,7 +55,7 @@ pub view Reason(quote: Quote, noun: Str = "fleet") {
       } else {
         " No smaller {noun} is spread as well."
       }
-    } else if quote.fleet.machines.size == quote.floor.machines {
+    } else if quote.is_at_floor() {
       " The packing found has that many, but one in fewer zones, with fewer spares, isn't ruled out."
     } else {
       " The smallest packing found has {quote.fleet.machines.size.with_commas()}"

@@ -43,6 +43,16 @@ pub fn Quote.cost(self) -> Usd {
   @fleet.monthly_cost()
 }
 
+// Whether the page may say that its floor's limit sets the fleet's size, or runs out first.
+pub fn Quote.is_at_floor(self) -> Bool {
+  // It's never said of a fleet that could do with fewer machines, spares aside.
+  claim if result { takes_at_least(@fleet.job, @fleet.machines.size) }
+  claim if result { survival_takes_at_least(@fleet.job, @fleet.machines.size) }
+  claim result == (@floor.machines >= @fleet.machines.size)
+
+  @fleet.machines.size == @floor.machines
+}
+
 // Whether the page may say that no smaller fleet will do.
 pub fn Quote.is_surely_smallest(self) -> Bool {
   claim if result { takes_at_least(@fleet.job, @fleet.machines.size) }

@@ -116,7 +116,7 @@ test "the line on a fleet's size leaves spares out of what was found too" {
   expect tab.texts(css(".best :is(.eyebrow, .sum, .reason)")) == [
     "Cheapest fleet found",
     "a month for 5 machines at $4,068, 1 of them spare",
-    "Memory runs out first, and takes at least 3 machines, not counting spares. The smallest packing found has 4, plus spares.",
+    "Memory takes at least 3 machines, not counting spares. The smallest packing found has 4, plus spares.",
   ]
 }
 
