@@ -1,12 +1,10 @@
 // The search's own picture of a packing, in which a move is quick to make and to take back. The
 // claims on `Layout` hold between any two moves, so no search can break a rule or lose a copy.
+import ./bits { bit, has_bit, most_bits, rival_bits }
 import ./fleet { Job, need_at, zone_limit }
 import ./workload {
   Resource, Service, ZoneCount, max_copies, max_services, must_stay_apart, services_are_few,
 }
-
-// A set of kinds is a u32 with a bit for each. Raising max_services past this fails `bit`'s proof.
-const most_kinds = 32
 
 pub type Count = Int where 0 <= it <= max_copies
 
@@ -35,8 +33,6 @@ pub type Layout {
   claim every at, kind in @kinds { describes(kind, at, @job) }
   claim every at, kind in @kinds { is_counted(kind, at, @bins, @job) }
   claim every bin in @bins { keeps_rules(bin, @job) }
-
-spec fn has_bit(set: u32, kind: Int) -> Bool { 0 <= kind < most_kinds and (set >> kind) & 1 == 1 }
 
 spec fn describes(kind: Kind, at: Int, job: Job) -> Bool {
   services = job.workload.services
@@ -91,17 +87,9 @@ pub spec fn keeps_rules(bin: Bin, job: Job) -> Bool {
   services = job.workload.services
   bin.zone < job.zones()
     and has_no_rivals(bin.counts, services)
-    and (every kind in 0..most_kinds { has_bit(bin.held, kind) == (count_in(bin, kind) > 0) })
+    and (every kind in 0..most_bits { has_bit(bin.held, kind) == (count_in(bin, kind) > 0) })
     and 0 <= bin.free_cpu == job.room(:cpu) - need_of(bin.counts, services, :cpu)
     and 0 <= bin.free_memory == job.room(:memory) - need_of(bin.counts, services, :memory)
-}
-
-fn bit(kind: Size) -> u32 {
-  proved require kind < max_services
-  claim every other in 0..most_kinds { has_bit(result, other) == (other == kind) }
-  claim never panics
-
-  u32(1) << kind
 }
 
 fn kind_of(job: Job, at: Size) -> Kind {
@@ -110,19 +98,10 @@ fn kind_of(job: Job, at: Size) -> Kind {
   claim never panics
 
   service = job.workload.services[at]
-  var rivals: u32 = 0
-  for kind, other in job.workload.services {
-    invariant every it in 0..most_kinds {
-      has_bit(rivals, it) == (it < kind and must_stay_apart(service, job.workload.services[it]))
-    }
-
-    if must_stay_apart(service, other) { rivals |= bit(kind) }
-  }
-
   Kind {
     cpu: service.need(:cpu),
     memory: service.need(:memory),
-    rivals,
+    rivals: rival_bits(job.workload.services, at),
     waiting: service.copies,
     zone_room: List.filled(job.zones(), zone_limit(service, job.zones())),
   }
