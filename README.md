@@ -74,7 +74,8 @@ examples, and in links and lists from before it was there.
    elsewhere. A spare is one more machine of the fleet's type. Each pool has its own.
 10. When the page says that a fleet is the cheapest, or that no smaller one will do, that's true with
     spares counted.
-11. With the switch off, every price and packing is as it was before there were spares.
+11. With the switch off, every price and packing is as it was before there were spares, unless the
+    list has three services or more that all stay apart.
 
 A spare holds no copies, so it does nothing toward surviving a zone's loss. Spares count in every
 price and every fleet's number of machines, and so in rules 1 to 8. They're left out of stranded
@@ -105,6 +106,8 @@ capacity, and of the numbers in the line that says why a fleet is as large as it
   also says "found" while a smaller fleet of its own type isn't ruled out. The winner's row in the
   catalog says "cheapest found" just when that card says "found", and otherwise "cheapest". Like the
   rest of the catalog, it speaks of one-type fleets.
+- Where services all stay apart from each other, the "at least" figure counts the machines that each
+  takes alone. No such group is missed, however many services it has.
 - A limit is said to set a fleet's size, or to run out first, only if it takes all of the fleet's
   machines, spares aside. A larger fleet's row gives the figure, as in "at least 19 for memory".
 - If memory and processors take as many machines, the fuller one is named.
@@ -216,6 +219,10 @@ With the zone filter off, a packing that's less spread may be cheaper. The answe
 that the page picks its words by them is only tested.
 
 - No packing of a type has fewer machines than its "at least" figure, which leaves spares out.
+- That figure is never below the sum for any group of services that all stay apart, where each counts
+  the machines that its copies' size, its zones or its own spreading call for.
+- A limit is said to set a fleet's size just when the fleet is at that figure, spares aside. That the
+  figure comes from the limit that's named is only tested.
 - "No smaller fleet" means that no packing of that type has fewer machines, whether or not spares
   are counted. Another type may take fewer.
 - When the headline says "the cheapest fleet" without "found", no other type has a cheaper packing

@@ -1,12 +1,15 @@
 // Arithmetic that says how few machines a fleet could possibly have, and why.
+import ./bits { bit, has_bit, rival_bits }
 import ./counting { loads_come_in_grains }
 import ./fleet { Fleet, Job, Machine, is_sound, places_each_copy_once, spares_for, zone_limit }
 import ./holding {
-  holders, rivals_need_their_own, size_needs_holders, spread_needs_holders, zones_need_holders,
-  zones_need_spares,
+  holders, holders_among, rivals_need_their_own, size_needs_holders, spread_needs_holders,
+  zones_need_holders, zones_need_spares,
 }
 import ./outage { is_surviving_packing, survivors_keep_zone_limits }
-import ./workload { Resource, most_needed, must_stay_apart }
+import ./workload {
+  Resource, max_copies, max_services, most_needed, must_stay_apart, services_are_few,
+}
 
 pub table Limit | label: Str {
   memory        | "memory"
@@ -183,7 +186,7 @@ fn floor_by_spread(job: Job, at: Size) -> Int {
 
 fn floor_alone(job: Job, at: Size) -> Int {
   proved require job.is_possible() and at < job.workload.services.size
-  claim is_held_by_at_least(job, at, result)
+  claim is_held_by_at_least(job, at, result) and 0 <= result <= max_copies
 
   by_size = max(floor_by_size(job, at, :cpu), floor_by_size(job, at, :memory))
   max(by_size, max(floor_by_zones(job, at), floor_by_spread(job, at)))
@@ -198,39 +201,120 @@ spec fn is_rival_group(job: Job, group: Set<Int>) -> Bool {
   }
 }
 
+// The machines that the group's services each take alone, for those that come before `end`.
+spec fn machines_of(job: Job, group: Set<Int>, end: Int) -> Int {
+  require job.is_possible() and 0 <= end <= job.workload.services.size
+
+  range_list(0, end).sum(at => if group.has(at) { floor_alone(job, at) } else { 0 })
+}
+
 // Whether `count` has room for the machines of each service, in every such group.
 spec fn counts_every_group(job: Job, count: Int) -> Bool {
   require job.is_possible()
 
   every group: Set<Int> {
-    if is_rival_group(job, group) {
-      range_list(0, job.workload.services.size)
-          .sum(at => if group.has(at) { floor_alone(job, at) } else { 0 })
-        <= count
+    if is_rival_group(job, group) { machines_of(job, group, job.workload.services.size) <= count }
+  }
+}
+
+// Groups of rivals, from the services before some position. A key has the later services that could
+// still join a group, and its value is the most machines that such a group takes. There are few
+// groups near the start of the list and few keys near its end, so it has about 1,000 entries at
+// most.
+type Groups = Map<u32, Int>
+
+// Every fleet has that many machines, besides those of the services that could still join.
+spec fn is_never_too_high(groups: Groups, job: Job, end: Int) -> Bool {
+  every open, machines in groups {
+    0 <= machines <= end * max_copies and every fleet: Fleet {
+      if identical(fleet.job, job) {
+        machines + holders_among(fleet.machines, open) <= fleet.machines.size
+      }
     }
   }
 }
 
-// A service and one that it has to avoid each need machines of their own.
-fn floor_by_rivals(job: Job, at: Size) -> Int {
-  proved require job.is_possible() and at < job.workload.services.size
-  claim takes_at_least(job, result)
+// Some entry takes as many machines as the group does so far, and the rest of it could still join.
+spec fn leads_to(groups: Groups, group: Set<Int>, job: Job, end: Int) -> Bool {
+  require job.is_possible() and 0 <= end <= job.workload.services.size
 
-  services = job.workload.services
-  var most = floor_by_spread(job, at)
-  for other in 0..services.size {
-    if other == at or not must_stay_apart(services[at], services[other]) { continue }
-    count = floor_alone(job, at) + floor_alone(job, other)
-    prove every fleet: Fleet {
-      if identical(fleet.job, job) { count <= fleet.machines.size }
-    } by {
-      rivals_need_their_own(fleet, at, other)
+  any open, machines in groups {
+    machines_of(job, group, end) <= machines
+      and every at in end..job.workload.services.size { not group.has(at) or has_bit(open, at) }
+  }
+}
+
+spec fn has_at_least(groups: Groups, open: u32, machines: Int) -> Bool {
+  groups.get(open) is some(most) and machines <= most
+}
+
+fn keep_most(edit groups: Groups, open: u32, machines: Int) {
+  if groups.get(open) is not some(most) or most < machines { groups[open] = machines }
+}
+
+// Each group goes on without this service, and with it too if it could join.
+fn with_next(groups: Groups, job: Job, at: Size) -> Groups {
+  proved require job.is_possible() and at < job.workload.services.size <= max_services
+  proved require is_never_too_high(groups, job, at)
+  claim is_never_too_high(result, job, at + 1) and (groups.is_empty() or not result.is_empty())
+  claim every group: Set<Int> {
+    if is_rival_group(job, group) and leads_to(groups, group, job, at) {
+      leads_to(result, group, job, at + 1)
     }
-
-    most = max(most, count)
   }
 
-  most
+  claim never panics
+
+  (own, rivals) = (floor_alone(job, at), rival_bits(job.workload.services, at))
+  var next = Groups()
+  for open, machines in groups {
+    invariant is_never_too_high(next, job, at + 1)
+    invariant every it, count in groups {
+      _rest.has(it)
+        or (has_at_least(next, it & ~bit(at), count)
+          and (not has_bit(it, at) or has_at_least(next, it & ~bit(at) & rivals, count + own)))
+    }
+
+    later = open & ~bit(at)
+    prove every fleet: Fleet {
+      holders_among(fleet.machines, later) <= holders_among(fleet.machines, open)
+    }
+
+    keep_most(edit next, later, machines)
+    if (open & bit(at)) == 0 { continue }
+    prove every fleet: Fleet {
+      if identical(fleet.job, job) {
+        own + holders_among(fleet.machines, later & rivals) <= holders_among(fleet.machines, open)
+      }
+    } by {
+      rivals_need_their_own(fleet, at, open, later & rivals)
+    }
+
+    keep_most(edit next, later & rivals, machines + own)
+  }
+
+  next
+}
+
+// Services that all stay apart from each other each need machines of their own.
+fn floor_by_rivals(job: Job) -> Int {
+  proved require job.is_possible()
+  claim takes_at_least(job, result) and counts_every_group(job, result)
+  claim never panics
+
+  proof services_are_few(job.workload)
+  var groups = Groups()
+  groups[u32.max_value()] = 0
+  for at in 0..job.workload.services.size {
+    invariant is_never_too_high(groups, job, at) and not groups.is_empty()
+    invariant every group: Set<Int> {
+      if is_rival_group(job, group) { leads_to(groups, group, job, at) }
+    }
+
+    groups = with_next(groups, job, at)
+  }
+
+  groups.values().max() else never
 }
 
 // Whether `other` couldn't do with fewer machines either, and fills more of them than `blamed`.
@@ -268,12 +352,13 @@ pub fn floor_of(job: Job) -> Floor {
   claim never panics
 
   if job.workload.services.is_empty() { return Floor { machines: 0, limit: :memory } }
-  var size = 0, zones = 0, apart = 0
+  var size = 0, zones = 0
   for at in 0..job.workload.services.size {
     size = max(size, max(floor_by_size(job, at, :cpu), floor_by_size(job, at, :memory)))
     zones = max(zones, floor_by_zones(job, at))
-    apart = max(apart, floor_by_rivals(job, at))
   }
+
+  apart = floor_by_rivals(job)
 
   // When two limits ask for as many machines, the earlier one gets the blame.
   var tightest = floor_by_totals(job)

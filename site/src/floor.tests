@@ -49,6 +49,16 @@ test "the floor is that of the rivals who take the most machines, as trying ever
   expect floor_of(job_for(services, 64, 64)) == Floor { machines: most, limit: :apart }
 }
 
+// Each service may share with just one other, so there are 1,024 groups of ten to choose from.
+test "the right group is found in a full list that has many" {
+  services = List.filled_by(20, id => {
+    avoids = List.filled_by(id, other => ServiceId(other)).filter(other => other != id - 10)
+    service(id, 0.01, 0.01, if id % 3 == 0 { 60 } else { 50 }, is_spread: true, avoids: avoids)
+  })
+
+  expect floor_of(job_for(services, 64, 64)) == Floor { machines: 7 * 60 + 3 * 50, limit: :apart }
+}
+
 test "room that no copy is small enough to use doesn't count" {
   expect floor_of(job_for([service(0, 2, 1, 4), service(1, 4, 1, 3)], 5, 64))
     == Floor { machines: 5, limit: :cpu }

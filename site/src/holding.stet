@@ -1,4 +1,5 @@
 // Lemmas about how many machines have to hold a copy of a service, for the proof of the floor.
+import ./bits { has_bit }
 import ./fleet { Fleet, Machine, copies_in_zone, copies_placed, need_at, runs_a_copy, zone_limit }
 import ./workload { Resource, Service, must_stay_apart }
 
@@ -93,13 +94,26 @@ pub proof fn spread_needs_holders(fleet: Fleet, at: Int) {
   }
 }
 
-pub proof fn rivals_need_their_own(fleet: Fleet, a: Int, b: Int) {
+// The machines that hold any of these services.
+pub spec fn holders_among(machines: [Machine], among: u32) -> Int {
+  machines.count(machine => any resident in machine.residents { has_bit(among, resident) })
+}
+
+pub proof fn rivals_need_their_own(fleet: Fleet, at: Int, among: u32, rivals: u32) {
   spec services = fleet.job.workload.services
 
-  require 0 <= a < services.size and 0 <= b < services.size
-  require a != b and must_stay_apart(services[a], services[b])
+  require 0 <= at < services.size and has_bit(among, at)
+  require every other, service in services {
+    if has_bit(rivals, other) {
+      has_bit(among, other) and other != at and must_stay_apart(services[at], service)
+    }
+  }
 
-  claim holders(fleet.machines, a) + holders(fleet.machines, b) <= fleet.machines.size
+  claim holders(fleet.machines, at) + holders_among(fleet.machines, rivals)
+    <= holders_among(fleet.machines, among)
 
-  prove every machine in fleet.machines { machine.copies_of(a) == 0 or machine.copies_of(b) == 0 }
+  prove every machine in fleet.machines {
+    machine.copies_of(at) == 0
+      or every resident in machine.residents { not has_bit(rivals, resident) }
+  }
 }
