@@ -50,6 +50,9 @@ class Tab:
 
     def visit(self, path, selector):
         self.call("Page.navigate", url=self.address + path)
+        self.wait_for(selector)
+
+    def wait_for(self, selector):
         deadline = time.monotonic() + 60
         while not self.count(selector):
             assert time.monotonic() < deadline, f"{selector} never showed"
