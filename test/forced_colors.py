@@ -23,6 +23,35 @@ MARK_BAR = """selector => {
   bars.sort((a, b) => used(a) - used(b))[0].id = "marked"
 }"""
 
+# The background of each element that says something by it: those with no text, and those with a pattern.
+BACKGROUNDS = """() => [...document.querySelectorAll("body :not(input, select, button)")].map(element => {
+  const { backgroundColor: color, backgroundImage: image } = getComputedStyle(element)
+  const is_painted = image != "none" || (element.textContent == "" && color != "rgba(0, 0, 0, 0)")
+  return [`${element.localName} ${element.getAttribute("class")}`, is_painted && element.checkVisibility() && color + image]
+})"""
+
+# The text that has less than 3 to 1 contrast with what's behind it.
+FAINT_TEXT = """() => {
+  const canvas = new OffscreenCanvas(1, 1).getContext("2d", { willReadFrequently: true })
+  const paint = color => {
+    canvas.fillStyle = color
+    canvas.fillRect(0, 0, 1, 1)
+    const [red, green, blue] = [...canvas.getImageData(0, 0, 1, 1).data].map(it => (it / 255) ** 2.2)
+    return 0.2126 * red + 0.7152 * green + 0.0722 * blue + 0.05
+  }
+
+  const paint_behind = element => {
+    if (element.parentElement) paint_behind(element.parentElement)
+    return paint(getComputedStyle(element).backgroundColor)
+  }
+
+  return [...document.querySelectorAll("body *")].filter(element => {
+    if (![...element.childNodes].some(it => it.nodeType == Node.TEXT_NODE) || !element.checkVisibility()) return false
+    const ratio = paint_behind(element) / paint(getComputedStyle(element).color)
+    return 1 / 3 < ratio && ratio < 3
+  }).map(element => element.textContent)
+}"""
+
 
 def colors_of(tab, selector, child=None):
     tab.run("selector => document.querySelector(selector).scrollIntoView({ block: 'center' })", selector)
@@ -61,6 +90,15 @@ def force_colors(tab, scheme, state="active"):
     tab.settle()
 
 
+def check_nothing_vanishes(tab, scheme):
+    force_colors(tab, scheme, "none")
+    usual = tab.run(BACKGROUNDS)
+    force_colors(tab, scheme)
+    lost = {name for (name, was), (_, now) in zip(usual, tab.run(BACKGROUNDS), strict=True) if was and was != now}
+    faint = tab.run(FAINT_TEXT)
+    assert not lost and not faint, f"these lose their backgrounds: {sorted(lost)}, and these are too faint: {faint}"
+
+
 def open_each_view(tab):
     """Goes through the messaging team's example, and names each place that has a drawing."""
     tab.open()
@@ -81,6 +119,7 @@ with open_tab() as tab:
         print(scheme)
         force_colors(tab, scheme)
         for place in open_each_view(tab):
+            check_nothing_vanishes(tab, scheme)
             check_bars(tab, place, ground)
 
         tab.open()
