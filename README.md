@@ -26,6 +26,7 @@ has been tried only in Chromium.
   It names each service beside its color.
 - **Split the services between two pools,** each on a type of its own. Choose a service's pool in
   its form, or press **Suggest a split**. **Use one pool** moves them all back to pool 1.
+- In high-contrast mode, the drawings, the key and the gauges keep their own colors.
 - Your services and finalists are kept in the browser. **Copy link** shares the services.
 
 ## Its rules
@@ -262,6 +263,8 @@ that the page picks its words by them is only tested.
   this storage, so a write by another tab in the same few milliseconds can be missed.
 - That pointing at a service, or tabbing to it, picks out its copies in under a second. A script
   times the page's thread in Chromium, on three of the largest lists.
+- That the drawings show when colors are forced, light and dark. A script reads their pixels in
+  Chromium, and checks that no other pattern or text vanishes, on the messaging team's example.
 - What the number fields accept, and what they say when they refuse.
 - The form, the switch, Undo, saving, two tabs at once, links, the keyboard, and narrow screens. The
   tests of layout, of random use, of some typing in the form and of pasting a link into an open tab

@@ -36,7 +36,7 @@ body { background: var(--canvas); font-variant-numeric: tabular-nums }
 h2 { margin: 0; font-size: 1.05rem }
 
 /* A service's id picks its color. */
-.swatch { flex: none; width: 0.75rem; height: 0.75rem; border-radius: 3px; background: var(--service) }
+.swatch { flex: none; width: 0.75rem; height: 0.75rem; border-radius: 3px; background: var(--service); forced-color-adjust: none }
 .service-0 { --service: #2f7de1 }
 .service-1 { --service: #17a589 }
 .service-2 { --service: #8e5bd9 }

@@ -23,10 +23,11 @@ MARK_BAR = """selector => {
   bars.sort((a, b) => used(a) - used(b))[0].id = "marked"
 }"""
 
-# The background of each element that says something by it: those with no text, and those with a pattern.
+# The background of each element that says something by it: those with no text or icon, and those with a pattern.
 BACKGROUNDS = """() => [...document.querySelectorAll("body :not(input, select, button)")].map(element => {
   const { backgroundColor: color, backgroundImage: image } = getComputedStyle(element)
-  const is_painted = image != "none" || (element.textContent == "" && color != "rgba(0, 0, 0, 0)")
+  const is_blank = element.textContent == "" && !element.querySelector("svg")
+  const is_painted = image != "none" || (is_blank && color != "rgba(0, 0, 0, 0)")
   return [`${element.localName} ${element.getAttribute("class")}`, is_painted && element.checkVisibility() && color + image]
 })"""
 

@@ -57,6 +57,9 @@
 .any-copy { background: linear-gradient(90deg, #2f7de1 50%, #17a589 50%) }
 .unused { background: var(--hatch) }
 
+/* These are nothing but backgrounds, which a browser that forces its colors would remove. */
+.bar, .key i { forced-color-adjust: none }
+
 @media (max-width: 640px) {
   .packing.labeled { grid-auto-flow: row }
 }

@@ -46,3 +46,9 @@ h3 small { color: var(--muted-foreground); font-size: 0.85rem; font-weight: 400 
 .drawing { display: grid; max-height: 15rem; overflow-y: auto }
 /* The spares take one more row. */
 .drawing:has(:global(.spare)) { max-height: 17.3rem }
+
+/* When colors are forced, the look gives a pressed button the text color that goes on a highlight. */
+@media (forced-colors: active) {
+  .pairs button[aria-pressed="true"] { background: Highlight }
+  .pairs button[aria-pressed="true"] small { color: inherit }
+}

@@ -23,6 +23,10 @@ small { display: block; color: var(--muted-foreground); font-size: 0.75rem; font
 small.fragile { color: var(--alarm) }
 .ranking :global(th), .ranking :global(td) { padding-inline: 0.5rem }
 
+@media (forced-colors: active) {
+  .gauge { forced-color-adjust: none; outline: 1px solid CanvasText }
+}
+
 /* Where the table is narrow it leaves out columns. A row's packing still has those figures. */
 @media (max-width: 1259px) {
   .ranking :global(tr > :is(:nth-child(5), :nth-child(6))) { display: none }

@@ -6,6 +6,9 @@ p, dl, dd, ul { margin: 0 }
 
 .waste { display: flex; flex-wrap: wrap; gap: 0.4rem }
 .waste div { flex: auto; padding-left: 0.7rem; background: var(--hatch) left / 0.4rem 100% no-repeat }
+/* When colors are forced, the hatching stays, and the words beside it get the browser's color. */
+.waste div { forced-color-adjust: none }
+.waste :is(dt, dd) { forced-color-adjust: auto }
 dt, dd { color: var(--muted-foreground); font-size: 0.8rem; font-weight: 400; line-height: 1.3 }
 dt strong { color: var(--foreground); font-size: 1rem }
 
