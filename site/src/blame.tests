@@ -26,7 +26,7 @@ test "four services that all stay apart set the size of every fleet" {
   expect tab.texts(css(".verdict h2"))[0].starts_with("Tern 2 makes the cheapest fleet. ")
   expect row(tab, "Tern 2") == ["$732", "cheapest", "12", "set by keeping apart"]
   expect tab.texts(css(".best .reason"))
-    == ["Keeping copies apart takes at least 12 machines. No smaller fleet survives."]
+    == ["Keeping copies apart takes at least 12 machines. No smaller fleet of this type survives."]
 }
 
 test "such a group counts with one service fewer, beside another service, and with spares" {
@@ -62,8 +62,9 @@ test "spares don't put a fleet above its figure" {
 test "the sample has fleets at their figures, and one above it" {
   tab = open_tab("/")
   expect row(tab, "Pelican 8") == ["$2,324", "cheapest", "7", "set by processors"]
-  expect tab.texts(css(".best .reason"))
-    == ["Processors run out first, and take at least 7 machines. No smaller fleet survives."]
+  expect tab.texts(css(".best .reason")) == [
+    "Processors run out first, and take at least 7 machines. No smaller fleet of this type survives.",
+  ]
   expect row(tab, "Tern 8")[2..] == ["11", "set by memory"]
   expect row(tab, "Tern 4")[2..] == ["25", "at least 23 for memory"]
 }

@@ -24,7 +24,7 @@ test "a type that fails shows which services fall short" {
   tab.click(css(".ranking .name", text: "Dodo 4"))
   expect tab.texts(css(".inspector .outcome")) == ["Can't survive losing a zone"]
   expect tab.texts(css(".inspector .vacant")) == ["Not sold here", "Not sold here"]
-  expect tab.has_text(css(".inspector .reason"), "No smaller fleet holds them.")
+  expect tab.has_text(css(".inspector .reason"), "No smaller fleet of this type holds them.")
   tab.click("Lose Zone A")
   expect tab.texts(css(".inspector .short .left")) == ["0 up, needs 4", "0 up, needs 2"]
 }

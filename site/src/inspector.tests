@@ -12,8 +12,9 @@ test "a row opens the packing that its price comes from" {
   tab.click(css(".ranking .name", text: "Tern 4"))
   expect tab.texts(css(".inspector .total")) == ["$354"]
   expect tab.texts(css(".inspector .sum")) == ["a month for 3 machines at $118"]
-  expect tab.texts(css(".inspector .reason"))
-    == ["Memory runs out first, and takes at least 3 machines. No smaller fleet survives."]
+  expect tab.texts(css(".inspector .reason")) == [
+    "Memory runs out first, and takes at least 3 machines. No smaller fleet of this type survives.",
+  ]
   expect tab.texts(css(".inspector .waste > div"))
     == ["31% stranded 3.75 of 12 vCPU", "6% stranded 3 of 48 GiB"]
   expect tab.texts(css(".inspector .zone .holds")) == List.filled(3, "Web × 2, Cache")

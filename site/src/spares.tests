@@ -29,7 +29,7 @@ test "spares change the messaging team's winner, and one Undo changes it back" {
     == ["$2,856 a month for 17 machines at $168, 3 of them spare"]
   expect (tab.count(css(".best .server")), tab.count(css(".best .spare"))) == (17, 3)
   expect tab.texts(css(".best .reason")) == [
-    "Processors run out first, and take at least 14 machines, not counting spares. No smaller fleet survives.",
+    "Processors run out first, and take at least 14 machines, not counting spares. No smaller fleet of this type survives.",
   ]
   expect tab.texts(css(".ranking .stranded"))[..2] == ["8%", "23%"]
   expect tab.count(css(".chart [data-tip^='Pelican 4: $2,856 a month']")) == 1

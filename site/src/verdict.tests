@@ -1,7 +1,8 @@
 import test_tabs { BrowserTab, css, open_tab }
 import ./catalog { machine_types }
 import ./helpers {
-  Sketch, chat_services, encoding_workload, retyped, service, services_from, workload_in,
+  Sketch, chat_services, encoding_workload, retyped, service, services_from, with_spares,
+  workload_in,
 }
 import ./pages { encoder_and_cache, move_to_pool, open_with, small_workload }
 import ./shortlist { Filters, quotes_for, rank }
@@ -135,7 +136,7 @@ test "while the list is split, the headline and its card speak of a one-type fle
   tab = open_with(encoder_and_cache())
   expect headline(tab).starts_with("Pelican 8 makes the cheapest one-type fleet found. ")
   expect tab.texts(css(".best :is(.eyebrow, .total)")) == ["Cheapest one-type fleet found", "$996"]
-  expect tab.texts(css(".best .reason"))[0].ends_with(" No smaller one-type fleet survives.")
+  expect tab.texts(css(".best .reason"))[0].ends_with(" No smaller fleet of this type survives.")
   move_to_pool(tab, "Encoder", 2)
   expect headline(tab).starts_with("Pelican 8 makes the cheapest fleet found. ")
   expect tab.texts(css(".best .eyebrow")) == ["Cheapest fleet found"]
@@ -148,4 +149,16 @@ test "a split changes no one-type price, and a winner that's sure stays so" {
   expect tab.texts(css(".ranking tbody tr, .token")) == catalog
   expect headline(tab).starts_with("Tern 4 makes the cheapest one-type fleet. ")
   expect tab.texts(css(".best .eyebrow")) == ["Cheapest one-type fleet"]
+}
+
+test "a card says that no smaller fleet of its own type survives, beside a smaller one of another" {
+  tab = open_with(with_spares(encoder_and_cache()))
+  expect tab.texts(css(".pick :is(h3 button, .sum)")) == [
+    "Pelican 4",
+    "a month for 9 machines at $168, 3 of them spare",
+    "Wren 64",
+    "a month for 6 machines at $996, 3 of them spare",
+  ]
+  expect tab.texts(css(".pick .reason")).map(it => it.cut_text("spares. ").1 else "")
+    == List.filled(2, "No smaller fleet of this type survives.")
 }

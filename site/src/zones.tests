@@ -23,7 +23,7 @@ test "with the zone filter off, the page offers the price of one zone" {
   tab.click("Survives losing a zone")
   expect ranking(tab)[0] == "1 Dodo 4 $94" and ranking(tab).has("3 Wren 2 $105")
   expect tab.is_visible(spread_line)
-  expect tab.texts(css(".best .reason"))[0].ends_with(" No smaller fleet holds them.")
+  expect tab.texts(css(".best .reason"))[0].ends_with(" No smaller fleet of this type holds them.")
   tab.click("Use 1 zone")
   expect not tab.is_visible(spread_line) and zones_chosen(tab) == ["1"]
   expect ranking(tab)[..3] == ["1 Wren 4 $66", "1 Dodo 4 $94", "1 Swift 4 $96"]
@@ -80,7 +80,8 @@ test "a fleet is only said to be spread if its type and its team both have zones
   tab = open_with(workload_in(zones, test_setup(minimum: minimum).services))
   tab.click("Survives losing a zone")
   tab.click(css(".ranking .name", text: name))
-  expect tab.texts(css(".inspector .reason"))[0].ends_with(" No smaller fleet {ending}.")
+  expect tab.texts(css(".inspector .reason"))[0]
+    .ends_with(" No smaller fleet of this type {ending}.")
 }
 
 test "a service that can't survive has its red line, except in one zone with the filter off" {
