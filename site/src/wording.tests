@@ -73,3 +73,24 @@ test "a limit sets a fleet's size, or runs out first, just when it takes all but
     tab.click("Close")
   }
 }
+
+test "a line rules out smaller fleets just when its own type has none, and speaks only of that type" {
+  set_time_limit(2m)
+  seed = each(0..20)
+  var workload = drawn_list(seed)
+  if seed % 2 == 1 { workload.save(Service { ..workload.services[0], pool: 2 }) }
+  tab = open_with(workload)
+  if seed % 4 >= 2 { tab.click("Survives losing a zone") }
+  tab.click("Compare packings")
+  quotes = quotes_for(workload, machine_types)
+  lines = tab.texts(css(":is(.pick, .finalist) .reason"))
+  for at, name in tab.texts(css(":is(.pick, .finalist) h3 button")) {
+    quote = quotes.first_where(it => it.name() == name) else panic("a card's type has a price")
+    promise = lines[at].cut_text("No smaller ").1
+    expect (promise is not none) == (quote.size() == quote.floor.size())
+    if promise is some(words) {
+      expect words.starts_with("fleet of this type ")
+        and words.ends_with("survives.") == quote.survives
+    }
+  }
+}
