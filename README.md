@@ -224,8 +224,8 @@ that the page picks its words by them is only tested.
   the machines that its copies' size, its zones or its own spreading call for.
 - A limit is said to set a fleet's size just when the fleet is at that figure, spares aside. That the
   figure comes from the limit that's named is only tested.
-- "No smaller fleet" means that no packing of that type has fewer machines, whether or not spares
-  are counted. Another type may take fewer.
+- "No smaller fleet of this type" means that no packing of that type has fewer machines, whether or
+  not spares are counted.
 - When the headline says "the cheapest fleet" without "found", no other type has a cheaper packing
   that passes the filters, with spares counted. A smaller fleet of the winner's own type is only
   ruled out if its card and its row leave out "found" too.

@@ -32,7 +32,7 @@ pub view Waste(quote: Quote) {
 
 // Says why the fleet is as large as it is, and whether a smaller one is ruled out. Its numbers
 // leave spares out.
-pub view Reason(quote: Quote, noun: Str = "fleet") {
+pub view Reason(quote: Quote) {
   live has_spares = not quote.fleet.spares.is_empty()
   live fewest = quote.floor.machines.with_noun("machine", "machines")
     + if @has_spares { ", not counting spares" } else { "" }
@@ -49,11 +49,11 @@ pub view Reason(quote: Quote, noun: Str = "fleet") {
     }
     if quote.is_surely_smallest() {
       if quote.survives {
-        " No smaller {noun} survives."
+        " No smaller fleet of this type survives."
       } else if quote.fleet.job.zones() == 1 {
-        " No smaller {noun} holds them."
+        " No smaller fleet of this type holds them."
       } else {
-        " No smaller {noun} is spread as well."
+        " No smaller fleet of this type is spread as well."
       }
     } else if quote.is_at_floor() {
       " The packing found has that many, but one in fewer zones, with fewer spares, isn't ruled out."

@@ -57,7 +57,6 @@ view Winner() {
         title={if plan.is_price_sure { "Cheapest {fleet}" } else { "Cheapest {fleet} found" }}
         quote={best}
         is_best={true}
-        noun={fleet}
       />
       if lure.name() != best.name() {
         <Pick title="Cheapest per vCPU" quote={lure}/>
@@ -73,7 +72,7 @@ view Winner() {
   </section>
 }
 
-view Pick(title: Str, quote: Quote, is_best: Bool = false, noun: Str = "fleet") {
+view Pick(title: Str, quote: Quote, is_best: Bool = false) {
   <article class="pick" class.best={is_best} aria-label={title}>
     <hgroup>
       <p class="eyebrow">{title}</p>
@@ -92,6 +91,6 @@ view Pick(title: Str, quote: Quote, is_best: Bool = false, noun: Str = "fleet") 
     <Bill quote={quote}/>
     if not quote.survives { <Outcome quote={quote} lost={none}/> }
     <div class="drawing"><Packing fleet={quote.fleet}/></div>
-    <Reason quote={quote} noun={noun}/>
+    <Reason quote={quote}/>
   </article>
 }
