@@ -82,6 +82,17 @@ A spare holds no copies, so it does nothing toward surviving a zone's loss. Spar
 price and every fleet's number of machines, and so in rules 1 to 8. They're left out of stranded
 capacity, and of the numbers in the line that says why a fleet is as large as it is.
 
+### The page's words
+
+12. Wherever the page calls a fleet the cheapest without "found", or says that no smaller one will
+    do, that's true as it's worded.
+13. The page says that a limit sets a fleet's size, or runs out first, only if that limit takes all
+    of its machines, spares aside.
+
+A fleet that's above its "at least" figure has a row that gives the figure, as in "at least 19 for
+memory". Where services all stay apart from each other, the figure counts the machines that each
+takes alone. No such group is missed, however many services it has.
+
 ### Where the brief is silent
 
 - A fleet has machines of one type. Each keeps a share for its own system, which you can set.
@@ -107,10 +118,6 @@ capacity, and of the numbers in the line that says why a fleet is as large as it
   also says "found" while a smaller fleet of its own type isn't ruled out. The winner's row in the
   catalog says "cheapest found" just when that card says "found", and otherwise "cheapest". Like the
   rest of the catalog, it speaks of one-type fleets.
-- Where services all stay apart from each other, the "at least" figure counts the machines that each
-  takes alone. No such group is missed, however many services it has.
-- A limit is said to set a fleet's size, or to run out first, only if it takes all of the fleet's
-  machines, spares aside. A larger fleet's row gives the figure, as in "at least 19 for memory".
 - If memory and processors take as many machines, the fuller one is named.
 - If the saved services can't be read as the page opens, it shows the sample. If another tab writes
   such text later, the list on the screen stays, since it may be the last good copy. When another tab
@@ -128,16 +135,31 @@ capacity, and of the numbers in the line that says why a fleet is as large as it
 - **The search is quick, and may miss the smallest fleet.** Each packing says either that no smaller
   one will do, or how few machines haven't been ruled out. Its misses aren't steady, so making a
   service smaller can raise the best price, as it did for 6 of 300 drawn lists.
+- **A list that fits tightly can be priced 18% too high.** Cache (0.5 vCPU, 3 GiB, 45 copies, 30
+  needed) and Store (1.5, 8, 54, 36) get $4,872, "cheapest found", though nine Tern 16 hold them for
+  $4,140. With spares, a review's nearly full packings were missed on 274 of 2,280 lists.
+- **Pairs can miss too,** and don't say "found". One was $763 where $657 would do.
 - **A name may change a price,** in the patterns that rule 5 gives.
 - **There's one saved list.** Opening an example or a link replaces it, after asking. Undo brings it
-  back only until a reload, or a change in another tab.
+  back only until a reload, or a change in another tab. So a link that's opened in a new tab, which
+  is then closed, can cost the list. Two tabs that save at the same instant lose one change, without
+  a word.
 - **There can be 20 services, of up to 60 copies each.** At that size a change takes 0.3 to 0.8 s to
   reprice and draw, depending on the services, where the sample takes about 0.06 s. Those are
   medians for six drawn lists in one to four zones, in Chromium. While such a list is split, a
-  change takes 0.7 to 1.6 s. Suggesting a split takes 3 to 7 s, off the page's thread, and about
+  change takes 0.7 to 1.6 s. Suggesting a split took 3 to 7 s, off the page's thread, and about
   0.4 s for the sample. With spares, a change takes about as long if minimums are half the copies
   or more, and up to twice as long if they're all 0. Picking out a service's copies takes up to
   0.6 s, with four finalists in the open tray.
+- **A suggestion can take half a minute,** as it did for such a list in four zones with spares.
+- **Removing pool 1's last service** leaves the rest in pool 2, unmarked, so the next new service
+  splits the list.
+- **With the tray open,** Tab goes to catalog rows that are hidden behind it.
+- **A split list in four zones** scrolls sideways at 360 or 375 pixels. It fits at 390.
+- **Spares have three rough edges.** A build from before them prices a list without them, and loses
+  the switch at its next save. The key calls what's stranded "paid for, but unused", though a spare
+  isn't counted. An example with only the switch changed counts as your own work, so opening another
+  asks first.
 
 ## What's proved
 
@@ -212,7 +234,7 @@ nothing of pairs.
   elsewhere. With it off, no fleet has any. No code can make a fleet that breaks this.
 - A pool and a suggestion keep the list's switch.
 
-**What the page is sure of (part of rule 10)**
+**What the page is sure of (parts of rules 10, 12 and 13)**
 
 These hold against every one-type packing that survives losing a zone, whether the search found it or
 not. They also hold against one that doesn't survive, if it spreads its copies as the page's must.
@@ -220,8 +242,8 @@ With the zone filter off, a packing that's less spread may be cheaper. The answe
 that the page picks its words by them is only tested.
 
 - No packing of a type has fewer machines than its "at least" figure, which leaves spares out.
-- That figure is never below the sum for any group of services that all stay apart, where each counts
-  the machines that its copies' size, its zones or its own spreading call for.
+- For any group of services that all stay apart, that figure is at least the sum of their own
+  figures. That a service's own figure is high enough is only tested.
 - A limit is said to set a fleet's size just when the fleet is at that figure, spares aside. That the
   figure comes from the limit that's named is only tested.
 - "No smaller fleet of this type" means that no packing of that type has fewer machines, whether or
@@ -248,8 +270,8 @@ that the page picks its words by them is only tested.
   both are compared with following the steps by hand, and with the list reversed.
 - That a suggestion is applied as one step, only to the list and filters that it was asked of. Page
   tests simulate its worker, so the real one has only been tried by hand.
-- That the page says "found", "No smaller fleet" and "No type passes" just when the proved answers
-  call for them, and when it shows the line on spreading.
+- That the page says "found", "No smaller fleet of this type", "set by", "runs out first" and "No
+  type passes" just when the proved answers call for them, and when it shows the line on spreading.
 - The minimum and the count of zones that are advised when no count of copies would do.
 - That finalists are in the ranking's order. They're put through the proved ranking, and compared
   with the whole catalog's on generated lists and filters.
@@ -283,6 +305,7 @@ Python 3.10 or later.
 | workload, catalog, examples, entry | Services, machine types, and a form's entry |
 | fleet, outage, floor, shortlist, pairs, cuts | The rules, with their claims |
 | packer, layout, placing | The search, the packing that it works on, and the fleet made from that |
+| bits | Sets of services, for the search and the floor |
 | order, relisting | The search's order of services, and why the list's own order can't count |
 | counting, holding | Lemmas for the proofs |
 | figures, racks, scale, labels | Wording, boxes, axes and labels for the drawings |

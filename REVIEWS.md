@@ -1,5 +1,8 @@
 # Reviews
 
+These are as they were written. Their three bugs have since been mended, and so have high-contrast
+mode and "No smaller one-type fleet". README.md's limits give the points that remain.
+
 ## 2027-01-09, after spares (4d63a38)
 
 One small bug was found. Lists have three zones, the system's share at 0.25 vCPU and 1 GiB, and the

@@ -209,7 +209,7 @@ spec fn machines_of(job: Job, group: Set<Int>, end: Int) -> Int {
 }
 
 // Whether `count` has room for the machines of each service, in every such group.
-spec fn counts_every_group(job: Job, count: Int) -> Bool {
+pub spec fn counts_every_group(job: Job, count: Int) -> Bool {
   require job.is_possible()
 
   every group: Set<Int> {

@@ -5,8 +5,8 @@ import ./fleet {
   Fleet, Job, Machine, can_be_priced, fits_alone, has_no_empty_machine, load_of, rented, size_of,
 }
 import ./floor {
-  Floor, floor_binds_survivors, floor_of, spares_at_least, survival_spares_at_least,
-  survival_takes_at_least, takes_at_least,
+  Floor, counts_every_group, floor_binds_survivors, floor_of, spares_at_least,
+  survival_spares_at_least, survival_takes_at_least, takes_at_least,
 }
 import ./outage {
   can_all_survive, is_surviving_packing, keeps_every_minimum, survives, survives_just_if_it_can,
@@ -136,6 +136,7 @@ fn quote_for(own: Fleet, found: [Fleet]) -> Quote {
   proved require own.job.is_possible() and has_no_empty_machine(own)
   proved require every other in found { has_no_empty_machine(other) }
   claim identical(result.fleet.job, own.job)
+  claim counts_every_group(own.job, result.floor.machines)
   claim every other in found {
     if is_as_roomy(own.job, other.job) { size_of(result.fleet) <= size_of(other) }
   }
