@@ -244,8 +244,8 @@ that the page picks its words by them is only tested.
 - No packing of a type has fewer machines than its "at least" figure, which leaves spares out.
 - For any group of services that all stay apart, that figure is at least the sum of their own
   figures. That a service's own figure is high enough is only tested.
-- A limit is said to set a fleet's size just when the fleet is at that figure, spares aside. That the
-  figure comes from the limit that's named is only tested.
+- A limit is said to set a fleet's size just when the fleet is at that figure, spares aside. That
+  the figure comes from the limit that's named is only tested.
 - "No smaller fleet of this type" means that no packing of that type has fewer machines, whether or
   not spares are counted.
 - When the headline says "the cheapest fleet" without "found", no other type has a cheaper packing

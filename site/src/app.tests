@@ -34,7 +34,7 @@ test "random use never breaks the page" {
 
 test "nothing sticks out sideways, on a phone or a small laptop" {
   tab = open_tab("/")
-  tab.resize(each(360, 700, 920, 1024, 1210, 1280), 800)
+  tab.resize(each(360, 390, 700, 920, 1024, 1210, 1280), 800)
   expect not tab.overflows_horizontally(css("html"))
   expect not tab.overflows_horizontally(css(".ranking"))
 }
