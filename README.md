@@ -72,11 +72,8 @@ dropped if the list or the filters change while it's working.
 examples, and in links and lists from before it was there.
 
 9. With the switch on, a fleet has just one spare in each zone where it runs a copy, and none
-   elsewhere. A spare is one more machine of the fleet's type. Each pool has its own.
-10. When the page says that a fleet is the cheapest, or that no smaller one will do, that's true with
-    spares counted.
-11. With the switch off, every price and packing is as it was before there were spares, unless the
-    list has three services or more that all stay apart.
+   elsewhere. With it off, a fleet has none. A spare is one more machine of the fleet's type. Each
+   pool has its own.
 
 A spare holds no copies, so it does nothing toward surviving a zone's loss. Spares count in every
 price and every fleet's number of machines, and so in rules 1 to 8. They're left out of stranded
@@ -84,9 +81,9 @@ capacity, and of the numbers in the line that says why a fleet is as large as it
 
 ### The page's words
 
-12. Wherever the page calls a fleet the cheapest without "found", or says that no smaller one will
-    do, that's true as it's worded.
-13. The page says that a limit sets a fleet's size, or runs out first, only if that limit takes all
+10. Wherever the page calls a fleet the cheapest without "found", or says that no smaller one will
+    do, that's true as it's worded, with spares counted.
+11. The page says that a limit sets a fleet's size, or runs out first, only if that limit takes all
     of its machines, spares aside.
 
 A fleet that's above its "at least" figure has a row that gives the figure, as in "at least 19 for
@@ -228,13 +225,13 @@ nothing of pairs.
   found passes" means that no cut, no type and no current pair does.
 - Using one pool changes only pools, and no one-type price depends on them.
 
-**Spares (rule 9, and part of rule 11)**
+**Spares (rule 9)**
 
 - With the switch on, every fleet has just one spare in each zone where it runs a copy, and none
   elsewhere. With it off, no fleet has any. No code can make a fleet that breaks this.
 - A pool and a suggestion keep the list's switch.
 
-**What the page is sure of (parts of rules 10, 12 and 13)**
+**What the page is sure of (parts of rules 10 and 11)**
 
 These hold against every one-type packing that survives losing a zone, whether the search found it or
 not. They also hold against one that doesn't survive, if it spreads its copies as the page's must.
@@ -261,8 +258,8 @@ that the page picks its words by them is only tested.
   with trying every packing, with spares and without. On longer lists, without spares, it's compared
   with packings that are known to exist, and has to match 49 in 50 of them.
 - That no fleet costs more than adding spares by hand to the one that's found without them.
-- Rule 11. Every type's price and packing is compared with a record from before there were spares,
-  for four lists in one to four zones.
+- That no price or packing changes by accident. Every type's is compared with a record, for four
+  lists without spares, in one to four zones.
 - That the "at least" figure and the fewest spares are high enough to be of use, and the rest of how a
   limit is blamed.
 - The second half of rule 5, that renaming services changes no price outside look-alike patterns.

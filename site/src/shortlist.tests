@@ -225,8 +225,10 @@ fn fingerprint(workload: Workload) -> Text {
   codec.hex(sha256.sha256(written)[..4])
 }
 
-// Rule 11. These were recorded before there were spares, for one to four zones.
-test "with no spares, every price and packing is as it was" {
+// There's a digest for each of one to four zones. The rules allow many packings, so only this
+// notices a change to the search that moves a copy or a price. Record new ones only if that was
+// meant.
+test "no price or packing changes by accident, on four recorded lists without spares" {
   set_time_limit(2m)
   (services, recorded) = each(
     (Example.messaging.workload().services, "74baad61 fe4e4b3c 9a7d4ecb 1e693588"),
