@@ -2,7 +2,7 @@
 import test_tabs { BrowserTab, css, in_row, open_tab }
 import ./helpers { service, workload_in }
 import ./pages { open_with }
-import ./workload { Service }
+import ./workload { Minimum, Service }
 
 with test_tabs
 
@@ -79,4 +79,31 @@ test "the longer words on a row don't make anything scroll sideways" {
     tab.resize(width, 800)
     for part in ["html", ".ranking"] { expect not tab.overflows_horizontally(css(part)) }
   }
+}
+
+// On Tern 4, their size, the zones and keeping apart each take three machines.
+fn large_spread_copies(minimum: Minimum) -> List<Service> {
+  [service(0, 1, 9, 3, minimum: minimum, is_spread: true)]
+}
+
+test "of limits that take as many machines, large copies come first, then zones, then keeping apart" {
+  (minimum, limit) = each((2, "set by zones"), (0, "set by keeping apart"))
+  tab = open_with(workload_in(3, large_spread_copies(minimum)))
+  expect row(tab, "Tern 4")[0] == "$354" and row(tab, "Tern 4")[2..] == ["3", "set by large copies"]
+  expect row(tab, "Tern 8")[0] == "$696" and row(tab, "Tern 8")[2..] == ["3", limit]
+  tab.click(css(".ranking .name", text: "Tern 4"))
+  expect tab.texts(css(".inspector .reason")) == [
+    "So few of the largest copies fit together that they take at least 3 machines. No smaller fleet of this type survives.",
+  ]
+}
+
+test "spares don't change which of those limits is named" {
+  (minimum, name, cost, machines, limit) = each(
+    (2, "Tern 4", "$708", "6", "set by large copies"),
+    (2, "Tern 8", "$1,392", "6", "set by zones"),
+    (0, "Tern 4", "$472", "4", "set by large copies"),
+    (0, "Tern 8", "$928", "4", "set by keeping apart"),
+  )
+  tab = open_with(workload_in(3, large_spread_copies(minimum), keeps_spares: true))
+  expect row(tab, name)[0] == cost and row(tab, name)[2..] == [machines, limit]
 }

@@ -109,6 +109,24 @@ test "a full list takes no more" {
   expect open_with(Workload(services)).is_disabled("Add a service")
 }
 
+test "a full list that costs millions says that it's full, until a service is removed" {
+  set_time_limit(2m)
+  var services = List.filled_by(20, id => service(id, 1, 600, 60, minimum: 40))
+  services[19].name = "Archive"
+  tab = open_with(Workload(services))
+  rows = css(".ranking :is(.name, .cost, .extra, .machines, .limit)")
+  expect tab.texts(rows)
+    == ["Albatross 64", "$4,881,600", "cheapest found", "1,200", "at least 709 for memory"]
+  expect tab.texts(css(".cost-tick")) == ["$2M", "$5M"]
+  expect tab.texts(css(".services + p")) == ["That's as many services as the page can take."]
+  tab.click("Edit Archive")
+  tab.click("Remove")
+  expect not tab.is_visible("That's as many services as the page can take.")
+  expect tab.is_visible("Removed Archive. Undo brings it back.")
+  expect tab.texts(rows)
+    == ["Albatross 64", "$4,637,520", "cheapest found", "1,140", "at least 674 for memory"]
+}
+
 test "saving a form that wasn't touched changes nothing that's shown" {
   tab = open_tab("/")
   before = tab.texts(css(".services li"))

@@ -1,4 +1,5 @@
 import test_tabs { BrowserTab, css }
+import ./helpers { service }
 import ./pages { open_with, small_workload }
 import ./workload { Service, Workload }
 
@@ -60,4 +61,14 @@ test "an empty ranking says what's in the way" {
     (List.filled(1, Service { ..one, cpu: 64 }), "No machine type is big enough for Solo."),
   )
   expect open_with(Workload(services)).texts(css(".catalog .empty p")) == [advice]
+}
+
+test "fleets that can't survive can be shown anyway" {
+  tab = open_with(Workload([service(0, 1, 1, 1, minimum: 1)]))
+  expect names(tab) == []
+  tab.click("Show the fleets anyway")
+  expect not tab.is_checked("Survives losing a zone")
+  expect tab.texts(css(".census")) == ["48 of 48 types"]
+  expect tab.texts(css("tbody tr:first-child :is(.name, .fragile, .cost)"))
+    == ["Wren 2", "Can't survive losing a zone", "$35"]
 }

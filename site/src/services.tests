@@ -126,6 +126,24 @@ test "tabbing to a service picks out its copies, as pointing at it does" {
   expect tab.is_focused("1 zone") and tab.count(css(".dimmed")) == 0
 }
 
+// How many of Web's copies, and of Cache's, are dimmed on the winner's card.
+fn dimmed(tab: BrowserTab) -> (Int, Int) {
+  (tab.count(css(".best .cpu .dimmed.service-0")), tab.count(css(".best .cpu .dimmed.service-1")))
+}
+
+test "tabbing to a service takes over from the pointer, until the focus leaves the list" {
+  tab = open_with(small_workload())
+  tab.hover(css(".services .service-0"))
+  expect dimmed(tab) == (0, 3)
+  tab.focus("More copies of Web")
+  tab.press("tab")
+  expect tab.is_focused("Edit Cache") and dimmed(tab) == (6, 0)
+  for _ in 0..3 { tab.press("tab") }
+  expect tab.is_focused("1 zone") and dimmed(tab) == (0, 3)
+  tab.hover(css("h1"))
+  expect tab.count(css(".dimmed")) == 0
+}
+
 test "the total counts every copy of a large service" {
   tab = open_with(workload_in(3, [
     service(0, 1, 2, 60, minimum: 40),

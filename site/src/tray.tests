@@ -69,6 +69,17 @@ test "an empty tray says how to fill it" {
   expect tab.is_disabled("Compare packings")
 }
 
+test "with no services the tray has nothing to pack, and Escape shuts it" {
+  tab = open_with(Workload())
+  tab.click("Compare packings")
+  expect tab.texts(css(".finalist :is(h3, .unpriced)"))
+    == ["Tern 8", "There are no services to pack.", "Pelican 8", "There are no services to pack."]
+  expect tab.texts(css(".tray header > button")) == ["Hide packings"]
+  tab.press("escape")
+  expect tab.count(css(".finalist")) == 0
+  expect tab.texts(css(".tray header > button")) == ["Compare packings"]
+}
+
 test "of two finalists that cost the same, the one with fewer machines comes first" {
   tab = open_with(Workload([service(0, 1, 3, 6, minimum: 4)]))
   tab.store(:local, "finalists", `{"names":["Wren 4", "Heron 4"]}`)

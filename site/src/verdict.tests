@@ -46,6 +46,16 @@ test "when one type wins both ways, the runner-up stands beside it" {
   expect tab.texts(css(".pick h3 button")) == ["Wren 64", "Dodo 64"]
 }
 
+test "the headline says so if the cheapest type per vCPU ties with the winner" {
+  tab = open_with(Workload([service(0, 1, 12, 3)]))
+  tab.type("Chip", "x86")
+  tab.type("Monthly budget", "$258")
+  expect headline(tab)
+    == "Albatross 4 makes the cheapest fleet. Pelican 2 is the cheapest per vCPU, and its fleet costs the same."
+  expect tab.texts(css(".ranking :is(.name, .cost, .extra, .machines)"))
+    == ["Albatross 4", "$258", "cheapest", "1", "Pelican 2", "$258", "+0%", "3"]
+}
+
 test "the headline isn't sure while a type that passes the filters could be cheaper" {
   tab = open_with(encoding_workload())
   expect headline(tab)
