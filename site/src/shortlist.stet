@@ -1,19 +1,21 @@
 // Prices every machine type for a workload, and narrows and ranks the results.
+import ./bounds {
+  bounds_bind_survivors, spares_at_least, survival_spares_at_least, survival_takes_at_least,
+  takes_at_least,
+}
 import ./catalog { Chip, Family, MachineType, Usd }
 import ./counting { loads_add_up }
 import ./fleet {
   Fleet, Job, Machine, can_be_priced, fits_alone, has_no_empty_machine, load_of, rented, size_of,
 }
-import ./floor {
-  Floor, counts_every_group, floor_binds_survivors, floor_of, spares_at_least,
-  survival_spares_at_least, survival_takes_at_least, takes_at_least,
-}
+import ./floor { Floor, floor_of }
 import ./outage {
   can_all_survive, is_surviving_packing, keeps_every_minimum, survives, survives_just_if_it_can,
   survivors_can_survive,
 }
 import ./packer { order_changes_no_packing, pack }
 import ./relisting { is_retyping }
+import ./rival_groups { counts_every_group }
 import ./workload { Resource, Service, Workload, ZoneCount, has_same_settings }
 
 // A quote has no price of its own to get out of step: that's always counted from its fleet.
@@ -153,7 +155,7 @@ fn quote_for(own: Fleet, found: [Fleet]) -> Quote {
   }
 
   floor = floor_of(own.job)
-  proof floor_binds_survivors(own.job, floor)
+  proof bounds_bind_survivors(own.job, floor.machines, floor.spares)
   proof survives_just_if_it_can(fleet)
   Quote { floor, survives: survives(fleet), fleet }
 }
