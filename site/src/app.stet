@@ -6,7 +6,7 @@ import widgets/toasts
 import widgets/tooltips
 import ./editor { ServiceEditor }
 import ./examples { Example }
-import ./filters { Census, FilterBar, NothingRanked }
+import ./filter_bar { Census, FilterBar, NothingRanked }
 import ./finalists
 import ./inspector { Inspector }
 import ./plan

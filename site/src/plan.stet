@@ -1,13 +1,12 @@
-// The page's state: the team's workload, and all that follows from it.
+// The page's state: the team's workload, the chosen filters, and all that follows from them.
 import json
 import storage
 import extra/undo
 import widgets/dialog
 import ./catalog { machine_types }
 import ./examples { Example }
-import ./filters
 import ./pairs { best_pairs, pairs_for }
-import ./shortlist { Quote, is_surely_cheapest, quotes_for, rank }
+import ./shortlist { Filters, Quote, is_surely_cheapest, quotes_for, rank }
 import ./workload { ServiceId, Workload, read_workload }
 
 var history = undo.History<Workload>.new()
@@ -61,6 +60,11 @@ pub fn start_afresh() -> Bool {
   true
 }
 
+// The filters aren't saved, shared or undone.
+pub var filters = Filters {}
+
+pub fn change_filters(make_change: fn(edit Filters)) { make_change(edit @filters) }
+
 // With no services every fleet is empty, and there's nothing to rank.
 pub live quotes = if @workload.services.is_empty() {
   []
@@ -68,18 +72,18 @@ pub live quotes = if @workload.services.is_empty() {
   quotes_for(@workload, machine_types)
 }
 
-pub live ranked = rank(@quotes, filters.chosen)
+pub live ranked = rank(@quotes, @filters)
 
 // Whether the page may leave out "found" when it calls the winner's type the cheapest.
 pub live is_type_sure =
-  @ranked.first() is some(best) and is_surely_cheapest(best, @quotes, filters.chosen)
+  @ranked.first() is some(best) and is_surely_cheapest(best, @quotes, @filters)
 
 // To say that of its price, a smaller fleet of its own type has to be ruled out too.
 pub live is_price_sure = @is_type_sure and @ranked[0].is_surely_smallest()
 
 // A filter only ranks these again, and doesn't pack anything.
 live all_pairs = pairs_for(@workload, machine_types)
-pub live listed_pairs = best_pairs(@all_pairs, filters.chosen)
+pub live listed_pairs = best_pairs(@all_pairs, @filters)
 
 pub fn quote_named(name: Str) -> Quote? { @quotes.first_where(quote => quote.name() == name) }
 

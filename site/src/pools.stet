@@ -1,7 +1,6 @@
 // What a split list costs: its best pairs, with one of them drawn.
 import ./catalog { Usd }
 import ./figures { dollars, shape }
-import ./filters
 import ./inspector { Sheet }
 import ./packing { Packing, PackingKey }
 import ./pairs { Pair }
@@ -31,7 +30,7 @@ pub view Pools() {
   var picked_zone: Int? = none
 
   task draw_the_first {
-    restart on plan.workload, filters.chosen
+    restart on plan.workload, plan.filters
 
     @place = 0
   }

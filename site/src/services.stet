@@ -2,7 +2,6 @@
 import icons { Icon }
 import ./editor { add_service, edit_service }
 import ./figures { amount, in_words, quantity }
-import ./filters
 import ./number_field { NumberField }
 import ./outage { can_survive, copies_to_survive, highest_minimum }
 import ./plan
@@ -57,7 +56,7 @@ view ServiceRow(service: Service) {
   live apart = apart_from(service)
 
   // Someone who has one zone and the zone filter off isn't trying to survive.
-  live is_test_setup = plan.workload.zones == 1 and not filters.chosen.must_survive
+  live is_test_setup = plan.workload.zones == 1 and not plan.filters.must_survive
 
   <li
     class="service-{service.id}"

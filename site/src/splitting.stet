@@ -4,7 +4,6 @@ import ./catalog { machine_types }
 import ./cuts { suggest }
 import ./editor
 import ./figures { dollars }
-import ./filters
 import ./plan
 
 var notice = ""
@@ -13,8 +12,8 @@ action suggest_split() {
   skip if running
 
   @notice = "Working out a split…"
-  (workload, chosen) = (copy plan.workload, copy filters.chosen)
-  answer = await worker.run(() => suggest(workload, machine_types, chosen))
+  (workload, filters) = (copy plan.workload, copy plan.filters)
+  answer = await worker.run(() => suggest(workload, machine_types, filters))
 
   // A form can't be saved once its service has moved, so what's typed there comes first.
   await until not editor.is_open
@@ -28,7 +27,7 @@ action suggest_split() {
 
 // An answer is only good for the list and the filters that it was asked of.
 task drop_answer {
-  restart on plan.workload, filters.chosen
+  restart on plan.workload, plan.filters
 
   @notice = if suggest_split.running { "Stopped, as the list or filters changed." } else { "" }
   suggest_split.stop()

@@ -1,7 +1,6 @@
 // The answer at the top of the page: the cheapest fleet, beside the one that a price list suggests.
 import ./chart { Chart }
 import ./figures { dollars, dollars_and_cents }
-import ./filters
 import ./inspector { inspect }
 import ./packing { Packing, PackingKey }
 import ./plan
@@ -17,7 +16,7 @@ pub view Verdict() {
 view Spreading() {
   live has_minimum = plan.workload.services.any(service => service.minimum > 0)
 
-  if not filters.chosen.must_survive and plan.workload.zones >= 2 and @has_minimum {
+  if not plan.filters.must_survive and plan.workload.zones >= 2 and @has_minimum {
     <p class="spreading">
       <span>"These prices still spread copies across zones."</span>
       <button class="small" on.click={plan.change(it => it.zones = 1)}>"Use 1 zone"</button>

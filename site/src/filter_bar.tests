@@ -40,6 +40,17 @@ test "filters work together, and Reset clears them" {
   expect tab.has_text(css(".census"), "· 31 filtered out")
   tab.click("Reset")
   expect names(tab).size == 33 and tab.value("Monthly budget") == ""
+  expect tab.value("Family") == "" and tab.value("Chip") == ""
+}
+
+test "a family or a chip can be let go by itself" {
+  tab = open_with(small_workload())
+  (filter, choice, any_choice) =
+    each(("Family", "Memory", "Any family"), ("Chip", "Arm", "Any chip"))
+  tab.type(filter, choice)
+  expect names(tab).size < 33
+  tab.type(filter, any_choice)
+  expect names(tab).size == 33 and not tab.is_visible("Reset")
 }
 
 test "filters that nothing passes can be turned off" {

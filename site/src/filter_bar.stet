@@ -7,8 +7,6 @@ import ./outage { can_survive }
 import ./plan
 import ./shortlist { Budget, Filters, FleetSize, oversized }
 
-pub var chosen = Filters {}
-
 fn budget_of(cents: Int) -> Budget? { Budget.of(Usd.units(cents)) }
 
 fn fleet_size_of(hundredths: Int) -> FleetSize? {
@@ -18,14 +16,27 @@ fn fleet_size_of(hundredths: Int) -> FleetSize? {
 pub view FilterBar() {
   <div class="filters" role="group" aria-label="Filters">
     <label class="zone-filter">
-      <input type="checkbox" role="switch" checked={edit @chosen.must_survive}/>
+      <input
+        type="checkbox"
+        role="switch"
+        checked={plan.filters.must_survive}
+        on.change={plan.change_filters(it => it.must_survive = checked)}
+      />
       "Survives losing a zone"
     </label>
-    <select aria-label="Family" value={edit @chosen.family}>
+    <select
+      aria-label="Family"
+      value={plan.filters.family}
+      on.change={plan.change_filters(it => it.family = value)}
+    >
       <option value="">"Any family"</option>
       for family in Family.all { <option value={family.name}>{family.label}</option> }
     </select>
-    <select aria-label="Chip" value={edit @chosen.chip}>
+    <select
+      aria-label="Chip"
+      value={plan.filters.chip}
+      on.change={plan.change_filters(it => it.chip = value)}
+    >
       <option value="">"Any chip"</option>
       for chip in Chip.all { <option value={chip.name}>{chip.label}</option> }
     </select>
@@ -34,9 +45,9 @@ pub view FilterBar() {
       label="Most machines"
       placeholder="Most machines"
       takes="Enter a whole number from 1 to 9999."
-      hundredths={@chosen.most_machines.map(most => 100 * most)}
+      hundredths={plan.filters.most_machines.map(most => 100 * most)}
       convert={fleet_size_of}
-      on.type={@chosen.most_machines = value}
+      on.type={plan.change_filters(it => it.most_machines = value)}
     />
     <NumberField
       inputmode="decimal"
@@ -44,12 +55,12 @@ pub view FilterBar() {
       placeholder="Budget in $"
       takes="Enter an amount in dollars, from $0 to $100,000,000, with at most two decimals."
       is_price={true}
-      hundredths={@chosen.budget?.units}
+      hundredths={plan.filters.budget?.units}
       convert={budget_of}
-      on.type={@chosen.budget = value}
+      on.type={plan.change_filters(it => it.budget = value)}
     />
-    if @chosen != Filters {} {
-      <button class="ghost" on.click={@chosen = Filters {}}>"Reset"</button>
+    if plan.filters != Filters {} {
+      <button class="ghost" on.click={plan.change_filters(it => it = Filters {})}>"Reset"</button>
     }
   </div>
 }
@@ -57,7 +68,7 @@ pub view FilterBar() {
 // Every type in the catalog is in exactly one of these counts.
 pub view Census() {
   live too_small = machine_types.size - plan.quotes.size
-  live fragile = if @chosen.must_survive {
+  live fragile = if plan.filters.must_survive {
     plan.quotes.count(quote => not quote.survives)
   } else {
     0
@@ -84,20 +95,24 @@ pub view NothingRanked() {
       <button class="primary" on.click={add_service()}>"Add your first service"</button>
     } else if plan.quotes.is_empty() {
       <p>"No machine type is big enough for {in_words(too_big())}."</p>
-    } else if @chosen.must_survive and not @doomed.is_empty() {
+    } else if plan.filters.must_survive and not @doomed.is_empty() {
       <p>
         "No fleet can survive losing a zone, as that would leave too few copies of {in_words(@doomed.map(it => it.name))}."
       </p>
-      <button on.click={@chosen.must_survive = false}>"Show the fleets anyway"</button>
+      <button on.click={plan.change_filters(it => it.must_survive = false)}>
+        "Show the fleets anyway"
+      </button>
     } else {
-      if plan.quotes.any(quote => @chosen.might_admit(quote)) {
+      if plan.quotes.any(quote => plan.filters.might_admit(quote)) {
         // A pair may well pass.
         fleet = if plan.is_split { "one-type fleet" } else { "fleet" }
         <p>"No {fleet} that was found passes these filters, but one hasn't been ruled out."</p>
       } else {
         <p>"No type passes these filters."</p>
       }
-      <button on.click={@chosen = Filters { must_survive: false }}>"Turn off every filter"</button>
+      <button on.click={plan.change_filters(it => it = Filters { must_survive: false })}>
+        "Turn off every filter"
+      </button>
     }
   </div>
 }
