@@ -3,8 +3,8 @@ import ./catalog { Usd }
 import ./figures { dollars, dollars_and_cents }
 import ./inspector { inspect }
 import ./labels { Area, around_dot, place_label }
+import ./quotes { Quote }
 import ./scale { Scale }
-import ./shortlist { Quote }
 
 // The plot's edges, inside a picture that's 300 by 240.
 const left = 44.0

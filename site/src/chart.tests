@@ -1,9 +1,11 @@
 import test_tabs { css, open_tab }
 import ./catalog { machine_types }
 import ./examples { Example }
+import ./filters { Filters }
 import ./helpers { Sketch, service, services_from, workload_in }
 import ./pages { encoder_and_cache, open_with, test_setup }
-import ./shortlist { Filters, quotes_for, rank }
+import ./quotes { quotes_for }
+import ./shortlist { rank }
 import ./workload { Workload, ZoneCount }
 
 with test_tabs

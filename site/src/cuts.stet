@@ -1,7 +1,10 @@
 // Looks for a split that lowers the price, by cutting the list in order of GiB per vCPU.
 import ./catalog { MachineType, Usd }
+import ./filters { Filters, is_filtered_out }
+import ./fleet { price_of }
 import ./pairs { Pair, best_pairs, meets, pairs_for, total_machines, total_price }
-import ./shortlist { Filters, Quote, is_filtered_out, price_of, quotes_for, rank }
+import ./quotes { Quote, quotes_for }
+import ./shortlist { rank }
 import ./workload { Service, Workload, is_regrouping }
 
 pub type Suggestion = split(Workload) | cannot_beat(Usd) | nothing_passes

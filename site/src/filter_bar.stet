@@ -1,11 +1,13 @@
 // The controls that narrow the catalog, and the account of what they leave out.
 import ./catalog { Chip, Family, Usd, machine_types }
+import ./certainty { might_pass }
 import ./editor { add_service }
 import ./figures { in_words }
+import ./filters { Budget, Filters, FleetSize }
 import ./number_field { NumberField }
 import ./outage { can_survive }
 import ./plan
-import ./shortlist { Budget, Filters, FleetSize, oversized }
+import ./quotes { oversized }
 
 fn budget_of(cents: Int) -> Budget? { Budget.of(Usd.units(cents)) }
 
@@ -103,7 +105,7 @@ pub view NothingRanked() {
         "Show the fleets anyway"
       </button>
     } else {
-      if plan.quotes.any(quote => plan.filters.might_admit(quote)) {
+      if plan.quotes.any(quote => might_pass(quote, plan.filters)) {
         // A pair may well pass.
         fleet = if plan.is_split { "one-type fleet" } else { "fleet" }
         <p>"No {fleet} that was found passes these filters, but one hasn't been ruled out."</p>

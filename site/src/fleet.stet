@@ -202,6 +202,11 @@ pub spec fn has_no_empty_machine(fleet: Fleet) -> Bool {
 
 pub spec fn size_of(fleet: Fleet) -> Int { fleet.machines.size + fleet.spares.size }
 
+// What a fleet costs a month, in cents.
+pub spec fn price_of(fleet: Fleet) -> Int {
+  size_of(fleet) * fleet.job.machine_type.monthly_price.units
+}
+
 // Its number of machines, spares and all.
 pub fn Fleet.size(self) -> Int { @machines.size + @spares.size }
 

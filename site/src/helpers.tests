@@ -1,5 +1,6 @@
 import ./catalog { Gib, MachineType, Vcpus }
 import ./fleet { Job }
+import ./quotes { Quote }
 import ./workload {
   Amount, Copies, Minimum, Need, Pool, Service, ServiceId, Workload, ZoneCount, must_stay_apart,
 }
@@ -113,3 +114,10 @@ pub fn services_from(sketches: [Sketch], most_services: Int) -> List<Service> {
 
   services
 }
+
+pub fn quote_named(quotes: [Quote], name: Str) -> Quote {
+  quotes.first_where(quote => quote.name() == name) else panic("the type has a price")
+}
+
+// A zone may hold two of these six copies.
+pub fn six_large_copies() -> Workload { Workload([service(0, 1, 7, 6, minimum: 4)]) }

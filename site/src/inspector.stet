@@ -5,8 +5,8 @@ import ./figures { dollars_and_cents, shape }
 import ./finalists { Star }
 import ./packing { Packing, PackingKey }
 import ./plan
+import ./quotes { Quote }
 import ./report { Bill, OutagePicker, Outcome, Reason, Survivors, Waste, lost_zone }
-import ./shortlist { Quote }
 import ./tracing
 import ./workload { Pool }
 

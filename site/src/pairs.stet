@@ -1,8 +1,9 @@
 // Prices a split list with a type for each pool, and narrows and ranks those pairs.
 import ./catalog { MachineType, Usd }
-import ./fleet { Fleet, size_of }
+import ./filters { Filters }
+import ./fleet { Fleet, price_of, size_of }
 import ./outage { keeps_every_minimum }
-import ./shortlist { Filters, Quote, price_of, quotes_for }
+import ./quotes { Quote, quotes_for }
 import ./workload { Pool, Service, Workload, has_same_settings }
 
 const most_listed = 5

@@ -1,7 +1,8 @@
 import ./catalog { Chip, Family, machine_types }
+import ./filters { Budget, FleetSize }
 import ./helpers { Sketch, job_for, retyped, service, services_from, workload_in }
 import ./pages { encoder_and_cache, web_and_batch }
-import ./shortlist { Budget, FleetSize, rank }
+import ./shortlist { rank }
 import ./workload { Service, ZoneCount }
 
 fn describe(first: Quote, second: Quote) -> Text {

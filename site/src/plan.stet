@@ -4,9 +4,12 @@ import storage
 import extra/undo
 import widgets/dialog
 import ./catalog { machine_types }
+import ./certainty { is_surely_cheapest, is_surely_smallest }
 import ./examples { Example }
+import ./filters { Filters }
 import ./pairs { best_pairs, pairs_for }
-import ./shortlist { Filters, Quote, is_surely_cheapest, quotes_for, rank }
+import ./quotes { Quote, quotes_for }
+import ./shortlist { rank }
 import ./workload { ServiceId, Workload, read_workload }
 
 var history = undo.History<Workload>.new()
@@ -79,7 +82,7 @@ pub live is_type_sure =
   @ranked.first() is some(best) and is_surely_cheapest(best, @quotes, @filters)
 
 // To say that of its price, a smaller fleet of its own type has to be ruled out too.
-pub live is_price_sure = @is_type_sure and @ranked[0].is_surely_smallest()
+pub live is_price_sure = @is_type_sure and is_surely_smallest(@ranked[0])
 
 // A filter only ranks these again, and doesn't pack anything.
 live all_pairs = pairs_for(@workload, machine_types)

@@ -5,8 +5,8 @@ import ./inspector { Sheet }
 import ./packing { Packing, PackingKey }
 import ./pairs { Pair }
 import ./plan
+import ./quotes { Quote }
 import ./report { Bill, OutagePicker, PairOutcome, Survivors, Waste, lost_zone }
-import ./shortlist { Quote }
 import ./workload { Pool }
 
 const both_pools: List<Pool> = [1, 2]

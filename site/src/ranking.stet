@@ -2,11 +2,12 @@
 import fields
 import extra/data_table { Query, column }
 import ./catalog { Usd }
+import ./certainty { is_at_floor }
 import ./figures { dollars, dollars_and_cents, percent, shape }
 import ./finalists { Star }
 import ./inspector { inspect }
 import ./plan
-import ./shortlist { Quote }
+import ./quotes { Quote }
 
 data Row {
   rank: Int,
@@ -25,7 +26,7 @@ data Row {
 Row is fields.Fields
 
 fn limit_of(quote: Quote) -> Text {
-  if quote.is_at_floor() { return "set by {quote.floor.limit.label}" }
+  if is_at_floor(quote) { return "set by {quote.floor.limit.label}" }
   "at least {quote.floor.machines.with_commas()} for {quote.floor.limit.label}"
 }
 

@@ -1,10 +1,11 @@
 // The figures that go with a packing: its price, its waste, and what an outage would leave.
 import icons { Icon }
+import ./certainty { is_at_floor, is_surely_smallest }
 import ./figures { amount, dollars, in_words, percent, quantity, zone_letter, zone_name }
 import ./fleet { Fleet }
 import ./outage { casualties, copies_left }
 import ./pairs { Pair }
-import ./shortlist { Quote }
+import ./quotes { Quote }
 import ./tracing
 import ./workload { Resource, Service }
 
@@ -39,15 +40,15 @@ pub view Reason(quote: Quote) {
 
   <p class="reason">
     match quote.floor.limit {
-      :memory if quote.is_at_floor() => "Memory runs out first, and takes at least {@fewest}."
+      :memory if is_at_floor(quote) => "Memory runs out first, and takes at least {@fewest}."
       :memory => "Memory takes at least {@fewest}."
-      :cpu if quote.is_at_floor() => "Processors run out first, and take at least {@fewest}."
+      :cpu if is_at_floor(quote) => "Processors run out first, and take at least {@fewest}."
       :cpu => "Processors take at least {@fewest}."
       :size => "So few of the largest copies fit together that they take at least {@fewest}."
       :zones => "Spreading copies across zones takes at least {@fewest}."
       :apart => "Keeping copies apart takes at least {@fewest}."
     }
-    if quote.is_surely_smallest() {
+    if is_surely_smallest(quote) {
       if quote.survives {
         " No smaller fleet of this type survives."
       } else if quote.fleet.job.zones() == 1 {
@@ -55,7 +56,7 @@ pub view Reason(quote: Quote) {
       } else {
         " No smaller fleet of this type is spread as well."
       }
-    } else if quote.is_at_floor() {
+    } else if is_at_floor(quote) {
       " The packing found has that many, but one in fewer zones, with fewer spares, isn't ruled out."
     } else {
       " The smallest packing found has {quote.fleet.machines.size.with_commas()}"

@@ -6,8 +6,9 @@ import ./finalists
 import ./inspector { inspect }
 import ./packing { Packing, PackingKey }
 import ./plan
+import ./quotes { oversized }
 import ./report { Bill, OutagePicker, Outcome, Reason, Waste, lost_zone }
-import ./shortlist { line_up, oversized }
+import ./shortlist { line_up }
 
 live lineup = line_up(finalists.types, plan.quotes)
 

@@ -4,8 +4,9 @@ import ./figures { dollars, dollars_and_cents }
 import ./inspector { inspect }
 import ./packing { Packing, PackingKey }
 import ./plan
+import ./quotes { Quote }
 import ./report { Bill, Outcome, Reason }
-import ./shortlist { Quote, cheapest_per_vcpu }
+import ./shortlist { cheapest_per_vcpu }
 
 pub view Verdict() {
   // With nothing ranked there's no headline, but the price of one zone may still pass the filters.

@@ -1,11 +1,13 @@
 import test_tabs { BrowserTab, css, open_tab }
 import ./catalog { machine_types }
+import ./filters { Filters }
 import ./helpers {
   Sketch, chat_services, encoding_workload, retyped, service, services_from, with_spares,
   workload_in,
 }
 import ./pages { encoder_and_cache, move_to_pool, open_with, small_workload }
-import ./shortlist { Filters, quotes_for, rank }
+import ./quotes { quotes_for }
+import ./shortlist { rank }
 import ./workload { Amount, Service, Workload, ZoneCount }
 
 with test_tabs

@@ -2,9 +2,11 @@
 import random
 import test_tabs { css }
 import ./catalog { machine_types }
+import ./filters { Filters }
 import ./helpers { service, workload_in }
 import ./pages { open_with }
-import ./shortlist { Filters, quotes_for, rank }
+import ./quotes { quotes_for }
+import ./shortlist { rank }
 import ./workload { Amount, Service, ServiceId, Workload }
 
 with test_tabs
