@@ -1,6 +1,7 @@
 // What the page may say it's sure of. The search can miss the smallest fleet, so each answer here
 // goes by the quotes' floors, and is proved against packings that were never found.
 import ./bounds { survival_takes_at_least, takes_at_least }
+import ./catalog { Usd }
 import ./filters { Filters, is_filtered_out, is_within }
 import ./fleet { Fleet, Machine, price_of, rented, size_of }
 import ./outage { is_surviving_packing, survivors_can_survive }
@@ -40,6 +41,9 @@ pub fn is_surely_smallest(quote: Quote) -> Bool {
   quote.size() == quote.floor.size()
 }
 
+// What the type would cost if it came down to its floor.
+fn lowest_cost(quote: Quote) -> Usd { quote.machine_type().monthly_price * quote.floor.size() }
+
 // Whether a fleet of this type might pass. The packing that was found may not be the smallest.
 pub fn might_pass(quote: Quote, filters: Filters) -> Bool {
   spec job = quote.fleet.job
@@ -64,7 +68,7 @@ pub fn might_pass(quote: Quote, filters: Filters) -> Bool {
     survivors_can_survive(machines, job)
   }
 
-  filters.admits_at(quote, quote.floor.size())
+  filters.admits_type(quote) and filters.admits_totals(quote.floor.size(), lowest_cost(quote))
 }
 
 // Whether `best` would still be the cheapest if each other type came down to its floor.
@@ -108,6 +112,6 @@ pub fn is_surely_cheapest(best: Quote, quotes: [Quote], filters: Filters) -> Boo
   quotes.all(
     other => other.machine_type() == best.machine_type()
       or not might_pass(other, filters)
-      or other.machine_type().monthly_price * other.floor.size() >= best.cost()
+      or lowest_cost(other) >= best.cost()
   )
 }

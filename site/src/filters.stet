@@ -31,17 +31,21 @@ pub spec fn is_filtered_out(fleet: Fleet, filters: Filters) -> Bool {
     or not is_within(filters, fleet.job.machine_type, size_of(fleet))
 }
 
-// Whether the type would pass if it took this many machines.
-pub fn Filters.admits_at(self, quote: Quote, machines: Int) -> Bool {
+// The filters on zones, family and chip. In a pair, each pool's type has to pass these.
+pub fn Filters.admits_type(self, quote: Quote) -> Bool {
   (quote.survives or not @must_survive)
     and (@family is none or @family == quote.machine_type().family)
     and (@chip is none or @chip == quote.machine_type().chip)
-    and (@most_machines is not some(most) or machines <= most)
-    and (@budget is not some(budget) or quote.machine_type().monthly_price * machines <= budget)
+}
+
+// The most machines and the budget. In a pair, these are for both pools together.
+pub fn Filters.admits_totals(self, machines: Int, cost: Usd) -> Bool {
+  (@most_machines is not some(most) or machines <= most)
+    and (@budget is not some(budget) or cost <= budget)
 }
 
 pub fn Filters.admits(self, quote: Quote) -> Bool {
   claim result == not is_filtered_out(quote.fleet, self)
 
-  @admits_at(quote, quote.size())
+  @admits_type(quote) and @admits_totals(quote.size(), quote.cost())
 }

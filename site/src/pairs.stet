@@ -128,11 +128,9 @@ pub spec fn meets(pair: Pair, filters: Filters) -> Bool {
 fn passes(pair: Pair, filters: Filters) -> Bool {
   claim result == meets(pair, filters)
 
-  for_each_pool = Filters { ..filters, most_machines: none, budget: none }
-  for_each_pool.admits(pair.first.value)
-    and for_each_pool.admits(pair.second.value)
-    and (filters.most_machines is not some(most) or pair.size() <= most)
-    and (filters.budget is not some(budget) or pair.cost() <= budget)
+  filters.admits_type(pair.first.value)
+    and filters.admits_type(pair.second.value)
+    and filters.admits_totals(pair.size(), pair.cost())
 }
 
 // The cheaper pair ranks first, then the one with fewer machines, then the cheaper pool 1.
