@@ -53,17 +53,6 @@ pub fn zone_limit(service: Service, zones: ZoneCount) -> Int {
   max(service.copies - service.minimum, (service.copies + zones - 1) / zones)
 }
 
-// The same job, as if the type were sold in just the first `zones` zones.
-pub fn Job.within(self, zones: ZoneCount) -> Job {
-  Job { workload: @workload, machine_type: MachineType { ..@machine_type, zones } }
-}
-
-// Whether the copies can keep to this many zones, with none holding more than it may.
-pub fn Job.can_do_with(self, zones: ZoneCount) -> Bool {
-  zones <= @zones()
-    and @workload.services.all(it => zone_limit(it, zones) <= zone_limit(it, @zones()))
-}
-
 // `residents` has an entry for each copy on the machine: its service's position in the workload.
 pub data Machine { zone: Size, residents: List<Size> }
 
@@ -185,14 +174,6 @@ pub fn Fleet.new(take job: Job, take machines: List<Machine>) -> Fleet {
   }
 
   Fleet { job, machines, spares }
-}
-
-// A fleet that was packed into fewer zones will do as it is for the whole job.
-pub fn Fleet.widened(self, job: Job, zones: ProofOnly<ZoneCount>) -> Fleet {
-  proved require identical(@job, job.within(zones)) and job.can_do_with(zones)
-  claim identical(result.job, job) and identical(result.machines, @machines)
-
-  Fleet(job, @machines)
 }
 
 // Spares aside, nobody pays for a machine that holds nothing.

@@ -1,5 +1,5 @@
 import ./helpers { job_for, service }
-import ./placing { fleet_of }
+import ./placing { place_copies }
 
 fn with_one_bin(job: Job, zone: Size = 0) -> Layout {
   var layout = Layout(job)
@@ -57,7 +57,7 @@ test "a copy can't be placed twice" {
   expect try_to_add(edit layout, 0) and not layout.is_complete()
   _ = layout.open_bin(2)
   expect try_to_add(edit layout, 0) and layout.is_complete()
-  fleet = fleet_of(layout, job, [0])
+  fleet = place_copies(layout, job, [0])
   expect fleet.machines.map(machine => machine.zone) == [1, 2] and fleet.monthly_cost() == 20
   _ = layout.open_bin(0)
   expect not try_to_add(edit layout, 0)

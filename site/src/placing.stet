@@ -38,7 +38,7 @@ fn machine_of(bin: Bin, order: [Size], listed: ProofOnly<Job>, job: ProofOnly<Jo
   Machine { zone: bin.zone, residents }
 }
 
-pub fn fleet_of(layout: Layout, job: Job, order: [Size]) -> Fleet {
+pub fn place_copies(layout: Layout, job: Job, order: [Size]) -> Fleet {
   proved require is_relisting(layout.job, job, order) and layout.waiting() == 0
   claim identical(result.job, job) and result.machines.size == layout.bins.size
   claim every at, machine in result.machines { machine.residents.size == layout.bins[at].size() }

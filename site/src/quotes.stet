@@ -67,7 +67,7 @@ pub fn Quote.usage(self, resource: Resource) -> Usage {
 }
 
 // Returns none if one of the services is too big for this type.
-fn fleet_for(workload: Workload, machine_type: MachineType) -> Fleet? {
+fn pack_if_possible(workload: Workload, machine_type: MachineType) -> Fleet? {
   claim (result is none) == not Job { workload, machine_type }.is_possible()
   claim if result is some(fleet) { identical(fleet.job, Job { workload, machine_type }) }
   claim if result is some(fleet) { has_no_empty_machine(fleet) }
@@ -78,7 +78,7 @@ fn fleet_for(workload: Workload, machine_type: MachineType) -> Fleet? {
 }
 
 spec fn packed_size(workload: Workload, machine_type: MachineType) -> Int {
-  if fleet_for(workload, machine_type) is some(fleet) { size_of(fleet) } else { 0 }
+  if pack_if_possible(workload, machine_type) is some(fleet) { size_of(fleet) } else { 0 }
 }
 
 spec fn can_borrow(workload: Workload, own: MachineType, other: MachineType) -> Bool {
@@ -176,7 +176,7 @@ pub fn quotes_for(workload: Workload, machine_types: [MachineType]) -> List<Quot
     }
   }
 
-  found = machine_types.filter_map(machine_type => fleet_for(workload, machine_type))
+  found = machine_types.filter_map(machine_type => pack_if_possible(workload, machine_type))
   found.map(own => quote_for(own, found))
 }
 
