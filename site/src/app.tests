@@ -1,5 +1,5 @@
 import test_tabs { css, open_tab }
-import ./pages { open_with, small_workload }
+import ./pages { open_with, ranked_names, small_workload }
 
 with test_tabs
 
@@ -23,7 +23,7 @@ test "someone can start from nothing" {
   tab.press("enter")
 
   // Three copies of 1 vCPU and 2 GiB need a machine in each zone, and Wren 2 has only 1 GiB free.
-  expect tab.texts(css(".ranking .name"))[0] == "Swift 2"
+  expect ranked_names(tab)[0] == "Swift 2"
   expect tab.texts(css(".best .total")) == ["$150"]
 }
 

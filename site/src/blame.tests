@@ -1,7 +1,7 @@
 // Which limit the page gives for a fleet's size.
 import test_tabs { BrowserTab, css, in_row, open_tab }
 import ./helpers { service, workload_in }
-import ./pages { open_with }
+import ./pages { headline, open_sheet, open_with }
 import ./workload { Minimum, Service }
 
 with test_tabs
@@ -23,7 +23,7 @@ test "four services that all stay apart set the size of every fleet" {
   tab = open_with(workload_in(3, all_apart()))
   expect tab.texts(css(".ranking .machines")) == List.filled(33, "12")
   expect tab.texts(css(".ranking .limit")) == List.filled(33, "set by keeping apart")
-  expect tab.texts(css(".verdict h2"))[0].starts_with("Tern 2 makes the cheapest fleet. ")
+  expect headline(tab).starts_with("Tern 2 makes the cheapest fleet. ")
   expect row(tab, "Tern 2") == ["$732", "cheapest", "12", "set by keeping apart"]
   expect tab.texts(css(".best .reason"))
     == ["Keeping copies apart takes at least 12 machines. No smaller fleet of this type survives."]
@@ -91,7 +91,7 @@ test "of limits that take as many machines, large copies come first, then zones,
   tab = open_with(workload_in(3, large_spread_copies(minimum)))
   expect row(tab, "Tern 4")[0] == "$354" and row(tab, "Tern 4")[2..] == ["3", "set by large copies"]
   expect row(tab, "Tern 8")[0] == "$696" and row(tab, "Tern 8")[2..] == ["3", limit]
-  tab.click(css(".ranking .name", text: "Tern 4"))
+  open_sheet(tab, "Tern 4")
   expect tab.texts(css(".inspector .reason")) == [
     "So few of the largest copies fit together that they take at least 3 machines. No smaller fleet of this type survives.",
   ]

@@ -1,7 +1,7 @@
 import json
 import test_tabs { css, open_tab, role }
 import ./helpers { service }
-import ./pages { open_with, small_workload }
+import ./pages { open_sheet, open_with, small_workload }
 import ./workload { Service, Workload }
 
 with test_tabs
@@ -17,7 +17,7 @@ test "a new service is listed and packed" {
   expect tab.texts(css(".title")) == ["Web", "Cache", "Index"]
   expect tab.texts(css(".service-2 .needs")) == ["0.25 vCPU · 1 GiB · needs 2 up"]
   expect tab.texts(css(".apart")) == ["Apart from itself"]
-  tab.click(css(".ranking .name", text: "Tern 4"))
+  open_sheet(tab, "Tern 4")
   expect tab.texts(css(".inspector .holds")) == List.filled(3, "Web × 2, Cache, Index")
 }
 
@@ -27,7 +27,7 @@ test "a rule to stay apart separates the copies, and can be lifted from the othe
   tab.type("Never shares a machine with", "ca")
   tab.click(role(:option, "Cache"))
   tab.click("Save")
-  tab.click(css(".ranking .name", text: "Tern 4"))
+  open_sheet(tab, "Tern 4")
   expect tab.texts(css(".inspector .holds"))
     == ["Web × 2", "Cache", "Web × 2", "Cache", "Web × 2", "Cache"]
   tab.click("Close")

@@ -1,20 +1,18 @@
-import test_tabs { BrowserTab, css }
+import test_tabs { css }
 import ./helpers { service }
-import ./pages { open_with, small_workload }
+import ./pages { open_sheet, open_with, ranked_names, small_workload }
 import ./workload { Service, Workload }
 
 with test_tabs
-
-fn names(tab: BrowserTab) -> List<Text> { tab.texts(css(".ranking .name")) }
 
 test "the zone filter hides the types that are sold in too few zones" {
   tab = open_with(small_workload())
   expect tab.texts(css(".census"))
     == ["33 of 48 types · 12 can't survive losing a zone · 3 too small for a copy"]
-  expect not names(tab).any(name => name.starts_with("Dodo") or name.starts_with("Puffin"))
+  expect not ranked_names(tab).any(name => name.starts_with("Dodo") or name.starts_with("Puffin"))
   expect tab.count(css(".ranking .fragile")) == 0
   tab.click("Survives losing a zone")
-  expect names(tab)[..2] == ["Dodo 4", "Tern 4"]
+  expect ranked_names(tab)[..2] == ["Dodo 4", "Tern 4"]
   expect tab.count(css(".ranking .fragile")) == 12
   expect tab.texts(css(".census")) == ["45 of 48 types · 3 too small for a copy"]
 }
@@ -22,7 +20,7 @@ test "the zone filter hides the types that are sold in too few zones" {
 test "a type that fails shows which services fall short" {
   tab = open_with(small_workload())
   tab.click("Survives losing a zone")
-  tab.click(css(".ranking .name", text: "Dodo 4"))
+  open_sheet(tab, "Dodo 4")
   expect tab.texts(css(".inspector .outcome")) == ["Can't survive losing a zone"]
   expect tab.texts(css(".inspector .vacant")) == ["Not sold here", "Not sold here"]
   expect tab.has_text(css(".inspector .reason"), "No smaller fleet of this type holds them.")
@@ -36,10 +34,10 @@ test "filters work together, and Reset clears them" {
   tab.type("Chip", "x86")
   tab.type("Most machines", "3")
   tab.type("Monthly budget", "780")
-  expect names(tab) == ["Heron 4", "Heron 8"]
+  expect ranked_names(tab) == ["Heron 4", "Heron 8"]
   expect tab.has_text(css(".census"), "· 31 filtered out")
   tab.click("Reset")
-  expect names(tab).size == 33 and tab.value("Monthly budget") == ""
+  expect ranked_names(tab).size == 33 and tab.value("Monthly budget") == ""
   expect tab.value("Family") == "" and tab.value("Chip") == ""
 }
 
@@ -48,9 +46,9 @@ test "a family or a chip can be let go by itself" {
   (filter, choice, any_choice) =
     each(("Family", "Memory", "Any family"), ("Chip", "Arm", "Any chip"))
   tab.type(filter, choice)
-  expect names(tab).size < 33
+  expect ranked_names(tab).size < 33
   tab.type(filter, any_choice)
-  expect names(tab).size == 33 and not tab.is_visible("Reset")
+  expect ranked_names(tab).size == 33 and not tab.is_visible("Reset")
 }
 
 test "filters that nothing passes can be turned off" {
@@ -58,7 +56,7 @@ test "filters that nothing passes can be turned off" {
   tab.type("Monthly budget", "5")
   expect tab.is_visible("No type passes these filters.")
   tab.click("Turn off every filter")
-  expect names(tab).size == 45
+  expect ranked_names(tab).size == 45
 }
 
 test "an empty ranking says what's in the way" {
@@ -76,7 +74,7 @@ test "an empty ranking says what's in the way" {
 
 test "fleets that can't survive can be shown anyway" {
   tab = open_with(Workload([service(0, 1, 1, 1, minimum: 1)]))
-  expect names(tab) == []
+  expect ranked_names(tab) == []
   tab.click("Show the fleets anyway")
   expect not tab.is_checked("Survives losing a zone")
   expect tab.texts(css(".census")) == ["48 of 48 types"]

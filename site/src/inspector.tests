@@ -1,15 +1,15 @@
 import json
-import test_tabs { css, open_tab, role }
+import test_tabs { css, open_tab }
 import ./figures { zone_letter, zone_name }
 import ./helpers { workload_in }
-import ./pages { open_with, small_workload }
+import ./pages { open_sheet, open_with, small_workload }
 import ./workload { Service, Workload }
 
 with test_tabs
 
 test "a row opens the packing that its price comes from" {
   tab = open_with(small_workload())
-  tab.click(css(".ranking .name", text: "Tern 4"))
+  open_sheet(tab, "Tern 4")
   expect tab.texts(css(".inspector .total")) == ["$354"]
   expect tab.texts(css(".inspector .sum")) == ["a month for 3 machines at $118"]
   expect tab.texts(css(".inspector .reason")) == [
@@ -25,7 +25,7 @@ test "a row opens the packing that its price comes from" {
 
 test "the bars are drawn to scale" {
   tab = open_with(small_workload())
-  tab.click(css(".ranking .name", text: "Tern 4"))
+  open_sheet(tab, "Tern 4")
   (resource, part, percent) = each(
     ("cpu", ".system", "6.25%"),
     ("cpu", ".service-0:nth-child(2)", "25%"),
@@ -39,7 +39,7 @@ test "the bars are drawn to scale" {
 
 test "losing a zone shows what's left of each service" {
   tab = open_with(small_workload())
-  tab.click(css(".ranking .name", text: "Tern 4"))
+  open_sheet(tab, "Tern 4")
   expect tab.texts(css(".inspector .left")) == ["6 up, needs 4", "3 up, needs 2"]
   tab.click("Lose Zone B")
   expect tab.texts(css(".inspector .left")) == ["4 up, needs 4", "2 up, needs 2"]
@@ -50,7 +50,7 @@ test "losing a zone shows what's left of each service" {
 test "the sample's drawings have every copy once in each bar, and as many machines as are billed" {
   tab = open_tab("/")
   (name, price) = each(("Pelican 8", 332), ("Tern 8", 232))
-  tab.click(css(".ranking .name", text: name))
+  open_sheet(tab, name)
   machines = tab.count(css(".inspector .server"))
   expect tab.texts(css(".inspector .total")) == ["${(machines * price).with_commas()}"]
   for id, copies in [12, 6, 9, 3, 3, 4, 6, 3] {
@@ -65,7 +65,7 @@ test "the sample's drawings have every copy once in each bar, and as many machin
 
 test "pointing at a service dims the copies of the others, until the sheet closes" {
   tab = open_with(small_workload())
-  tab.click(css(".ranking .name", text: "Tern 4"))
+  open_sheet(tab, "Tern 4")
   tab.hover(css(".survivors .service-1"))
   expect tab.count(css(".inspector .dimmed.service-0")) == 12
   expect tab.count(css(".inspector .dimmed.service-1")) == 0
@@ -77,7 +77,7 @@ test "a large fleet's identical machines are drawn once, with their count" {
   tab = open_with(Workload([
     Service { id: 0, name: "Big", cpu: 3, memory: 9, copies: 60, minimum: 40 },
   ]))
-  tab.click(css(".ranking .name", text: "Tern 4"))
+  open_sheet(tab, "Tern 4")
   expect tab.texts(css(".inspector .count")) == ["× 20", "× 20", "× 20"]
   expect tab.texts(css(".inspector .total")) == ["$7,080"]
 }
@@ -88,7 +88,7 @@ test "machines that differ aren't merged, and each rack says what it holds and s
     Service { id: 0, name: "Big", cpu: 3, memory: 9, copies: 60, minimum: 40 },
     Service { id: 1, name: "Small", cpu: 0.5, memory: 1, copies: 9, minimum: 6 },
   ]))
-  tab.click(css(".ranking .name", text: "Tern 4"))
+  open_sheet(tab, "Tern 4")
   expect tab.texts(css(".inspector .total")) == ["$7,080"]
   for letter in ["A", "B", "C"] {
     zone = ".inspector [aria-label='Zone {letter}']"
@@ -105,7 +105,7 @@ test "a fleet that's above its floor doesn't claim to be the smallest" {
     Service { id: 5, name: "Odd", cpu: 1, memory: 8, copies: 2, minimum: 0 },
     Service { id: 2, name: "Even", cpu: 1, memory: 9.5, copies: 2, minimum: 0 },
   ]))
-  tab.click(css(".ranking .name", text: "Tern 4"))
+  open_sheet(tab, "Tern 4")
   expect tab.texts(css(".inspector .reason"))
     == ["Memory takes at least 3 machines. The smallest packing found has 4."]
 
@@ -116,7 +116,7 @@ test "a fleet that's above its floor doesn't claim to be the smallest" {
 test "the sheet forgets a lost zone that another tab gives up" {
   first = open_with(small_workload())
   second = open_tab("/")
-  first.click(css(".ranking .name", text: "Tern 4"))
+  open_sheet(first, "Tern 4")
   first.click("Lose Zone C")
   second.click("2 zones")
   expect first.texts(css(".inspector .outcome")) == ["Can't survive losing a zone"]
@@ -125,11 +125,7 @@ test "the sheet forgets a lost zone that another tab gives up" {
 
 test "wherever a zone is switched off, it stays so just while the team has it" {
   tab = open_with(workload_in(4, small_workload().services))
-  if each(true, false) {
-    tab.click("Compare packings")
-  } else {
-    tab.click(css(".ranking .name", text: "Tern 4"))
-  }
+  if each(true, false) { tab.click("Compare packings") } else { open_sheet(tab, "Tern 4") }
 
   (lost, zones) = (each(0..4), each(2, 3))
   tab.click("Lose {zone_name(lost)}")
@@ -157,7 +153,7 @@ test "a name stays on the same line as its count, in the sheet and in a tooltip"
   })))
 
   tab.resize(each(390, 700, 1280), 800)
-  tab.click(css(".ranking .name", text: "Heron 4"))
+  open_sheet(tab, "Heron 4")
   expect tab.texts(css(".inspector .holds"))
     == List.filled(4, names.map(name => "{name} × 2").join(", "))
   line = tab.bounding_boxes(css(".inspector .zone-name"))[0].height
@@ -173,7 +169,7 @@ test "a name that's too wide for its box keeps its count on its last line" {
   tab = open_with(workload_in(4, [
     Service { id: 0, name, cpu: 1, memory: 4, copies: 8, minimum: 6 },
   ]))
-  tab.click(css(".ranking .name", text: "Heron 4"))
+  open_sheet(tab, "Heron 4")
   expect tab.texts(css(".inspector .holds")) == List.filled(4, "{name} × 2")
   expect tab.texts(css(".inspector .ending"))[0] == "{name[29..]} × 2"
   for width in [700, 950, 1280] {

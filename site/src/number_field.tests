@@ -1,30 +1,28 @@
 // The fields for the budget, the most machines and the system's share.
 import test_tabs { BrowserTab, css, open_blank_tab, open_tab, wait }
-import ./pages { open_with, small_workload }
+import ./pages { open_with, ranked_names, small_workload }
 
 with test_tabs
 
 const budget_advice =
   "Monthly budget: Enter an amount in dollars, from $0 to $100,000,000, with at most two decimals."
 
-fn names(tab: BrowserTab) -> List<Text> { tab.texts(css(".ranking .name")) }
-
 test "a budget can be written as the page writes a price" {
   tab = open_tab("/")
   tab.type("Monthly budget", "$2,400")
-  expect names(tab) == ["Pelican 8", "Pelican 4"]
+  expect ranked_names(tab) == ["Pelican 8", "Pelican 4"]
   expect tab.texts(css(".ranking .cost")) == ["$2,324", "$2,352"]
   tab.type("Monthly budget", "$2351.99")
-  expect names(tab) == ["Pelican 8"]
+  expect ranked_names(tab) == ["Pelican 8"]
   tab.type("Monthly budget", "2400")
-  expect names(tab) == ["Pelican 8", "Pelican 4"]
+  expect ranked_names(tab) == ["Pelican 8", "Pelican 4"]
 }
 
 test "a budget that's refused asks for an amount in dollars" {
   tab = open_tab("/")
   tab.type("Monthly budget", "cheap")
   tab.press("tab")
-  expect tab.screen().contains(budget_advice) and names(tab).size == 27
+  expect tab.screen().contains(budget_advice) and ranked_names(tab).size == 27
 }
 
 fn alerts(tab: BrowserTab) -> List<Text> { tab.texts(css("#notices, .toast")) }
@@ -49,13 +47,13 @@ test "each field refuses what it can't take, says what it takes, and changes not
     ("GiB kept for the system", "16.01", "GiB kept for the system: {share}"),
   )
   tab = open_with(small_workload())
-  (before, ranked) = (tab.value(field), names(tab))
+  (before, ranked) = (tab.value(field), ranked_names(tab))
   for typed in [too_much, "lots", "-1", "1.555", "2,40", "$", "$$5", "5$", "$2,40", "$2.400"] {
     tab.type(field, typed)
-    expect names(tab) == ranked
+    expect ranked_names(tab) == ranked
     tab.press("tab")
     expect alerts(tab).size == 1 and alerts(tab)[0].starts_with(advice)
-    expect tab.value(field) == before and names(tab) == ranked and tab.is_disabled("Undo")
+    expect tab.value(field) == before and ranked_names(tab) == ranked and tab.is_disabled("Undo")
     wait(10s)
   }
 }
@@ -68,7 +66,7 @@ test "a budget is read in the reader's language, and a price in the page's" {
   for (typed, count) in [(plain, 1), ("$2,400", 2), (" $ 2,351.99 ", 1), ("", 27)] {
     tab.type("Monthly budget", typed)
     tab.press("tab")
-    expect names(tab).size == count and alerts(tab) == []
+    expect ranked_names(tab).size == count and alerts(tab) == []
     expect tab.value("Monthly budget") == typed
   }
 }

@@ -1,12 +1,12 @@
 import test_tabs { css }
 import ./helpers { service, workload_in }
-import ./pages { open_with, small_workload }
+import ./pages { open_with, ranked_names, small_workload }
 
 with test_tabs
 
 test "each row shows its fleet's cost, size, limit and waste" {
   tab = open_with(small_workload())
-  expect tab.texts(css(".ranking .name"))[..3] == ["Tern 4", "Heron 4", "Pelican 4"]
+  expect ranked_names(tab)[..3] == ["Tern 4", "Heron 4", "Pelican 4"]
   expect tab.texts(css(".ranking .cost"))[..3] == ["$354", "$396", "$504"]
   expect tab.texts(css(".ranking .extra"))[..3] == ["cheapest", "+12%", "+42%"]
   expect tab.texts(css(".ranking .machines"))[..3] == ["3", "3", "3"]
@@ -22,7 +22,7 @@ test "each row shows its fleet's cost, size, limit and waste" {
 test "sorting by the price per vCPU keeps each type's rank" {
   tab = open_with(small_workload())
   tab.click("Per vCPU")
-  expect tab.texts(css(".ranking .name"))[0] == "Wren 64"
+  expect ranked_names(tab)[0] == "Wren 64"
   expect tab.texts(css(".ranking .cost"))[0] == "$2,988"
   expect tab.texts(css(".ranking .rank"))[0] != "1"
 }
@@ -35,6 +35,6 @@ test "a fleet that may not be the cheapest is the cheapest found, however the ro
   words = ":is(.name, .cost, .extra)"
   expect tab.texts(css("tbody tr:first-child {words}")) == ["Dodo 4", cost, "cheapest found"]
   tab.click("Per vCPU")
-  expect tab.texts(css(".ranking .name"))[0] != "Dodo 4"
+  expect ranked_names(tab)[0] != "Dodo 4"
   expect tab.texts(css("tbody tr:has(.rank.first) {words}")) == ["Dodo 4", cost, "cheapest found"]
 }

@@ -1,12 +1,8 @@
 import test_tabs { BrowserTab, css, open_tab }
 import ./helpers { service, workload_in }
-import ./pages { open_with, small_workload }
+import ./pages { open_with, ranking, small_workload }
 
 with test_tabs
-
-fn best(tab: BrowserTab) -> Text {
-  "{tab.texts(css(".ranking .name"))[0]} {tab.texts(css(".ranking .cost"))[0]}"
-}
 
 test "the panel lists each service's needs and rules, and adds them up" {
   tab = open_tab("/")
@@ -24,12 +20,12 @@ test "one more copy changes the prices, and can be undone and redone" {
   expect tab.is_disabled("Undo")
   tab.click("More copies of Web")
   expect tab.texts(css(".copies")) == ["7", "3"]
-  expect best(tab) == "Tern 4 $472"
+  expect ranking(tab)[0] == "4 Tern 4 $472"
   tab.click("Undo")
-  expect best(tab) == "Tern 4 $354" and tab.is_disabled("Undo")
+  expect ranking(tab)[0] == "3 Tern 4 $354" and tab.is_disabled("Undo")
   tab.click("Redo")
   tab.reload()
-  expect best(tab) == "Tern 4 $472"
+  expect ranking(tab)[0] == "4 Tern 4 $472"
 }
 
 test "a service with too few copies empties the ranking, until the offered fix is taken" {
@@ -39,7 +35,7 @@ test "a service with too few copies empties the ranking, until the offered fix i
   expect tab.is_disabled("Fewer copies of Web")
   expect tab.count(css(".ranking .name")) == 0
   tab.click("Run 6 copies")
-  expect best(tab) == "Tern 4 $354" and tab.count(css(".shortfall")) == 0
+  expect ranking(tab)[0] == "3 Tern 4 $354" and tab.count(css(".shortfall")) == 0
 }
 
 test "two zones need more copies than three" {
@@ -52,13 +48,13 @@ test "the system's share counts against each machine, and nonsense isn't taken" 
   tab = open_with(small_workload())
   tab.type("GiB kept for the system", "2")
   tab.press("enter")
-  expect best(tab) == "Tern 4 $354"
+  expect ranking(tab)[0] == "3 Tern 4 $354"
   tab.type("GiB kept for the system", "2.01")
   tab.press("enter")
-  expect best(tab) == "Pelican 4 $504"
+  expect ranking(tab)[0] == "3 Pelican 4 $504"
   tab.type("GiB kept for the system", each("lots", "-1", "17", ""))
   tab.press("tab")
-  expect best(tab) == "Pelican 4 $504"
+  expect ranking(tab)[0] == "3 Pelican 4 $504"
   expect tab.value("GiB kept for the system") == "2.01"
 }
 
@@ -82,7 +78,7 @@ test "the system's share of the vCPUs counts too" {
   tab = open_with(small_workload())
   tab.type("vCPUs kept for the system", "1.51")
   tab.press("enter")
-  expect best(tab) == "Swift 8 $564"
+  expect ranking(tab)[0] == "3 Swift 8 $564"
 }
 
 test "a service that more copies can't save isn't told to add what it can't" {

@@ -1,15 +1,12 @@
-import test_tabs { BrowserTab, css, open_tab }
+import test_tabs { css, open_tab }
 import ./examples { Example }
-import ./pages { open_with, small_workload }
+import ./pages { copy_fragment, open_link_from, open_with, small_workload }
 import ./workload { Service }
 
 with test_tabs
 
 test "a copied link opens the same services in another browser, once" {
-  sender = open_with(small_workload())
-  sender.click("Copy link")
-  link = sender.copied() else panic("the link was copied")
-  friend = open_tab("/#{link.cut('#').1 else ""}", browser: "friend")
+  friend = open_link_from(open_with(small_workload()))
   expect friend.texts(css(".title")) == ["Web", "Cache"]
   expect friend.texts(css(".best .total")) == ["$354"]
   friend.click("More copies of Web")
@@ -72,18 +69,12 @@ fn web_naming_cache(times: Size) -> Workload {
   Workload([Service { ..cache, id: 0, name: "Web", avoids: List.filled(times, cache.id) }, cache])
 }
 
-fn copied_fragment(tab: BrowserTab) -> Text {
-  tab.click("Copy link")
-  link = tab.copied() else panic("the link was copied")
-  link.cut('#').1 else panic("it has a fragment")
-}
-
 test "a rival that's named 2,000 times, in a link or a saved list, is read as named once" {
   (repeated, once) = (web_naming_cache(2000), web_naming_cache(1))
   is_link = each(true, false)
   tab = if is_link { open_tab("/#{fragment_for(repeated)}") } else { open_with(repeated) }
   expect tab.texts(css(".service-0 .apart")) == ["Apart from Cache"]
   expect not tab.is_visible("Start afresh")
-  expect copied_fragment(tab) == fragment_for(once)
+  expect copy_fragment(tab) == fragment_for(once)
   if is_link { expect tab.stored(:local, "workload") == json.encode(once) }
 }

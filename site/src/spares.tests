@@ -1,18 +1,14 @@
 // Keeping a spare machine in each zone, as the page shows it.
-import codec
-import test_tabs { BrowserTab, css, open_blank_tab, open_tab, wait }
+import test_tabs { BrowserTab, css, open_tab, wait }
 import ./helpers { service, with_spares, workload_in }
-import ./pages { encoder_and_cache, open_link_from, open_with, test_setup }
+import ./pages {
+  encoder_and_cache, listed_pairs, open_link_from, open_link_to, open_sheet, open_with,
+  open_with_text, pair_summary, ranking, split_status, test_setup,
+}
 
 with test_tabs
 
 const switch = "Keep a spare in each zone"
-
-fn ranking(tab: BrowserTab) -> List<Text> {
-  (costs, machines) = (tab.texts(css(".ranking .cost")), tab.texts(css(".ranking .machines")))
-  names = tab.texts(css(".ranking .name"))
-  List.filled_by(names.size, at => "{machines[at]} {names[at]} {costs[at]}")
-}
 
 // What's drawn in each zone, from top to bottom.
 fn boxes(tab: BrowserTab, place: Str) -> List<Text> {
@@ -124,7 +120,7 @@ test "a fleet isn't called the smallest while one in fewer zones could save a sp
   // A machine holds two copies, and a zone three. So it's three machines in three zones, or four in
   // two.
   tab = open_with(workload_in(3, [service(0, 1, 400, 6, minimum: 3)], keeps_spares: true))
-  tab.click(css(".ranking .name", text: "Albatross 64"))
+  open_sheet(tab, "Albatross 64")
   expect tab.texts(css(".inspector :is(.sum, .reason)")) == [
     "a month for 6 machines at $4,068, 3 of them spare",
     "Memory runs out first, and takes at least 3 machines, not counting spares. The packing found has that many, but one in fewer zones, with fewer spares, isn't ruled out.",
@@ -149,18 +145,15 @@ test "on a phone, the switch can be reached, each spare is in view, and nothing 
   for part in ["html", ".comparison"] { expect not tab.overflows_horizontally(css(part)) }
 }
 
-fn summary(tab: BrowserTab) -> List<Text> { tab.texts(css(".pools > h2")) }
-fn pairs(tab: BrowserTab) -> List<Text> { tab.texts(css(".pairs button")) }
-fn status(tab: BrowserTab) -> List<Text> { tab.texts(css(".splitting [role=status]")) }
-
 test "each pool has its own spares, after a reload and in a link too" {
   tab = open_with(encoder_and_cache())
   tab.click(switch)
   tab.reload()
   for reader in [tab, open_link_from(tab)] {
     expect reader.is_checked(switch)
-    expect summary(reader) == ["Two pools cost $1,368 a month, $144 less than Pelican 4 alone."]
-    expect pairs(reader)[..2]
+    expect pair_summary(reader)
+      == ["Two pools cost $1,368 a month, $144 less than Pelican 4 alone."]
+    expect listed_pairs(reader)[..2]
       == ["$1,368 9 Wren 4 with 9 Pelican 2", "$1,380 9 Wren 4 with 6 Albatross 2"]
     for pool in [1, 2] {
       expect reader.count(css("[aria-label='Pool {pool}'] .spare")) == 3
@@ -171,10 +164,10 @@ test "each pool has its own spares, after a reload and in a link too" {
 test "the most machines counts both pools' spares" {
   tab = open_with(with_spares(encoder_and_cache()))
   tab.type("Most machines", "12")
-  expect pairs(tab)[0] == "$1,554 6 Wren 8 with 6 Albatross 2"
-  expect summary(tab) == ["Two pools cost $1,554 a month, $42 more than Pelican 4 alone."]
+  expect listed_pairs(tab)[0] == "$1,554 6 Wren 8 with 6 Albatross 2"
+  expect pair_summary(tab) == ["Two pools cost $1,554 a month, $42 more than Pelican 4 alone."]
   tab.type("Most machines", "11")
-  expect summary(tab) == ["No pair found passes these filters."]
+  expect pair_summary(tab) == ["No pair found passes these filters."]
 }
 
 test "a split that pays without spares isn't suggested with them" {
@@ -183,11 +176,11 @@ test "a split that pays without spares isn't suggested with them" {
   tab.click(switch)
   tab.click("Suggest a split")
   wait(1s)
-  expect status(tab) == ["No split found beats $2,856."] and tab.count(css(".in-pool")) == 0
+  expect split_status(tab) == ["No split found beats $2,856."] and tab.count(css(".in-pool")) == 0
   tab.click(switch)
   tab.click("Suggest a split")
   wait(1s)
-  expect pairs(tab)[0] == "$2,142 3 Swift 2 with 6 Pelican 8"
+  expect listed_pairs(tab)[0] == "$2,142 3 Swift 2 with 6 Pelican 8"
 }
 
 test "flipping the switch drops a suggestion that's being worked out" {
@@ -197,7 +190,7 @@ test "flipping the switch drops a suggestion that's being worked out" {
   tab.click("Suggest a split")
   tab.click(switch)
   wait(1m)
-  expect status(tab) == ["Stopped, as the list or filters changed."]
+  expect split_status(tab) == ["Stopped, as the list or filters changed."]
   expect tab.count(css(".in-pool")) == 0
 }
 
@@ -207,7 +200,7 @@ test "a suggested split keeps the switch on" {
   tab = open_with(workload)
   tab.click("Suggest a split")
   wait(1s)
-  expect tab.is_checked(switch) and pairs(tab)[0] == "$1,368 9 Wren 4 with 9 Pelican 2"
+  expect tab.is_checked(switch) and listed_pairs(tab)[0] == "$1,368 9 Wren 4 with 9 Pelican 2"
 }
 
 // As the page wrote it before there were spares.
@@ -217,15 +210,8 @@ const old_list = `{"services":[`
   + `],"zones":3,"reserved_cpu":0.25,"reserved_memory":1.00}`
 
 test "a link or a list from before there were spares opens with the switch off, and no notice" {
-  tab = open_blank_tab()
-  if each(true, false) {
-    tab.visit("/#services={codec.base64_url(old_list)}")
-  } else {
-    tab.store(:local, "workload", old_list)
-    tab.visit("/")
-  }
-
-  expect not tab.is_checked(switch) and pairs(tab)[0] == "$777 3 Wren 8 with 3 Albatross 2"
+  tab = if each(true, false) { open_link_to(old_list) } else { open_with_text(old_list) }
+  expect not tab.is_checked(switch) and listed_pairs(tab)[0] == "$777 3 Wren 8 with 3 Albatross 2"
   expect tab.count(css(".unreadable, .toast, dialog")) == 0
 }
 
@@ -234,7 +220,7 @@ test "an example turns the switch off, and one Undo brings back the list with it
   for button in ["Examples", "Video pipeline", "Open them"] { tab.click(button) }
   expect not tab.is_checked(switch) and tab.count(css(".spare")) == 0
   tab.click("Undo")
-  expect tab.is_checked(switch) and pairs(tab)[0] == "$1,368 9 Wren 4 with 9 Pelican 2"
+  expect tab.is_checked(switch) and listed_pairs(tab)[0] == "$1,368 9 Wren 4 with 9 Pelican 2"
 }
 
 test "the switch follows another tab's" {

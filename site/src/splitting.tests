@@ -1,9 +1,11 @@
-import codec
 import json
-import test_tabs { BrowserTab, css, open_blank_tab, open_tab, wait }
+import test_tabs { BrowserTab, css, open_tab, wait }
 import ./examples { Example }
 import ./helpers { retyped, service }
-import ./pages { encoder_and_cache, move_to_pool, open_link_from, open_with, web_apart_from_store }
+import ./pages {
+  encoder_and_cache, listed_pairs, move_to_pool, open_link_from, open_link_to, open_with,
+  open_with_text, pair_summary, split_status, web_apart_from_store,
+}
 import ./workload { Amount, Workload }
 
 with test_tabs
@@ -52,27 +54,16 @@ const old_list = `{"services":[`
   + `],"zones":3,"reserved_cpu":0.25,"reserved_memory":1.00}`
 
 test "a link or a list from before there were pools opens in pool 1, with no notice" {
-  tab = open_blank_tab()
-  if each(true, false) {
-    tab.visit("/#services={codec.base64_url(old_list)}")
-  } else {
-    tab.store(:local, "workload", old_list)
-    tab.visit("/")
-  }
-
+  tab = if each(true, false) { open_link_to(old_list) } else { open_with_text(old_list) }
   expect tab.texts(css(".title")) == ["Web", "Store"] and pools(tab) == []
   expect tab.count(css(".unreadable, .toast, dialog")) == 0
   move_to_pool(tab, "Web", 2)
   expect pools(tab) == ["Pool 2", "Pool 1"]
 }
 
-fn status(tab: BrowserTab) -> Text { tab.texts(css(".splitting [role=status]")).join("") }
-fn summary(tab: BrowserTab) -> List<Text> { tab.texts(css(".pools > h2")) }
-fn first_pair(tab: BrowserTab) -> Text { tab.texts(css(".pairs button"))[0] }
-
 fn ask(tab: BrowserTab) {
   tab.click("Suggest a split")
-  expect status(tab) == "Working out a split…"
+  expect split_status(tab) == ["Working out a split…"]
 }
 
 fn ask_and_wait(tab: BrowserTab) {
@@ -92,12 +83,12 @@ test "a suggestion is one step of Undo, and one that changes nothing is none" {
   tab = open_with(Workload(retyped(Example.video.workload().services, order)))
   ask_and_wait(tab)
   expect tab.texts(css("[aria-label='Pool 1'] .who")).sorted() == ["Encoder", "Packager"]
-  expect first_pair(tab) == "$1,848 9 Wren 8 with 3 Tern 8" and status(tab) == ""
-  expect summary(tab) == ["Two pools cost $1,848 a month, $328 less than Wren 8 alone."]
+  expect listed_pairs(tab)[0] == "$1,848 9 Wren 8 with 3 Tern 8" and split_status(tab) == [""]
+  expect pair_summary(tab) == ["Two pools cost $1,848 a month, $328 less than Wren 8 alone."]
   ask_and_wait(tab)
-  expect status(tab) == "No split found beats $1,848."
+  expect split_status(tab) == ["No split found beats $1,848."]
   tab.click("Undo")
-  expect pools(tab) == [] and tab.is_disabled("Undo") and status(tab) == ""
+  expect pools(tab) == [] and tab.is_disabled("Undo") and split_status(tab) == [""]
 }
 
 test "the messaging team's suggestion leaves only Thumbnails in pool 1" {
@@ -105,10 +96,10 @@ test "the messaging team's suggestion leaves only Thumbnails in pool 1" {
   tab = open_tab("/")
   ask_and_wait(tab)
   expect pools(tab) == List<Text>.filled(7, "Pool 2") + ["Pool 1"]
-  expect first_pair(tab) == "$2,142 3 Swift 2 with 6 Pelican 8"
-  expect summary(tab) == ["Two pools cost $2,142 a month, $182 less than Pelican 8 alone."]
+  expect listed_pairs(tab)[0] == "$2,142 3 Swift 2 with 6 Pelican 8"
+  expect pair_summary(tab) == ["Two pools cost $2,142 a month, $182 less than Pelican 8 alone."]
   tab.type("Most machines", "8")
-  expect first_pair(tab) == "$2,184 2 Swift 4 with 6 Pelican 8"
+  expect listed_pairs(tab)[0] == "$2,184 2 Swift 4 with 6 Pelican 8"
 }
 
 test "on a phone, a split can be suggested and read, and nothing scrolls sideways" {
@@ -132,7 +123,7 @@ test "nothing moves if no split beats one type" {
   )
   tab = open_with(Workload(services))
   ask_and_wait(tab)
-  expect status(tab) == "No split found beats {price}."
+  expect split_status(tab) == ["No split found beats {price}."]
   expect pools(tab) == [] and tab.is_disabled("Undo")
 }
 
@@ -140,9 +131,9 @@ test "the page says so if nothing passes the filters, until they change" {
   tab = open_with(encoder_and_cache())
   tab.type("Monthly budget", "$776")
   ask_and_wait(tab)
-  expect status(tab) == "No split found passes these filters." and tab.is_disabled("Undo")
+  expect split_status(tab) == ["No split found passes these filters."] and tab.is_disabled("Undo")
   tab.click("Reset")
-  expect status(tab) == ""
+  expect split_status(tab) == [""]
 }
 
 test "a suggestion is dropped after any change, even one that's taken back" {
@@ -156,7 +147,7 @@ test "a suggestion is dropped after any change, even one that's taken back" {
     else => tab.store(:local, "workload", json.encode(Example.video.workload()))
   }
 
-  expect status(tab) == "Stopped, as the list or filters changed."
+  expect split_status(tab) == ["Stopped, as the list or filters changed."]
   if change == "list and back" { tab.click("Undo") }
   if change == "filter and back" { tab.click("Reset") }
   wait(1m)

@@ -1,9 +1,8 @@
 // Saved services that the page can't read.
-import codec
 import json
-import test_tabs { BrowserTab, css, open_blank_tab, open_tab }
+import test_tabs { BrowserTab, css, open_tab }
 import ./examples { Example }
-import ./pages { open_with, small_workload }
+import ./pages { open_link_to, open_with, open_with_text, small_workload }
 
 with test_tabs
 
@@ -11,13 +10,6 @@ const damaged = `{"services":[{"id":99}]}`
 
 const notice =
   "Your saved services couldn't be read. Changes won't be saved until you start afresh."
-
-fn open_with_text(text: Str) -> BrowserTab {
-  tab = open_blank_tab()
-  tab.store(:local, "workload", text)
-  tab.visit("/")
-  tab
-}
 
 fn copies(tab: BrowserTab) -> Int {
   tab.texts(css(".totals"))[0].cut(' ').0.to_int() else panic("the total begins with a count")
@@ -107,7 +99,7 @@ test "no kind of change saves over text that the tab hasn't yet heard of" {
 
 test "a link is priced, and saves nothing" {
   open_with_text(damaged).close()
-  tab = open_tab("/#services={codec.base64_url(json.encode(small_workload()))}")
+  tab = open_link_to(json.encode(small_workload()))
   expect copies(tab) == 9 and tab.is_visible(notice)
   expect tab.stored(:local, "workload") == damaged
 }

@@ -1,18 +1,18 @@
-import test_tabs { BrowserTab, css, open_tab }
+import test_tabs { css, open_tab }
 import ./catalog { machine_types }
 import ./filters { Filters }
 import ./helpers {
   Sketch, chat_services, encoding_workload, retyped, service, services_from, with_spares,
   workload_in,
 }
-import ./pages { encoder_and_cache, move_to_pool, open_with, small_workload }
+import ./pages {
+  encoder_and_cache, headline, move_to_pool, open_sheet, open_with, ranked_names, small_workload,
+}
 import ./quotes { quotes_for }
 import ./shortlist { rank }
 import ./workload { Amount, Service, Workload, ZoneCount }
 
 with test_tabs
-
-fn headline(tab: BrowserTab) -> Text { tab.texts(css(".verdict h2"))[0] }
 
 test "the sample shows that the cheapest vCPUs make a dear fleet, as memory runs out" {
   tab = open_tab("/")
@@ -65,7 +65,7 @@ test "the headline isn't sure while a type that passes the filters could be chea
   expect tab.texts(css(".best .total")) == ["$3,000"]
 
   // Nine of Wren 16 would be $2,268.
-  tab.click(css(".ranking .name", text: "Wren 16"))
+  open_sheet(tab, "Wren 16")
   expect tab.has_text(css(".inspector .reason"), "at least 9 machines.")
   tab.click("Close")
   tab.type("Most machines", "6")
@@ -103,7 +103,7 @@ test "a limit that hides a type doesn't rule out a cheaper fleet of it" {
   tab = open_with(encoding_workload())
   (filter, limit) = each(("Monthly budget", "3000"), ("Most machines", "9"))
   tab.type(filter, limit)
-  expect not tab.texts(css(".ranking .name")).has("Wren 16")
+  expect not ranked_names(tab).has("Wren 16")
   expect headline(tab).starts_with("Wren 32 makes the cheapest fleet found. ")
   expect tab.texts(css(".best .eyebrow")) == ["Cheapest fleet found"]
   expect tab.texts(css(".ranking .extra"))[0] == "cheapest found"
@@ -139,7 +139,7 @@ test "the winner's card and row are only sure if no smaller fleet of its own typ
 
 test "memory isn't blamed for a fleet whose processors are full" {
   tab = open_with(Workload([service(0, 63, 1, 3), service(1, 0.5, 42, 3)]))
-  tab.click(css(".ranking .name", text: "Wren 64"))
+  open_sheet(tab, "Wren 64")
   expect tab.texts(css(".inspector .waste dt")) == ["0% stranded", "31% stranded"]
   expect tab.has_text(css(".inspector .reason"), "Processors run out first")
 }

@@ -4,7 +4,7 @@ import test_tabs { css }
 import ./catalog { machine_types }
 import ./filters { Filters }
 import ./helpers { service, workload_in }
-import ./pages { open_with }
+import ./pages { open_sheet, open_with }
 import ./quotes { quotes_for }
 import ./shortlist { rank }
 import ./workload { Amount, Service, ServiceId, Workload }
@@ -58,7 +58,7 @@ test "a limit sets a fleet's size, or runs out first, just when it takes all but
   }
 
   for quote in ranked[..3] {
-    tab.click(css(".ranking .name", text: quote.name()))
+    open_sheet(tab, quote.name())
     is_set = quote.floor.machines == quote.size() - quote.fleet.spares.size
     opening = match (quote.floor.limit, is_set) {
       (:memory, true) => "Memory runs out first, and takes"

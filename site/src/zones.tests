@@ -1,17 +1,11 @@
 // Pricing a team in one zone, and saying when the prices are for more.
-import test_tabs { BrowserTab, css, open_tab }
+import test_tabs { BrowserTab, css }
 import ./helpers { service, workload_in }
-import ./pages { open_with, test_setup }
+import ./pages { open_link_from, open_sheet, open_with, ranking, test_setup }
 
 with test_tabs
 
 const spread_line = "These prices still spread copies across zones."
-
-fn ranking(tab: BrowserTab) -> List<Text> {
-  (costs, machines) = (tab.texts(css(".ranking .cost")), tab.texts(css(".ranking .machines")))
-  names = tab.texts(css(".ranking .name"))
-  List.filled_by(names.size, at => "{machines[at]} {names[at]} {costs[at]}")
-}
 
 fn zones_chosen(tab: BrowserTab) -> List<Text> {
   tab.texts(css("[aria-labelledby=zones-label] [aria-pressed=true]"))
@@ -36,10 +30,7 @@ test "one zone is saved and shared, and no fleet survives losing it" {
   tab = open_with(test_setup())
   tab.click("1 zone")
   tab.reload()
-  tab.click("Copy link")
-  link = tab.copied() else panic("the link was copied")
-  friend = open_tab("/#{link.cut('#').1 else ""}", browser: "friend")
-  for reader in [tab, friend] {
+  for reader in [tab, open_link_from(tab)] {
     expect zones_chosen(reader) == ["1"] and ranking(reader) == []
     expect reader.texts(css(".catalog .empty p"))
       == ["No fleet can survive losing a zone, as that would leave too few copies of Web."]
@@ -79,7 +70,7 @@ test "a fleet is only said to be spread if its type and its team both have zones
   )
   tab = open_with(workload_in(zones, test_setup(minimum: minimum).services))
   tab.click("Survives losing a zone")
-  tab.click(css(".ranking .name", text: name))
+  open_sheet(tab, name)
   expect tab.texts(css(".inspector .reason"))[0]
     .ends_with(" No smaller fleet of this type {ending}.")
 }
