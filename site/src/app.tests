@@ -1,5 +1,6 @@
 import test_tabs { css, open_tab }
-import ./pages { open_with, ranked_names, small_workload }
+import ./pages { open_with, ranked_names }
+import ./samples { small_workload }
 
 with test_tabs
 

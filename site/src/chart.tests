@@ -3,8 +3,9 @@ import ./catalog { machine_types }
 import ./examples { Example }
 import ./filters { Filters }
 import ./helpers { Sketch, service, services_from, workload_in }
-import ./pages { encoder_and_cache, open_with, test_setup }
+import ./pages { open_with }
 import ./quotes { quotes_for }
+import ./samples { encoder_and_cache, three_small_copies }
 import ./shortlist { rank }
 import ./workload { Workload, ZoneCount }
 
@@ -34,7 +35,7 @@ test "no text in the chart covers a dot, and no label covers other text" {
       Example.messaging.workload(),
       Example.video.workload(),
       encoder_and_cache(),
-      test_setup(),
+      three_small_copies(),
       Workload([service(0, 0.5, 100, 60)]),
       Workload([service(0, 63, 1, 1)]),
     )

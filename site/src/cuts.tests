@@ -2,7 +2,7 @@ import ./catalog { Chip, machine_types }
 import ./examples { Example }
 import ./filters { FleetSize }
 import ./helpers { Sketch, job_for, retyped, service, services_from, workload_in }
-import ./pages { encoder_and_cache }
+import ./samples { encoder_and_cache }
 import ./workload { Pool, ZoneCount }
 
 fn first_pool(suggestion: Suggestion) -> List<Text> {

@@ -1,7 +1,8 @@
 import json
 import test_tabs { css, open_tab, role }
 import ./helpers { service }
-import ./pages { open_sheet, open_with, small_workload }
+import ./pages { open_sheet, open_with }
+import ./samples { small_workload }
 import ./workload { Service, Workload }
 
 with test_tabs

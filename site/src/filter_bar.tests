@@ -1,6 +1,7 @@
 import test_tabs { css }
 import ./helpers { service }
-import ./pages { open_sheet, open_with, ranked_names, small_workload }
+import ./pages { open_sheet, open_with, ranked_names }
+import ./samples { small_workload }
 import ./workload { Service, Workload }
 
 with test_tabs

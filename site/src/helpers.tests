@@ -1,3 +1,4 @@
+// Ways to build services, lists and jobs, by hand or from generated values.
 import ./catalog { Gib, MachineType, Vcpus }
 import ./fleet { Job }
 import ./quotes { Quote }
@@ -28,28 +29,6 @@ pub fn workload_in(zones: ZoneCount, services: [Service], keeps_spares: Bool = f
 pub fn with_spares(take workload: Workload) -> Workload {
   workload.keeps_spares = true
   workload
-}
-
-// These fit six of Wren 32. Each zone has one machine with five of service 1 and two of
-// service 2, and another with three of service 1 and six of service 3.
-pub fn encoding_workload() -> Workload {
-  workload_in(3, [
-    service(0, 2, 3, 2, minimum: 1),
-    service(1, 4, 4, 24, minimum: 16),
-    service(2, 0.1, 4, 6, minimum: 4),
-    service(3, 2, 0.25, 18, minimum: 12, avoids: [2]),
-  ])
-}
-
-// In two zones, these fit six of Swift 16.
-pub fn chat_services() -> List<Service> {
-  [
-    service(0, 0.25, 3, 4, minimum: 2),
-    service(1, 0.5, 0.25, 18, minimum: 9),
-    service(2, 2, 6, 24, minimum: 12),
-    service(3, 0.5, 1, 8, minimum: 3),
-    service(4, 1, 0.25, 18, minimum: 9, avoids: [0]),
-  ]
 }
 
 // The same services, as someone would have them who added them in this order. Each takes the next
@@ -90,7 +69,8 @@ pub data Sketch {
   cpu: Small,
   memory: Small,
   copies: Small,
-  spare: Small,
+  // How many of its copies it can afford to lose.
+  can_lose: Small,
   avoids: Small,
   is_spread: Bool,
 }
@@ -105,7 +85,7 @@ pub fn services_from(sketches: [Sketch], most_services: Int) -> List<Service> {
         Amount.units(50 + 50 * sketch.cpu),
         Amount.units(100 + 125 * sketch.memory),
         copies,
-        minimum: max(0, copies - sketch.spare),
+        minimum: max(0, copies - sketch.can_lose),
         is_spread: sketch.is_spread,
         avoids: [3 * sketch.avoids],
       )
@@ -118,6 +98,3 @@ pub fn services_from(sketches: [Sketch], most_services: Int) -> List<Service> {
 pub fn quote_named(quotes: [Quote], name: Str) -> Quote {
   quotes.first_where(quote => quote.name() == name) else panic("the type has a price")
 }
-
-// A zone may hold two of these six copies.
-pub fn six_large_copies() -> Workload { Workload([service(0, 1, 7, 6, minimum: 4)]) }

@@ -2,7 +2,8 @@ import json
 import test_tabs { css, open_tab }
 import ./figures { zone_letter, zone_name }
 import ./helpers { workload_in }
-import ./pages { open_sheet, open_with, small_workload }
+import ./pages { open_sheet, open_with }
+import ./samples { small_workload }
 import ./workload { Service, Workload }
 
 with test_tabs

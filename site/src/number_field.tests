@@ -1,6 +1,7 @@
 // The fields for the budget, the most machines and the system's share.
 import test_tabs { BrowserTab, css, open_blank_tab, open_tab, wait }
-import ./pages { open_with, ranked_names, small_workload }
+import ./pages { open_with, ranked_names }
+import ./samples { small_workload }
 
 with test_tabs
 

@@ -3,7 +3,7 @@ import ./catalog { machine_types }
 import ./examples { Example }
 import ./fleet { Machine }
 import ./helpers { Sketch, job_for, service, services_from, with_spares }
-import ./workload { Amount, Service, ServiceId, Workload, ZoneCount }
+import ./workload { Amount, Service, ServiceId, ZoneCount }
 
 // These check the rules again from the spec's words, and share no code with the packer.
 fn is_legal(job: Job, residents: [Size]) -> Bool {

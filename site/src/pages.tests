@@ -2,7 +2,7 @@
 import codec
 import json
 import test_tabs { BrowserTab, css, open_blank_tab, open_tab }
-import ./workload { Minimum, Pool, Service, Workload }
+import ./workload { Pool, Workload }
 
 // Opens the page with this text as its saved list.
 pub fn open_with_text(text: Str) -> BrowserTab {
@@ -55,38 +55,3 @@ pub fn listed_pairs(tab: BrowserTab) -> List<Text> { tab.texts(css(".pairs butto
 
 // The line under "Suggest a split".
 pub fn split_status(tab: BrowserTab) -> List<Text> { tab.texts(css(".splitting [role=status]")) }
-
-// Two services that are small enough to pack by hand. Each zone has to hold two copies of Web and
-// one of Cache, which is 2.5 vCPU and 14 GiB, or 2.75 and 15 with the system's share.
-pub fn small_workload() -> Workload {
-  Workload([
-    Service { id: 0, name: "Web", cpu: 1, memory: 4, copies: 6, minimum: 4 },
-    Service { id: 1, name: "Cache", cpu: 0.5, memory: 6, copies: 3, minimum: 2 },
-  ])
-}
-
-// One Wren 4 holds all three copies, but a zone may hold only one if two have to outlast it.
-pub fn test_setup(minimum: Minimum = 2) -> Workload {
-  Workload([Service { id: 0, name: "Web", cpu: 1, memory: 1, copies: 3, minimum }])
-}
-
-pub fn web_apart_from_store(store_pool: Pool) -> Workload {
-  Workload([
-    Service { id: 0, name: "Web", cpu: 1, memory: 1, copies: 3, minimum: 2, avoids: [1] },
-    Service { id: 1, name: "Store", cpu: 1, memory: 6, copies: 3, minimum: 2, pool: store_pool },
-  ])
-}
-
-pub fn encoder_and_cache() -> Workload {
-  Workload([
-    Service { id: 0, name: "Encoder", cpu: 3, memory: 2, copies: 6, minimum: 4 },
-    Service { id: 1, name: "Cache", cpu: 0.5, memory: 14, copies: 6, minimum: 4, pool: 2 },
-  ])
-}
-
-pub fn web_and_batch() -> Workload {
-  Workload([
-    Service { id: 0, name: "Web", cpu: 1, memory: 1, copies: 3, minimum: 2 },
-    Service { id: 1, name: "Batch", cpu: 3, memory: 12, copies: 2, minimum: 0, pool: 2 },
-  ])
-}

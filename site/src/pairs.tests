@@ -1,7 +1,7 @@
 import ./catalog { Chip, Family, machine_types }
 import ./filters { Budget, FleetSize }
 import ./helpers { Sketch, job_for, retyped, service, services_from, workload_in }
-import ./pages { encoder_and_cache, web_and_batch }
+import ./samples { encoder_and_cache, web_and_batch }
 import ./shortlist { rank }
 import ./workload { Service, ZoneCount }
 

@@ -2,9 +2,9 @@ import json
 import test_tabs { BrowserTab, css }
 import ./helpers { service, workload_in }
 import ./pages {
-  encoder_and_cache, listed_pairs, move_to_pool, open_link_from, open_sheet, open_with,
-  pair_summary, ranked_names, web_and_batch, web_apart_from_store,
+  listed_pairs, move_to_pool, open_link_from, open_sheet, open_with, pair_summary, ranked_names,
 }
+import ./samples { encoder_and_cache, web_and_batch, web_apart_from_store }
 import ./workload { Workload }
 
 with test_tabs

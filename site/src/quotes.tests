@@ -4,10 +4,8 @@ import sha256
 import ./catalog { machine_types }
 import ./examples { Example }
 import ./filters { Filters }
-import ./helpers {
-  Sketch, chat_services, quote_named, retyped, service, services_from, six_large_copies,
-  with_spares, workload_in,
-}
+import ./helpers { Sketch, quote_named, retyped, service, services_from, with_spares, workload_in }
+import ./samples { chat_services, six_large_copies }
 import ./shortlist { rank }
 import ./workload { Amount, ServiceId }
 

@@ -1,6 +1,7 @@
 import test_tabs { css }
 import ./helpers { service, workload_in }
-import ./pages { open_with, ranked_names, small_workload }
+import ./pages { open_with, ranked_names }
+import ./samples { small_workload }
 
 with test_tabs
 

@@ -1,6 +1,7 @@
 import test_tabs { BrowserTab, css, open_tab }
 import ./helpers { service, workload_in }
-import ./pages { open_with, ranking, small_workload }
+import ./pages { open_with, ranking }
+import ./samples { small_workload }
 
 with test_tabs
 

@@ -1,6 +1,7 @@
 import test_tabs { css, open_tab }
 import ./examples { Example }
-import ./pages { copy_fragment, open_link_from, open_with, small_workload }
+import ./pages { copy_fragment, open_link_from, open_with }
+import ./samples { small_workload }
 import ./workload { Service }
 
 with test_tabs

@@ -3,11 +3,9 @@ import ./catalog { machine_types }
 import ./certainty { is_surely_smallest }
 import ./examples { Example }
 import ./floor { Floor }
-import ./helpers {
-  Sketch, encoding_workload, job_for, service, services_from, six_large_copies, with_spares,
-  workload_in,
-}
+import ./helpers { Sketch, job_for, service, services_from, with_spares, workload_in }
 import ./quotes { Usage, quotes_for }
+import ./samples { encoding_workload, six_large_copies }
 import ./workload { ZoneCount }
 
 fn quotes() -> List<Quote> { quotes_for(six_large_copies(), machine_types) }

@@ -2,9 +2,10 @@
 import test_tabs { BrowserTab, css, open_tab, wait }
 import ./helpers { service, with_spares, workload_in }
 import ./pages {
-  encoder_and_cache, listed_pairs, open_link_from, open_link_to, open_sheet, open_with,
-  open_with_text, pair_summary, ranking, split_status, test_setup,
+  listed_pairs, open_link_from, open_link_to, open_sheet, open_with, open_with_text, pair_summary,
+  ranking, split_status,
 }
+import ./samples { encoder_and_cache, three_small_copies }
 
 with test_tabs
 
@@ -60,7 +61,7 @@ test "the limits on machines and on the budget count spares" {
 }
 
 test "a spare is drawn last in its zone, and is lost with it" {
-  tab = open_with(with_spares(test_setup()))
+  tab = open_with(with_spares(three_small_copies()))
   drawn: List<Text> = ["Zone A", "Web", "Spare", "Zone B", "Web", "Spare", "Zone C", "Web", "Spare"]
   expect ranking(tab)[0] == "6 Wren 2 $210" and boxes(tab, ".best") == drawn
   tab.click("See the Wren 2 packing")
@@ -72,7 +73,7 @@ test "a spare is drawn last in its zone, and is lost with it" {
 }
 
 test "a spare does nothing toward surviving a zone's loss" {
-  tab = open_with(with_spares(test_setup()))
+  tab = open_with(with_spares(three_small_copies()))
   tab.click("Survives losing a zone")
   expect tab.texts(css(".best :is(h3 button, .bill, .outcome)")) == [
     "Dodo 4",
@@ -224,7 +225,7 @@ test "an example turns the switch off, and one Undo brings back the list with it
 }
 
 test "the switch follows another tab's" {
-  (tab, other) = (open_with(test_setup()), open_tab("/"))
+  (tab, other) = (open_with(three_small_copies()), open_tab("/"))
   tab.click(switch)
   expect other.is_checked(switch) and ranking(other)[0] == "6 Wren 2 $210"
   other.click(switch)

@@ -3,9 +3,10 @@ import test_tabs { BrowserTab, css, open_tab, wait }
 import ./examples { Example }
 import ./helpers { retyped, service }
 import ./pages {
-  encoder_and_cache, listed_pairs, move_to_pool, open_link_from, open_link_to, open_with,
-  open_with_text, pair_summary, split_status, web_apart_from_store,
+  listed_pairs, move_to_pool, open_link_from, open_link_to, open_with, open_with_text, pair_summary,
+  split_status,
 }
+import ./samples { encoder_and_cache, web_apart_from_store }
 import ./workload { Amount, Workload }
 
 with test_tabs

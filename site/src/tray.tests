@@ -1,6 +1,7 @@
 import test_tabs { BrowserTab, css, open_tab }
 import ./helpers { service }
-import ./pages { open_with, small_workload }
+import ./pages { open_with }
+import ./samples { small_workload }
 import ./workload { Service, Workload }
 
 with test_tabs

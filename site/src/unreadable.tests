@@ -2,7 +2,8 @@
 import json
 import test_tabs { BrowserTab, css, open_tab }
 import ./examples { Example }
-import ./pages { open_link_to, open_with, open_with_text, small_workload }
+import ./pages { open_link_to, open_with, open_with_text }
+import ./samples { small_workload }
 
 with test_tabs
 

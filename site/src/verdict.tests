@@ -1,14 +1,10 @@
 import test_tabs { css, open_tab }
 import ./catalog { machine_types }
 import ./filters { Filters }
-import ./helpers {
-  Sketch, chat_services, encoding_workload, retyped, service, services_from, with_spares,
-  workload_in,
-}
-import ./pages {
-  encoder_and_cache, headline, move_to_pool, open_sheet, open_with, ranked_names, small_workload,
-}
+import ./helpers { Sketch, retyped, service, services_from, with_spares, workload_in }
+import ./pages { headline, move_to_pool, open_sheet, open_with, ranked_names }
 import ./quotes { quotes_for }
+import ./samples { chat_services, encoder_and_cache, encoding_workload, small_workload }
 import ./shortlist { rank }
 import ./workload { Amount, Service, Workload, ZoneCount }
 

@@ -1,7 +1,8 @@
 // Pricing a team in one zone, and saying when the prices are for more.
 import test_tabs { BrowserTab, css }
 import ./helpers { service, workload_in }
-import ./pages { open_link_from, open_sheet, open_with, ranking, test_setup }
+import ./pages { open_link_from, open_sheet, open_with, ranking }
+import ./samples { three_small_copies }
 
 with test_tabs
 
@@ -12,7 +13,7 @@ fn zones_chosen(tab: BrowserTab) -> List<Text> {
 }
 
 test "with the zone filter off, the page offers the price of one zone" {
-  tab = open_with(test_setup())
+  tab = open_with(three_small_copies())
   expect ranking(tab)[0] == "3 Wren 2 $105" and not tab.is_visible(spread_line)
   tab.click("Survives losing a zone")
   expect ranking(tab)[0] == "1 Dodo 4 $94" and ranking(tab).has("3 Wren 2 $105")
@@ -27,7 +28,7 @@ test "with the zone filter off, the page offers the price of one zone" {
 }
 
 test "one zone is saved and shared, and no fleet survives losing it" {
-  tab = open_with(test_setup())
+  tab = open_with(three_small_copies())
   tab.click("1 zone")
   tab.reload()
   for reader in [tab, open_link_from(tab)] {
@@ -40,7 +41,7 @@ test "one zone is saved and shared, and no fleet survives losing it" {
 }
 
 test "a service with no minimum isn't spread, with the zone filter on or off" {
-  tab = open_with(test_setup(minimum: 0))
+  tab = open_with(three_small_copies(minimum: 0))
   if each(false, true) { tab.click("Survives losing a zone") }
   expect ranking(tab)[0] == "1 Wren 4 $66" and not tab.is_visible(spread_line)
 }
@@ -68,7 +69,7 @@ test "a fleet is only said to be spread if its type and its team both have zones
     (3, "Wren 4", 2, "survives"),
     (1, "Wren 4", 0, "survives"),
   )
-  tab = open_with(workload_in(zones, test_setup(minimum: minimum).services))
+  tab = open_with(workload_in(zones, three_small_copies(minimum: minimum).services))
   tab.click("Survives losing a zone")
   open_sheet(tab, name)
   expect tab.texts(css(".inspector .reason"))[0]
@@ -77,7 +78,7 @@ test "a fleet is only said to be spread if its type and its team both have zones
 
 test "a service that can't survive has its red line, except in one zone with the filter off" {
   (zones, is_off) = (each(1, 2), each(false, true))
-  tab = open_with(workload_in(zones, test_setup().services))
+  tab = open_with(workload_in(zones, three_small_copies().services))
   if is_off { tab.click("Survives losing a zone") }
   expect tab.count(css(".shortfall")) == if zones == 1 and is_off { 0 } else { 1 }
 }
