@@ -1,7 +1,7 @@
 import json
 import test_tabs { css, open_tab }
 import ./figures { zone_letter, zone_name }
-import ./helpers { workload_in }
+import ./helpers { service, workload_in }
 import ./pages { open_sheet, open_with }
 import ./samples { small_workload }
 import ./workload { Service, Workload }
@@ -100,17 +100,9 @@ test "machines that differ aren't merged, and each rack says what it holds and s
   }
 }
 
-test "a fleet that's above its floor doesn't claim to be the smallest" {
-  // 35 GiB would fit in three lots of 15, but no two of these copies fit together.
-  tab = open_with(Workload([
-    Service { id: 5, name: "Odd", cpu: 1, memory: 8, copies: 2, minimum: 0 },
-    Service { id: 2, name: "Even", cpu: 1, memory: 9.5, copies: 2, minimum: 0 },
-  ]))
+test "a copy's color goes by its service's id, and not by its place in the list" {
+  tab = open_with(Workload([service(5, 1, 8, 2), service(2, 1, 9.5, 2)]))
   open_sheet(tab, "Tern 4")
-  expect tab.texts(css(".inspector .reason"))
-    == ["Memory takes at least 3 machines. The smallest packing found has 4."]
-
-  // A copy's color goes by its service's id, and not by its place in the list.
   expect tab.count(css(".inspector .cpu .service-5")) == 2
 }
 

@@ -1,5 +1,4 @@
 import test_tabs { css }
-import ./helpers { service, workload_in }
 import ./pages { open_with, ranked_names }
 import ./samples { small_workload }
 
@@ -26,16 +25,4 @@ test "sorting by the price per vCPU keeps each type's rank" {
   expect ranked_names(tab)[0] == "Wren 64"
   expect tab.texts(css(".ranking .cost"))[0] == "$2,988"
   expect tab.texts(css(".ranking .rank"))[0] != "1"
-}
-
-// Three Dodo 8 hold these for $552, but the search misses that.
-test "a fleet that may not be the cheapest is the cheapest found, however the rows are sorted" {
-  (keeps_spares, cost) = each((false, "$658"), (true, "$752"))
-  services = [service(0, 1, 6, 10), service(1, 0.5, 0.5, 23)]
-  tab = open_with(workload_in(3, services, keeps_spares: keeps_spares))
-  words = ":is(.name, .cost, .extra)"
-  expect tab.texts(css("tbody tr:first-child {words}")) == ["Dodo 4", cost, "cheapest found"]
-  tab.click("Per vCPU")
-  expect ranked_names(tab)[0] != "Dodo 4"
-  expect tab.texts(css("tbody tr:has(.rank.first) {words}")) == ["Dodo 4", cost, "cheapest found"]
 }

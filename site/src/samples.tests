@@ -1,6 +1,7 @@
 // The lists of services that several test files use.
+import random
 import ./helpers { service, workload_in }
-import ./workload { Minimum, Pool, Service, Workload }
+import ./workload { Amount, Minimum, Pool, Service, ServiceId, Workload }
 
 // Two services that are small enough to pack by hand. Each zone has to hold two copies of Web and
 // one of Cache, which is 2.5 vCPU and 14 GiB, or 2.75 and 15 with the system's share.
@@ -60,4 +61,24 @@ pub fn chat_services() -> List<Service> {
     service(3, 0.5, 1, 8, minimum: 3),
     service(4, 1, 0.25, 18, minimum: 9, avoids: [0]),
   ]
+}
+
+// Its copies have awkward sizes, so that many of its fleets are above their "at least" figures.
+pub fn drawn_list(seed: Int) -> Workload {
+  var rng = random.new(u64(seed)), services = List<Service>()
+  for id in 0..2 + rng.below(3) {
+    (cpu, memory) = (Amount.units(50 + 50 * rng.below(6)), Amount.units(50 + 150 * rng.below(7)))
+    copies = 1 + rng.below(12)
+    var avoids = List<ServiceId>()
+    for earlier in 0..id {
+      if rng.below(3) < seed % 3 { avoids.push(earlier) }
+    }
+
+    minimum = copies * rng.below(3) / 3
+    services.push(
+      service(id, cpu, memory, copies, minimum: minimum, is_spread: rng.chance(0.1), avoids: avoids)
+    )
+  }
+
+  workload_in(3, services, keeps_spares: rng.chance(0.5))
 }

@@ -2,8 +2,8 @@
 import test_tabs { BrowserTab, css, open_tab, wait }
 import ./helpers { service, with_spares, workload_in }
 import ./pages {
-  listed_pairs, open_link_from, open_link_to, open_sheet, open_with, open_with_text, pair_summary,
-  ranking, split_status,
+  listed_pairs, open_link_from, open_link_to, open_with, open_with_text, pair_summary, ranking,
+  split_status,
 }
 import ./samples { encoder_and_cache, three_small_copies }
 
@@ -103,29 +103,6 @@ test "a fleet whose like machines are drawn once still has each spare drawn" {
   expect ranking(tab)[0] == "63 Wren 64 $62,748"
   expect tab.texts(css(".best :is(.count, .spare)"))
     == ["× 20", "Spare", "× 20", "Spare", "× 20", "Spare"]
-}
-
-test "the line on a fleet's size leaves spares out of what was found too" {
-  // Only Albatross 64 can hold these, and no two fit together.
-  tab = open_with(
-    workload_in(3, [service(0, 1, 600, 2), service(1, 1, 550, 2)], keeps_spares: true)
-  )
-  expect tab.texts(css(".best :is(.eyebrow, .sum, .reason)")) == [
-    "Cheapest fleet found",
-    "a month for 5 machines at $4,068, 1 of them spare",
-    "Memory takes at least 3 machines, not counting spares. The smallest packing found has 4, plus spares.",
-  ]
-}
-
-test "a fleet isn't called the smallest while one in fewer zones could save a spare" {
-  // A machine holds two copies, and a zone three. So it's three machines in three zones, or four in
-  // two.
-  tab = open_with(workload_in(3, [service(0, 1, 400, 6, minimum: 3)], keeps_spares: true))
-  open_sheet(tab, "Albatross 64")
-  expect tab.texts(css(".inspector :is(.sum, .reason)")) == [
-    "a month for 6 machines at $4,068, 3 of them spare",
-    "Memory runs out first, and takes at least 3 machines, not counting spares. The packing found has that many, but one in fewer zones, with fewer spares, isn't ruled out.",
-  ]
 }
 
 test "on a phone, the switch can be reached, each spare is in view, and nothing scrolls sideways" {

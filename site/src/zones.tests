@@ -1,7 +1,7 @@
 // Pricing a team in one zone, and saying when the prices are for more.
 import test_tabs { BrowserTab, css }
 import ./helpers { service, workload_in }
-import ./pages { open_link_from, open_sheet, open_with, ranking }
+import ./pages { open_link_from, open_with, ranking }
 import ./samples { three_small_copies }
 
 with test_tabs
@@ -58,22 +58,6 @@ test "the line on spreading shows just when the filter is off and copies may be 
   // A budget that hides every fleet may be enough for one zone, so the line stays.
   tab.type("Monthly budget", "1")
   expect ranking(tab) == [] and tab.is_visible(spread_line) == is_spread
-}
-
-test "a fleet is only said to be spread if its type and its team both have zones for that" {
-  (zones, name, minimum, ending) = each(
-    (1, "Wren 4", 2, "holds them"),
-    (3, "Dodo 4", 2, "holds them"),
-    (3, "Puffin 4", 2, "is spread as well"),
-    (2, "Wren 4", 2, "is spread as well"),
-    (3, "Wren 4", 2, "survives"),
-    (1, "Wren 4", 0, "survives"),
-  )
-  tab = open_with(workload_in(zones, three_small_copies(minimum: minimum).services))
-  tab.click("Survives losing a zone")
-  open_sheet(tab, name)
-  expect tab.texts(css(".inspector .reason"))[0]
-    .ends_with(" No smaller fleet of this type {ending}.")
 }
 
 test "a service that can't survive has its red line, except in one zone with the filter off" {

@@ -1,8 +1,14 @@
-// Which limit the page gives for a fleet's size.
+// Rule 11: which limit the page gives for a fleet's size, and when it says "set by" or "runs out
+// first".
 import test_tabs { BrowserTab, css, in_row, open_tab }
+import ./catalog { machine_types }
+import ./filters { Filters }
 import ./helpers { service, workload_in }
 import ./pages { headline, open_sheet, open_with }
-import ./workload { Minimum, Service }
+import ./quotes { quotes_for }
+import ./samples { drawn_list }
+import ./shortlist { rank }
+import ./workload { Minimum, Service, Workload }
 
 with test_tabs
 
@@ -106,4 +112,42 @@ test "spares don't change which of those limits is named" {
   )
   tab = open_with(workload_in(3, large_spread_copies(minimum), keeps_spares: true))
   expect row(tab, name)[0] == cost and row(tab, name)[2..] == [machines, limit]
+}
+
+test "memory isn't blamed for a fleet whose processors are full" {
+  tab = open_with(Workload([service(0, 63, 1, 3), service(1, 0.5, 42, 3)]))
+  open_sheet(tab, "Wren 64")
+  expect tab.texts(css(".inspector .waste dt")) == ["0% stranded", "31% stranded"]
+  expect tab.has_text(css(".inspector .reason"), "Processors run out first")
+}
+
+test "a limit sets a fleet's size, or runs out first, just when it takes all but the spares" {
+  set_time_limit(2m)
+  workload = drawn_list(each(0..20))
+  tab = open_with(workload)
+  ranked = rank(quotes_for(workload, machine_types), Filters {})
+  limits = tab.texts(css(".ranking .limit"))
+  for at, quote in ranked {
+    (figure, limit) = (quote.floor.machines, quote.floor.limit.label)
+    is_set = figure == quote.size() - quote.fleet.spares.size
+    expect limits[at] == if is_set { "set by {limit}" } else { "at least {figure} for {limit}" }
+  }
+
+  for quote in ranked[..3] {
+    open_sheet(tab, quote.name())
+    is_set = quote.floor.machines == quote.size() - quote.fleet.spares.size
+    opening = match (quote.floor.limit, is_set) {
+      (:memory, true) => "Memory runs out first, and takes"
+      (:memory, false) => "Memory takes"
+      (:cpu, true) => "Processors run out first, and take"
+      (:cpu, false) => "Processors take"
+      (:size, _) => "So few of the largest copies fit together that they take"
+      (:zones, _) => "Spreading copies across zones takes"
+      (:apart, _) => "Keeping copies apart takes"
+    }
+
+    line = tab.texts(css(".inspector .reason"))[0]
+    expect line.starts_with("{opening} at least {quote.floor.machines} machine")
+    tab.click("Close")
+  }
 }
