@@ -61,7 +61,8 @@ test "of cuts that cost the same, fewer machines win, and then fewer services in
     == ["service 0", "service 1"]
 }
 
-// The ticket's steps, one after another. These small ratios divide exactly once they're scaled.
+// A slow model of `suggest`, which sorts the ratios, prices each cut between two that differ, and
+// takes the best. These small ratios divide exactly once they're scaled.
 fn by_hand(workload: Workload, filters: Filters) -> Suggestion {
   ratios = workload.services.map(it => it.memory.units * 6000 / it.cpu.units)
   order = ratios.sorted()

@@ -68,13 +68,6 @@ test "two tabs take turns, and Undo can't erase the other's change" {
   expect first.is_disabled("Undo")
 }
 
-test "saved text that's damaged gives the sample" {
-  tab = open_tab("/")
-  tab.store(:local, "workload", `{"services":[{"id":99}]}`)
-  tab.reload()
-  expect tab.count(css(".services li")) == 8
-}
-
 test "the system's share of the vCPUs counts too" {
   tab = open_with(small_workload())
   tab.type("vCPUs kept for the system", "1.51")

@@ -27,7 +27,7 @@ test "saved text that can't be read is kept until someone starts afresh" {
   tab.click("Video pipeline")
   expect copies(tab) == 42
   tab.reload()
-  expect copies(tab) == 46 and tab.is_visible(notice)
+  expect copies(tab) == 46 and tab.count(css(".services li")) == 8 and tab.is_visible(notice)
   tab.click("Copy the text")
   expect tab.copied() == damaged
   tab.click("More copies of Gateway")
