@@ -24,28 +24,6 @@ h2 { font-size: 1.15rem; line-height: 1.35 }
 .half { display: block }
 
 .drill { display: flex; flex-wrap: wrap; align-items: center; gap: 0.5rem 1rem }
-.cards { display: flex; flex-wrap: wrap; gap: 0.8rem }
-
-.pool {
-  flex: 1 1 19rem;
-  min-width: 0;
-  display: flex;
-  flex-direction: column;
-  gap: 0.6rem;
-  padding: 0.8rem;
-  border: 1px solid var(--border);
-  border-radius: 12px;
-  background: var(--panel);
-}
-
-hgroup { gap: 0 }
-.eyebrow { margin: 0; color: var(--primary-text); font-size: 0.8rem; font-weight: 600 }
-h3 { display: flex; flex-wrap: wrap; align-items: baseline; gap: 0 0.6rem; margin: 0 }
-h3, h3 button { font-size: 1.05rem; font-weight: 700 }
-h3 small { color: var(--muted-foreground); font-size: 0.85rem; font-weight: 400 }
-.drawing { display: grid; max-height: 15rem; overflow-y: auto }
-/* The spares take one more row. */
-.drawing:has(:global(.spare)) { max-height: 17.3rem }
 
 /* When colors are forced, the look gives a pressed button the text color that goes on a highlight. */
 @media (forced-colors: active) {

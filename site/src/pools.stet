@@ -1,12 +1,13 @@
 // What a split list costs: its best pairs, with one of them drawn.
+import ./card { Cards, FleetCard }
 import ./catalog { Usd }
 import ./figures { dollars, shape }
 import ./inspector { Sheet }
-import ./packing { Packing, PackingKey }
+import ./packing { PackingKey }
 import ./pairs { Pair }
 import ./plan
 import ./quotes { Quote }
-import ./report { Bill, OutagePicker, PairOutcome, Survivors, Waste, lost_zone }
+import ./report { OutagePicker, PairOutcome, Survivors, Waste, lost_zone }
 import ./workload { Pool }
 
 const both_pools: List<Pool> = [1, 2]
@@ -78,11 +79,11 @@ view Drawing(pair: Pair, edit picked_zone: Int?) {
     <OutagePicker zones={plan.workload.zones} lost={@lost} on.pick={@picked_zone = value}/>
     <PairOutcome pair={pair} lost={@lost}/>
   </div>
-  <div class="cards">
+  <Cards>
     for pool in both_pools {
       <PoolCard pool={pool} quote={pair.quote(pool)} lost={@lost} on.open={@opened = pool}/>
     }
-  </div>
+  </Cards>
   <PackingKey/>
   if @opened is some(pool) {
     <Sheet
@@ -95,24 +96,16 @@ view Drawing(pair: Pair, edit picked_zone: Int?) {
 }
 
 view PoolCard(pool: Pool, quote: Quote, lost: Int?, on.open) {
-  <article class="pool" aria-label="Pool {pool}">
-    <hgroup>
-      <p class="eyebrow">"Pool {pool}"</p>
-      <h3>
-        <button
-          class="link"
-          data-tip="See every machine"
-          aria-label="See pool {pool}'s {quote.name()} packing"
-          on.click={on.open()}
-        >
-          {quote.name()}
-        </button>
-        <small>{shape(quote.machine_type())}</small>
-      </h3>
-    </hgroup>
-    <Bill quote={quote}/>
-    <Waste quote={quote}/>
-    <div class="drawing"><Packing fleet={quote.fleet} lost={lost}/></div>
-    <Survivors fleet={quote.fleet} lost={lost}/>
-  </article>
+  <FleetCard
+    look={:pool}
+    title="Pool {pool}"
+    quote={quote}
+    detail={shape(quote.machine_type())}
+    open_label="See pool {pool}'s {quote.name()} packing"
+    lost={lost}
+    on.open={on.open()}
+  >
+    view above() { <Waste quote={quote}/> }
+    view below() { <Survivors fleet={quote.fleet} lost={lost}/> }
+  </FleetCard>
 }

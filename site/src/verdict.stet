@@ -1,11 +1,12 @@
 // The answer at the top of the page: the cheapest fleet, beside the one that a price list suggests.
+import ./card { CardLook, Cards, ChartCard, FleetCard }
 import ./chart { Chart }
 import ./figures { dollars, dollars_and_cents }
 import ./inspector { inspect }
-import ./packing { Packing, PackingKey }
+import ./packing { PackingKey }
 import ./plan
 import ./quotes { Quote }
-import ./report { Bill, Outcome, Reason }
+import ./report { Outcome, Reason }
 import ./shortlist { cheapest_per_vcpu }
 
 pub view Verdict() {
@@ -52,45 +53,37 @@ view Winner() {
       </span>
     </h2>
     <Spreading/>
-    <div class="cards">
+    <Cards>
       <Pick
         title={if plan.is_price_sure { "Cheapest {fleet}" } else { "Cheapest {fleet} found" }}
         quote={best}
-        is_best={true}
+        look={:winner}
       />
       if lure.name() != best.name() {
         <Pick title="Cheapest per vCPU" quote={lure}/>
       } else if ranked.get(1) is some(second) {
         <Pick title="Runner-up" quote={second}/>
       }
-      <figure class="pick plot">
-        <figcaption class="eyebrow">"Fleet cost for each type"</figcaption>
+      <ChartCard title="Fleet cost for each type">
         <Chart ranked={ranked} named={[best.name(), lure.name()]}/>
-      </figure>
-    </div>
+      </ChartCard>
+    </Cards>
     <PackingKey/>
   </section>
 }
 
-view Pick(title: Str, quote: Quote, is_best: Bool = false) {
-  <article class="pick" class.best={is_best} aria-label={title}>
-    <hgroup>
-      <p class="eyebrow">{title}</p>
-      <h3>
-        <button
-          class="link"
-          data-tip="See every machine"
-          aria-label="See the {quote.name()} packing"
-          on.click={inspect(quote.name())}
-        >
-          {quote.name()}
-        </button>
-        <small>"{dollars_and_cents(quote.machine_type().price_per_vcpu())} per vCPU"</small>
-      </h3>
-    </hgroup>
-    <Bill quote={quote}/>
-    if not quote.survives { <Outcome quote={quote} lost={none}/> }
-    <div class="drawing"><Packing fleet={quote.fleet}/></div>
-    <Reason quote={quote}/>
-  </article>
+view Pick(title: Str, quote: Quote, look: CardLook = :other) {
+  <FleetCard
+    look={look}
+    title={title}
+    quote={quote}
+    detail="{dollars_and_cents(quote.machine_type().price_per_vcpu())} per vCPU"
+    open_label="See the {quote.name()} packing"
+    on.open={inspect(quote.name())}
+  >
+    view above() {
+      if not quote.survives { <Outcome quote={quote} lost={none}/> }
+    }
+    view below() { <Reason quote={quote}/> }
+  </FleetCard>
 }
