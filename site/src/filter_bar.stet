@@ -106,9 +106,7 @@ pub view NothingRanked() {
       </button>
     } else {
       if plan.quotes.any(quote => might_pass(quote, plan.filters)) {
-        // A pair may well pass.
-        fleet = if plan.is_split { "one-type fleet" } else { "fleet" }
-        <p>"No {fleet} that was found passes these filters, but one hasn't been ruled out."</p>
+        <p>"No {plan.fleet_noun} that was found passes these filters, but one hasn't been ruled out."</p>
       } else {
         <p>"No type passes these filters."</p>
       }

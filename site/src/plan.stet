@@ -84,6 +84,9 @@ pub live is_type_sure =
 // To say that of its price, a smaller fleet of its own type has to be ruled out too.
 pub live is_price_sure = @is_type_sure and is_surely_smallest(@ranked[0])
 
+// What the page calls a fleet for the whole list. While that's split, a pair may well do better.
+pub live fleet_noun = if @is_split { "one-type fleet" } else { "fleet" }
+
 // A filter only ranks these again, and doesn't pack anything.
 live all_pairs = pairs_for(@workload, machine_types)
 pub live listed_pairs = best_pairs(@all_pairs, @filters)

@@ -31,9 +31,7 @@ view Winner() {
   best = ranked.first() else return
   lure = cheapest_per_vcpu(ranked) else return
   extra = lure.cost() - best.cost()
-
-  // A pair may well be cheaper than the winner.
-  fleet = if plan.is_split { "one-type fleet" } else { "fleet" }
+  fleet = plan.fleet_noun
 
   <section class="verdict" aria-labelledby="verdict-title" tabindex="-1">
     <h2 id="verdict-title">
