@@ -20,7 +20,7 @@ import ./verdict { Verdict }
 
 const config = site.Config { base: "./" }
 
-// Nothing goes around `keep`, which never saves over services that can't be read.
+// Rule 12: nothing goes around `keep`, which never saves over services that can't be read.
 claim never uses Storage.set except [plan.keep, plan.start_afresh, finalists.add, finalists.remove]
 
 view Page() {

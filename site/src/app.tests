@@ -1,5 +1,5 @@
 import test_tabs { css, open_tab }
-import ./pages { open_with, ranked_names }
+import ./pages { headline, open_with, ranked_names }
 import ./samples { small_workload }
 
 with test_tabs
@@ -26,6 +26,30 @@ test "someone can start from nothing" {
   // Three copies of 1 vCPU and 2 GiB need a machine in each zone, and Wren 2 has only 1 GiB free.
   expect ranked_names(tab)[0] == "Swift 2"
   expect tab.texts(css(".best .total")) == ["$150"]
+}
+
+test "the worked example in README.md runs as shown" {
+  tab = open_tab("/")
+  tab.click("Examples")
+  tab.click("Start from nothing")
+  for (button, name, cpu, memory, copies, minimum) in [
+    ("Add your first service", "Web", "1", "4", "6", "4"),
+    ("Add a service", "Cache", "0.5", "6", "3", "2"),
+  ] {
+    tab.click(button)
+    tab.type("Name", name)
+    tab.type("vCPUs for each copy", cpu)
+    tab.type("GiB for each copy", memory)
+    tab.type("Copies", copies)
+    tab.type("Minimum after losing a zone", minimum)
+    tab.click("Save")
+  }
+
+  expect headline(tab)
+    == "Tern 4 makes the cheapest fleet. Wren 64 is the cheapest per vCPU, but costs $2,634 more a month."
+  expect tab.texts(css(".best .bill")) == ["$354 a month for 3 machines at $118"]
+  expect tab.texts(css(".best .holds")) == List.filled(3, "Web × 2, Cache")
+  expect tab.texts(css(".ranking .limit"))[0] == "set by memory"
 }
 
 test "random use never breaks the page" {
