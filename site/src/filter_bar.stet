@@ -106,7 +106,9 @@ pub view NothingRanked() {
       </button>
     } else {
       if plan.quotes.any(quote => might_pass(quote, plan.filters)) {
-        <p>"No {plan.fleet_noun} that was found passes these filters, but one hasn't been ruled out."</p>
+        <p>
+          "No {plan.fleet_noun} that was found passes these filters, but one hasn't been ruled out."
+        </p>
       } else {
         <p>"No type passes these filters."</p>
       }
