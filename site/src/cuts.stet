@@ -80,6 +80,17 @@ fn best_price(workload: Workload, machine_types: [MachineType], filters: Filters
   }
 
   prove if paired is some(two) { is_offered_for(two.units, quotes, pairs, filters) }
+
+  // Nothing that passes costs less than those two.
+  prove every quote in quotes {
+    is_filtered_out(quote.fleet, filters)
+      or (alone is some(one) and one.units <= price_of(quote.fleet))
+  }
+
+  prove every pair in pairs {
+    not meets(pair, filters) or (paired is some(two) and two.units <= total_price(pair))
+  }
+
   if alone is some(one) and paired is some(two) { min(one, two) } else { alone else paired }
 }
 
